@@ -1,0 +1,124 @@
+// What the owner supplies, and the checks that it has to pass before any money is worked out.
+import time { Date }
+
+// The two upper limits keep litres times price exact in an Int, and are far above any real figure.
+pub type Volume = Decimal(3)
+pub type Litres = Volume where 0 <= it <= 100_000_000
+pub type PositiveLitres = Volume where 0 < it <= 100_000_000
+pub type Rate = Decimal(4)
+pub type Price = Rate where 0 <= it <= 1000
+
+pub type Name = Text where not it.is_blank(), "can't be blank"
+pub type Verdict = passed | failed
+
+// A pump, and the tank that it draws from. Several pumps may share a tank.
+pub data Pump { name: Name, tank: Name }
+
+// An inspector's test, in which the pump's display showed one volume and their measure held
+// another.
+pub data PumpTest {
+  date: Date,
+  pump: Name,
+  result: Verdict,
+  shown_litres: PositiveLitres,
+  measured_litres: PositiveLitres,
+}
+
+// What a tank held at the end of a day, after that day's sales and deliveries.
+pub data Dip { date: Date, tank: Name, litres: Litres }
+
+pub data Delivery { date: Date, tank: Name, litres: Litres }
+
+// A sale as it was rung up. One with no account went to an unidentified buyer.
+pub data Sale {
+  date: Date,
+  pump: Name,
+  receipt: Name,
+  litres: Litres,
+  dollars_per_litre: Price,
+  account: Name? = none,
+}
+
+// Each pump's tests go oldest first. The other lists can be in any order.
+pub data Records {
+  pumps: List<Pump>,
+  tests: List<PumpTest>,
+  dips: List<Dip> = [],
+  deliveries: List<Delivery> = [],
+  sales: List<Sale> = [],
+}
+
+pub type BadRecords =
+  | repeated_pump(pump: Text)
+  | unknown_pump(pump: Text)
+  | tests_out_of_order(pump: Text)
+  | repeated_dip(tank: Text, date: Date)
+  | repeated_sale(pump: Text, date: Date, receipt: Text)
+
+BadRecords is Shown {
+  fn text(self) -> Text {
+    match self {
+      :repeated_pump(pump) => "pump {pump} is listed twice"
+      :unknown_pump(pump) => "pump {pump} isn't in the list of pumps"
+      :tests_out_of_order(pump) => "the tests of pump {pump} have to be listed oldest first"
+      :repeated_dip(tank, date) => "tank {tank} has two dips on {date}"
+      :repeated_sale(pump, date, receipt) => "pump {pump} has receipt {receipt} twice on {date}"
+    }
+  }
+}
+
+pub fn Records.tank_of(self, pump: Str) -> Text {
+  found = @pumps.first_where(each => each.name == pump) else fail BadRecords.unknown_pump(pump)
+  found.tank
+}
+
+// Fails if the records contradict themselves in a way that could change somebody's refund.
+pub fn Records.check(self) {
+  var pumps = Set<Text>()
+  for pump in @pumps {
+    if not pumps.add(pump.name) { fail BadRecords.repeated_pump(pump.name) }
+  }
+
+  // A misspelled pump would hide a passed test, or cost a buyer their refund.
+  for each in @tests {
+    if not pumps.has(each.pump) { fail BadRecords.unknown_pump(each.pump) }
+  }
+
+  for sale in @sales {
+    if not pumps.has(sale.pump) { fail BadRecords.unknown_pump(sale.pump) }
+  }
+
+  check_test_order(@tests)
+  check_one_dip_a_day(@dips)
+  check_no_repeated_sale(@sales)
+}
+
+// Only their order says which of two tests on one day came first, so it has to be reliable.
+fn check_test_order(tests: [PumpTest]) {
+  var latest = Map<Text, Date>()
+  for each in tests {
+    if latest.get(each.pump) is some(date) and each.date < date {
+      fail BadRecords.tests_out_of_order(each.pump)
+    }
+
+    latest[each.pump] = each.date
+  }
+}
+
+fn check_one_dip_a_day(dips: [Dip]) {
+  var seen = Set<(Text, Date)>()
+  for dip in dips {
+    if not seen.add((dip.tank, dip.date)) { fail BadRecords.repeated_dip(dip.tank, dip.date) }
+  }
+}
+
+// A sale that's listed twice would be refunded twice. Tills may restart their numbers each day, or
+// count for each pump, so a receipt number alone doesn't identify a sale.
+fn check_no_repeated_sale(sales: [Sale]) {
+  var seen = Set<(Text, Date, Text)>()
+  for sale in sales {
+    if not seen.add((sale.pump, sale.date, sale.receipt)) {
+      fail BadRecords.repeated_sale(sale.pump, sale.date, sale.receipt)
+    }
+  }
+}

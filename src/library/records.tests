@@ -1,0 +1,40 @@
+import ./samples { day, failed, passed, pumps, sale }
+
+fn site() -> Records { Records { pumps: pumps(), tests: [passed(1), failed(9)] } }
+
+test "a pump's tank is found by its name" {
+  expect site().tank_of("3") == "unleaded"
+  expect site().tank_of("4") fails :unknown_pump("4")
+}
+
+test "a pump can't be listed twice" {
+  records = Records { ..site(), pumps: pumps() + [Pump { name: "1", tank: "unleaded" }] }
+  expect records.check() fails :repeated_pump("1")
+}
+
+test "tests and sales have to name a listed pump" {
+  expect Records { ..site(), tests: [passed(1, pump: "01")] }.check() fails :unknown_pump("01")
+  expect Records { ..site(), sales: [sale(1, pump: "l")] }.check() fails :unknown_pump("l")
+}
+
+test "each pump's tests go oldest first" {
+  Records { ..site(), tests: [failed(9), passed(9), passed(1, pump: "2")] }.check()
+  expect Records { ..site(), tests: [failed(9), passed(1)] }.check() fails :tests_out_of_order("1")
+}
+
+test "a tank has one dip a day" {
+  dip = Dip { date: day(1), tank: "diesel", litres: 500 }
+  Records { ..site(), dips: [dip, Dip { ..dip, tank: "unleaded" }] }.check()
+  expect Records { ..site(), dips: [dip, Dip { ..dip, litres: 400 }] }.check() fails :repeated_dip(
+    "diesel",
+    _,
+  )
+}
+
+test "a receipt number can come again only on another day or pump" {
+  Records { ..site(), sales: [sale(1), sale(2), sale(1, pump: "2")] }.check()
+  expect Records {
+    ..site(),
+    sales: [sale(1), sale(2), sale(1, litres: 5)],
+  }.check() fails :repeated_sale("1", _, "A")
+}
