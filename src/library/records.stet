@@ -51,7 +51,6 @@ pub data Records {
 pub type BadRecords =
   | repeated_pump(pump: Text)
   | unknown_pump(pump: Text)
-  | tests_out_of_order(pump: Text)
   | repeated_dip(tank: Text, date: Date)
   | repeated_sale(pump: Text, date: Date, receipt: Text)
 
@@ -60,7 +59,6 @@ BadRecords is Shown {
     match self {
       :repeated_pump(pump) => "pump {pump} is listed twice"
       :unknown_pump(pump) => "pump {pump} isn't in the list of pumps"
-      :tests_out_of_order(pump) => "the tests of pump {pump} have to be listed oldest first"
       :repeated_dip(tank, date) => "tank {tank} has two dips on {date}"
       :repeated_sale(pump, date, receipt) => "pump {pump} has receipt {receipt} twice on {date}"
     }
@@ -88,21 +86,8 @@ pub fn Records.check(self) {
     if not pumps.has(sale.pump) { fail BadRecords.unknown_pump(sale.pump) }
   }
 
-  check_test_order(@tests)
   check_one_dip_a_day(@dips)
   check_no_repeated_sale(@sales)
-}
-
-// Only their order says which of two tests on one day came first, so it has to be reliable.
-fn check_test_order(tests: [PumpTest]) {
-  var latest = Map<Text, Date>()
-  for each in tests {
-    if latest.get(each.pump) is some(date) and each.date < date {
-      fail BadRecords.tests_out_of_order(each.pump)
-    }
-
-    latest[each.pump] = each.date
-  }
 }
 
 fn check_one_dip_a_day(dips: [Dip]) {

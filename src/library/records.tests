@@ -17,11 +17,6 @@ test "tests and sales have to name a listed pump" {
   expect Records { ..site(), sales: [sale(1, pump: "l")] }.check() fails :unknown_pump("l")
 }
 
-test "each pump's tests go oldest first" {
-  Records { ..site(), tests: [failed(9), passed(9), passed(1, pump: "2")] }.check()
-  expect Records { ..site(), tests: [failed(9), passed(1)] }.check() fails :tests_out_of_order("1")
-}
-
 test "a tank has one dip a day" {
   dip = Dip { date: day(1), tank: "diesel", litres: 500 }
   Records { ..site(), dips: [dip, Dip { ..dip, tank: "unleaded" }] }.check()

@@ -1,0 +1,74 @@
+// Reads a pump's test history, to find how much it overstated and which tests bound the fault.
+import time { Date }
+import ./records { PositiveLitres, PumpTest }
+
+// The pump showed this much when it delivered that much.
+pub data Overstatement { shown: PositiveLitres, measured: PositiveLitres } where measured < shown
+
+// The part of each shown litre that was never delivered.
+pub fn Overstatement.share(self) -> F64 { F64(@shown - @measured) / F64(@shown) }
+
+// An unbroken run of tests that a pump failed by overstating. Any other test clears the pump, since
+// one that failed by giving too much wasn't overcharging either.
+pub data Fault {
+  overstatement: Overstatement,   // the worst of the run
+  failed_on: Date,                // the first of the run
+  cleared_on: Date?,              // the test before the run
+  retested_on: Date?,             // the test after the run
+  earlier_fault_ended_on: Date?,  // the test after the pump's previous failure of any kind
+}
+
+pub type BadTests = out_of_order(pump: Text) | never_overstated(pump: Text)
+
+BadTests is Shown {
+  fn text(self) -> Text {
+    match self {
+      :out_of_order(pump) => "the tests of pump {pump} have to be listed oldest first"
+      :never_overstated(pump) => "pump {pump} hasn't failed a test by showing more than it gave"
+    }
+  }
+}
+
+pub fn overstated(each: PumpTest) -> Bool {
+  claim result == (each.result is :failed and each.shown_litres > each.measured_litres)
+
+  each.result is :failed and each.measured_litres < each.shown_litres
+}
+
+// Returns the pump's most recent fault.
+pub fn latest_fault(tests: [PumpTest], pump: Str) -> Fault {
+  history = tests.filter(each => each.pump == pump)
+
+  // Only their order says which of two tests on one day came first, so it has to be reliable.
+  if not history.map(each => each.date).is_sorted() { fail BadTests.out_of_order(pump) }
+
+  last = history.find_last_where(overstated) else fail BadTests.never_overstated(pump)
+  cleared = history[..last].find_last_where(each => not overstated(each))
+  first = if cleared is some(at) { at + 1 } else { 0 }
+  earlier_failure = history[..first].find_last_where(each => each.result is :failed)
+  Fault {
+    overstatement: worst_overstatement(history[first..last + 1]),
+    failed_on: history[first].date,
+    cleared_on: cleared.map(at => history[at].date),
+    retested_on: history.get(last + 1)?.date,
+    earlier_fault_ended_on: earlier_failure.map(at => history[at + 1].date),
+  }
+}
+
+// Taking the worst of several failures means that no buyer is refunded too little.
+fn worst_overstatement(failures: [PumpTest]) -> Overstatement {
+  require not failures.is_empty() and failures.all(overstated)
+
+  var worst = failures[0]
+  for each in failures {
+    if is_worse(each, worst) { worst = each }
+  }
+
+  Overstatement { shown: worst.shown_litres, measured: worst.measured_litres }
+}
+
+// Compares the two tests' ratios of measured to shown litres, without rounding.
+fn is_worse(a: PumpTest, b: PumpTest) -> Bool {
+  i128(a.measured_litres.units) * b.shown_litres.units
+    < i128(b.measured_litres.units) * a.shown_litres.units
+}

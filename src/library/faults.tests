@@ -1,0 +1,53 @@
+import ./samples { day, failed, passed }
+
+test "a fault lies between the tests on either side of it" {
+  expect latest_fault([passed(1), passed(50), failed(90), passed(93), passed(200)], "1") == Fault {
+    overstatement: Overstatement { shown: 20, measured: 19.4 },
+    failed_on: day(90),
+    cleared_on: day(50),
+    retested_on: day(93),
+    earlier_fault_ended_on: none,
+  }
+}
+
+test "other pumps' tests don't count" {
+  fault = latest_fault([passed(80, pump: "2"), failed(90), passed(91, pump: "2")], "1")
+  expect fault.cleared_on is none and fault.retested_on is none
+}
+
+test "only the latest fault is found" {
+  fault = latest_fault([failed(10, 18), passed(12), passed(50), failed(90)], "1")
+  expect fault.failed_on == day(90) and fault.overstatement.measured == 19.4
+  expect fault.earlier_fault_ended_on == day(12)
+}
+
+test "failures in a row are one fault, at the worst of their ratios" {
+  large = PumpTest { ..failed(92), shown_litres: 200, measured_litres: 198 }
+  fault = latest_fault([passed(1), failed(90), failed(91, 19), large], "1")
+  expect fault.failed_on == day(90)
+  expect fault.overstatement == Overstatement { shown: 20, measured: 19 }
+}
+
+test "tests on one day happened in the order they're listed" {
+  mended = latest_fault([passed(1), failed(90), passed(90)], "1")
+  expect mended.cleared_on == day(1) and mended.retested_on == day(90)
+
+  broke = latest_fault([passed(1), passed(90), failed(90)], "1")
+  expect broke.cleared_on == day(90) and broke.retested_on is none
+}
+
+test "a failure for giving too much bounds a fault as a pass does" {
+  fault = latest_fault([passed(1), failed(40, 21), failed(90), failed(95, 21)], "1")
+  expect fault.cleared_on == day(40) and fault.retested_on == day(95)
+}
+
+test "a pump that never failed by overstating has no fault" {
+  within_tolerance = PumpTest { ..passed(5), measured_litres: 19.96 }
+  expect latest_fault([], "1") fails :never_overstated("1")
+  expect latest_fault([within_tolerance], "1") fails :never_overstated("1")
+  expect latest_fault([failed(9, each(20, 21))], "1") fails :never_overstated("1")
+}
+
+test "the pump's tests go oldest first" {
+  expect latest_fault([failed(9), passed(1)], "1") fails :out_of_order("1")
+}
