@@ -107,3 +107,10 @@ fn check_no_repeated_sale(sales: [Sale]) {
     }
   }
 }
+
+pub type DayCount = Int where it >= 1
+
+// The owner's refund policy.
+pub data Policy {
+  default_days: DayCount,  // the default period's length, which ends on the day of the failed test
+}

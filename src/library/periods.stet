@@ -1,0 +1,50 @@
+// Decides which days' sales are corrected.
+import time { Date }
+import ./faults { Fault }
+import ./records { Policy }
+
+const first_date = Date { year: 0, month: 1, day: 1 }
+
+// Both days are included. There's no last day until the pump has been retested.
+pub data Period { first: Date, last: Date? }
+
+pub fn Period.covers(self, date: Date) -> Bool {
+  claim result == (date >= @first and (if @last is some(last) { date <= last } else { true }))
+
+  @first <= date <= (@last else date)
+}
+
+pub data NoNextDay { date: Date }
+
+NoNextDay is Shown {
+  fn text(self) -> Text { "there's no day after the test on {@date}" }
+}
+
+// The first day of the policy's default period, whatever tests the pump has passed.
+pub fn default_start(fault: Fault, policy: Policy) -> Date {
+  spec wanted = time.epoch_day(fault.failed_on) - policy.default_days + 1
+  claim time.epoch_day(result) == max(wanted, time.epoch_day(first_date))
+
+  // A period that's longer than the calendar covers all of it.
+  fault.failed_on.plus_days(1 - policy.default_days) else first_date
+}
+
+// The period for an error that's taken to have begun on this day. However that day was chosen, the
+// period starts after the test that cleared the pump.
+pub fn period_from(began: Date, fault: Fault) -> Period {
+  claim if succeeds { result.last == fault.retested_on }
+  claim if succeeds {
+    if fault.cleared_on is some(cleared) and began <= cleared {
+      result.first > cleared and time.epoch_day(result.first) == time.epoch_day(cleared) + 1
+    } else {
+      result.first == began
+    }
+  }
+
+  if fault.cleared_on is some(cleared) and began <= cleared {
+    first = cleared.plus_days(1) else fail NoNextDay { date: cleared }
+    return Period { first, last: fault.retested_on }
+  }
+
+  Period { first: began, last: fault.retested_on }
+}

@@ -1,0 +1,74 @@
+import time { Date }
+import ./records { PumpTest }
+import ./samples { day, failed, passed, pumps, sale }
+
+const policy = Policy { default_days: 30 }
+
+// Pumps 1 and 2 each sell $200 of fuel on every day from 1 to 120. There are no dips.
+fn books_with(tests: List<PumpTest>) -> Records {
+  var sales = List<Sale>()
+  for on in 1..=120 { sales.append([sale(on), sale(on, pump: "2")]) }
+  Records { pumps: pumps(), tests, sales }
+}
+
+// The first and last days on which a sale was corrected.
+fn corrected_days(tests: List<PumpTest>, default_days: Int = 30) -> (Date, Date)? {
+  corrected = assess(books_with(tests), Policy { default_days }, "1").corrections
+  ((try corrected.first()).sale.date, (try corrected.last()).sale.date)
+}
+
+test "the default period ends on the day of the failed test" {
+  assessment = assess(books_with([passed(1), failed(100), passed(100)]), policy, "1")
+  expect assessment.period == Period { first: day(71), last: day(100) }
+  expect assessment.corrections.size == 30
+  expect assessment.corrections.all(each => each.sale.pump == "1")
+  expect assessment.statement.overcharge == 180
+}
+
+test "the period starts on the day after the last passed test at the earliest" {
+  expect corrected_days([passed(70), failed(100), passed(100)]) == (day(71), day(100))
+  expect corrected_days([passed(71), failed(100), passed(100)]) == (day(72), day(100))
+  expect corrected_days([passed(1), passed(90), failed(100), passed(100)]) == (day(91), day(100))
+  expect corrected_days([passed(100), failed(100), passed(100)]) is none
+}
+
+test "sales after the failed test are corrected until the retest" {
+  expect corrected_days([failed(100), passed(104)]) == (day(71), day(104))
+  expect corrected_days([failed(100)]) == (day(71), day(120))
+}
+
+test "a default period can be one day, or longer than the calendar" {
+  expect corrected_days([failed(100), passed(100)], 1) == (day(100), day(100))
+  expect corrected_days([failed(100), passed(100)], Int.max_value()) == (day(1), day(100))
+}
+
+test "a test on the calendar's last day is refused" {
+  date = Date { year: 9999, month: 12, day: 31 }
+  tests = [PumpTest { ..passed(1), date }, PumpTest { ..failed(1), date }]
+  expect corrected_days(copy tests) fails periods.NoNextDay { .. }
+}
+
+test "each sale is refunded at its own price, to its own buyer" {
+  sales = [
+    sale(99, price: 3, account: "Bulloo"),
+    sale(80, price: 1.5, account: "Bulloo"),
+    sale(90, price: 2.5),
+    sale(90, price: 2.5, account: "Arkaroo", pump: "2"),
+  ]
+
+  assessment = assess(Records { pumps: pumps(), tests: [failed(100)], sales }, policy, "1")
+  expect assessment.corrections.map(each => each.refund) == [9, 4.5, 7.5]
+  expect assessment.statement.credits.keys() == ["Bulloo"]
+  expect assessment.statement.credits.values() == [13.5]
+  expect assessment.statement.unidentified == 7.5
+}
+
+test "bad records and unknown pumps are refused" {
+  books = books_with([failed(100)])
+  expect assess(books, policy, "9") fails records.BadRecords.unknown_pump("9")
+  expect assess(
+    Records { ..books, sales: [sale(99), sale(99)] },
+    policy,
+    "1",
+  ) fails records.BadRecords.repeated_sale("1", _, "A")
+}
