@@ -1,4 +1,6 @@
 // What the owner supplies, and the checks that it has to pass before any money is worked out.
+import csv { Csv }
+import json { Json }
 import time { Date }
 
 // The two upper limits keep litres times price exact in an Int, and are far above any real figure.
@@ -38,6 +40,12 @@ pub data Sale {
   dollars_per_litre: Price,
   account: Name? = none,
 }
+
+pub Pump is Csv { name as "pump" }
+pub PumpTest is Csv
+pub Dip is Csv
+pub Delivery is Csv
+pub Sale is Csv
 
 // Each pump's tests go oldest first. The other lists can be in any order.
 pub data Records {
@@ -114,3 +122,5 @@ pub type DayCount = Int where it >= 1
 pub data Policy {
   default_days: DayCount,  // the default period's length, which ends on the day of the failed test
 }
+
+pub Policy is Json

@@ -1,0 +1,99 @@
+// These tests run the real main on a simulated machine.
+import server/scenarios { CommandResult, run_command, write_file }
+
+const tests_header = "date,pump,result,shown_litres,measured_litres\n"
+const sales_header = "date,pump,receipt,litres,dollars_per_litre,account\n"
+const tank_header = "date,tank,litres\n"
+
+const sales = """
+  2026-03-01,1,101,50,2.00,Bulloo
+  2026-03-02,1,102,100,2.109,Bulloo
+  2026-03-02,2,103,100,2.109,Bulloo
+  2026-03-05, 1, 104, 40.5, 2.259,
+  2026-03-09,1,105,600,2.259, Arkaroo
+  """
+
+fn with_site(scene: fn()) {
+  scenarios.run(main, autostart: false, () => {
+    write_file("site/pumps.csv", "pump,tank\n1,diesel\n2,diesel\n")
+    write_file(
+      "site/tests.csv",
+      tests_header + "2026-03-01,1,passed,20,20\n2026-03-09,1,failed,20,19.4\n",
+    )
+    write_file("site/dips.csv", tank_header)
+    write_file("site/deliveries.csv", tank_header)
+    write_file("site/sales.csv", sales_header + sales)
+    write_file("site/policy.json", `{"default_days": 30}`)
+    scene()
+  })
+}
+
+fn refusal(message: Str) -> CommandResult {
+  CommandResult { exit_code: 1, stderr: "pump-refunds: {message}\n" }
+}
+
+const summary = """
+  Pump             1
+  Failed test      2026-03-09: showed 20 L for 19.4 L, so 3.00% was missing
+  Last cleared     2026-03-01
+  Period           2026-03-02 onward, since the pump hasn't been retested
+  Sales corrected  3
+
+  Refunds                  $
+  Account Arkaroo      40.66
+  Account Bulloo        6.33
+  Unidentified buyers   2.75
+  Whole overcharge     49.74
+
+  """
+
+const sales_table = """
+  Date        Receipt  Account  Shown L  Delivered L     $/L  Charged     Owed  Refund
+  2026-03-02  102      Bulloo   100.000       97.000  2.1090   210.90   204.57    6.33
+  2026-03-05  104                40.500       39.285  2.2590    91.49    88.74    2.75
+  2026-03-09  105      Arkaroo  600.000      582.000  2.2590  1355.40  1314.74   40.66
+
+  """
+
+test "the report lists the credits, and each sale if it's asked to" with scenarios {
+  with_site(() => {
+    expect run_command("site 1") == CommandResult { stdout: summary }
+    expect run_command("site 1 --sales") == CommandResult { stdout: summary + "\n" + sales_table }
+  })
+}
+
+test "a missing file, a pump with no fault and a missing operand are refused" with scenarios {
+  with_site(() => {
+    expect run_command("elsewhere 1") == refusal(`"elsewhere/pumps.csv": no such file or folder`)
+    expect run_command("site 2")
+      == refusal("pump 2 hasn't failed a test by showing more than it gave")
+    expect run_command("site").exit_code == 2
+  })
+}
+
+test "a bad cell is refused by its file, line and column" with scenarios {
+  (row, column) = each(
+    ("2026-02-30,1,1,50,2,", "date"),
+    ("2026-03-02,,1,50,2,", "pump"),
+    ("2026-03-02,1,1,-50,2,", "litres"),
+    ("2026-03-02,1,1,50.0005,2,", "litres"),
+    ("2026-03-02,1,1,50,1000.01,", "dollars_per_litre"),
+  )
+
+  with_site(() => {
+    write_file("site/sales.csv", sales_header + row)
+    outcome = run_command("site 1")
+    expect outcome.exit_code == 1 and outcome.stdout == ""
+    expect outcome.stderr.starts_with("pump-refunds: sales.csv: {column}: ")
+    expect outcome.stderr.ends_with(", on line 2\n")
+  })
+}
+
+test "a policy with a missing, misspelled or impossible setting is refused" with scenarios {
+  policy = each(`{}`, `{"default_days": 30, "defualt_days": 60}`, `{"default_days": 0}`)
+  with_site(() => {
+    write_file("site/policy.json", policy)
+    outcome = run_command("site 1")
+    expect outcome.exit_code == 1 and outcome.stderr.starts_with("pump-refunds: policy.json: ")
+  })
+}
