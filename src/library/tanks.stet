@@ -1,0 +1,51 @@
+// Sets a tank's dips against its deliveries and sales.
+//
+// A pump that overstates rings up more than it draws, so the tank ends up with more fuel than the
+// books say. That surplus is called the gain.
+import time { Date }
+import ./records { Records, Volume }
+
+// The days from one dip to the next. That's a single day, unless dips were missed.
+pub data Span {
+  first: Date,
+  last: Date,
+  level_change: Volume,
+  delivered: Volume = 0,
+  sold: Volume = 0,  // by all of the tank's pumps
+  sold_by_suspect: Volume = 0,
+}
+
+pub fn Span.gain(self) -> Volume { @level_change - @delivered + @sold }
+
+// Returns the spans of the suspect pump's tank, oldest first.
+pub fn reconcile(books: Records, suspect: Str) -> List<Span> {
+  tank = books.tank_of(suspect)
+  dips = books.dips.filter(dip => dip.tank == tank).sorted_by(dip => dip.date)
+  var spans = List<Span>()
+  for at in 1..dips.size {
+    (before, after) = (dips[at - 1], dips[at])
+    first = before.date.plus_days(1) else panic("a later dip follows this one")
+    spans.push(Span { first, last: after.date, level_change: after.litres - before.litres })
+  }
+
+  for delivery in books.deliveries {
+    if delivery.tank == tank and find_span(spans, delivery.date) is some(at) {
+      spans[at].delivered += delivery.litres
+    }
+  }
+
+  pumps = Set.of(books.pumps.filter(pump => pump.tank == tank).map(pump => Text(pump.name)))
+  for sale in books.sales {
+    if pumps.has(sale.pump) and find_span(spans, sale.date) is some(at) {
+      spans[at].sold += sale.litres
+      if sale.pump == suspect { spans[at].sold_by_suspect += sale.litres }
+    }
+  }
+
+  spans
+}
+
+fn find_span(spans: [Span], date: Date) -> Int? {
+  at = spans.partition_point(span => span.last < date)
+  if at < spans.size and spans[at].first <= date { at } else { none }
+}
