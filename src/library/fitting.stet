@@ -1,0 +1,124 @@
+// Measures how well a tank's gains are explained by an error that starts in each of its spans.
+//
+// It fits this by generalized least squares, with the second term only from the start on:
+//
+//     gain = drift * (litres sold by all pumps) + share * (litres sold by the suspect) + noise
+//
+// The drift stands for evaporation, a steady leak and the small errors of sound pumps.
+import ./tanks { Span }
+
+// A sound tank's drift is expected to be within about this share of its sales. Without that, an
+// error that was there from the first dip couldn't be told from drift.
+const usual_drift = 0.003
+
+// However neatly the figures agree, they aren't trusted to better than a litre.
+const least_variance = 1.0
+
+pub data Fit {
+  share: F64,     // the part of the suspect's litres that stayed in the tank
+  strength: F64,  // the share, counted in its own standard errors
+  misfit: F64,    // minus twice the log of the likelihood, so lower is better
+}
+
+// The shape of the noise, in units of an ordinary span's variance. Each of these is tried, so the
+// owner doesn't have to know how good their measurements are.
+data Noise {
+  // The part that comes from misread dips. A dip that's too high adds to one span's gain and takes
+  // as much from the next, so this part doesn't build up over time as a real gain does.
+  from_dips: F64,
+  // What a span with a delivery has on top, since dockets aren't exact.
+  from_delivery: F64,
+}
+
+const dip_noises = [0.0, 0.6, 0.9, 0.99]
+const delivery_noises = [0.0, 3.0, 30.0]
+
+// Returns the best fit for each span as the start, or none for one in which the suspect sold
+// nothing. The time grows with the square of the number of spans.
+pub fn fit_each_start(spans: [Span]) -> List<Fit?> {
+  require spans.size > 2
+
+  var best = List<Fit?>.filled(spans.size, none)
+  for from_dips in dip_noises {
+    for from_delivery in delivery_noises {
+      series = Series(spans, Noise { from_dips, from_delivery })
+      for start, span in spans {
+        if span.sold_by_suspect == 0 { continue }
+        fit = series.fit_from(start)
+        if fit.misfit < (best[start]?.misfit else F64.infinity()) { best[start] = fit }
+      }
+    }
+  }
+
+  best
+}
+
+// A span with the noise that it shares with the one before taken out (a Cholesky step).
+data Row {
+  carry: F64,   // how much of the previous row was added to this one
+  weight: F64,  // one over the variance that's left
+  gain: F64,
+  sold: F64,
+  raw_suspect: F64,  // the carry depends on the start, so it's applied later
+}
+
+// The rows, and the weighted sums of their products that don't depend on the start.
+data Series { rows: List<Row>, gain_gain: F64, gain_sold: F64, sold_sold: F64, log_variances: F64 }
+
+fn Series.new(spans: [Span], noise: Noise) -> Series {
+  var rows = List<Row>()
+  var previous = Row { carry: 0, weight: 0, gain: 0, sold: 0, raw_suspect: 0 }
+  for at, span in spans {
+    shares_a_dip = at > 0 and spans[at - 1].last.plus_days(1) == span.first
+    overlap = if shares_a_dip { noise.from_dips / 2 } else { 0.0 }
+    variance = if span.delivered > 0 { 1 + noise.from_delivery } else { 1.0 }
+    carry = overlap * previous.weight
+    previous = Row {
+      carry,
+      weight: 1 / (variance - carry * overlap),
+      gain: F64(span.gain()) + carry * previous.gain,
+      sold: F64(span.sold) + carry * previous.sold,
+      raw_suspect: F64(span.sold_by_suspect),
+    }
+
+    rows.push(previous)
+  }
+
+  Series {
+    gain_gain: rows.sum(row => row.weight * row.gain * row.gain),
+    gain_sold: rows.sum(row => row.weight * row.gain * row.sold),
+    sold_sold: rows.sum(row => row.weight * row.sold * row.sold),
+    log_variances: rows.sum(row => -row.weight.ln()),
+    rows,
+  }
+}
+
+fn Series.fit_from(self, start: Int) -> Fit {
+  var suspect = 0.0, suspect_suspect = 0.0, suspect_gain = 0.0, suspect_sold = 0.0
+  for row in @rows[start..] {
+    suspect = row.raw_suspect + row.carry * suspect
+    suspect_suspect += row.weight * suspect * suspect
+    suspect_gain += row.weight * suspect * row.gain
+    suspect_sold += row.weight * suspect * row.sold
+  }
+
+  // The noisier the records, the harder the drift is pulled toward zero. But the noise is whatever
+  // the fit leaves over, so the two are worked out in turn. A few rounds settle them.
+  count = F64(@rows.size)
+  var variance = max(@gain_gain / count, least_variance)
+  var share = 0.0, information = 0.0, left_over = 0.0
+  for _ in 0..5 {
+    drift_weight = @sold_sold + variance / (usual_drift * usual_drift)
+    information = suspect_suspect - suspect_sold * suspect_sold / drift_weight
+    share = (suspect_gain - suspect_sold * @gain_sold / drift_weight) / information
+    drift = (@gain_sold - share * suspect_sold) / drift_weight
+    left_over = @gain_gain - drift * @gain_sold - share * suspect_gain
+    variance = max(left_over / (count - 2), least_variance)
+  }
+
+  Fit {
+    share,
+    strength: share * (information / variance).sqrt(),
+    misfit: count * variance.ln() + @log_variances + left_over / variance,
+  }
+}
