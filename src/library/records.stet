@@ -117,10 +117,12 @@ fn check_no_repeated_sale(sales: [Sale]) {
 }
 
 pub type DayCount = Int where it >= 1
+pub type Strength = F64 where it > 0
 
 // The owner's refund policy.
 pub data Policy {
   default_days: DayCount,  // the default period's length, which ends on the day of the failed test
+  min_strength: Strength = 5,  // how many standard errors the tank's gain has to stand out by
 }
 
 pub Policy is Json

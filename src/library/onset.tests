@@ -1,0 +1,104 @@
+import ./faults
+import ./records { Records }
+import ./roadhouse { Roadhouse, noisy }
+import ./samples { day, failed, passed }
+
+fn evidence_in(books: Records, policy: Policy = Policy { default_days: 30 }) -> Evidence {
+  weigh(tanks.reconcile(books, "1"), faults.latest_fault(books.tests, "1"), policy)
+}
+
+fn onset_in(books: Records) -> Onset? {
+  if evidence_in(books).finding is :clear(found) { found } else { none }
+}
+
+test "exact records give the exact day" {
+  began = each(2, 35, 70, 118)
+  found = onset_in(Roadhouse { onset: began, drift: each(0.0, -0.02) }.books())
+  expect found?.day == day(began) and found?.earliest == day(began) and found?.latest == day(began)
+}
+
+test "noisy records give the day to within a week, and the range nearly always holds it" {
+  var within_range = 0
+  for seed in 0..100 {
+    :clear(found) = evidence_in(noisy.books(u64(seed))).finding else panic("seed {seed} is weak")
+    expect day(63) <= found.day <= day(77)
+    if (found.earliest else day(0)) <= day(70) <= found.latest { within_range += 1 }
+  }
+
+  expect within_range >= 95
+}
+
+test "noise alone isn't taken for an onset" {
+  site = each(
+    noisy,
+    Roadhouse { ..noisy, dip_noise: 150 },
+    Roadhouse { ..noisy, daily_noise: 50 },
+    Roadhouse { ..noisy, docket_noise: 300 },
+  )
+
+  for seed in 0..50 {
+    expect onset_in(Roadhouse { ..site, share: 0 }.books(u64(seed))) is none
+  }
+}
+
+test "a tank that balances, or starts to lose fuel, shows no gain" {
+  books = Roadhouse { share: each(0.0, -0.03) }.books()
+  expect evidence_in(books).finding == :weak(:no_clear_gain)
+}
+
+test "a gain that doesn't match the failed test is weak" {
+  expect evidence_in(Roadhouse { share: each(0.014, 0.061) }.books()).finding == :weak(:wrong_size)
+  expect onset_in(Roadhouse { share: each(0.016, 0.059) }.books())?.day == day(70)
+}
+
+test "a gain in only the last two days is weak" {
+  expect evidence_in(Roadhouse { onset: 119 }.books()).finding == :weak(:too_brief)
+}
+
+test "it takes eight dips" {
+  expect evidence_in(Roadhouse { days: 6, onset: 4 }.books()).finding == :weak(:too_few_dips)
+  expect onset_in(Roadhouse { days: 7, onset: 4 }.books())?.day == day(4)
+}
+
+test "the policy says how strong the evidence has to be" {
+  strict = Policy { default_days: 30, min_strength: 1000 }
+  expect evidence_in(noisy.books(), strict).finding == :weak(:no_clear_gain)
+}
+
+test "an error that's there from the first dip may be older" {
+  found = onset_in(Roadhouse { onset: -50, passed_on: -100 }.books())
+  expect found?.day == day(1) and found?.earliest is none
+}
+
+test "a lost docket and a mistyped dip are set aside" {
+  var books = Roadhouse {}.books()
+  lost = books.deliveries.remove(2)
+  books.dips[100].litres += 9000
+  evidence = evidence_in(books)
+  expect evidence.set_aside.map(span => span.first) == [lost.date, day(100), day(101)]
+  expect onset_in(books)?.day == day(70)
+}
+
+test "an error that began among missed or mistyped dips is dated from the first of those days" {
+  var gap = Roadhouse {}.books(), mistyped = Roadhouse {}.books()
+  gap.dips.retain(dip => dip.date != day(69) and dip.date != day(70))
+  mistyped.dips[70].litres += 9000
+  expect onset_in(gap)?.day == day(69)
+  expect onset_in(mistyped)?.day == day(70)
+}
+
+test "the tank's behavior long before the pass, or in an earlier fault, is left out" {
+  var books = Roadhouse { days: 200, onset: 170 }.books()
+  for edit each in books.sales {
+    if each.date <= day(60) { each.litres += 50 }
+  }
+
+  books.tests = each([passed(150), failed(200)], [failed(58), passed(60), failed(200)])
+  evidence = evidence_in(books)
+  expect evidence.set_aside.is_empty() and onset_in(books)?.day == day(170)
+}
+
+test "dips after the failed test are left out" {
+  books = Records { ..Roadhouse {}.books(), tests: [failed(69)] }
+  expect evidence_in(books).finding == :weak(:no_clear_gain)
+}
