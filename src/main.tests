@@ -36,7 +36,9 @@ const summary = """
   Pump             1
   Failed test      2026-03-09: showed 20 L for 19.4 L, so 3.00% was missing
   Last cleared     2026-03-01
+  Tank evidence    weak: there are too few usable dips
   Period           2026-03-02 onward, since the pump hasn't been retested
+  Its start is     the day after the pump was last cleared
   Sales corrected  3
 
   Refunds                  $
@@ -95,5 +97,60 @@ test "a policy with a missing, misspelled or impossible setting is refused" with
     write_file("site/policy.json", policy)
     outcome = run_command("site 1")
     expect outcome.exit_code == 1 and outcome.stderr.starts_with("pump-refunds: policy.json: ")
+  })
+}
+
+// In March, the pump shows 1,000 litres a day. From the 12th, it draws only 970.
+fn write_month_of_dips() {
+  var dips = tank_header + "2026-03-01,diesel,30000\n", sold = Text(sales_header), level = 30_000
+  for day in 2..=20 {
+    date = "2026-03-{day.zero_pad(2)}"
+    level -= if day < 12 { 1000 } else { 970 }
+    if day == 5 { level += 8000 }  // Its docket is lost.
+    dips += "{date},diesel,{level}\n"
+    sold += "{date},1,A,1000,2,\n"
+  }
+
+  write_file("site/dips.csv", dips)
+  write_file("site/sales.csv", sold)
+  write_file(
+    "site/tests.csv",
+    tests_header + "2026-03-20,1,failed,20,19.4\n2026-03-21,1,passed,20,20\n",
+  )
+}
+
+test "the report gives the tank's evidence" with scenarios {
+  with_site(() => {
+    write_month_of_dips()
+    expect run_command("site 1").stdout == """
+      Pump             1
+      Failed test      2026-03-20: showed 20 L for 19.4 L, so 3.00% was missing
+      Last cleared     never
+      Tank evidence    clear: the error probably began on 2026-03-12
+                       it could have been any day from 2026-03-12 to 2026-03-12
+                       3.00% of the pump's litres stayed in the tank (strength 186.3)
+      Set aside        2026-03-05: the tank is 8,000 L over, so check its dips and dockets
+      Period           2026-03-12 to 2026-03-21
+      Its start is     from the tank's evidence
+      Sales corrected  9
+
+      Refunds                   $
+      Unidentified buyers  540.00
+      Whole overcharge     540.00
+
+      """
+  })
+}
+
+test "the report says when it falls back on the policy" with scenarios {
+  with_site(() => {
+    write_month_of_dips()
+    write_file("site/policy.json", `{"default_days": 5, "min_strength": 1000}`)
+    expect run_command("site 1").stdout.lines()[3..7] == [
+      "Tank evidence    weak: sales and tank levels don't clearly part",
+      "Set aside        2026-03-05: the tank is 8,000 L over, so check its dips and dockets",
+      "Period           2026-03-16 to 2026-03-21",
+      "Its start is     from the policy's default period",
+    ]
   })
 }

@@ -2,18 +2,27 @@
 import unicode
 import ./library/corrections { Correction }
 import ./library/faults { Fault }
+import ./library/onset { Finding, Weakness }
 import ./library/periods { Period }
 import ./library/refunds { Assessment }
 import ./library/statements { Statement }
+import ./library/tanks { Span }
 
 pub fn summary(assessment: Assessment) -> Text {
-  facts: List<List<Text>> = [
+  var facts: List<List<Text>> = [
     ["Pump", assessment.pump],
     ["Failed test", describe_failure(assessment.fault)],
     ["Last cleared", if assessment.fault.cleared_on is some(date) { "{date}" } else { "never" }],
-    ["Period", describe_period(assessment.period)],
-    ["Sales corrected", assessment.corrections.size.with_commas()],
   ]
+
+  for at, line in describe_finding(assessment.evidence.finding) {
+    facts.push([if at == 0 { "Tank evidence" } else { "" }, line])
+  }
+
+  for span in assessment.evidence.set_aside { facts.push(["Set aside", describe_span(span)]) }
+  facts.push(["Period", describe_period(assessment.period)])
+  facts.push(["Its start is", describe_start(assessment)])
+  facts.push(["Sales corrected", assessment.corrections.size.with_commas()])
 
   unicode.format_table(facts, []) + "\n" + credits_table(assessment.statement)
 }
@@ -46,6 +55,44 @@ fn describe_failure(fault: Fault) -> Text {
   shown = error.shown.text().without_trailing_zeros()
   measured = error.measured.text().without_trailing_zeros()
   "{fault.failed_on}: showed {shown} L for {measured} L, so {percent(error.share())} was missing"
+}
+
+fn describe_finding(finding: Finding) -> List<Text> {
+  match finding {
+    :weak(reason) => ["weak: {describe_weakness(reason)}"]
+    :clear(found) => [
+      "clear: the error probably began on {found.day}",
+      match found.earliest {
+        some(earliest) => "it could have been any day from {earliest} to {found.latest}"
+        none => "it could have been any day up to {found.latest}, even before the dips begin"
+      },
+      "{percent(found.share)} of the pump's litres stayed in the tank (strength {found.strength.to_fixed(1)})",
+    ]
+  }
+}
+
+table describe_weakness(reason: Weakness) -> Str {
+  :too_few_dips  => "there are too few usable dips"
+  :no_clear_gain => "sales and tank levels don't clearly part"
+  :wrong_size    => "sales and tank levels part by an amount that doesn't match the failed test"
+  :too_brief     => "sales and tank levels part for too few dips to be sure"
+}
+
+fn describe_span(span: Span) -> Text {
+  days = if span.first == span.last { "{span.first}" } else { "{span.first} to {span.last}" }
+  litres = span.gain().abs().text().without_trailing_zeros().with_commas()
+  direction = if span.gain() > 0 { "over" } else { "short" }
+  "{days}: the tank is {litres} L {direction}, so check its dips and dockets"
+}
+
+fn describe_start(assessment: Assessment) -> Str {
+  if assessment.period.first > assessment.assumed_start {
+    "the day after the pump was last cleared"
+  } else if assessment.evidence.finding is :clear(found) and found.day == assessment.assumed_start {
+    "from the tank's evidence"
+  } else {
+    "from the policy's default period"
+  }
 }
 
 fn describe_period(period: Period) -> Text {

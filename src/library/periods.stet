@@ -1,6 +1,7 @@
 // Decides which days' sales are corrected.
 import time { Date }
 import ./faults { Fault }
+import ./onset { Finding }
 import ./records { Policy }
 
 const first_date = Date { year: 0, month: 1, day: 1 }
@@ -18,6 +19,17 @@ pub data NoNextDay { date: Date }
 
 NoNextDay is Shown {
   fn text(self) -> Text { "there's no day after the test on {@date}" }
+}
+
+// The day on which the error is taken to have begun.
+pub fn assumed_start(finding: Finding, fault: Fault, policy: Policy) -> Date {
+  fallback = default_start(fault, policy)
+  match finding {
+    :weak(_) => fallback
+    // If the tank never saw the pump working, a short run of dips mustn't cut the refund short.
+    :clear(found) if found.earliest is none and fallback < found.day => fallback
+    :clear(found) => found.day
+  }
 }
 
 // The first day of the policy's default period, whatever tests the pump has passed.

@@ -1,13 +1,18 @@
 // The library's entry point. `assess` takes the owner's records and says who gets what back.
+import time { Date }
 import ./corrections { Correction }
 import ./faults { Fault }
+import ./onset { Evidence }
 import ./periods { Period }
 import ./records { Policy, Records, Sale }
 import ./statements { Statement }
+import ./tanks
 
 pub data Assessment {
   pump: Text,
   fault: Fault,
+  evidence: Evidence,
+  assumed_start: Date,  // when the error is taken to have begun, which may be before the period
   period: Period,
   corrections: List<Correction>,  // in the order of the records' sales
   statement: Statement,
@@ -16,13 +21,17 @@ pub data Assessment {
 // Works out the refunds for this pump's latest fault. The records aren't changed.
 pub fn assess(books: Records, policy: Policy, pump: Str) -> Assessment {
   books.check()
-  _ = books.tank_of(pump)
+  spans = tanks.reconcile(books, pump)
   fault = faults.latest_fault(books.tests, pump)
-  period = periods.period_from(periods.default_start(fault, policy), fault)
+  evidence = onset.weigh(spans, fault, policy)
+  assumed_start = periods.assumed_start(evidence.finding, fault, policy)
+  period = periods.period_from(assumed_start, fault)
   corrected = correct_sales(books.sales, pump, period, fault)
   Assessment {
     pump,
     fault,
+    evidence,
+    assumed_start,
     period,
     corrections: corrected,
     statement: statements.add_up(corrected),

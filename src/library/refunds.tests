@@ -1,5 +1,6 @@
 import time { Date }
 import ./records { PumpTest }
+import ./roadhouse { Roadhouse }
 import ./samples { day, failed, passed, pumps, sale }
 
 const policy = Policy { default_days: 30 }
@@ -71,4 +72,25 @@ test "bad records and unknown pumps are refused" {
     policy,
     "1",
   ) fails records.BadRecords.repeated_sale("1", _, "A")
+}
+
+fn first_day(site: Roadhouse) -> Date { assess(site.books(), policy, "1").period.first }
+
+test "clear evidence replaces the default period, whether it's longer or shorter" {
+  began = each(40, 110)
+  assessment = assess(Roadhouse { onset: began }.books(), policy, "1")
+  expect assessment.period.first == day(began) and assessment.corrections.size == 121 - began
+}
+
+test "weak evidence falls back on the default period" {
+  expect first_day(Roadhouse { share: each(0.0, 0.01, 0.1) }) == day(91)
+}
+
+test "even clear evidence doesn't reach back before the last passed test" {
+  expect first_day(Roadhouse { onset: 40, passed_on: 60 }) == day(61)
+}
+
+test "an error older than the dips gets all of their days, or the default period if that's longer" {
+  expect first_day(Roadhouse { onset: -50, passed_on: -100 }) == day(1)
+  expect first_day(Roadhouse { onset: -50, passed_on: -100, days: 10 }) == day(-19)
 }
