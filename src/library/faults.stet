@@ -35,8 +35,37 @@ pub fn overstated(each: PumpTest) -> Bool {
   each.result is :failed and each.measured_litres < each.shown_litres
 }
 
+pub spec fn was_passed_before_a_failure(pass: PumpTest, tests: [PumpTest], pump: Str) -> Bool {
+  pass.pump == pump and pass.result is :passed and any failure in tests {
+    failure.pump == pump
+      and failure.date > pass.date
+      and failure.result is :failed
+      and failure.shown_litres > failure.measured_litres
+  }
+}
+
+pub spec fn was_measured(error: Overstatement, tests: [PumpTest], pump: Str) -> Bool {
+  any failure in tests {
+    failure.pump == pump
+      and failure.result is :failed
+      and failure.shown_litres == error.shown
+      and failure.measured_litres == error.measured
+  }
+}
+
 // Returns the pump's most recent fault.
 pub fn latest_fault(tests: [PumpTest], pump: Str) -> Fault {
+  claim if succeeds { was_measured(result.overstatement, tests, pump) }
+
+  // The pump was cleared no earlier than any test that it passed before a failure.
+  claim if succeeds {
+    every pass in tests {
+      if was_passed_before_a_failure(pass, tests, pump) {
+        result.cleared_on is some(cleared) and pass.date <= cleared
+      }
+    }
+  }
+
   history = tests.filter(each => each.pump == pump)
 
   // Only their order says which of two tests on one day came first, so it has to be reliable.
@@ -45,6 +74,28 @@ pub fn latest_fault(tests: [PumpTest], pump: Str) -> Fault {
   last = history.find_last_where(overstated) else fail BadTests.never_overstated(pump)
   cleared = history[..last].find_last_where(each => not overstated(each))
   first = if cleared is some(at) { at + 1 } else { 0 }
+
+  // A pass comes before a later failure in the list, and so before the run, which has no passes.
+  spec dates = history.map(each => each.date)
+  prove every i in 0..history.size {
+    every j in i..history.size { history[i].date <= history[j].date }
+  }
+
+  prove every i in first..history.size { overstated(history[i]) == (i <= last) }
+  prove every each in history {
+    if overstated(each) { each.date <= history[last].date }
+  }
+
+  prove every each in history {
+    if not overstated(each) and each.date < history[last].date {
+      first > 0 and each.date <= history[first - 1].date
+    }
+  }
+
+  prove every each in tests {
+    if each.pump == pump { history.has(each) }
+  }
+
   earlier_failure = history[..first].find_last_where(each => each.result is :failed)
   Fault {
     overstatement: worst_overstatement(history[first..last + 1]),
@@ -59,8 +110,14 @@ pub fn latest_fault(tests: [PumpTest], pump: Str) -> Fault {
 fn worst_overstatement(failures: [PumpTest]) -> Overstatement {
   require not failures.is_empty() and failures.all(overstated)
 
+  claim any each in failures {
+    each.shown_litres == result.shown and each.measured_litres == result.measured
+  }
+
   var worst = failures[0]
   for each in failures {
+    invariant failures.has(worst)
+
     if is_worse(each, worst) { worst = each }
   }
 

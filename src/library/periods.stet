@@ -4,7 +4,7 @@ import ./faults { Fault }
 import ./onset { Finding }
 import ./records { Policy }
 
-const first_date = Date { year: 0, month: 1, day: 1 }
+pub const first_date = Date { year: 0, month: 1, day: 1 }
 
 // Both days are included. There's no last day until the pump has been retested.
 pub data Period { first: Date, last: Date? }

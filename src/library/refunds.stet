@@ -20,6 +20,62 @@ pub data Assessment {
 
 // Works out the refunds for this pump's latest fault. The records aren't changed.
 pub fn assess(books: Records, policy: Policy, pump: Str) -> Assessment {
+  // No sale is corrected unless it's from a later day than the last test passed before the failure.
+  claim if succeeds {
+    every each in result.corrections {
+      every pass in books.tests {
+        if faults.was_passed_before_a_failure(pass, books.tests, pump) {
+          each.sale.date > pass.date
+        }
+      }
+    }
+  }
+
+  // Other pumps' sales are untouched.
+  claim if succeeds {
+    every each in result.corrections { each.sale.pump == pump }
+  }
+
+  // This pump's sales in the period are each corrected once.
+  claim if succeeds {
+    result.corrections.map(each => each.sale)
+      == books.sales.filter(sale => sale.pump == pump and result.period.covers(sale.date))
+  }
+
+  // Each is charged for the fuel that was delivered, by the figures of a test that this pump
+  // failed.
+  claim if succeeds {
+    faults.was_measured(result.fault.overstatement, books.tests, pump)
+  }
+
+  claim if succeeds {
+    every each in result.corrections {
+      corrections.is_fair(each, result.fault.overstatement) and 0 <= each.refund <= each.charged
+    }
+  }
+
+  // Each buyer gets their own refunds, and they add up to the whole overcharge.
+  claim if succeeds { result.statement.settles(result.corrections) }
+
+  // Weak evidence gives the default period, which only the test that cleared the pump cuts short.
+  claim if succeeds and result.evidence.finding is :weak(_) {
+    wanted = time.epoch_day(result.fault.failed_on) - policy.default_days + 1
+    limit = if result.fault.cleared_on is some(cleared) {
+      time.epoch_day(cleared) + 1
+    } else {
+      time.epoch_day(periods.first_date)
+    }
+
+    time.epoch_day(result.period.first) == max(wanted, limit)
+  }
+
+  // Clear evidence is never cut short by the policy.
+  claim if succeeds and result.evidence.finding is :clear(found) {
+    result.period.first <= found.day
+      or (result.fault.cleared_on is some(cleared)
+        and time.epoch_day(result.period.first) == time.epoch_day(cleared) + 1)
+  }
+
   books.check()
   spans = tanks.reconcile(books, pump)
   fault = faults.latest_fault(books.tests, pump)
