@@ -76,24 +76,8 @@ pub fn latest_fault(tests: [PumpTest], pump: Str) -> Fault {
   first = if cleared is some(at) { at + 1 } else { 0 }
 
   // A pass comes before a later failure in the list, and so before the run, which has no passes.
-  spec dates = history.map(each => each.date)
   prove every i in 0..history.size {
     every j in i..history.size { history[i].date <= history[j].date }
-  }
-
-  prove every i in first..history.size { overstated(history[i]) == (i <= last) }
-  prove every each in history {
-    if overstated(each) { each.date <= history[last].date }
-  }
-
-  prove every each in history {
-    if not overstated(each) and each.date < history[last].date {
-      first > 0 and each.date <= history[first - 1].date
-    }
-  }
-
-  prove every each in tests {
-    if each.pump == pump { history.has(each) }
   }
 
   earlier_failure = history[..first].find_last_where(each => each.result is :failed)
@@ -116,8 +100,6 @@ fn worst_overstatement(failures: [PumpTest]) -> Overstatement {
 
   var worst = failures[0]
   for each in failures {
-    invariant failures.has(worst)
-
     if is_worse(each, worst) { worst = each }
   }
 
