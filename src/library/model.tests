@@ -1,0 +1,127 @@
+// Compares whole assessments with a plain model, on small records in which days often coincide.
+import random
+import ./corrections { Dollars }
+import ./faults
+import ./records { Dip, Litres, Policy, Price, Records }
+import ./refunds { assess }
+import ./roadhouse { noisy }
+import ./samples { day, failed, passed, pumps, sale }
+
+type Day = Int where 1 <= it <= 12
+type Few = Int where 0 <= it <= 2
+
+// The test comes this many days after the one before. One that fails measures 16, 18 or 22 for 20.
+data DrawnTest { wait: Few, is_ours: Bool, passes: Bool, measure: Few }
+data DrawnSale { on: Day, is_ours: Bool, buyer: Few, millilitres: u16, price: u16 }
+
+const measures = [16, 18, 22]
+const buyers: List<Text?> = [none, "Arkaroo", "Bulloo"]
+
+fn pump_name(is_ours: Bool) -> Str {
+  if is_ours { "1" } else { "2" }
+}
+
+fn books_of(drawn_tests: [DrawnTest], drawn_sales: [DrawnSale]) -> Records {
+  var books = Records { pumps: pumps(), tests: [] }, on = 3
+  for each in drawn_tests {
+    on += each.wait
+    pump = pump_name(each.is_ours)
+    books.tests.push(
+      if each.passes {
+        passed(on, pump)
+      } else {
+        failed(on, records.Volume(measures[each.measure]), pump)
+      }
+    )
+  }
+
+  for at, each in drawn_sales {
+    (litres, price) = (Litres.units(each.millilitres), Price.units(each.price))
+    books.sales.push(
+      sale(each.on, litres, price, buyers[each.buyer], pump_name(each.is_ours), "{at}")
+    )
+  }
+
+  books
+}
+
+data ModelFault { first_day: Int, last_day: Int, measured: Int }
+
+// Walks through the tests as they happened, opening a fault at a failure and closing it at a
+// retest.
+fn model_fault(drawn_tests: [DrawnTest], default_days: Int) -> ModelFault? {
+  var on = 3, cleared = -1000, is_open = false
+  var fault: ModelFault? = none
+  for each in drawn_tests {
+    on += each.wait
+    if not each.is_ours { continue }
+    measured = measures[each.measure]
+    is_faulty = not each.passes and measured < 20
+    if is_open and edit fault is some(open) {
+      if is_faulty { open.measured = min(open.measured, measured) } else { open.last_day = on }
+    } else if is_faulty {
+      first_day = max(on - default_days + 1, cleared + 1)
+      fault = ModelFault { first_day, last_day: 1000, measured }
+    }
+
+    if not is_faulty { cleared = on }
+    is_open = is_faulty
+  }
+
+  fault
+}
+
+fn model_refund(each: DrawnSale, fault: ModelFault) -> Int {
+  if not each.is_ours or each.on < fault.first_day or each.on > fault.last_day { return 0 }
+  value = Int(each.millilitres) * each.price
+  (value + 50_000) / 100_000 - (value * fault.measured + 1_000_000) / 2_000_000
+}
+
+test "with no dips, each buyer gets what the model gives them" (
+  drawn_tests: List<DrawnTest>,
+  drawn_sales: List<DrawnSale>,
+  default_days: Day,
+) {
+  books = books_of(drawn_tests, drawn_sales)
+  policy = Policy { default_days }
+  fault = model_fault(drawn_tests, default_days) else {
+    expect assess(books, policy, "1") fails faults.BadTests.never_overstated("1")
+    return
+  }
+
+  due = List.filled_by(3, buyer => {
+    Dollars.units(
+      drawn_sales.filter(each => each.buyer == buyer).sum(each => model_refund(each, fault))
+    )
+  })
+
+  statement = assess(books, policy, "1").statement
+  expect statement.unidentified == due[0]
+  expect (statement.credits.get("Arkaroo") else 0) == due[1]
+  expect (statement.credits.get("Bulloo") else 0) == due[2]
+  expect statement.overcharge == due[0] + due[1] + due[2]
+}
+
+test "any dips and sales at all get an answer" (days: List<(Litres?, Litres, Litres)>) {
+  var books = Records { pumps: pumps(), tests: [passed(2), failed(max(days.size, 2))] }
+  for on, (level, ours, theirs) in days {
+    if level is some(litres) {
+      books.dips.push(Dip { date: day(on), tank: "diesel", litres })
+    }
+
+    books.sales.append([sale(on, ours), sale(on, theirs, pump: "2")])
+  }
+
+  expect assess(books, Policy { default_days: 30 }, "1").period.first >= day(3)
+}
+
+test "the order of dips, deliveries and sales makes no difference" {
+  var books = noisy.books(), rng = random.new(7)
+  policy = Policy { default_days: 30 }
+  in_order = assess(books, policy, "1")
+  rng.shuffle(edit books.dips)
+  rng.shuffle(edit books.deliveries)
+  rng.shuffle(edit books.sales)
+  shuffled = assess(books, policy, "1")
+  expect shuffled.evidence == in_order.evidence and shuffled.statement == in_order.statement
+}
