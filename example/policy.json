@@ -1,0 +1,1 @@
+{ "default_days": 30 }

@@ -1,0 +1,3 @@
+pump,tank
+1,diesel
+2,diesel
