@@ -36,7 +36,11 @@ pub data Evidence {
 // Takes the spans of the faulty pump's tank, oldest first.
 pub fn weigh(spans: [Span], fault: Fault, policy: Policy) -> Evidence {
   tested_share = fault.overstatement.share()
-  (usable, set_aside) = screen(spans.filter(span => is_relevant(span, fault)), tested_share)
+
+  // The dips may go back further than the sales that were supplied.
+  with_sales = spans[(spans.find_where(span => span.sold > 0) else spans.size)..]
+  relevant = with_sales.filter(span => is_relevant(span, fault))
+  (usable, set_aside) = screen(relevant, tested_share)
   Evidence { finding: search(usable, tested_share, policy), set_aside }
 }
 

@@ -102,3 +102,9 @@ test "dips after the failed test are left out" {
   books = Records { ..Roadhouse {}.books(), tests: [failed(69)] }
   expect evidence_in(books).finding == :weak(:no_clear_gain)
 }
+
+test "dips from before the first sale are left out" {
+  var books = Roadhouse { onset: 100 }.books()
+  books.sales.retain(each => each.date >= day(80))
+  expect evidence_in(books).set_aside.is_empty() and onset_in(books)?.day == day(100)
+}
