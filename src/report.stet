@@ -64,7 +64,7 @@ fn describe_finding(finding: Finding) -> List<Text> {
       "clear: the error probably began on {found.day}",
       match found.earliest {
         some(earliest) => "it could have been any day from {earliest} to {found.latest}"
-        none => "it could have been any day up to {found.latest}, even before the dips begin"
+        none => "it could have been any day up to {found.latest}, even before the usable dips begin"
       },
       "{percent(found.share)} of the pump's litres stayed in the tank (strength {found.strength.to_fixed(1)})",
     ]
@@ -73,6 +73,7 @@ fn describe_finding(finding: Finding) -> List<Text> {
 
 table describe_weakness(reason: Weakness) -> Str {
   :too_few_dips  => "there are too few usable dips"
+  :other_suspect => "another pump on the same tank may have been overstating too"
   :no_clear_gain => "sales and tank levels don't clearly part"
   :wrong_size    => "sales and tank levels part by an amount that doesn't match the failed test"
   :too_brief     => "sales and tank levels part for too few dips to be sure"

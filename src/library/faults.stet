@@ -111,3 +111,24 @@ fn is_worse(a: PumpTest, b: PumpTest) -> Bool {
   i128(a.measured_litres.units) * b.shown_litres.units
     < i128(b.measured_litres.units) * a.shown_litres.units
 }
+
+// The days on which a pump may have been overstating, from the test before a failure to the one
+// after it. An end is none if there's no such test.
+pub data Doubt { after: Date?, through: Date? }
+
+pub fn Doubt.covers(self, date: Date) -> Bool {
+  if @after is some(after) and date <= after { return false }
+  date <= (@through else date)
+}
+
+pub fn doubts_about(tests: [PumpTest], pump: Str) -> List<Doubt> {
+  history = tests.filter(each => each.pump == pump).sorted_by(each => each.date)
+  var doubts = List<Doubt>()
+  for at, each in history {
+    if overstated(each) {
+      doubts.push(Doubt { after: history.get(at - 1)?.date, through: history.get(at + 1)?.date })
+    }
+  }
+
+  doubts
+}

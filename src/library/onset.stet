@@ -25,7 +25,7 @@ pub data Onset {
   strength: F64,
 }
 
-pub type Weakness = too_few_dips | no_clear_gain | wrong_size | too_brief
+pub type Weakness = too_few_dips | other_suspect | no_clear_gain | wrong_size | too_brief
 pub type Finding = clear(Onset) | weak(Weakness)
 
 pub data Evidence {
@@ -40,7 +40,14 @@ pub fn weigh(spans: [Span], fault: Fault, policy: Policy) -> Evidence {
   // The dips may go back further than the sales that were supplied.
   with_sales = spans[(spans.find_where(span => span.sold > 0) else spans.size)..]
   relevant = with_sales.filter(span => is_relevant(span, fault))
-  (usable, set_aside) = screen(relevant, tested_share)
+
+  // A tank can't say which of two faulty pumps its gain came from.
+  attributable = relevant.filter(span => not span.has_other_suspect)
+  if attributable.size < min_spans <= relevant.size {
+    return Evidence { finding: :weak(:other_suspect), set_aside: [] }
+  }
+
+  (usable, set_aside) = screen(attributable, tested_share)
   Evidence { finding: search(usable, tested_share, policy), set_aside }
 }
 

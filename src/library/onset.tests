@@ -108,3 +108,24 @@ test "dips from before the first sale are left out" {
   books.sales.retain(each => each.date >= day(80))
   expect evidence_in(books).set_aside.is_empty() and onset_in(books)?.day == day(100)
 }
+
+test "another pump's fault isn't taken for this one's" {
+  var books = Roadhouse { onset: 100 }.books()
+  for edit each in books.sales {
+    if each.pump == "2" and day(30) <= each.date <= day(80) { each.litres += 40 }
+  }
+
+  // Once pump 2 is mended, the tank speaks for pump 1 alone.
+  mended = books.tests + [passed(0, "2"), failed(78, pump: "2"), passed(80, "2")]
+  expect onset_in(Records { ..books, tests: mended })?.day == day(100)
+
+  both_failed = books.tests + [passed(0, "2"), failed(120, pump: "2")]
+  expect evidence_in(Records { ..books, tests: both_failed }).finding == :weak(:other_suspect)
+}
+
+test "a fault on another tank, or after a later pass, leaves the evidence alone" {
+  var books = Roadhouse {}.books()
+  books.sales.append(List.filled_by(120, on => samples.sale(on, pump: "3")))
+  books.tests.append([failed(120, pump: "3"), passed(120, "2"), failed(200, pump: "2")])
+  expect onset_in(books)?.day == day(70)
+}

@@ -3,6 +3,7 @@
 // A pump that overstates rings up more than it draws, so the tank ends up with more fuel than the
 // books say. That surplus is called the gain.
 import time { Date }
+import ./faults
 import ./records { Records, Volume }
 
 // The days from one dip to the next. That's a single day, unless dips were missed.
@@ -13,6 +14,7 @@ pub data Span {
   delivered: Volume = 0,
   sold: Volume = 0,  // by all of the tank's pumps
   sold_by_suspect: Volume = 0,
+  has_other_suspect: Bool = false,  // Another pump sold fuel while it may have been overstating.
 }
 
 pub fn Span.gain(self) -> Volume { @level_change - @delivered + @sold }
@@ -34,11 +36,18 @@ pub fn reconcile(books: Records, suspect: Str) -> List<Span> {
     }
   }
 
-  pumps = Set.of(books.pumps.filter(pump => pump.tank == tank).map(pump => Text(pump.name)))
+  pumps = books.pumps.filter(pump => pump.tank == tank)
+  doubts_by_pump =
+    Map.of(pumps, pump => (Text(pump.name), faults.doubts_about(books.tests, pump.name)))
   for sale in books.sales {
-    if pumps.has(sale.pump) and find_span(spans, sale.date) is some(at) {
-      spans[at].sold += sale.litres
-      if sale.pump == suspect { spans[at].sold_by_suspect += sale.litres }
+    doubts = doubts_by_pump.get(sale.pump) else continue
+    at = find_span(spans, sale.date) else continue
+    edit span = spans[at]
+    span.sold += sale.litres
+    if sale.pump == suspect {
+      span.sold_by_suspect += sale.litres
+    } else if doubts.any(doubt => doubt.covers(sale.date)) {
+      span.has_other_suspect = true
     }
   }
 
