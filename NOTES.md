@@ -11,6 +11,8 @@ SPEC.md is a short brief, so these were decided here. The owner may want otherwi
   the day of the retest, or to the end of the records if there's been none.
 - **Where does "its own day's price" come from?** The brief lists no price table, so each sale
   carries the price that it was rung up at. That also covers a price that changed during the day.
+- **What makes evidence weak?** The brief doesn't say, so the thresholds below were chosen on
+  simulated records. The policy sets only `min_strength`.
 
 ## Rules that must always hold
 1. No sale from before the pump's last passed test is corrected.
@@ -21,3 +23,32 @@ SPEC.md is a short brief, so these were decided here. The owner may want otherwi
 5. Each account is credited for its own sales, and the credits and the unidentified total add up to
    the whole overcharge, to the cent.
 6. If the tank's evidence is weak, the policy's default period is used.
+
+## Other rules
+Tests:
+- Only a pump's latest fault is assessed. Nothing remembers what has already been paid.
+- Failures in a row are one fault, dated by the first and corrected at the worst of their ratios.
+- A failure for giving too much bounds a fault as a pass does. Nobody is billed for extra fuel.
+- Tests on one day happened in the order they're listed. So the day of a repair is corrected in full.
+- If the pump has no earlier test, only the evidence or the default period limits the start.
+
+Evidence:
+- It's weak if there are under seven usable spans between dips, if the gain is under half or over
+  twice what the failed test predicts, or if it has lasted under three spans.
+- The search uses dips from 90 days before the last passed test up to the failed one. It leaves out
+  days before the tank's first recorded sale, days up to the end of the pump's earlier failure, and
+  days when another pump on the tank sold fuel between the tests on either side of its own failure.
+- A span that's far out, as with a lost docket, is set aside and listed. Its sales are still corrected.
+- An error that began among missed or unused dips is dated from the first of those days.
+- If the tank may have been gaining from the first usable dip, the correction starts on the likeliest
+  day or where the default period does, whichever is earlier.
+
+Money and records:
+- Each sale is rounded by itself, with half a cent going up. What was charged is taken to be litres
+  times price.
+- Names are matched exactly, apart from spaces around a cell. "Bulloo" and "bulloo" are two accounts.
+- These are refused: a pump that's listed twice, a test or sale on an unlisted pump, two dips of a
+  tank on one day, and the same receipt twice on one pump and day. Dips and deliveries for other
+  tanks are ignored.
+- Litres have up to three places and go from 0 to 100 million. Prices have up to four, and go from $0
+  to $1,000. So a reversal can't be a negative sale: leave out the sale that it cancels.
