@@ -75,7 +75,7 @@ pub fn latest_fault(tests: [PumpTest], pump: Str) -> Fault {
   cleared = history[..last].find_last_where(each => not overstated(each))
   first = if cleared is some(at) { at + 1 } else { 0 }
 
-  // A pass comes before a later failure in the list, and so before the run, which has no passes.
+  // The list is in date order, so a pass that's older than a failure comes before the run.
   prove every i in 0..history.size {
     every j in i..history.size { history[i].date <= history[j].date }
   }
