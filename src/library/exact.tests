@@ -1,0 +1,48 @@
+// Writes the records of a tank whose every figure is exact, so that tests can expect exact answers.
+import ./records { Dip, Litres, Policy, PumpTest, Records, Volume }
+import ./samples { day, failed, passed, pumps, sale }
+
+pub const fortnight = Policy { default_days: 14 }
+
+// A pump passes on 1 January, and fails by 3% and passes again on 2 March.
+pub fn usual_tests(pump: Str = "1") -> List<PumpTest> {
+  [passed(1, pump), failed(61, pump: pump), passed(61, pump)]
+}
+
+// A pump that makes one sale a day to Bulloo, at $2 a litre.
+pub data Seller {
+  pump: Text = "1",
+  faults: List<(Int, Int)>,       // the first and last days on which 3% stays in the tank
+  litres: List<Litres> = [1000],  // each day's sale, in a cycle, where 0 is a day with no sale
+}
+
+pub fn Seller.litres_on(self, on: Int) -> Litres { @litres[on.floor_mod(@litres.size)] }
+
+// The tank is dipped every day up to 2 March, and the sales begin on the day after the first dip.
+pub fn exact_books(
+  sellers: [Seller],
+  tests: List<PumpTest> = usual_tests(),
+  first_dip: Int = 1,
+  full: Litres = 70_000,
+) -> Records {
+  var books = Records { pumps: pumps(), tests }, level: Volume = full
+  books.dips.push(Dip { date: day(first_dip), tank: "diesel", litres: full })
+  for on in first_dip + 1..=61 {
+    for seller in sellers {
+      shown = seller.litres_on(on)
+      if shown == 0 { continue }
+      is_faulty = seller.faults.any(((first, last)) => first <= on <= last)
+      level -= if is_faulty { Volume.units(shown.units * 97 / 100) } else { shown }
+      books.sales.push(sale(on, shown, account: "Bulloo", pump: seller.pump))
+    }
+
+    books.dips.push(Dip { date: day(on), tank: "diesel", litres: level })
+  }
+
+  books
+}
+
+pub fn without_dips(take books: Records, first: Int, last: Int) -> Records {
+  books.dips.retain(dip => not (day(first) <= dip.date <= day(last)))
+  books
+}
