@@ -2,7 +2,7 @@
 import ./exact { Seller, exact_books, fortnight, usual_tests, without_dips }
 import ./onset { Onset }
 import ./periods { Period }
-import ./records { Records }
+import ./records { Litres, Records }
 import ./refunds { Assessment, assess }
 import ./samples { day, failed, passed }
 
@@ -60,9 +60,97 @@ test "an error that began in a gap that also ended an earlier fault is refunded 
 
 test "an error that began in a gap that was left out is refunded, though an idle day follows" {
   tests = usual_tests() + [passed(30, "2"), failed(32, pump: "2"), passed(32, "2")]
-  var litres = List<records.Litres>.filled(62, 1000)
+  var litres = List<Litres>.filled(62, 1000)
   litres[45] = 0
   sellers = [Seller { faults: [(40, 61)], litres }, Seller { pump: "2", faults: [(31, 32)] }]
   books = without_dips(exact_books(sellers, tests, full: 200_000), 31, 43)
   expect assess(books, fortnight, "1").period.first == day(31)
+}
+
+type Day = Int where 2 <= it <= 61
+type Length = Int where 0 <= it <= 20
+data Run { first: Day, length: Length }
+type Gaps = List<Run> where it.size <= 6
+
+table Trade | litres: Litres {
+  busy      | 3000
+  usual     | 1000
+  quiet     | 40
+  shut      | 0
+}
+
+type Week = [Trade; 7]
+
+fn days(first: Int, last: Int) -> List<Int> { List.filled_by(last - first + 1, at => first + at) }
+
+fn selling(week: Week) -> List<Litres> { week.map(trade => trade.litres) }
+
+fn with_gaps(take books: Records, gaps: [Run]) -> Records {
+  for gap in gaps {
+    books = without_dips(books, gap.first, gap.first + gap.length)
+  }
+
+  books
+}
+
+test "wherever dips are missed, exact records date an error from the day after the last dip before it" (
+  began: Day,
+  gaps: Gaps,
+  week: Week,
+) {
+  seller = Seller { faults: [(began, 61)], litres: selling(week) }
+  books = with_gaps(exact_books([seller], full: 200_000), gaps)
+  dipped = days(1, 61).filter(on => books.dips.any(dip => dip.date == day(on)))
+  first_overstated = days(began, 61).first_where(on => seller.litres_on(on) > 0) else return
+  dip_before = dipped.last_where(on => on < first_overstated) else panic("day 1 is dipped")
+
+  assessment = assess(books, fortnight, "1")
+  :clear(found) = assessment.evidence.finding else {
+    // Only a shortage of dips, or of fuel sold between them, can make exact records weak.
+    last_dip = dipped[dipped.size - 1]
+    expect dipped.count(on => day(on) >= books.sales[0].date) < 7
+      or dipped.count(on => on >= first_overstated) < 3
+      or days(began, last_dip).all(on => seller.litres_on(on) < 1000)
+    return
+  }
+
+  expect found.day == day(dip_before + 1) and assessment.period.first <= found.day
+  expect could_be(found, first_overstated)
+
+  // It may have begun on an idle day, before any sale could show it.
+  if not (dipped.has(began - 1) and dipped.has(began)) { expect could_be(found, began) }
+}
+
+// The pump is faulty through these days, and is tested on the day before and on the last of them.
+fn fault_during(run: Run, pump: Str) -> (List<(Int, Int)>, List<records.PumpTest>) {
+  last = min(run.first + run.length, 60)
+  ([(run.first, last)], [passed(run.first - 1, pump), failed(last, pump: pump), passed(last, pump)])
+}
+
+test "whatever is left out of the search, missed dips cost no buyer their refund" (
+  began: Day,
+  gaps: Gaps,
+  week: Week,
+  earlier_fault_ends: Day?,
+  others_fault: Run?,
+) {
+  var ours = Seller { faults: [(began, 61)], litres: selling(week) }, tests = usual_tests()
+  if earlier_fault_ends is some(ended) and ended < began {
+    ours.faults.push((2, ended))
+    tests = [failed(ended), passed(ended), failed(61), passed(61)]
+  }
+
+  var theirs = Seller { pump: "2", faults: [] }
+  if others_fault is some(run) {
+    (faults, their_tests) = fault_during(run, "2")
+    theirs.faults = faults
+    tests.append(their_tests)
+  }
+
+  books = exact_books([ours, theirs], tests, full: 300_000)
+  missed = assess(with_gaps(books, gaps), fortnight, "1")
+  if missed.evidence.finding is :weak(_) { return }
+  for each in assess(books, fortnight, "1").corrections {
+    if each.sale.date >= day(began) { expect missed.period.covers(each.sale.date) }
+  }
 }

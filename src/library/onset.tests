@@ -1,3 +1,4 @@
+import random
 import ./faults
 import ./records { Records }
 import ./roadhouse { Roadhouse, noisy }
@@ -26,6 +27,28 @@ test "noisy records give the day to within a week, and the range nearly always h
   }
 
   expect within_range >= 95
+}
+
+// Keeps about one dip in seven, on no regular day.
+fn with_few_dips(take books: Records, seed: u64) -> Records {
+  var rng = random.new(seed + 1000)
+  books.dips.retain(_ => rng.below(7) == 0)
+  books
+}
+
+test "with about one dip a week, the range still nearly always holds the day" {
+  var clear = 0, within_range = 0
+  for seed in 0..200 {
+    began = 40 + seed % 40
+    site = Roadhouse { ..noisy, onset: began, share: 0.015, dip_noise: 25 }
+    books = Records { ..site.books(u64(seed)), tests: [passed(0), failed(120, 19.7)] }
+    found = onset_in(with_few_dips(books, u64(seed))) else continue
+    clear += 1
+    if (found.earliest else day(0)) <= day(began) <= found.latest { within_range += 1 }
+  }
+
+  expect within_range * 100 >= clear * 95
+  expect clear >= 180
 }
 
 test "noise alone isn't taken for an onset" {
