@@ -23,6 +23,8 @@ SPEC.md is a short brief, so these were decided here. The owner may want otherwi
 5. Each account is credited for its own sales, and the credits and the unidentified total add up to
    the whole overcharge, to the cent.
 6. If the tank's evidence is weak, the policy's default period is used.
+7. When exact records give clear evidence of a sudden error, no overstated sale after the last passed
+   test goes unrefunded because dips were missed.
 
 ## Other rules
 Tests:
@@ -39,9 +41,14 @@ Evidence:
   days before the tank's first recorded sale, days up to the end of the pump's earlier failure, and
   days when another pump on the tank sold fuel between the tests on either side of its own failure.
 - A span that's far out, as with a lost docket, is set aside and listed. Its sales are still corrected.
-- An error that began among missed or unused dips is dated from the first of those days.
+- An error that began among missed or unused dips is dated from the first of those days, wherever
+  among them it began. Missed dips run from the day after one dip through the day of the next, and the
+  range of possible days holds them all.
+- An error shows only in sales. One that began after the pump's last sale in a gap is dated by its
+  first overstated sale, and the range reaches back to the day after the last sound one.
 - If the tank may have been gaining from the first usable dip, the correction starts on the likeliest
-  day or where the default period does, whichever is earlier.
+  day or where the default period does, whichever is earlier. That day goes back to the start of an
+  earlier gap that was left out, if daily dips could have made some of the gap usable.
 
 Money and records:
 - Each sale is rounded by itself, with half a cent going up. What was charged is taken to be litres

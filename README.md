@@ -48,7 +48,10 @@ folder holds these files. Dates are written as 2026-09-25, and other columns are
 
 The default period is `default_days` long, and ends on the day of the failed test. Strength is how
 many standard errors the tank's gain stands out by, and below `min_strength` the evidence is weak.
-NOTES.md has the finer rules.
+
+An error that began among missed dips is dated from the day after the last dip before it. So missed
+dips can start the refund early, by up to the length of the gap, though never before the last passed
+test. NOTES.md has the finer rules.
 
 ## The library
 
@@ -87,6 +90,9 @@ Only tested:
 
 - Finding the day and judging the evidence. That's statistics, tried on simulated roadhouses and not
   on real records. It assumes that the error began at once and stayed the same size.
+- That missed dips cost no buyer their refund when exact records give clear evidence. With misread
+  dips the day is an estimate, and the range holds the true one about 19 times in 20 on simulated
+  records, whether the tank is dipped daily or about once a week.
 - Which tests make up the fault: its date, its worst ratio, the test that cleared the pump and the
   retest that ends the period. These are compared with a plain model.
 - That good records are accepted and bad ones refused, such as a sale that's listed twice.

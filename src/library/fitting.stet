@@ -1,10 +1,12 @@
-// Measures how well a tank's gains are explained by an error that starts in each of its spans.
+// Measures how well a tank's gains are explained by an error that starts on each day.
 //
 // It fits this by generalized least squares, with the second term only from the start on:
 //
 //     gain = drift * (litres sold by all pumps) + share * (litres sold by the suspect) + noise
 //
 // The drift stands for evaporation, a steady leak and the small errors of sound pumps.
+import time { Date }
+import ./records { Volume }
 import ./tanks { Span }
 
 // A sound tank's drift is expected to be within about this share of its sales. Without that, an
@@ -14,7 +16,11 @@ const usual_drift = 0.003
 // However neatly the figures agree, they aren't trusted to better than a litre.
 const least_variance = 1.0
 
+// A day on which the error may have first shown in a sale, and the position of its span.
+pub data Start { at: Int, day: Date }
+
 pub data Fit {
+  start: Start,
   share: F64,     // the part of the suspect's litres that stayed in the tank
   strength: F64,  // the share, counted in its own standard errors
   misfit: F64,    // minus twice the log of the likelihood, so lower is better
@@ -33,20 +39,27 @@ data Noise {
 const dip_noises = [0.0, 0.6, 0.9, 0.99]
 const delivery_noises = [0.0, 3.0, 30.0]
 
-// Returns the best fit for each span as the start, or none for one in which the suspect sold
-// nothing. The time grows with the square of the number of spans.
-pub fn fit_each_start(spans: [Span]) -> List<Fit?> {
+// Returns the best fit for each day on which the suspect sold fuel, oldest first. The time grows
+// with the number of those days times the number of spans.
+pub fn fit_each_start(spans: [Span]) -> List<Fit> {
   require spans.size > 2
 
-  var best = List<Fit?>.filled(spans.size, none)
+  var all_series = List<Series>()
   for from_dips in dip_noises {
     for from_delivery in delivery_noises {
-      series = Series(spans, Noise { from_dips, from_delivery })
-      for start, span in spans {
-        if span.sold_by_suspect == 0 { continue }
-        fit = series.fit_from(start)
-        if fit.misfit < (best[start]?.misfit else F64.infinity()) { best[start] = fit }
-      }
+      all_series.push(Series(spans, Noise { from_dips, from_delivery }))
+    }
+  }
+
+  var best = List<Fit>()
+  for at, span in spans {
+    // An error that began partway through a span left a gain from only the rest of its sales.
+    var sold_before: Volume = 0
+    for each in span.suspect_by_day.entry_list().sorted_by(entry => entry.key) {
+      start = Start { at, day: each.key }
+      fits = all_series.map(series => series.fit_from(start, F64(sold_before)))
+      best.push(fits.min_by(fit => fit.misfit) else panic("there are shapes of noise"))
+      sold_before += each.value
     }
   }
 
@@ -78,7 +91,7 @@ fn Series.new(spans: [Span], noise: Noise) -> Series {
       weight: 1 / (variance - carry * overlap),
       gain: F64(span.gain()) + carry * previous.gain,
       sold: F64(span.sold) + carry * previous.sold,
-      raw_suspect: F64(span.sold_by_suspect),
+      raw_suspect: F64(span.sold_by_suspect()),
     }
 
     rows.push(previous)
@@ -93,10 +106,12 @@ fn Series.new(spans: [Span], noise: Noise) -> Series {
   }
 }
 
-fn Series.fit_from(self, start: Int) -> Fit {
+// `sold_before` is the suspect's litres in the start's span, on the days before the start.
+fn Series.fit_from(self, start: Start, sold_before: F64) -> Fit {
   var suspect = 0.0, suspect_suspect = 0.0, suspect_gain = 0.0, suspect_sold = 0.0
-  for row in @rows[start..] {
-    suspect = row.raw_suspect + row.carry * suspect
+  for since, row in @rows[start.at..] {
+    overstated = if since == 0 { row.raw_suspect - sold_before } else { row.raw_suspect }
+    suspect = overstated + row.carry * suspect
     suspect_suspect += row.weight * suspect * suspect
     suspect_gain += row.weight * suspect * row.gain
     suspect_sold += row.weight * suspect * row.sold
@@ -117,6 +132,7 @@ fn Series.fit_from(self, start: Int) -> Fit {
   }
 
   Fit {
+    start,
     share,
     strength: share * (information / variance).sqrt(),
     misfit: count * variance.ln() + @log_variances + left_over / variance,

@@ -8,15 +8,14 @@ fn spans_with(gains: [Int]) -> List<Span> {
     last: day(at),
     level_change: Volume(gains[at] - 1500),
     sold: 1500,
-    sold_by_suspect: 1000,
+    suspect_by_day: Map.of_pairs([(day(at), Volume(1000))]),
   })
 }
 
 // The likeliest start, and its fit.
 fn best_fit(spans: [Span]) -> (Int, Fit) {
-  fits = fit_each_start(spans).map(fit => fit else panic("the suspect sells every day"))
-  start = fits.find_min_by(fit => fit.misfit) else panic("there are spans")
-  (start, fits[start])
+  best = fit_each_start(spans).min_by(fit => fit.misfit) else panic("there are spans")
+  (best.start.at, best)
 }
 
 test "a step in the gains is found and sized, whatever the tank's drift" {
@@ -34,7 +33,8 @@ test "a gain from the first day is too large to be drift" {
 }
 
 test "a tank that balances has no strength at any start" {
-  expect fit_each_start(spans_with(List.filled(20, 0))).all(fit => fit?.strength == 0.0)
+  expect fit_each_start(spans_with(List.filled(20, 0))).map(fit => fit.strength)
+    == List.filled(20, 0.0)
 }
 
 test "a small step shows through misread dips, since they cancel out" {
@@ -47,6 +47,6 @@ test "a small step shows through misread dips, since they cancel out" {
 
 test "an error can't start on a day when the suspect sold nothing" {
   var spans = spans_with([0, 0, 0])
-  spans[1].sold_by_suspect = 0
-  expect fit_each_start(spans).map(fit => fit is none) == [false, true, false]
+  spans[1].suspect_by_day = Map()
+  expect fit_each_start(spans).map(fit => fit.start.day) == [day(0), day(2)]
 }

@@ -2,7 +2,7 @@
 import sorted
 import time { Date }
 import ./faults { Fault }
-import ./fitting { Fit }
+import ./fitting { Fit, Start }
 import ./records { Policy }
 import ./tanks { Span }
 
@@ -17,8 +17,11 @@ const size_factor = 2.0  // how far the tank's measure of the error may be from 
 // Starts whose misfit is this close to the best make up roughly a 95% range.
 const plausible_misfit = 6.0
 
+// Misfits that are this close differ only by rounding.
+const tied_misfit = 0.001
+
 pub data Onset {
-  day: Date,        // the likeliest
+  day: Date,        // the likeliest, or the first of the missed or unused dips that it's among
   earliest: Date?,  // none if the error may be older than the tank's records
   latest: Date,
   share: F64,  // the part of the pump's litres that has stayed in the tank since
@@ -39,25 +42,32 @@ pub fn weigh(spans: [Span], fault: Fault, policy: Policy) -> Evidence {
 
   // The dips may go back further than the sales that were supplied.
   with_sales = spans[(spans.find_where(span => span.sold > 0) else spans.size)..]
-  relevant = with_sales.filter(span => is_relevant(span, fault))
+  in_reach = with_sales.filter(span => ends_in_reach(span, fault))
+  relevant = in_reach.filter(span => not has_earlier_fault(span, fault))
 
   // A tank can't say which of two faulty pumps its gain came from.
-  attributable = relevant.filter(span => not span.has_other_suspect)
+  attributable = relevant.filter(span => not span.has_other_suspect())
   if attributable.size < min_spans <= relevant.size {
     return Evidence { finding: :weak(:other_suspect), set_aside: [] }
   }
 
   (usable, set_aside) = screen(attributable, tested_share)
-  Evidence { finding: search(usable, tested_share, policy), set_aside }
+  used = Set.of(usable.map(span => span.first))
+  left_out = in_reach.filter(span => not used.has(span.first))
+  Evidence { finding: search(usable, left_out, tested_share, policy), set_aside }
 }
 
-fn is_relevant(span: Span, fault: Fault) -> Bool {
-  if fault.earlier_fault_ended_on is some(ended) and span.first <= ended { return false }
+fn ends_in_reach(span: Span, fault: Fault) -> Bool {
+  if fault.earlier_fault_ended_on is some(ended) and span.last <= ended { return false }
   if fault.cleared_on is some(cleared) and time.days_between(span.last, cleared) >= baseline_days {
     return false
   }
 
   span.last <= fault.failed_on
+}
+
+fn has_earlier_fault(span: Span, fault: Fault) -> Bool {
+  fault.earlier_fault_ended_on is some(ended) and span.first <= ended
 }
 
 // Splits the spans into the usable ones and the wild ones. One lost docket or mistyped dip can be
@@ -76,7 +86,7 @@ fn screen(spans: [Span], tested_share: F64) -> (List<Span>, List<Span>) {
 // this span or to the usual one.
 fn is_wild(span: Span, usual: F64, scatter: F64, tested_share: F64) -> Bool {
   noise = 9 * max(scatter, 1.0) + 0.01 * F64(span.sold)
-  from_fault = size_factor * tested_share * F64(span.sold_by_suspect)
+  from_fault = size_factor * tested_share * F64(span.sold_by_suspect())
   not (min(usual, 0.0) - noise <= F64(span.gain()) <= max(usual, 0.0) + from_fault + noise)
 }
 
@@ -84,38 +94,67 @@ fn median(values: [F64]) -> F64 {
   (sorted.quantiles(values, [0.5]) else panic("there are values, and all are finite"))[0]
 }
 
-data Candidate { at: Int, fit: Fit }
+fn search(usable: [Span], left_out: [Span], tested_share: F64, policy: Policy) -> Finding {
+  if usable.size < min_spans { return :weak(:too_few_dips) }
 
-fn search(spans: [Span], tested_share: F64, policy: Policy) -> Finding {
-  if spans.size < min_spans { return :weak(:too_few_dips) }
-
-  var gains = List<Candidate>()
-  for at, found in fitting.fit_each_start(spans) {
-    if found is some(fit) and fit.share > 0 { gains.push(Candidate { at, fit }) }
-  }
-
-  // A tie goes to the earlier day, which favors the buyers.
-  best = gains.min_by(each => each.fit.misfit) else return :weak(:no_clear_gain)
-  if weakness(best.fit, spans.size - best.at, tested_share, policy) is some(reason) {
+  gains = fitting.fit_each_start(usable).filter(fit => fit.share > 0)
+  best = likeliest(gains, tested_share) else return :weak(:no_clear_gain)
+  if weakness(best, usable.size - best.start.at, tested_share, policy) is some(reason) {
     return :weak(reason)
   }
 
-  plausible = gains.filter(each => each.fit.misfit <= best.fit.misfit + plausible_misfit)
-  (first, last) = (plausible[0].at, plausible[plausible.size - 1].at)
-  was_seen_sound = spans[..first].any(span => span.sold_by_suspect > 0)
+  plausible = gains.filter(fit => fit.misfit <= best.misfit + plausible_misfit)
+  (first, last) = (plausible[0].start, plausible[plausible.size - 1].start)
   :clear(Onset {
-    day: start_of(spans, best.at),
-    earliest: if was_seen_sound { start_of(spans, first) } else { none },
-    latest: spans[last].last,
-    share: best.fit.share,
-    strength: best.fit.strength,
+    day: date_of(best.start, usable, left_out),
+    earliest: earliest_for(first, usable, left_out),
+    latest: usable[last.at].last,
+    share: best.share,
+    strength: best.strength,
   })
 }
 
-// An error that first shows in this span may have begun in days just before it that were set aside.
-fn start_of(spans: [Span], at: Int) -> Date {
-  if at == 0 { return spans[0].first }
-  spans[at - 1].last.plus_days(1) else panic("a later span follows that one")
+fn likeliest(fits: [Fit], tested_share: F64) -> Fit? {
+  // A tie goes to the earlier span, which favors the buyers.
+  best = try fits.min_by(fit => fit.misfit)
+
+  // In the last span with sales, a long small error fits as well as a short large one. Then only
+  // the inspector's figure can choose.
+  tied =
+    fits.filter(fit => fit.start.at == best.start.at and fit.misfit <= best.misfit + tied_misfit)
+  tied.min_by(fit => (fit.share - tested_share).abs())
+}
+
+// The last day before this start on which the tank saw the pump sell fuel soundly.
+fn last_seen_sound(start: Start, usable: [Span]) -> Date? {
+  usable.flat_map(span => span.suspect_by_day.keys()).filter(day => day < start.day).max()
+}
+
+// An error is dated from the first day of its span, or of any span that was left out since the pump
+// was last seen sound, since it may have begun there.
+fn date_of(start: Start, usable: [Span], left_out: [Span]) -> Date {
+  sound = last_seen_sound(start, usable)
+  unseen = left_out.first_where(span => match sound {
+    some(day) => span.first > day
+    // How far an error reaches back before the usable dips is otherwise left to the policy.
+    none => span.first > usable[0].first or is_lost_to_missed_dips(span)
+  })
+
+  own = usable[start.at].first
+  min(unseen?.first else own, own)
+}
+
+// Says whether daily dips could have saved some of the days of a span that was left out.
+fn is_lost_to_missed_dips(span: Span) -> Bool { span.day_count() > max(span.doubtful_days.size, 1) }
+
+// The first day on which an error with this start could have begun, if the tank shows one.
+fn earliest_for(start: Start, usable: [Span], left_out: [Span]) -> Date? {
+  sound = try last_seen_sound(start, usable)
+  dated = date_of(start, usable, left_out)
+
+  // It could also have begun in an earlier gap, on a day after the pump's last sale.
+  gap = usable.first_where(span => span.last > sound and span.day_count() > 1) else return dated
+  min(dated, max(gap.first, sound.plus_days(1) else panic("the gap ends later")))
 }
 
 fn weakness(fit: Fit, spans_since: Int, tested_share: F64, policy: Policy) -> Weakness? {

@@ -12,12 +12,19 @@ pub data Span {
   last: Date,
   level_change: Volume,
   delivered: Volume = 0,
-  sold: Volume = 0,  // by all of the tank's pumps
-  sold_by_suspect: Volume = 0,
-  has_other_suspect: Bool = false,  // Another pump sold fuel while it may have been overstating.
+  sold: Volume = 0,                           // by all of the tank's pumps
+  suspect_by_day: Map<Date, Volume> = Map(),  // its litres, on each day that it sold any
+  // The days on which another pump sold fuel while it may have been overstating.
+  doubtful_days: Set<Date> = Set(),
 }
 
 pub fn Span.gain(self) -> Volume { @level_change - @delivered + @sold }
+
+pub fn Span.sold_by_suspect(self) -> Volume { @suspect_by_day.values().sum() }
+
+pub fn Span.has_other_suspect(self) -> Bool { not @doubtful_days.is_empty() }
+
+pub fn Span.day_count(self) -> Int { time.days_between(@first, @last) + 1 }
 
 // Returns the spans of the suspect pump's tank, oldest first.
 pub fn reconcile(books: Records, suspect: Str) -> List<Span> {
@@ -45,9 +52,11 @@ pub fn reconcile(books: Records, suspect: Str) -> List<Span> {
     edit span = spans[at]
     span.sold += sale.litres
     if sale.pump == suspect {
-      span.sold_by_suspect += sale.litres
+      if sale.litres > 0 {
+        span.suspect_by_day.get_or_insert(sale.date, 0) += sale.litres
+      }
     } else if doubts.any(doubt => doubt.covers(sale.date)) {
-      span.has_other_suspect = true
+      span.doubtful_days.add(sale.date)
     }
   }
 

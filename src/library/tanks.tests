@@ -26,14 +26,20 @@ test "a span counts its own tank's deliveries and pumps, between its two dips" {
 
   spans = reconcile(books, "1")
   expect spans == [
-    Span { first: day(2), last: day(2), level_change: -147, sold: 150, sold_by_suspect: 100 },
+    Span {
+      first: day(2),
+      last: day(2),
+      level_change: -147,
+      sold: 150,
+      suspect_by_day: Map.of_pairs([(day(2), Volume(100))]),
+    },
     Span {
       first: day(3),
       last: day(5),
       level_change: 4800,
       delivered: 5000,
       sold: 206,
-      sold_by_suspect: 206,
+      suspect_by_day: Map.of_pairs([(day(3), Volume(120)), (day(5), Volume(86))]),
     },
   ]
 
