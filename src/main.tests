@@ -154,3 +154,27 @@ test "the report says when it falls back on the policy" with scenarios {
     ]
   })
 }
+
+test "the report says when another pump's fault hides the tank's evidence" with scenarios {
+  with_site(() => {
+    write_month_of_dips()
+
+    // Pump 2 sells a little on each day, and passes its last test before pump 1's error begins.
+    var sold = Text(sales_header)
+    for day in 2..=20 {
+      date = "2026-03-{day.zero_pad(2)}"
+      sold += "{date},1,A,990,2,\n{date},2,A,10,2,\n"
+    }
+
+    write_file("site/sales.csv", sold)
+    write_file(
+      "site/tests.csv",
+      tests_header
+        + "2026-03-11,2,passed,20,20\n2026-03-20,1,failed,20,19.4\n2026-03-20,2,failed,20,19.4\n",
+    )
+    expect run_command("site 1").stdout.lines()[3..5] == [
+      "Tank evidence    weak: another pump on the same tank may have been overstating too",
+      "Set aside        2026-03-05: the tank is 8,000 L over, so check its dips and dockets",
+    ]
+  })
+}
