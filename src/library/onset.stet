@@ -38,6 +38,13 @@ pub data Evidence {
 
 // Takes the spans of the faulty pump's tank, oldest first.
 pub fn weigh(spans: [Span], fault: Fault, policy: Policy) -> Evidence {
+  // If another pump hid any of the days in question, no other reason is given for weak evidence.
+  claim if result.finding is :weak(reason) and reason != :other_suspect {
+    every span in spans {
+      if could_show_fault(span, fault) { span.doubtful_days.is_empty() }
+    }
+  }
+
   tested_share = fault.overstatement.share()
 
   // The dips may go back further than the sales that were supplied.
@@ -55,6 +62,15 @@ pub fn weigh(spans: [Span], fault: Fault, policy: Policy) -> Evidence {
   used = Set.of(usable.map(span => span.first))
   left_out = in_reach.filter(span => not used.has(span.first))
   Evidence { finding: search(usable, left_out, tested_share, policy), set_aside }
+}
+
+// The span has sales, ends between the test that cleared the pump and the one that it failed, and
+// holds none of its earlier fault.
+spec fn could_show_fault(span: Span, fault: Fault) -> Bool {
+  span.sold > 0
+    and span.first <= span.last <= fault.failed_on
+    and (if fault.cleared_on is some(cleared) { span.last > cleared } else { true })
+    and (if fault.earlier_fault_ended_on is some(ended) { span.first > ended } else { true })
 }
 
 fn ends_in_reach(span: Span, fault: Fault) -> Bool {

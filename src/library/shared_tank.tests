@@ -1,9 +1,9 @@
 // Whole assessments of pump 1 when pump 2 draws from the same tank. Day 40 is 9 February.
-import ./exact { Seller, exact_books, fortnight, usual_tests }
+import ./exact { Seller, exact_books, fortnight, usual_tests, without_dips }
 import ./periods { Period }
 import ./records { PumpTest, Records }
 import ./refunds { assess }
-import ./samples { day, passed }
+import ./samples { day, failed, passed }
 
 // The records begin on 1 December, and pump 1's error on 9 February.
 fn beside(other: Seller, its_tests: [PumpTest]) -> Records {
@@ -23,4 +23,41 @@ test "a sound pump on the same tank leaves the evidence clear" {
   assessment = assess(books, fortnight, "1")
   expect assessment.evidence.finding is :clear(found) and found.day == day(40)
   expect assessment.statement.overcharge == 1320
+}
+
+type Day = Int where 1 <= it <= 55
+type Length = Int where 1 <= it <= 6
+
+test "weak evidence is put down to another pump just when it hid a day between this one's tests" (
+  began: Day,
+  cleared: Day?,
+  other_passed: Day,
+  other_fails_after: Length,
+  gap_first: Day,
+  gap_length: Length,
+) {
+  // Pump 1 fails on day 55, which is always dipped, and pump 2 may fail before or after that.
+  other_failed = other_passed + other_fails_after
+  var tests: List<PumpTest> = [
+    passed(other_passed, "2"),
+    failed(other_failed, pump: "2"),
+    passed(other_failed, "2"),
+  ]
+  if cleared is some(on) { tests.push(passed(on)) }
+  tests.push(failed(55))
+  sellers = [
+    Seller { faults: [(began, 61)] },
+    Seller { pump: "2", faults: [(other_failed, other_failed)] },
+  ]
+
+  next_dip = min(gap_first + gap_length, 55)
+  books = without_dips(exact_books(sellers, tests, -30, 200_000), gap_first, next_dip - 1)
+  :weak(reason) = assess(books, fortnight, "1").evidence.finding else return
+
+  // One doubtful day in a gap hides all of it.
+  var first_hidden = other_passed + 1, last_hidden = other_failed
+  if gap_first <= first_hidden <= next_dip { first_hidden = gap_first }
+  if gap_first <= last_hidden <= next_dip { last_hidden = next_dip }
+  hid_a_day = max(first_hidden, (cleared else -30) + 1) <= min(last_hidden, 55)
+  expect (reason == :other_suspect) == hid_a_day
 }
