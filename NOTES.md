@@ -25,6 +25,8 @@ SPEC.md is a short brief, so these were decided here. The owner may want otherwi
 6. If the tank's evidence is weak, the policy's default period is used.
 7. When exact records give clear evidence of a sudden error, no overstated sale after the last passed
    test goes unrefunded because dips were missed.
+8. The report never says that sales and tank levels don't part when it left out the days in question
+   because of another pump.
 
 ## Other rules
 Tests:
@@ -40,6 +42,9 @@ Evidence:
 - The search uses dips from 90 days before the last passed test up to the failed one. It leaves out
   days before the tank's first recorded sale, days up to the end of the pump's earlier failure, and
   days when another pump on the tank sold fuel between the tests on either side of its own failure.
+- Weak evidence is put down to another pump if that left out any day after this pump was last cleared
+  (any day at all, if it never was) up to its failed test, or left under seven spans where there were
+  enough. One such day in a gap leaves out the whole gap. This changes only the reason that's given.
 - A span that's far out, as with a lost docket, is set aside and listed. Its sales are still corrected.
 - An error that began among missed or unused dips is dated from the first of those days, wherever
   among them it began. Missed dips run from the day after one dip through the day of the next, and the

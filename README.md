@@ -85,6 +85,8 @@ Proved, for every assessment that the library returns:
   to the whole overcharge, to the cent.
 - With weak evidence, the period starts where the default period does, and with clear evidence, no
   later than the day that was found. Only the test that last cleared the pump can make it later.
+- If the evidence is weak, and the search left out days between this pump's tests because of another
+  pump, that's the reason that it gives. Finding those days is only tested.
 
 Only tested:
 

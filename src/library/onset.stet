@@ -61,7 +61,14 @@ pub fn weigh(spans: [Span], fault: Fault, policy: Policy) -> Evidence {
   (usable, set_aside) = screen(attributable, tested_share)
   used = Set.of(usable.map(span => span.first))
   left_out = in_reach.filter(span => not used.has(span.first))
-  Evidence { finding: search(usable, left_out, tested_share, policy), set_aside }
+  finding = search(usable, left_out, tested_share, policy)
+
+  // What the remaining days fail to show says nothing about the ones that another pump hid.
+  if finding is :weak(_) and relevant.any(span => hides_fault(span, fault)) {
+    return Evidence { finding: :weak(:other_suspect), set_aside }
+  }
+
+  Evidence { finding, set_aside }
 }
 
 // The span has sales, ends between the test that cleared the pump and the one that it failed, and
@@ -84,6 +91,11 @@ fn ends_in_reach(span: Span, fault: Fault) -> Bool {
 
 fn has_earlier_fault(span: Span, fault: Fault) -> Bool {
   fault.earlier_fault_ended_on is some(ended) and span.first <= ended
+}
+
+fn hides_fault(span: Span, fault: Fault) -> Bool {
+  if fault.cleared_on is some(cleared) and span.last <= cleared { return false }
+  span.has_other_suspect()
 }
 
 // Splits the spans into the usable ones and the wild ones. One lost docket or mistyped dip can be
