@@ -1,18 +1,9 @@
 # Notes
 
 ## Open questions
-SPEC.md is a short brief, so these were decided here. The owner may want otherwise.
-
-- **Is a sale on the day of the last passed test corrected?** No. Records have dates and no times, so
-  that sale may have come before the test. The correction starts on the next day at the earliest.
-- **Is a retest after the repair "the last passed test"?** No, or nobody would be refunded once the
-  pump was mended. The test that counts is the last one passed before the failure.
-- **What about sales after the failed test?** They were overstated too, so they're corrected through
-  the day of the retest, or to the end of the records if there's been none.
-- **Where does "its own day's price" come from?** The brief lists no price table, so each sale
-  carries the price that it was rung up at. That also covers a price that changed during the day.
-- **What makes evidence weak?** The brief doesn't say, so the thresholds below were chosen on
-  simulated records. The policy sets only `min_strength`.
+- **Do the days before a tank's first dip count as missed dips?** Not at present, since missed dips lie
+  between two dips. So an error that's older than the first dip is refunded from the day after that
+  dip, or from the start of the default period if that's earlier, and its earlier sales aren't.
 
 ## Rules that must always hold
 1. No sale from before the pump's last passed test is corrected.
@@ -30,6 +21,11 @@ SPEC.md is a short brief, so these were decided here. The owner may want otherwi
 
 ## Other rules
 Tests:
+- A sale on the day of the last passed test isn't corrected, since records have no times and it may
+  have come before the test. The correction starts on the next day at the earliest.
+- The last passed test is the last one before the failure, and never a retest after the repair.
+- Sales after the failed test are corrected through the day of the retest, or to the end of the
+  records if there's been none.
 - Only a pump's latest fault is assessed. Nothing remembers what has already been paid.
 - Failures in a row are one fault, dated by the first and corrected at the worst of their ratios.
 - A failure for giving too much bounds a fault as a pass does. Nobody is billed for extra fuel.
@@ -38,7 +34,8 @@ Tests:
 
 Evidence:
 - It's weak if there are under seven usable spans between dips, if the gain is under half or over
-  twice what the failed test predicts, or if it has lasted under three spans.
+  twice what the failed test predicts, or if it has lasted under three spans. These thresholds are
+  fixed, and the policy sets only `min_strength`.
 - The search uses dips from 90 days before the last passed test up to the failed one. It leaves out
   days before the tank's first recorded sale, days up to the end of the pump's earlier failure, and
   days when another pump on the tank sold fuel between the tests on either side of its own failure.
@@ -56,6 +53,7 @@ Evidence:
   earlier gap that was left out, if daily dips could have made some of the gap usable.
 
 Money and records:
+- Each sale carries the price that it was rung up at, even if the price changed during the day.
 - Each sale is rounded by itself, with half a cent going up. What was charged is taken to be litres
   times price.
 - Names are matched exactly, apart from spaces around a cell. "Bulloo" and "bulloo" are two accounts.
