@@ -67,6 +67,11 @@ test "an error that began in a gap that was left out is refunded, though an idle
   expect assess(books, fortnight, "1").period.first == day(31)
 }
 
+test "an error that began in the last gap is too brief to be sure of, and isn't the wrong size" {
+  books = without_dips(faulty_from(each(48..=61)), 48, 60)
+  expect assess(books, fortnight, "1").evidence.finding == :weak(:too_brief)
+}
+
 type Day = Int where 2 <= it <= 61
 type Length = Int where 0 <= it <= 20
 data Run { first: Day, length: Length }
