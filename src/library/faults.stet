@@ -29,8 +29,12 @@ BadTests is Shown {
   }
 }
 
+pub spec fn showed_too_much(each: PumpTest) -> Bool {
+  each.result is :failed and each.shown_litres > each.measured_litres
+}
+
 pub fn overstated(each: PumpTest) -> Bool {
-  claim result == (each.result is :failed and each.shown_litres > each.measured_litres)
+  claim result == showed_too_much(each)
 
   each.result is :failed and each.measured_litres < each.shown_litres
 }
@@ -53,8 +57,64 @@ pub spec fn was_measured(error: Overstatement, tests: [PumpTest], pump: Str) -> 
   }
 }
 
+// The pump's tests, in the order that they're listed.
+pub spec fn history_of(tests: [PumpTest], pump: Str) -> [PumpTest] {
+  tests.filter(each => each.pump == pump)
+}
+
+pub spec fn is_oldest_first(history: [PumpTest]) -> Bool {
+  every i in 0..history.size {
+    every j in i..history.size { history[i].date <= history[j].date }
+  }
+}
+
+// The tests from `first` through `last` all showed too much. The one before them didn't, and nor
+// did any later one.
+pub spec fn is_last_run(history: [PumpTest], first: Int, last: Int) -> Bool {
+  0 <= first <= last < history.size
+    and (first == 0 or not showed_too_much(history[first - 1]))
+    and every at in first..history.size { showed_too_much(history[at]) == (at <= last) }
+}
+
+// The test gave at least as much for each litre shown as this overstatement does.
+pub spec fn Overstatement.is_as_bad_as(self, each: PumpTest) -> Bool {
+  @measured.units * each.shown_litres.units <= each.measured_litres.units * @shown.units
+}
+
+pub spec fn Overstatement.is_worst_of(self, run: [PumpTest]) -> Bool {
+  run.any(each => each.shown_litres == @shown and each.measured_litres == @measured)
+    and every each in run { @is_as_bad_as(each) }
+}
+
+// This is the date of the test after the last failure of any kind before `first`, if there was one.
+pub spec fn ends_earlier_fault(ended_on: Date?, history: [PumpTest], first: Int) -> Bool {
+  ended = ended_on else return history[..first].all(each => each.result is :passed)
+  any at in 0..first {
+    history[at].result is :failed
+      and history.get(at + 1)?.date == ended
+      and every later in at + 1..first { history[later].result is :passed }
+  }
+}
+
+// The fault's dates and figures are those of the last run of failures in the pump's history.
+pub spec fn Fault.is_latest_in(self, history: [PumpTest]) -> Bool {
+  any first in 0..history.size {
+    any last in first..history.size {
+      is_last_run(history, first, last)
+        and @failed_on == history[first].date
+        and @cleared_on == history.get(first - 1)?.date
+        and @retested_on == history.get(last + 1)?.date
+        and @overstatement.is_worst_of(history[first..last + 1])
+        and ends_earlier_fault(@earlier_fault_ended_on, history, first)
+    }
+  }
+}
+
 // Returns the pump's most recent fault.
 pub fn latest_fault(tests: [PumpTest], pump: Str) -> Fault {
+  spec own = history_of(tests, pump)
+  claim succeeds == (is_oldest_first(own) and own.any(each => showed_too_much(each)))
+  claim if succeeds { result.is_latest_in(own) }
   claim if succeeds { was_measured(result.overstatement, tests, pump) }
 
   // The pump was cleared no earlier than any test that it passed before a failure.
@@ -76,11 +136,10 @@ pub fn latest_fault(tests: [PumpTest], pump: Str) -> Fault {
   first = if cleared is some(at) { at + 1 } else { 0 }
 
   // The list is in date order, so a pass that's older than a failure comes before the run.
-  prove every i in 0..history.size {
-    every j in i..history.size { history[i].date <= history[j].date }
-  }
-
+  prove is_oldest_first(history)
+  prove history == own and is_last_run(history, first, last)
   earlier_failure = history[..first].find_last_where(each => each.result is :failed)
+  prove ends_earlier_fault(earlier_failure.map(at => history[at + 1].date), history, first)
   Fault {
     overstatement: worst_overstatement(history[first..last + 1]),
     failed_on: history[first].date,
@@ -94,16 +153,27 @@ pub fn latest_fault(tests: [PumpTest], pump: Str) -> Fault {
 fn worst_overstatement(failures: [PumpTest]) -> Overstatement {
   require not failures.is_empty() and failures.all(overstated)
 
-  claim any each in failures {
-    each.shown_litres == result.shown and each.measured_litres == result.measured
-  }
+  claim result.is_worst_of(failures)
 
   var worst = failures[0]
-  for each in failures {
+  for at, each in failures {
+    invariant failures.has(worst)
+    invariant every done in failures[..at] { not is_worse(done, worst) }
+
+    proof ratios_are_ordered(failures[..at], worst, each)
     if is_worse(each, worst) { worst = each }
   }
 
   Overstatement { shown: worst.shown_litres, measured: worst.measured_litres }
+}
+
+// A test that's worse than the worst so far is worse than all of them.
+proof fn ratios_are_ordered(done: [PumpTest], worst: PumpTest, next: PumpTest) {
+  require every each in done { not is_worse(each, worst) }
+
+  claim if is_worse(next, worst) {
+    every each in done { not is_worse(each, next) }
+  }
 }
 
 // Compares the two tests' ratios of measured to shown litres, without rounding.

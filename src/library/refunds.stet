@@ -20,6 +20,10 @@ pub data Assessment {
 
 // Works out the refunds for this pump's latest fault. The records aren't changed.
 pub fn assess(books: Records, policy: Policy, pump: Str) -> Assessment {
+  // The fault is the pump's last run of failed tests, at the worst of their ratios.
+  spec history = faults.history_of(books.tests, pump)
+  claim if succeeds { result.fault.is_latest_in(history) }
+
   // No sale is corrected unless it's from a later day than the last test passed before the failure.
   claim if succeeds {
     every each in result.corrections {
