@@ -110,12 +110,32 @@ pub spec fn Fault.is_latest_in(self, history: [PumpTest]) -> Bool {
   }
 }
 
+// Before this day, the pump was tested on a later day than any on which it showed too much.
+pub spec fn was_known_mended(history: [PumpTest], date: Date) -> Bool {
+  any retest in history {
+    retest.date < date and history.all(each => not showed_too_much(each) or each.date < retest.date)
+  }
+}
+
 // Returns the pump's most recent fault.
 pub fn latest_fault(tests: [PumpTest], pump: Str) -> Fault {
   spec own = history_of(tests, pump)
   claim succeeds == (is_oldest_first(own) and own.any(each => showed_too_much(each)))
   claim if succeeds { result.is_latest_in(own) }
   claim if succeeds { was_measured(result.overstatement, tests, pump) }
+
+  // It lasts through the last failure, and takes in no day after the pump was mended.
+  claim if succeeds and result.retested_on is some(retested) {
+    every each in own {
+      if showed_too_much(each) { each.date <= retested }
+    }
+  }
+
+  claim if succeeds {
+    every date: Date {
+      if was_known_mended(own, date) { result.retested_on is some(retested) and retested < date }
+    }
+  }
 
   // The pump was cleared no earlier than any test that it passed before a failure.
   claim if succeeds {

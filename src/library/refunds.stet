@@ -35,6 +35,20 @@ pub fn assess(books: Records, policy: Policy, pump: Str) -> Assessment {
     }
   }
 
+  // The period ends on the day of the retest, and has no end if there's been none.
+  claim if succeeds { result.period.last == result.fault.retested_on }
+
+  // Buyers are refunded for as long as the pump goes on failing, and until a test clears it.
+  claim if succeeds and result.period.last is some(last) {
+    history.any(each => each.date == last and not faults.showed_too_much(each))
+      and history.all(each => not faults.showed_too_much(each) or each.date <= last)
+  }
+
+  // The owner refunds nothing that was sold after the pump was shown to be mended.
+  claim if succeeds {
+    every each in result.corrections { not faults.was_known_mended(history, each.sale.date) }
+  }
+
   // Other pumps' sales are untouched.
   claim if succeeds {
     every each in result.corrections { each.sale.pump == pump }
