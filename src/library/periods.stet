@@ -44,6 +44,7 @@ pub fn default_start(fault: Fault, policy: Policy) -> Date {
 // The period for an error that's taken to have begun on this day. However that day was chosen, the
 // period starts after the test that cleared the pump.
 pub fn period_from(began: Date, fault: Fault) -> Period {
+  claim if fails { fault.cleared_on == Date { year: 9999, month: 12, day: 31 } }
   claim if succeeds { result.last == fault.retested_on }
   claim if succeeds {
     if fault.cleared_on is some(cleared) and began <= cleared {

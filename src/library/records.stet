@@ -73,15 +73,61 @@ BadRecords is Shown {
   }
 }
 
+pub spec fn Records.lists(self, pump: Str) -> Bool { @pumps.any(each => each.name == pump) }
+
+pub spec fn Records.draws_from(self, pump: Str, tank: Str) -> Bool {
+  @pumps.any(each => each.name == pump and each.tank == tank)
+}
+
+pub spec fn has_each_pump_once(pumps: [Pump]) -> Bool {
+  every j in 0..pumps.size {
+    every i in 0..j { pumps[i].name != pumps[j].name }
+  }
+}
+
+pub spec fn has_one_dip_a_day(dips: [Dip]) -> Bool {
+  every j in 0..dips.size {
+    every i in 0..j { dips[i].tank != dips[j].tank or dips[i].date != dips[j].date }
+  }
+}
+
+pub spec fn is_same_sale(a: Sale, b: Sale) -> Bool {
+  a.pump == b.pump and a.date == b.date and a.receipt == b.receipt
+}
+
+pub spec fn has_each_sale_once(sales: [Sale]) -> Bool {
+  every j in 0..sales.size {
+    every i in 0..j { not is_same_sale(sales[i], sales[j]) }
+  }
+}
+
+pub spec fn Records.is_consistent(self) -> Bool {
+  has_each_pump_once(@pumps)
+    and @tests.all(each => @lists(each.pump))
+    and @sales.all(sale => @lists(sale.pump))
+    and has_one_dip_a_day(@dips)
+    and has_each_sale_once(@sales)
+}
+
 pub fn Records.tank_of(self, pump: Str) -> Text {
+  claim succeeds == @lists(pump)
+  claim if succeeds { @draws_from(pump, result) }
+
   found = @pumps.first_where(each => each.name == pump) else fail BadRecords.unknown_pump(pump)
   found.tank
 }
 
 // Fails if the records contradict themselves in a way that could change somebody's refund.
 pub fn Records.check(self) {
+  claim succeeds == @is_consistent()
+
   var pumps = Set<Text>()
-  for pump in @pumps {
+  for at, pump in @pumps {
+    invariant has_each_pump_once(@pumps[..at])
+    invariant every name: Text {
+      pumps.has(name) == @pumps[..at].any(each => each.name == name)
+    }
+
     if not pumps.add(pump.name) { fail BadRecords.repeated_pump(pump.name) }
   }
 
@@ -99,8 +145,14 @@ pub fn Records.check(self) {
 }
 
 fn check_one_dip_a_day(dips: [Dip]) {
+  claim succeeds == has_one_dip_a_day(dips)
+
   var seen = Set<(Text, Date)>()
-  for dip in dips {
+  for at, dip in dips {
+    invariant has_one_dip_a_day(dips[..at])
+    invariant every i in 0..at { seen.has((dips[i].tank, dips[i].date)) }
+    invariant every key in seen { dips[..at].any(each => (each.tank, each.date) == key) }
+
     if not seen.add((dip.tank, dip.date)) { fail BadRecords.repeated_dip(dip.tank, dip.date) }
   }
 }
@@ -108,8 +160,16 @@ fn check_one_dip_a_day(dips: [Dip]) {
 // A sale that's listed twice would be refunded twice. Tills may restart their numbers each day, or
 // count for each pump, so a receipt number alone doesn't identify a sale.
 fn check_no_repeated_sale(sales: [Sale]) {
+  claim succeeds == has_each_sale_once(sales)
+
   var seen = Set<(Text, Date, Text)>()
-  for sale in sales {
+  for at, sale in sales {
+    invariant has_each_sale_once(sales[..at])
+    invariant every i in 0..at { seen.has((sales[i].pump, sales[i].date, sales[i].receipt)) }
+    invariant every key in seen {
+      sales[..at].any(each => (each.pump, each.date, each.receipt) == key)
+    }
+
     if not seen.add((sale.pump, sale.date, sale.receipt)) {
       fail BadRecords.repeated_sale(sale.pump, sale.date, sale.receipt)
     }

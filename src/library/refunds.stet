@@ -20,8 +20,16 @@ pub data Assessment {
 
 // Works out the refunds for this pump's latest fault. The records aren't changed.
 pub fn assess(books: Records, policy: Policy, pump: Str) -> Assessment {
-  // The fault is the pump's last run of failed tests, at the worst of their ratios.
   spec history = faults.history_of(books.tests, pump)
+
+  // Bad records are refused. Good ones are only if a date or the total is too large to hold.
+  spec is_assessable = books.is_consistent()
+    and books.lists(pump)
+    and faults.is_oldest_first(history)
+    and history.any(each => faults.showed_too_much(each))
+  claim is_assessable == (succeeds or fails periods.NoNextDay or fails statements.TotalTooLarge)
+
+  // The fault is the pump's last run of failed tests, at the worst of their ratios.
   claim if succeeds { result.fault.is_latest_in(history) }
 
   // No sale is corrected unless it's from a later day than the last test passed before the failure.
@@ -58,6 +66,11 @@ pub fn assess(books: Records, policy: Policy, pump: Str) -> Assessment {
   claim if succeeds {
     result.corrections.map(each => each.sale)
       == books.sales.filter(sale => sale.pump == pump and result.period.covers(sale.date))
+  }
+
+  // No receipt is refunded twice.
+  claim if succeeds {
+    records.has_each_sale_once(result.corrections.map(each => each.sale))
   }
 
   // Each is charged for the fuel that was delivered, by the figures of a test that this pump

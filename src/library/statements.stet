@@ -32,6 +32,9 @@ pub spec fn Statement.settles(self, corrections: [Correction]) -> Bool {
 
 pub fn add_up(corrections: [Correction]) -> Statement {
   claim if succeeds { result.settles(corrections) }
+  claim if fails and corrections.all(each => each.refund >= 0) {
+    corrections.sum(each => each.refund.units) > Int.max_value()
+  }
 
   var statement = Statement { credits: Map(), unidentified: 0, overcharge: 0 }
   for at, correction in corrections {
