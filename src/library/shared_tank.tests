@@ -3,7 +3,7 @@ import ./exact { Seller, exact_books, fortnight, usual_tests, without_dips }
 import ./periods { Period }
 import ./records { PumpTest, Records }
 import ./refunds { assess }
-import ./samples { day, failed, passed }
+import ./samples { day, failed, passed, sale }
 
 // The records begin on 1 December, and pump 1's error on 9 February.
 fn beside(other: Seller, its_tests: [PumpTest]) -> Records {
@@ -20,6 +20,14 @@ test "when both pumps fail, the other pump is the reason for the default period"
 
 test "a sound pump on the same tank leaves the evidence clear" {
   books = beside(Seller { pump: "2", faults: [] }, [passed(1, "2"), passed(61, "2")])
+  assessment = assess(books, fortnight, "1")
+  expect assessment.evidence.finding is :clear(found) and found.day == day(40)
+  expect assessment.statement.overcharge == 1320
+}
+
+test "a faulty pump that rang up no fuel hides nothing" {
+  var books = beside(Seller { pump: "2", faults: [], litres: [0] }, usual_tests("2"))
+  for on in 2..=61 { books.sales.push(sale(on, 0, pump: "2")) }
   assessment = assess(books, fortnight, "1")
   expect assessment.evidence.finding is :clear(found) and found.day == day(40)
   expect assessment.statement.overcharge == 1320

@@ -47,14 +47,13 @@ pub fn reconcile(books: Records, suspect: Str) -> List<Span> {
   doubts_by_pump =
     Map.of(pumps, pump => (Text(pump.name), faults.doubts_about(books.tests, pump.name)))
   for sale in books.sales {
+    if sale.litres == 0 { continue }
     doubts = doubts_by_pump.get(sale.pump) else continue
     at = find_span(spans, sale.date) else continue
     edit span = spans[at]
     span.sold += sale.litres
     if sale.pump == suspect {
-      if sale.litres > 0 {
-        span.suspect_by_day.get_or_insert(sale.date, 0) += sale.litres
-      }
+      span.suspect_by_day.get_or_insert(sale.date, 0) += sale.litres
     } else if doubts.any(doubt => doubt.covers(sale.date)) {
       span.doubtful_days.add(sale.date)
     }
