@@ -4,7 +4,7 @@
 // books say. That surplus is called the gain.
 import time { Date }
 import ./faults
-import ./records { Records, Volume }
+import ./records { Delivery, Dip, Records, Sale, Volume }
 
 // The days from one dip to the next. That's a single day, unless dips were missed.
 pub data Span {
@@ -26,27 +26,195 @@ pub fn Span.has_other_suspect(self) -> Bool { not @doubtful_days.is_empty() }
 
 pub fn Span.day_count(self) -> Int { time.days_between(@first, @last) + 1 }
 
+pub spec fn Span.covers(self, date: Date) -> Bool { @first <= date <= @last }
+
+// The span runs from the day after one of the tank's dips through the day of its next.
+pub spec fn Span.lies_between(self, dips: [Dip], tank: Str) -> Bool {
+  @first <= @last
+    and dips.all(dip => dip.tank != tank or not (@first <= dip.date < @last))
+    and any before in dips {
+      any after in dips {
+        before.tank == tank
+          and after.tank == tank
+          and time.epoch_day(@first) == time.epoch_day(before.date) + 1
+          and @last == after.date
+          and @level_change.units == after.litres.units - before.litres.units
+      }
+    }
+}
+
+pub spec fn is_between_dips(date: Date, dips: [Dip], tank: Str) -> Bool {
+  dips.any(dip => dip.tank == tank and dip.date < date)
+    and dips.any(dip => dip.tank == tank and dip.date >= date)
+}
+
+// The span has all of the tank's deliveries on its days, and no others.
+pub spec fn Span.counts_deliveries(self, deliveries: [Delivery], tank: Str) -> Bool {
+  @delivered.units == deliveries.sum(each => if each.tank == tank and @covers(each.date) {
+    each.litres.units
+  } else {
+    0
+  })
+}
+
+// The span has all that the tank's pumps sold on its days, and the suspect's part of that by day.
+pub spec fn Span.counts_sales(
+  self,
+  sales: [Sale],
+  books: Records,
+  tank: Str,
+  suspect: Str,
+) -> Bool {
+  @sold.units == sales.sum(sale => if books.draws_from(sale.pump, tank) and @covers(sale.date) {
+    sale.litres.units
+  } else {
+    0
+  })
+    and every date: Date {
+      (@suspect_by_day.get(date)?.units else 0)
+        == sales.sum(sale => if sale.pump == suspect and sale.date == date and @covers(date) {
+          sale.litres.units
+        } else {
+          0
+        })
+    }
+}
+
+spec fn are_in_order(spans: [Span]) -> Bool {
+  every j in 0..spans.size {
+    spans[j].first <= spans[j].last and every i in 0..j { spans[i].last < spans[j].first }
+  }
+}
+
 // Returns the spans of the suspect pump's tank, oldest first.
 pub fn reconcile(books: Records, suspect: Str) -> List<Span> {
+  proved require books.is_consistent()
+
+  claim succeeds == books.lists(suspect)
+  claim if succeeds and books.tank_of(suspect) returns its_tank {
+    every span in result {
+      span.lies_between(books.dips, its_tank)
+        and span.counts_deliveries(books.deliveries, its_tank)
+        and span.counts_sales(books.sales, books, its_tank, suspect)
+    }
+  }
+
+  // No day between the tank's first dip and its last is lost.
+  claim if succeeds and books.tank_of(suspect) returns its_tank {
+    every date: Date {
+      if is_between_dips(date, books.dips, its_tank) { result.any(span => span.covers(date)) }
+    }
+  }
+
   tank = books.tank_of(suspect)
-  dips = books.dips.filter(dip => dip.tank == tank).sorted_by(dip => dip.date)
+  var spans = spans_between(books.dips, tank)
+  add_deliveries(edit spans, books.deliveries, tank)
+  add_sales(edit spans, books, tank, suspect)
+  spans
+}
+
+// Returns a span for each of the tank's dips but its first, with nothing delivered or sold yet.
+fn spans_between(all_dips: [Dip], tank: Str) -> List<Span> {
+  proved require records.has_one_dip_a_day(all_dips)
+
+  claim are_in_order(result)
+  claim every span in result { span.lies_between(all_dips, tank) }
+  claim every span in result {
+    span.delivered == 0
+      and span.sold == 0
+      and span.suspect_by_day.is_empty()
+      and span.doubtful_days.is_empty()
+  }
+
+  claim every date: Date {
+    if is_between_dips(date, all_dips, tank) { result.any(span => span.covers(date)) }
+  }
+
+  dips = all_dips.filter(dip => dip.tank == tank).sorted_by(dip => dip.date)
+  prove every j in 0..dips.size {
+    every i in 0..j { dips[i].date < dips[j].date }
+  }
+
+  prove every dip in dips { dip.tank == tank and all_dips.has(dip) }
+  prove every dip in all_dips {
+    if dip.tank == tank { dips.has(dip) }
+  }
+
   var spans = List<Span>()
   for at in 1..dips.size {
+    invariant spans.size == at - 1
+    invariant every i in 0..spans.size { spans[i].is_from(dips[i], dips[i + 1]) }
+    invariant every date: Date {
+      if at <= dips.size and dips[0].date < date <= dips[at - 1].date {
+        spans.any(span => span.covers(date))
+      }
+    }
+
     (before, after) = (dips[at - 1], dips[at])
     first = before.date.plus_days(1) else panic("a later dip follows this one")
     spans.push(Span { first, last: after.date, level_change: after.litres - before.litres })
   }
 
-  for delivery in books.deliveries {
+  spans
+}
+
+spec fn Span.is_from(self, before: Dip, after: Dip) -> Bool {
+  time.epoch_day(@first) == time.epoch_day(before.date) + 1
+    and before.date < @first <= @last
+    and @last == after.date
+    and @level_change.units == after.litres.units - before.litres.units
+    and @delivered == 0
+    and @sold == 0
+    and @suspect_by_day.is_empty()
+    and @doubtful_days.is_empty()
+}
+
+fn add_deliveries(edit spans: List<Span>, deliveries: [Delivery], tank: Str) {
+  proved require are_in_order(spans) and spans.all(span => span.delivered == 0)
+
+  claim spans.size == (old spans).size
+  claim every at, span in spans {
+    identical(span, Span { ..(old spans)[at], delivered: span.delivered })
+      and span.counts_deliveries(deliveries, tank)
+  }
+
+  for done, delivery in deliveries {
+    invariant spans.size == (old spans).size
+    invariant every i, span in spans {
+      identical(span, Span { ..(old spans)[i], delivered: span.delivered })
+    }
+
+    invariant are_in_order(spans)
+    invariant every span in spans { span.counts_deliveries(deliveries[..done], tank) }
+
     if delivery.tank == tank and find_span(spans, delivery.date) is some(at) {
       spans[at].delivered += delivery.litres
     }
+  }
+}
+
+fn add_sales(edit spans: List<Span>, books: Records, tank: Str, suspect: Str) {
+  proved require are_in_order(spans) and books.draws_from(suspect, tank)
+  proved require spans.all(
+    span => span.sold == 0 and span.suspect_by_day.is_empty() and span.doubtful_days.is_empty()
+  )
+
+  claim spans.size == (old spans).size
+  claim every at, span in spans {
+    span.differs_only_in_sales((old spans)[at])
+      and span.counts_sales(books.sales, books, tank, suspect)
   }
 
   pumps = books.pumps.filter(pump => pump.tank == tank)
   doubts_by_pump =
     Map.of(pumps, pump => (Text(pump.name), faults.doubts_about(books.tests, pump.name)))
-  for sale in books.sales {
+  prove every name: Text { doubts_by_pump.has(name) == books.draws_from(name, tank) }
+  for done, sale in books.sales {
+    invariant spans.size == (old spans).size
+    invariant every i, span in spans { span.differs_only_in_sales((old spans)[i]) }
+    invariant are_in_order(spans)
+    invariant every span in spans { span.counts_sales(books.sales[..done], books, tank, suspect) }
+
     if sale.litres == 0 { continue }
     doubts = doubts_by_pump.get(sale.pump) else continue
     at = find_span(spans, sale.date) else continue
@@ -58,11 +226,22 @@ pub fn reconcile(books: Records, suspect: Str) -> List<Span> {
       span.doubtful_days.add(sale.date)
     }
   }
+}
 
-  spans
+spec fn Span.differs_only_in_sales(self, other: Span) -> Bool {
+  @first == other.first
+    and @last == other.last
+    and @level_change == other.level_change
+    and @delivered == other.delivered
 }
 
 fn find_span(spans: [Span], date: Date) -> Int? {
+  claim if are_in_order(spans) {
+    every at in 0..spans.size { spans[at].covers(date) == (result == at) }
+  }
+
+  claim if result is some(at) { 0 <= at < spans.size }
+
   at = spans.partition_point(span => span.last < date)
   if at < spans.size and spans[at].first <= date { at } else { none }
 }
