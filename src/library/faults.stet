@@ -110,6 +110,17 @@ pub spec fn Fault.is_latest_in(self, history: [PumpTest]) -> Bool {
   }
 }
 
+// The pump's last failure was on or before this day, and no other test came between the two. One on
+// the day itself may have come after the sale, unless it's listed before the failure.
+pub spec fn was_known_faulty(history: [PumpTest], date: Date) -> Bool {
+  any at in 0..history.size {
+    showed_too_much(history[at])
+      and history[at].date <= date
+      and history[..at].all(each => showed_too_much(each) or each.date < date)
+      and history[at + 1..].all(each => not showed_too_much(each) and each.date >= date)
+  }
+}
+
 // Before this day, the pump was tested on a later day than any on which it showed too much.
 pub spec fn was_known_mended(history: [PumpTest], date: Date) -> Bool {
   any retest in history {
@@ -123,6 +134,16 @@ pub fn latest_fault(tests: [PumpTest], pump: Str) -> Fault {
   claim succeeds == (is_oldest_first(own) and own.any(each => showed_too_much(each)))
   claim if succeeds { result.is_latest_in(own) }
   claim if succeeds { was_measured(result.overstatement, tests, pump) }
+
+  // It takes in the days when the pump was known to be faulty.
+  claim if succeeds {
+    every date: Date {
+      if was_known_faulty(own, date) {
+        result.failed_on <= date <= (result.retested_on else date)
+          and (if result.cleared_on is some(cleared) { cleared < date } else { true })
+      }
+    }
+  }
 
   // It lasts through the last failure, and takes in no day after the pump was mended.
   claim if succeeds and result.retested_on is some(retested) {

@@ -38,11 +38,22 @@ pub data Evidence {
 
 // Takes the spans of the faulty pump's tank, oldest first.
 pub fn weigh(spans: [Span], fault: Fault, policy: Policy) -> Evidence {
+  proved require tanks.are_in_order(spans)
+
   // If another pump hid any of the days in question, no other reason is given for weak evidence.
   claim if result.finding is :weak(reason) and reason != :other_suspect {
     every span in spans {
       if could_show_fault(span, fault) { span.doubtful_days.is_empty() }
     }
+  }
+
+  claim if result.finding is :clear(found) {
+    spans.any(span => span.first == found.day and is_searched(span, fault))
+      and spans.any(span => span.first <= found.day and span.sold > 0)
+  }
+
+  claim if result.finding is :clear(found) {
+    spans.size >= 7 and found.is_convincing(fault.overstatement.share(), policy)
   }
 
   tested_share = fault.overstatement.share()
@@ -80,7 +91,26 @@ spec fn could_show_fault(span: Span, fault: Fault) -> Bool {
     and (if fault.earlier_fault_ended_on is some(ended) { span.first > ended } else { true })
 }
 
+// The span ends by the failed test, after any earlier fault, and no further back than the 90 days
+// that end with the test that cleared the pump.
+pub spec fn is_searched(span: Span, fault: Fault) -> Bool {
+  span.last <= fault.failed_on
+    and (if fault.earlier_fault_ended_on is some(ended) { span.last > ended } else { true })
+    and (if fault.cleared_on is some(cleared) {
+      time.epoch_day(span.last) > time.epoch_day(cleared) - 90
+    } else {
+      true
+    })
+}
+
+// The gain is as strong as the policy asks, and from half to twice what the failed test predicts.
+pub spec fn Onset.is_convincing(self, tested_share: F64, policy: Policy) -> Bool {
+  @strength >= policy.min_strength and tested_share / 2 <= @share <= tested_share * 2
+}
+
 fn ends_in_reach(span: Span, fault: Fault) -> Bool {
+  claim result == is_searched(span, fault)
+
   if fault.earlier_fault_ended_on is some(ended) and span.last <= ended { return false }
   if fault.cleared_on is some(cleared) and time.days_between(span.last, cleared) >= baseline_days {
     return false
@@ -101,6 +131,9 @@ fn hides_fault(span: Span, fault: Fault) -> Bool {
 // Splits the spans into the usable ones and the wild ones. One lost docket or mistyped dip can be
 // worth more litres than the whole fault, and would drown it.
 fn screen(spans: [Span], tested_share: F64) -> (List<Span>, List<Span>) {
+  claim result.0.size <= spans.size
+  claim every kept in result.0 { spans.any(span => identical(span, kept)) }
+
   if spans.size < min_spans { return (copy spans, []) }
   usual = median(spans.map(span => F64(span.gain())))
   scatter = median(spans.map(span => (F64(span.gain()) - usual).abs()))
@@ -123,6 +156,14 @@ fn median(values: [F64]) -> F64 {
 }
 
 fn search(usable: [Span], left_out: [Span], tested_share: F64, policy: Policy) -> Finding {
+  claim if result is :clear(found) {
+    usable.any(span => span.first == found.day) or left_out.any(span => span.first == found.day)
+  }
+
+  claim if result is :clear(found) {
+    usable.size >= 7 and found.is_convincing(tested_share, policy)
+  }
+
   if usable.size < min_spans { return :weak(:too_few_dips) }
 
   gains = fitting.fit_each_start(usable).filter(fit => fit.share > 0)
@@ -161,6 +202,14 @@ fn last_seen_sound(start: Start, usable: [Span]) -> Date? {
 // An error is dated from the first day of its span, or of any span that was left out since the pump
 // was last seen sound, since it may have begun there.
 fn date_of(start: Start, usable: [Span], left_out: [Span]) -> Date {
+  claim result == usable[start.at].first or left_out.any(span => span.first == result)
+  claim result <= usable[start.at].first
+
+  // Beyond its own span, it never goes back to a day on which the tank saw the pump sell soundly.
+  claim result == usable[start.at].first or every span in usable {
+    every day, _ in span.suspect_by_day { day >= start.day or day < result }
+  }
+
   sound = last_seen_sound(start, usable)
   unseen = left_out.first_where(span => match sound {
     some(day) => span.first > day

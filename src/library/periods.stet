@@ -36,9 +36,16 @@ pub fn assumed_start(finding: Finding, fault: Fault, policy: Policy) -> Date {
 pub fn default_start(fault: Fault, policy: Policy) -> Date {
   spec wanted = time.epoch_day(fault.failed_on) - policy.default_days + 1
   claim time.epoch_day(result) == max(wanted, time.epoch_day(first_date))
+  claim result <= fault.failed_on
 
   // A period that's longer than the calendar covers all of it.
   fault.failed_on.plus_days(1 - policy.default_days) else first_date
+}
+
+// No period starts before this day, which is counted from 1970.
+pub spec fn earliest_start(fault: Fault) -> Int {
+  cleared = fault.cleared_on else return time.epoch_day(first_date)
+  time.epoch_day(cleared) + 1
 }
 
 // The period for an error that's taken to have begun on this day. However that day was chosen, the
@@ -51,6 +58,15 @@ pub fn period_from(began: Date, fault: Fault) -> Period {
       result.first > cleared and time.epoch_day(result.first) == time.epoch_day(cleared) + 1
     } else {
       result.first == began
+    }
+  }
+
+  // No day is skipped between the pump being cleared and the period's start.
+  claim if succeeds {
+    every date: Date {
+      if began <= date and (if fault.cleared_on is some(cleared) { cleared < date } else { true }) {
+        result.first <= date
+      }
     }
   }
 

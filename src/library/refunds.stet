@@ -91,13 +91,7 @@ pub fn assess(books: Records, policy: Policy, pump: Str) -> Assessment {
   // Weak evidence gives the default period, which only the test that cleared the pump cuts short.
   claim if succeeds and result.evidence.finding is :weak(_) {
     wanted = time.epoch_day(result.fault.failed_on) - policy.default_days + 1
-    limit = if result.fault.cleared_on is some(cleared) {
-      time.epoch_day(cleared) + 1
-    } else {
-      time.epoch_day(periods.first_date)
-    }
-
-    time.epoch_day(result.period.first) == max(wanted, limit)
+    time.epoch_day(result.period.first) == max(wanted, periods.earliest_start(result.fault))
   }
 
   // Clear evidence is never cut short by the policy.
@@ -107,12 +101,49 @@ pub fn assess(books: Records, policy: Policy, pump: Str) -> Assessment {
         and time.epoch_day(result.period.first) == time.epoch_day(cleared) + 1)
   }
 
+  // With clear evidence it starts on the day that was found. Only if the error may be older than
+  // the tank's records can the default period make that earlier.
+  claim if succeeds and result.evidence.finding is :clear(found) {
+    by_default = time.epoch_day(result.fault.failed_on) - policy.default_days + 1
+    by_tank = time.epoch_day(found.day)
+    wanted = if found.earliest is none { min(by_tank, by_default) } else { by_tank }
+    time.epoch_day(result.period.first) == max(wanted, periods.earliest_start(result.fault))
+  }
+
+  // That day follows a dip of the pump's own tank, and is no later than the failed test.
+  claim if succeeds and result.evidence.finding is :clear(found) {
+    found.day <= result.fault.failed_on
+      and books.dips.any(
+        dip => books.draws_from(pump, dip.tank)
+          and time.epoch_day(dip.date) + 1 == time.epoch_day(found.day)
+      )
+  }
+
+  // A gain that's faint, or that doesn't match the failed test, never replaces the default period.
+  claim if succeeds and result.evidence.finding is :clear(found) {
+    found.is_convincing(result.fault.overstatement.share(), policy)
+  }
+
+  // Whatever the tank shows, nobody who bought from a pump that had failed goes without a refund.
+  claim if succeeds {
+    every sale in books.sales {
+      if sale.pump == pump and faults.was_known_faulty(history, sale.date) {
+        result.corrections.any(each => each.sale == sale)
+      }
+    }
+  }
+
   books.check()
   spans = tanks.reconcile(books, pump)
   fault = faults.latest_fault(books.tests, pump)
   evidence = onset.weigh(spans, fault, policy)
   assumed_start = periods.assumed_start(evidence.finding, fault, policy)
   period = periods.period_from(assumed_start, fault)
+  prove assumed_start <= fault.failed_on
+  prove every sale in books.sales {
+    if faults.was_known_faulty(history, sale.date) { period.covers(sale.date) }
+  }
+
   corrected = correct_sales(books.sales, pump, period, fault)
   Assessment {
     pump,
@@ -126,6 +157,23 @@ pub fn assess(books: Records, policy: Policy, pump: Str) -> Assessment {
 }
 
 fn correct_sales(sales: [Sale], pump: Str, period: Period, fault: Fault) -> List<Correction> {
+  claim result.map(each => each.sale)
+    == sales.filter(sale => sale.pump == pump and period.covers(sale.date))
+  claim every each in result {
+    each.sale.pump == pump
+      and period.covers(each.sale.date)
+      and corrections.is_fair(each, fault.overstatement)
+      and 0 <= each.refund <= each.charged
+  }
+
+  claim if records.has_each_sale_once(sales) {
+    records.has_each_sale_once(result.map(each => each.sale))
+  }
+
+  claim every sale in sales {
+    if sale.pump == pump and period.covers(sale.date) { result.any(each => each.sale == sale) }
+  }
+
   affected = sales.filter(sale => sale.pump == pump and period.covers(sale.date))
   affected.map(sale => corrections.correct(sale, fault.overstatement))
 }

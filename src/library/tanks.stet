@@ -80,7 +80,7 @@ pub spec fn Span.counts_sales(
     }
 }
 
-spec fn are_in_order(spans: [Span]) -> Bool {
+pub spec fn are_in_order(spans: [Span]) -> Bool {
   every j in 0..spans.size {
     spans[j].first <= spans[j].last and every i in 0..j { spans[i].last < spans[j].first }
   }
@@ -91,6 +91,7 @@ pub fn reconcile(books: Records, suspect: Str) -> List<Span> {
   proved require books.is_consistent()
 
   claim succeeds == books.lists(suspect)
+  claim if succeeds { are_in_order(result) }
   claim if succeeds and books.tank_of(suspect) returns its_tank {
     every span in result {
       span.lies_between(books.dips, its_tank)
