@@ -39,10 +39,25 @@ data Noise {
 const dip_noises = [0.0, 0.6, 0.9, 0.99]
 const delivery_noises = [0.0, 3.0, 30.0]
 
+pub spec fn Start.is_in(self, spans: [Span]) -> Bool {
+  0 <= @at < spans.size and spans[@at].suspect_by_day.has(@day)
+}
+
+pub spec fn go_span_by_span(fits: [Fit]) -> Bool {
+  every j in 0..fits.size {
+    every i in 0..j {
+      fits[i].start.at < fits[j].start.at
+        or fits[i].start.at == fits[j].start.at and fits[i].start.day <= fits[j].start.day
+    }
+  }
+}
+
 // Returns the best fit for each day on which the suspect sold fuel, oldest first. The time grows
 // with the number of those days times the number of spans.
 pub fn fit_each_start(spans: [Span]) -> List<Fit> {
   require spans.size > 2
+
+  claim go_span_by_span(result) and result.all(fit => fit.start.is_in(spans))
 
   var all_series = List<Series>()
   for from_dips in dip_noises {
@@ -53,9 +68,24 @@ pub fn fit_each_start(spans: [Span]) -> List<Fit> {
 
   var best = List<Fit>()
   for at, span in spans {
+    invariant go_span_by_span(best)
+      and best.all(fit => fit.start.at < at and fit.start.is_in(spans))
+
     // An error that began partway through a span left a gain from only the rest of its sales.
     var sold_before: Volume = 0
-    for each in span.suspect_by_day.entry_list().sorted_by(entry => entry.key) {
+    days = span.suspect_by_day.entry_list().sorted_by(entry => entry.key)
+    prove every j in 0..days.size {
+      every i in 0..j { days[i].key <= days[j].key }
+    }
+
+    prove every entry in days { span.suspect_by_day.has(entry.key) }
+    for done, each in days {
+      invariant go_span_by_span(best)
+        and best.all(fit => fit.start.at <= at and fit.start.is_in(spans))
+      invariant best.all(
+        fit => fit.start.at < at or done > 0 and fit.start.day <= days[done - 1].key
+      )
+
       start = Start { at, day: each.key }
       fits = all_series.map(series => series.fit_from(start, F64(sold_before)))
       best.push(fits.min_by(fit => fit.misfit) else panic("there are shapes of noise"))
@@ -108,6 +138,8 @@ fn Series.new(spans: [Span], noise: Noise) -> Series {
 
 // `sold_before` is the suspect's litres in the start's span, on the days before the start.
 fn Series.fit_from(self, start: Start, sold_before: F64) -> Fit {
+  claim result.start == start
+
   var suspect = 0.0, suspect_suspect = 0.0, suspect_gain = 0.0, suspect_sold = 0.0
   for since, row in @rows[start.at..] {
     overstated = if since == 0 { row.raw_suspect - sold_before } else { row.raw_suspect }

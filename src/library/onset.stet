@@ -38,7 +38,7 @@ pub data Evidence {
 
 // Takes the spans of the faulty pump's tank, oldest first.
 pub fn weigh(spans: [Span], fault: Fault, policy: Policy) -> Evidence {
-  proved require tanks.are_in_order(spans)
+  proved require tanks.are_in_order(spans) and keep_to_their_days(spans)
 
   // If another pump hid any of the days in question, no other reason is given for weak evidence.
   claim if result.finding is :weak(reason) and reason != :other_suspect {
@@ -56,15 +56,18 @@ pub fn weigh(spans: [Span], fault: Fault, policy: Policy) -> Evidence {
     spans.size >= 7 and found.is_convincing(fault.overstatement.share(), policy)
   }
 
-  tested_share = fault.overstatement.share()
+  claim if result.finding is :clear(found) {
+    found.is_in_its_range() and found.latest <= fault.failed_on
+  }
 
-  // The dips may go back further than the sales that were supplied.
-  with_sales = spans[(spans.find_where(span => span.sold > 0) else spans.size)..]
-  in_reach = with_sales.filter(span => ends_in_reach(span, fault))
+  tested_share = fault.overstatement.share()
+  in_reach = spans_in_reach(spans, fault)
   relevant = in_reach.filter(span => not has_earlier_fault(span, fault))
+  proof filter_chooses(in_reach, span => not has_earlier_fault(span, fault))
 
   // A tank can't say which of two faulty pumps its gain came from.
   attributable = relevant.filter(span => not span.has_other_suspect())
+  proof filter_chooses(relevant, span => not span.has_other_suspect())
   if attributable.size < min_spans <= relevant.size {
     return Evidence { finding: :weak(:other_suspect), set_aside: [] }
   }
@@ -72,7 +75,12 @@ pub fn weigh(spans: [Span], fault: Fault, policy: Policy) -> Evidence {
   (usable, set_aside) = screen(attributable, tested_share)
   used = Set.of(usable.map(span => span.first))
   left_out = in_reach.filter(span => not used.has(span.first))
+  proof filter_chooses(in_reach, span => not used.has(span.first))
+  prove are_chosen_from(usable, in_reach)
   finding = search(usable, left_out, tested_share, policy)
+  prove if finding is :clear(found) {
+    in_reach.any(span => span.first == found.day) and found.latest <= fault.failed_on
+  }
 
   // What the remaining days fail to show says nothing about the ones that another pump hid.
   if finding is :weak(_) and relevant.any(span => hides_fault(span, fault)) {
@@ -108,6 +116,40 @@ pub spec fn Onset.is_convincing(self, tested_share: F64, policy: Policy) -> Bool
   @strength >= policy.min_strength and tested_share / 2 <= @share <= tested_share * 2
 }
 
+pub spec fn Onset.is_in_its_range(self) -> Bool { (@earliest else @day) <= @day <= @latest }
+
+spec fn are_chosen_from(chosen: [Span], spans: [Span]) -> Bool {
+  tanks.are_in_order(chosen) and every kept in chosen { spans.any(span => identical(span, kept)) }
+}
+
+spec fn keep_to_their_days(spans: [Span]) -> Bool {
+  every span in spans {
+    every day, _ in span.suspect_by_day { span.covers(day) }
+  }
+}
+
+proof fn filter_chooses(spans: [Span], keeps: fn(Span) -> Bool) {
+  claim if tanks.are_in_order(spans) { are_chosen_from(spans.filter(keeps), spans) }
+}
+
+fn spans_in_reach(spans: [Span], fault: Fault) -> List<Span> {
+  proved require tanks.are_in_order(spans)
+
+  claim are_chosen_from(result, spans) and result.size <= spans.size
+  claim every span in result {
+    is_searched(span, fault) and spans.any(other => other.first <= span.first and other.sold > 0)
+  }
+
+  claim every span in spans {
+    if span.sold > 0 and is_searched(span, fault) { result.any(kept => identical(kept, span)) }
+  }
+
+  // The dips may go back further than the sales that were supplied.
+  with_sales = spans[(spans.find_where(span => span.sold > 0) else spans.size)..]
+  proof filter_chooses(with_sales, span => ends_in_reach(span, fault))
+  with_sales.filter(span => ends_in_reach(span, fault))
+}
+
 fn ends_in_reach(span: Span, fault: Fault) -> Bool {
   claim result == is_searched(span, fault)
 
@@ -132,7 +174,7 @@ fn hides_fault(span: Span, fault: Fault) -> Bool {
 // worth more litres than the whole fault, and would drown it.
 fn screen(spans: [Span], tested_share: F64) -> (List<Span>, List<Span>) {
   claim result.0.size <= spans.size
-  claim every kept in result.0 { spans.any(span => identical(span, kept)) }
+  claim if tanks.are_in_order(spans) { are_chosen_from(result.0, spans) }
 
   if spans.size < min_spans { return (copy spans, []) }
   usual = median(spans.map(span => F64(span.gain())))
@@ -156,6 +198,14 @@ fn median(values: [F64]) -> F64 {
 }
 
 fn search(usable: [Span], left_out: [Span], tested_share: F64, policy: Policy) -> Finding {
+  proved require tanks.are_in_order(usable)
+    and tanks.are_in_order(left_out)
+    and keep_to_their_days(usable)
+
+  claim if result is :clear(found) {
+    found.is_in_its_range() and usable.any(span => span.last == found.latest)
+  }
+
   claim if result is :clear(found) {
     usable.any(span => span.first == found.day) or left_out.any(span => span.first == found.day)
   }
@@ -174,6 +224,14 @@ fn search(usable: [Span], left_out: [Span], tested_share: F64, policy: Policy) -
 
   plausible = gains.filter(fit => fit.misfit <= best.misfit + plausible_misfit)
   (first, last) = (plausible[0].start, plausible[plausible.size - 1].start)
+  prove fitting.go_span_by_span(gains) and fitting.go_span_by_span(plausible)
+  prove plausible[0].misfit <= best.misfit + plausible_misfit
+  prove best.misfit <= best.misfit + plausible_misfit
+  prove plausible.any(fit => fit.start == best.start)
+  prove first.at <= best.start.at <= last.at
+  prove first.is_in(usable) and best.start.is_in(usable)
+  prove first.day <= best.start.day
+  proof later_starts_are_dated_later(first, best.start, usable, left_out)
   :clear(Onset {
     day: date_of(best.start, usable, left_out),
     earliest: earliest_for(first, usable, left_out),
@@ -184,6 +242,8 @@ fn search(usable: [Span], left_out: [Span], tested_share: F64, policy: Policy) -
 }
 
 fn likeliest(fits: [Fit], tested_share: F64) -> Fit? {
+  claim if result is some(chosen) { fits.any(fit => identical(fit, chosen)) }
+
   // A tie goes to the earlier span, which favors the buyers.
   best = try fits.min_by(fit => fit.misfit)
 
@@ -196,6 +256,16 @@ fn likeliest(fits: [Fit], tested_share: F64) -> Fit? {
 
 // The last day before this start on which the tank saw the pump sell fuel soundly.
 fn last_seen_sound(start: Start, usable: [Span]) -> Date? {
+  claim every span in usable {
+    every day, _ in span.suspect_by_day {
+      if day < start.day { result is some(sound) and day <= sound }
+    }
+  }
+
+  claim if result is some(sound) {
+    sound < start.day and usable.any(span => span.suspect_by_day.has(sound))
+  }
+
   usable.flat_map(span => span.suspect_by_day.keys()).filter(day => day < start.day).max()
 }
 
@@ -221,11 +291,26 @@ fn date_of(start: Start, usable: [Span], left_out: [Span]) -> Date {
   min(unseen?.first else own, own)
 }
 
+proof fn later_starts_are_dated_later(a: Start, b: Start, usable: [Span], left_out: [Span]) {
+  require tanks.are_in_order(usable) and tanks.are_in_order(left_out)
+  require 0 <= a.at <= b.at < usable.size and a.day <= b.day
+
+  claim if last_seen_sound(a, usable) returns sound
+      and date_of(a, usable, left_out) returns sooner
+      and date_of(b, usable, left_out) returns later {
+    sound is none or sooner <= later
+  }
+}
+
 // Says whether daily dips could have saved some of the days of a span that was left out.
 fn is_lost_to_missed_dips(span: Span) -> Bool { span.day_count() > max(span.doubtful_days.size, 1) }
 
 // The first day on which an error with this start could have begun, if the tank shows one.
 fn earliest_for(start: Start, usable: [Span], left_out: [Span]) -> Date? {
+  claim if result is some(earliest) {
+    last_seen_sound(start, usable) is not none and earliest <= date_of(start, usable, left_out)
+  }
+
   sound = try last_seen_sound(start, usable)
   dated = date_of(start, usable, left_out)
 

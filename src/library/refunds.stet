@@ -119,6 +119,13 @@ pub fn assess(books: Records, policy: Policy, pump: Str) -> Assessment {
       )
   }
 
+  // It's in the range of possible days that's reported, so the period starts no earlier than that.
+  claim if succeeds and result.evidence.finding is :clear(found) {
+    found.is_in_its_range()
+      and found.latest <= result.fault.failed_on
+      and (found.earliest else result.period.first) <= result.period.first
+  }
+
   // A gain that's faint, or that doesn't match the failed test, never replaces the default period.
   claim if succeeds and result.evidence.finding is :clear(found) {
     found.is_convincing(result.fault.overstatement.share(), policy)

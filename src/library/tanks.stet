@@ -70,6 +70,7 @@ pub spec fn Span.counts_sales(
   } else {
     0
   })
+    and (every date, litres in @suspect_by_day { @covers(date) and litres > 0 })
     and every date: Date {
       (@suspect_by_day.get(date)?.units else 0)
         == sales.sum(sale => if sale.pump == suspect and sale.date == date and @covers(date) {
