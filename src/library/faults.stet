@@ -232,14 +232,45 @@ pub fn Doubt.covers(self, date: Date) -> Bool {
   date <= (@through else date)
 }
 
+// The day is after the test before one of the pump's failures, and no later than the test after it.
+pub spec fn may_have_overstated(tests: [PumpTest], pump: Str, date: Date) -> Bool {
+  history = tests_by_date(tests, pump)
+  any at in 0..history.size { puts_in_doubt(history, at, date) }
+}
+
+pub spec fn puts_in_doubt(history: [PumpTest], at: Int, date: Date) -> Bool {
+  0 <= at < history.size
+    and showed_too_much(history[at])
+    and (at == 0 or history[at - 1].date < date)
+    and (at == history.size - 1 or date <= history[at + 1].date)
+}
+
 pub fn doubts_about(tests: [PumpTest], pump: Str) -> List<Doubt> {
-  history = tests.filter(each => each.pump == pump).sorted_by(each => each.date)
+  claim every date: Date {
+    result.any(doubt => doubt.covers(date)) == may_have_overstated(tests, pump, date)
+  }
+
+  history = tests_by_date(tests, pump)
   var doubts = List<Doubt>()
   for at, each in history {
+    invariant every date: Date {
+      doubts.any(doubt => doubt.covers(date))
+        == any done in 0..at { puts_in_doubt(history, done, date) }
+    }
+
     if overstated(each) {
       doubts.push(Doubt { after: history.get(at - 1)?.date, through: history.get(at + 1)?.date })
     }
   }
 
   doubts
+}
+
+// Another pump's tests aren't refused for being out of order, since they only cast doubt.
+pub fn tests_by_date(tests: [PumpTest], pump: Str) -> List<PumpTest> {
+  spec own = history_of(tests, pump)
+  claim is_oldest_first(result) and is_permutation(result, own)
+  claim if is_oldest_first(own) { result == own }
+
+  tests.filter(each => each.pump == pump).sorted_by(each => each.date)
 }

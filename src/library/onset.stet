@@ -3,7 +3,7 @@ import sorted
 import time { Date }
 import ./faults { Fault }
 import ./fitting { Fit, Start }
-import ./records { Policy }
+import ./records { Dip, Policy }
 import ./tanks { Span }
 
 // The days before the last passed test show how the tank behaves when the pump is sound. Older ones
@@ -45,6 +45,10 @@ pub fn weigh(spans: [Span], fault: Fault, policy: Policy) -> Evidence {
     every span in spans {
       if could_show_fault(span, fault) { span.doubtful_days.is_empty() }
     }
+  }
+
+  claim if result.finding is :weak(:other_suspect) {
+    spans.any(span => span.last <= fault.failed_on and not span.doubtful_days.is_empty())
   }
 
   claim if result.finding is :clear(found) {
@@ -90,9 +94,24 @@ pub fn weigh(spans: [Span], fault: Fault, policy: Policy) -> Evidence {
   Evidence { finding, set_aside }
 }
 
+// A doubtful sale on this day would hide days in question. The dip before it isn't from before the
+// end of an earlier fault, and the next is after the pump was cleared and by the day that it
+// failed.
+pub spec fn is_in_question(date: Date, dips: [Dip], tank: Str, fault: Fault) -> Bool {
+  dips.any(
+    dip => dip.tank == tank and (fault.earlier_fault_ended_on else dip.date) <= dip.date < date
+  )
+    and dips.any(dip => dip.tank == tank and date <= dip.date <= fault.failed_on)
+    and (if fault.cleared_on is some(cleared) {
+      not dips.any(dip => dip.tank == tank and date <= dip.date <= cleared)
+    } else {
+      true
+    })
+}
+
 // The span has sales, ends between the test that cleared the pump and the one that it failed, and
 // holds none of its earlier fault.
-spec fn could_show_fault(span: Span, fault: Fault) -> Bool {
+pub spec fn could_show_fault(span: Span, fault: Fault) -> Bool {
   span.sold > 0
     and span.first <= span.last <= fault.failed_on
     and (if fault.cleared_on is some(cleared) { span.last > cleared } else { true })
@@ -213,6 +232,8 @@ fn search(usable: [Span], left_out: [Span], tested_share: F64, policy: Policy) -
   claim if result is :clear(found) {
     usable.size >= 7 and found.is_convincing(tested_share, policy)
   }
+
+  claim result is not :weak(:other_suspect)
 
   if usable.size < min_spans { return :weak(:too_few_dips) }
 

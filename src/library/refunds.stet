@@ -6,7 +6,7 @@ import ./onset { Evidence }
 import ./periods { Period }
 import ./records { Policy, Records, Sale }
 import ./statements { Statement }
-import ./tanks
+import ./tanks { Span }
 
 pub data Assessment {
   pump: Text,
@@ -94,6 +94,27 @@ pub fn assess(books: Records, policy: Policy, pump: Str) -> Assessment {
     time.epoch_day(result.period.first) == max(wanted, periods.earliest_start(result.fault))
   }
 
+  // If another pump hid any of the days in question, no other reason is given for weak evidence.
+  claim if succeeds
+      and result.evidence.finding is :weak(reason)
+      and books.tank_of(pump) returns tank {
+    every sale in books.sales {
+      if tanks.is_doubtful(sale, books, tank, pump)
+          and onset.is_in_question(sale.date, books.dips, tank, result.fault) {
+        reason == :other_suspect
+      }
+    }
+  }
+
+  // No pump is blamed unless it sold from this tank while it may have been overstating.
+  claim if succeeds
+      and result.evidence.finding is :weak(:other_suspect)
+      and books.tank_of(pump) returns tank {
+    books.sales.any(
+      sale => sale.date <= result.fault.failed_on and tanks.is_doubtful(sale, books, tank, pump)
+    )
+  }
+
   // Clear evidence is never cut short by the policy.
   claim if succeeds and result.evidence.finding is :clear(found) {
     result.period.first <= found.day
@@ -144,6 +165,7 @@ pub fn assess(books: Records, policy: Policy, pump: Str) -> Assessment {
   spans = tanks.reconcile(books, pump)
   fault = faults.latest_fault(books.tests, pump)
   evidence = onset.weigh(spans, fault, policy)
+  proof hidden_days_are_in_spans(spans, books, books.tank_of(pump), pump, fault)
   assumed_start = periods.assumed_start(evidence.finding, fault, policy)
   period = periods.period_from(assumed_start, fault)
   prove assumed_start <= fault.failed_on
@@ -183,4 +205,34 @@ fn correct_sales(sales: [Sale], pump: Str, period: Period, fault: Fault) -> List
 
   affected = sales.filter(sale => sale.pump == pump and period.covers(sale.date))
   affected.map(sale => corrections.correct(sale, fault.overstatement))
+}
+
+// Says of the records' sales what `weigh` says of the spans that were made from them.
+proof fn hidden_days_are_in_spans(
+  spans: [Span],
+  books: Records,
+  tank: Str,
+  pump: Str,
+  fault: Fault,
+) {
+  require every span in spans {
+    span.lies_between(books.dips, tank) and span.marks_doubts(books.sales, books, tank, pump)
+  }
+
+  require every date: Date {
+    if tanks.is_between_dips(date, books.dips, tank) { spans.any(span => span.covers(date)) }
+  }
+
+  claim every sale in books.sales {
+    if tanks.is_doubtful(sale, books, tank, pump)
+        and onset.is_in_question(sale.date, books.dips, tank, fault) {
+      spans.any(span => onset.could_show_fault(span, fault) and not span.doubtful_days.is_empty())
+    }
+  }
+
+  claim every span in spans {
+    if not span.doubtful_days.is_empty() {
+      books.sales.any(sale => sale.date <= span.last and tanks.is_doubtful(sale, books, tank, pump))
+    }
+  }
 }

@@ -81,6 +81,33 @@ pub spec fn Span.counts_sales(
     }
 }
 
+// Another pump on the tank sold this fuel while it may have been overstating.
+pub spec fn is_doubtful(sale: Sale, books: Records, tank: Str, suspect: Str) -> Bool {
+  sale.pump != suspect
+    and sale.litres > 0
+    and books.draws_from(sale.pump, tank)
+    and faults.may_have_overstated(books.tests, sale.pump, sale.date)
+}
+
+pub spec fn Span.marks_doubts(
+  self,
+  sales: [Sale],
+  books: Records,
+  tank: Str,
+  suspect: Str,
+) -> Bool {
+  (@doubtful_days.is_empty() or @sold > 0)
+    and (every sale in sales {
+      if @covers(sale.date) and is_doubtful(sale, books, tank, suspect) {
+        @doubtful_days.has(sale.date)
+      }
+    })
+    and every date in @doubtful_days {
+      @covers(date)
+        and sales.any(sale => sale.date == date and is_doubtful(sale, books, tank, suspect))
+    }
+}
+
 pub spec fn are_in_order(spans: [Span]) -> Bool {
   every j in 0..spans.size {
     spans[j].first <= spans[j].last and every i in 0..j { spans[i].last < spans[j].first }
@@ -98,6 +125,7 @@ pub fn reconcile(books: Records, suspect: Str) -> List<Span> {
       span.lies_between(books.dips, its_tank)
         and span.counts_deliveries(books.deliveries, its_tank)
         and span.counts_sales(books.sales, books, its_tank, suspect)
+        and span.marks_doubts(books.sales, books, its_tank, suspect)
     }
   }
 
@@ -207,15 +235,26 @@ fn add_sales(edit spans: List<Span>, books: Records, tank: Str, suspect: Str) {
       and span.counts_sales(books.sales, books, tank, suspect)
   }
 
+  claim every span in spans { span.marks_doubts(books.sales, books, tank, suspect) }
+
   pumps = books.pumps.filter(pump => pump.tank == tank)
   doubts_by_pump =
     Map.of(pumps, pump => (Text(pump.name), faults.doubts_about(books.tests, pump.name)))
   prove every name: Text { doubts_by_pump.has(name) == books.draws_from(name, tank) }
+  prove every name, doubts in doubts_by_pump {
+    every date: Date {
+      doubts.any(doubt => doubt.covers(date)) == faults.may_have_overstated(books.tests, name, date)
+    }
+  }
+
   for done, sale in books.sales {
     invariant spans.size == (old spans).size
     invariant every i, span in spans { span.differs_only_in_sales((old spans)[i]) }
     invariant are_in_order(spans)
     invariant every span in spans { span.counts_sales(books.sales[..done], books, tank, suspect) }
+    invariant every span in spans {
+      span.sold >= 0 and span.marks_doubts(books.sales[..done], books, tank, suspect)
+    }
 
     if sale.litres == 0 { continue }
     doubts = doubts_by_pump.get(sale.pump) else continue
