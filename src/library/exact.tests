@@ -1,5 +1,5 @@
 // Writes the records of a tank whose every figure is exact, so that tests can expect exact answers.
-import ./records { Dip, Litres, Policy, PumpTest, Records, Volume }
+import ./records { Delivery, Dip, Litres, Policy, PositiveLitres, PumpTest, Records, Volume }
 import ./samples { day, failed, passed, pumps, sale }
 
 pub const fortnight = Policy { default_days: 14 }
@@ -12,27 +12,35 @@ pub fn usual_tests(pump: Str = "1") -> List<PumpTest> {
 // A pump that makes one sale a day to Bulloo, at $2 a litre.
 pub data Seller {
   pump: Text = "1",
-  faults: List<(Int, Int)>,       // the first and last days on which 3% stays in the tank
-  litres: List<Litres> = [1000],  // each day's sale, in a cycle, where 0 is a day with no sale
+  faults: List<(Int, Int)>,         // the first and last days on which it overstates
+  litres: List<Litres> = [1000],    // each day's sale, in a cycle, where 0 is a day with no sale
+  measured: PositiveLitres = 19.4,  // what it gives for 20 litres while it overstates
 }
 
 pub fn Seller.litres_on(self, on: Int) -> Litres { @litres[on.floor_mod(@litres.size)] }
 
-// The tank is dipped every day up to 2 March, and the sales begin on the day after the first dip.
+// The tank is dipped every day, by default up to 2 March, and the sales begin on the day after the
+// first dip.
 pub fn exact_books(
   sellers: [Seller],
   tests: List<PumpTest> = usual_tests(),
   first_dip: Int = 1,
   full: Litres = 70_000,
+  last_dip: Int = 61,
 ) -> Records {
   var books = Records { pumps: pumps(), tests }, level: Volume = full
   books.dips.push(Dip { date: day(first_dip), tank: "diesel", litres: full })
-  for on in first_dip + 1..=61 {
+  for on in first_dip + 1..=last_dip {
     for seller in sellers {
       shown = seller.litres_on(on)
       if shown == 0 { continue }
       is_faulty = seller.faults.any(((first, last)) => first <= on <= last)
-      level -= if is_faulty { Volume.units(shown.units * 97 / 100) } else { shown }
+      level -= if is_faulty {
+        Volume.units(shown.units * seller.measured.units / 20_000)
+      } else {
+        shown
+      }
+
       books.sales.push(sale(on, shown, account: "Bulloo", pump: seller.pump))
     }
 
@@ -44,5 +52,14 @@ pub fn exact_books(
 
 pub fn without_dips(take books: Records, first: Int, last: Int) -> Records {
   books.dips.retain(dip => not (day(first) <= dip.date <= day(last)))
+  books
+}
+
+pub fn with_delivery(take books: Records, on: Int, litres: Litres) -> Records {
+  books.deliveries.push(Delivery { date: day(on), tank: "diesel", litres })
+  for edit dip in books.dips {
+    if dip.date >= day(on) { dip.litres += litres }
+  }
+
   books
 }

@@ -1,8 +1,8 @@
 // Whole assessments of records with missed dips. Day 31 is 31 January, and day 40 is 9 February.
-import ./exact { Seller, exact_books, fortnight, usual_tests, without_dips }
+import ./exact { Seller, exact_books, fortnight, usual_tests, with_delivery, without_dips }
 import ./onset { Onset }
 import ./periods { Period }
-import ./records { Litres, Records }
+import ./records { Litres, PositiveLitres, Records }
 import ./refunds { Assessment, assess }
 import ./samples { day, failed, passed }
 
@@ -72,6 +72,24 @@ test "an error that began in the last gap is too brief to be sure of, and isn't 
   expect assess(books, fortnight, "1").evidence.finding == :weak(:too_brief)
 }
 
+test "a delivery among missed dips doesn't move the day" {
+  books = without_dips(with_delivery(faulty_from(40), each(31, 39, 40, 44), 25_000), 31, 43)
+  assessment = assess(books, fortnight, "1")
+  expect onset_of(assessment).day == day(31) and assessment.statement.overcharge == 1860
+}
+
+test "a gap that runs past the failed test isn't used" {
+  books = exact_books([Seller { faults: [(each(40, 55), 61)] }], last_dip: 65)
+  expect assess(without_dips(books, 56, 63), fortnight, "1").evidence
+    == assess(without_dips(books, 56, 65), fortnight, "1").evidence
+}
+
+test "a slight error that's there from the first dip can't be told from drift" {
+  tests = [passed(1), failed(61, 19.9)]
+  books = exact_books([Seller { faults: [(2, 61)], measured: 19.9 }], tests)
+  expect assess(books, fortnight, "1").evidence.finding == :weak(:no_clear_gain)
+}
+
 type Day = Int where 2 <= it <= 61
 type Length = Int where 0 <= it <= 20
 data Run { first: Day, length: Length }
@@ -86,6 +104,49 @@ table Trade | litres: Litres {
 
 type Week = [Trade; 7]
 
+// What the faulty pump gives for 20 litres.
+table Error | measured: PositiveLitres {
+  slight    | 19.9
+  small     | 19.7
+  usual     | 19.4
+  large     | 18
+  gross     | 10
+}
+
+type Deliveries = List<(Day, u16)> where it.size <= 8
+
+// A pump's error, and what else goes on at its tank. It fails its test on day 61.
+data Site {
+  began: Day,
+  error: Error,
+  week: Week,
+  deliveries: Deliveries,
+  days_after_test: Length,  // for which the dips and sales go on
+  is_mended: Bool,          // on the day of the failed test
+}
+
+fn Site.seller(self) -> Seller {
+  Seller {
+    faults: [(@began, if @is_mended { 61 } else { 99 })],
+    litres: selling(@week),
+    measured: @error.measured,
+  }
+}
+
+fn Site.last_tests(self) -> List<records.PumpTest> {
+  if @is_mended { [failed(61, @error.measured), passed(61)] } else { [failed(61, @error.measured)] }
+}
+
+fn Site.books(self, sellers: [Seller], tests: List<records.PumpTest>) -> Records {
+  var books = exact_books(sellers, tests, full: 400_000, last_dip: 61 + @days_after_test)
+  for (on, litres) in @deliveries { books = with_delivery(books, on, records.Volume(litres)) }
+  books
+}
+
+fn Seller.would_keep_15_litres(self, on: Int) -> Bool {
+  @litres_on(on).units * (20_000 - @measured.units) / 20_000 >= 15_000
+}
+
 fn days(first: Int, last: Int) -> List<Int> { List.filled_by(last - first + 1, at => first + at) }
 
 fn selling(week: Week) -> List<Litres> { week.map(trade => trade.litres) }
@@ -99,12 +160,11 @@ fn with_gaps(take books: Records, gaps: [Run]) -> Records {
 }
 
 test "wherever dips are missed, exact records date an error from the day after the last dip before it" (
-  began: Day,
+  site: Site,
   gaps: Gaps,
-  week: Week,
 ) {
-  seller = Seller { faults: [(began, 61)], litres: selling(week) }
-  books = with_gaps(exact_books([seller], full: 200_000), gaps)
+  (began, seller) = (site.began, site.seller())
+  books = with_gaps(site.books([seller], [passed(1)] + site.last_tests()), gaps)
   dipped = days(1, 61).filter(on => books.dips.any(dip => dip.date == day(on)))
   first_overstated = days(began, 61).first_where(on => seller.litres_on(on) > 0) else return
   dip_before = dipped.last_where(on => on < first_overstated) else panic("day 1 is dipped")
@@ -113,9 +173,13 @@ test "wherever dips are missed, exact records date an error from the day after t
   :clear(found) = assessment.evidence.finding else {
     // Only a shortage of dips, or of fuel sold between them, can make exact records weak.
     last_dip = dipped[dipped.size - 1]
+
+    // A small error also needs a day of sound sales before it, to be told from the tank's drift.
+    is_small = site.error is :slight | :small
     expect dipped.count(on => day(on) >= books.sales[0].date) < 7
       or dipped.count(on => on >= first_overstated) < 3
-      or days(began, last_dip).all(on => seller.litres_on(on) < 1000)
+      or days(began, last_dip).all(on => not seller.would_keep_15_litres(on))
+      or (is_small and days(2, dip_before).all(on => not seller.would_keep_15_litres(on)))
     return
   }
 
@@ -133,16 +197,15 @@ fn fault_during(run: Run, pump: Str) -> (List<(Int, Int)>, List<records.PumpTest
 }
 
 test "whatever is left out of the search, missed dips cost no buyer their refund" (
-  began: Day,
+  site: Site,
   gaps: Gaps,
-  week: Week,
   earlier_fault_ends: Day?,
   others_fault: Run?,
 ) {
-  var ours = Seller { faults: [(began, 61)], litres: selling(week) }, tests = usual_tests()
-  if earlier_fault_ends is some(ended) and ended < began {
+  var ours = site.seller(), tests = [passed(1)] + site.last_tests()
+  if earlier_fault_ends is some(ended) and ended < site.began {
     ours.faults.push((2, ended))
-    tests = [failed(ended), passed(ended), failed(61), passed(61)]
+    tests = [failed(ended, ours.measured), passed(ended)] + site.last_tests()
   }
 
   var theirs = Seller { pump: "2", faults: [] }
@@ -152,10 +215,10 @@ test "whatever is left out of the search, missed dips cost no buyer their refund
     tests.append(their_tests)
   }
 
-  books = exact_books([ours, theirs], tests, full: 300_000)
+  books = site.books([ours, theirs], tests)
   missed = assess(with_gaps(books, gaps), fortnight, "1")
   if missed.evidence.finding is :weak(_) { return }
   for each in assess(books, fortnight, "1").corrections {
-    if each.sale.date >= day(began) { expect missed.period.covers(each.sale.date) }
+    if each.sale.date >= day(site.began) { expect missed.period.covers(each.sale.date) }
   }
 }
