@@ -1,7 +1,7 @@
 import random
 import ./faults
 import ./records { Records }
-import ./roadhouse { Roadhouse, noisy }
+import ./roadhouse { Roadhouse, Shape, noisy }
 import ./samples { day, failed, passed }
 
 fn evidence_in(books: Records, policy: Policy = Policy { default_days: 30 }) -> Evidence {
@@ -27,6 +27,48 @@ test "noisy records give the day to within a week, and the range nearly always h
   }
 
   expect within_range >= 95
+}
+
+fn first_overstated(books: Records, began: Int) -> Date {
+  found = books.sales.first_where(sale => sale.pump == "1" and sale.date >= day(began))
+  (found else panic("the pump is used every week")).date
+}
+
+test "however the roadhouse trades, exact records give the day of the first overstated sale" {
+  began = each(60..67)
+  books = Roadhouse { onset: began, drift: -0.002 }.shaped(each(Shape.all)).books()
+  expect onset_in(books)?.day == first_overstated(books, began)
+}
+
+test "however the roadhouse trades, noisy records nearly always give a range that holds the day" {
+  shape = each(Shape.all)
+  var clear = 0, within_range = 0, within_a_week = 0
+  for seed in 0..100 {
+    began = 30 + seed % 60
+    books = Roadhouse { ..noisy, onset: began }.shaped(shape).books(u64(seed))
+    found = onset_in(books) else continue
+    shown = first_overstated(books, began)
+    clear += 1
+    if (found.earliest else day(0)) <= shown <= found.latest { within_range += 1 }
+    if time.days_between(shown, found.day).abs() <= 7 { within_a_week += 1 }
+  }
+
+  // A pump that's seldom used leaves less evidence.
+  expect clear >= if shape is :seldom_used { 97 } else { 100 }
+  expect within_a_week >= if shape is :seldom_used { 90 } else { 99 }
+  expect within_range >= 93
+}
+
+test "however the roadhouse trades, noise alone is hardly ever taken for an onset" {
+  shape = each(Shape.all)
+  site = Roadhouse { ..noisy, share: 0 }.shaped(shape)
+  var false_alarms = 0
+  for seed in 0..100 {
+    if onset_in(site.books(u64(seed))) is not none { false_alarms += 1 }
+  }
+
+  // With a pump that's used on two days a week, about 3 sites in 1,000 show an onset by chance.
+  expect false_alarms <= if shape is :seldom_used { 1 } else { 0 }
 }
 
 // Keeps about one dip in seven, on no regular day.

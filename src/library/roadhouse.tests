@@ -1,7 +1,15 @@
 // Simulates a roadhouse whose pump 1 starts to overstate on a known day.
 import random
-import ./records { Delivery, Dip, Litres, Records, Sale, Volume }
-import ./samples { day, failed, passed, pumps, sale }
+import ./records { Delivery, Dip, Litres, Pump, Records, Sale, Volume }
+import ./samples { day, failed, passed, sale }
+
+// How a pump is used. Each of its sales is from `least` to `most` litres.
+pub data Trade {
+  sales_a_day: Int = 1,
+  least: Int = 400,
+  most: Int = 1600,
+  idle_days_a_week: Int = 0,
+}
 
 pub data Roadhouse {
   days: Int = 120,  // The pump fails its test by 3% on the last day.
@@ -12,30 +20,53 @@ pub data Roadhouse {
   dip_noise: F64 = 0,  // standard deviations, in litres
   docket_noise: F64 = 0,
   daily_noise: F64 = 0,
+  trades: List<Trade> = [Trade {}, Trade {}],  // one for each of the tank's pumps, from pump 1 on
+  load: Int = 15_000,                          // the litres in a delivery
 }
 
 // Sticks that are read to about 20 litres, dockets that are a little off, and some evaporation.
 pub const noisy = Roadhouse { drift: -0.002, dip_noise: 20, docket_noise: 30, daily_noise: 3 }
 
+const cars = Trade { sales_a_day: 20, least: 10, most: 90 }
+
+// Ways of trading, other than two pumps that each make one large sale a day.
+pub type Shape = one_pump | many_cars | five_pumps | shut_on_weekends | seldom_used | truck_stop
+
+pub fn Roadhouse.shaped(self, shape: Shape) -> Roadhouse {
+  trades: List<Trade> = match shape {
+    :one_pump => [Trade {}]
+    :many_cars => [cars, cars]
+    :five_pumps => [cars, Trade {}, Trade {}, Trade {}, Trade {}]
+    :shut_on_weekends => List.filled(2, Trade { idle_days_a_week: 2 })
+    :seldom_used => [Trade { idle_days_a_week: 5 }, Trade {}]
+    :truck_stop => List.filled(3, Trade { sales_a_day: 4 })
+  }
+
+  // A truck stop takes a delivery or two on most days.
+  Roadhouse { ..self, trades, load: if shape is :truck_stop { 10_000 } else { @load } }
+}
+
 fn litres(amount: F64) -> Litres {
   Volume.from_float(amount, :half_up) else panic("it's finite")
 }
 
-// Each of the tank's two pumps sells 400 to 1,600 litres a day.
 pub fn Roadhouse.books(self, seed: u64 = 1) -> Records {
   var rng = random.new(seed), level = 20_000.0
   var dips = List<Dip>(), deliveries = List<Delivery>(), sales = List<Sale>()
   for on in 0..=@days {
-    for pump in ["1", "2"] {
-      shown = F64(rng.between(400, 1600))
-      kept = if pump == "1" and on >= @onset { @share } else { 0.0 }
-      level -= shown * (1 - kept - @drift)
-      sales.push(sale(on, litres(shown), pump: pump))
+    for at, trade in @trades {
+      if on % 7 < trade.idle_days_a_week { continue }
+      kept = if at == 0 and on >= @onset { @share } else { 0.0 }
+      for receipt in 0..trade.sales_a_day {
+        shown = F64(rng.between(trade.least, trade.most))
+        level -= shown * (1 - kept - @drift)
+        sales.push(sale(on, litres(shown), pump: "{at + 1}", receipt: "{receipt}"))
+      }
     }
 
-    if level < 8000 {
-      level += 15_000 + @docket_noise * rng.normal()
-      deliveries.push(Delivery { date: day(on), tank: "diesel", litres: 15_000 })
+    while level < 8000 {
+      level += F64(@load) + @docket_noise * rng.normal()
+      deliveries.push(Delivery { date: day(on), tank: "diesel", litres: Volume(@load) })
     }
 
     level += @daily_noise * rng.normal()
@@ -43,5 +74,8 @@ pub fn Roadhouse.books(self, seed: u64 = 1) -> Records {
     dips.push(Dip { date: day(on), tank: "diesel", litres: read })
   }
 
-  Records { pumps: pumps(), tests: [passed(@passed_on), failed(@days)], dips, deliveries, sales }
+  // The last pump draws from another tank, and sells nothing.
+  var pumps = List.filled_by(@trades.size, at => Pump { name: "{at + 1}", tank: "diesel" })
+  pumps.push(Pump { name: "{@trades.size + 1}", tank: "unleaded" })
+  Records { pumps, tests: [passed(@passed_on), failed(@days)], dips, deliveries, sales }
 }
