@@ -1,5 +1,5 @@
 // These tests run the real main on a simulated machine.
-import server/scenarios { CommandResult, run_command, write_file }
+import server/scenarios { CommandResult, read_file, run_command, write_file }
 
 const tests_header = "date,pump,result,shown_litres,measured_litres\n"
 const sales_header = "date,pump,receipt,litres,dollars_per_litre,account\n"
@@ -91,6 +91,38 @@ test "a bad cell is refused by its file, line and column" with scenarios {
   })
 }
 
+test "records that contradict themselves are refused, with the reason" with scenarios {
+  (file, text, message) = each(
+    ("pumps.csv", "pump,tank\n1,diesel\n2,diesel\n1,unleaded\n", "pump 1 is listed twice"),
+    ("pumps.csv", "pump,tank\n1,diesel\n", "pump 2 isn't in the list of pumps"),
+    (
+      "dips.csv",
+      tank_header + "2026-03-02,diesel,5\n2026-03-02,diesel,6\n",
+      "tank diesel has two dips on 2026-03-02",
+    ),
+    (
+      "sales.csv",
+      sales_header + "2026-03-02,1,7,5,2,\n2026-03-02,1,7,6,2,\n",
+      "pump 1 has receipt 7 twice on 2026-03-02",
+    ),
+    (
+      "tests.csv",
+      tests_header + "2026-03-09,1,failed,20,19.4\n2026-03-01,1,passed,20,20\n",
+      "the tests of pump 1 have to be listed oldest first",
+    ),
+    (
+      "tests.csv",
+      tests_header + "9999-12-31,1,passed,20,20\n9999-12-31,1,failed,20,19.4\n",
+      "there's no day after the test on 9999-12-31",
+    ),
+  )
+
+  with_site(() => {
+    write_file("site/{file}", text)
+    expect run_command("site 1") == refusal(message)
+  })
+}
+
 test "a policy with a missing, misspelled or impossible setting is refused" with scenarios {
   policy = each(`{}`, `{"default_days": 30, "defualt_days": 60}`, `{"default_days": 0}`)
   with_site(() => {
@@ -100,12 +132,12 @@ test "a policy with a missing, misspelled or impossible setting is refused" with
   })
 }
 
-// In March, the pump shows 1,000 litres a day. From the 12th, it draws only 970.
-fn write_month_of_dips() {
+// In March, the pump shows 1,000 litres a day. By default, it draws only 970 from the 12th.
+fn write_month_of_dips(began: Int = 12, drawn: Int = 970) {
   var dips = tank_header + "2026-03-01,diesel,30000\n", sold = Text(sales_header), level = 30_000
   for day in 2..=20 {
     date = "2026-03-{day.zero_pad(2)}"
-    level -= if day < 12 { 1000 } else { 970 }
+    level -= if day < began { 1000 } else { drawn }
     if day == 5 { level += 8000 }  // Its docket is lost.
     dips += "{date},diesel,{level}\n"
     sold += "{date},1,A,1000,2,\n"
@@ -175,6 +207,58 @@ test "the report says when another pump's fault hides the tank's evidence" with 
     expect run_command("site 1").stdout.lines()[3..5] == [
       "Tank evidence    weak: another pump on the same tank may have been overstating too",
       "Set aside        2026-03-05: the tank is 8,000 L over, so check its dips and dockets",
+    ]
+  })
+}
+
+test "the report says when the gain is too brief, or the wrong size" with scenarios {
+  (began, drawn, reason) = each(
+    (19, 970, "for too few dips to be sure"),
+    (12, 990, "by an amount that doesn't match the failed test"),
+  )
+
+  with_site(() => {
+    write_month_of_dips(began, drawn)
+    expect run_command("site 1").stdout.lines()[3]
+      == "Tank evidence    weak: sales and tank levels part {reason}"
+  })
+}
+
+test "the report says when the error may be older than the dips" with scenarios {
+  with_site(() => {
+    write_month_of_dips(began: 1)
+    lines = run_command("site 1").stdout.lines()
+    expect lines[3..5] == [
+      "Tank evidence    clear: the error probably began on 2026-03-02",
+      "                 it could have been any day up to 2026-03-02, even before the usable dips begin",
+    ]
+
+    expect lines[7..9] == [
+      "Period           2026-02-19 to 2026-03-21",
+      "Its start is     from the policy's default period",
+    ]
+  })
+}
+
+test "the report lists a gap that's set aside for being short" with scenarios {
+  with_site(() => {
+    write_month_of_dips()
+    dips = read_file("site/dips.csv") else panic("it was just written")
+    write_file("site/dips.csv", dips.replace("2026-03-04,diesel", "2026-03-04,unleaded"))
+    write_file("site/deliveries.csv", tank_header + "2026-03-05,diesel,9500\n")
+    expect run_command("site 1").stdout.lines()[6]
+      == "Set aside        2026-03-04 to 2026-03-05: the tank is 1,500 L short, so check its dips and dockets"
+  })
+}
+
+test "a pump that passes, fails and is mended on one day has no days to refund" with scenarios {
+  with_site(() => {
+    tests = "2026-03-09,1,passed,20,20\n2026-03-09,1,failed,20,19.4\n2026-03-09,1,passed,20,20\n"
+    write_file("site/tests.csv", tests_header + tests)
+    expect run_command("site 1").stdout.lines()[4..7] == [
+      "Period           no days",
+      "Its start is     the day after the pump was last cleared",
+      "Sales corrected  0",
     ]
   })
 }
