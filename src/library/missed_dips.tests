@@ -67,6 +67,14 @@ test "an error that began in a gap that was left out is refunded, though an idle
   expect assess(books, fortnight, "1").period.first == day(31)
 }
 
+test "the range reaches back over a gap's idle days, to the day after the last sound sale" {
+  var litres = List<Litres>.filled(62, 1000)
+  for on in 38..=40 { litres[on] = 0 }
+  books = without_dips(exact_books([Seller { faults: [(39, 61)], litres }]), 35, 39)
+  found = onset_of(assess(books, fortnight, "1"))
+  expect found.day == day(41) and found.earliest == day(38) and found.latest == day(41)
+}
+
 test "an error that began in the last gap is too brief to be sure of, and isn't the wrong size" {
   books = without_dips(faulty_from(each(48..=61)), 48, 60)
   expect assess(books, fortnight, "1").evidence.finding == :weak(:too_brief)

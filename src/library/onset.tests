@@ -1,4 +1,5 @@
 import random
+import ./exact { Seller, exact_books }
 import ./faults
 import ./records { Records }
 import ./roadhouse { Roadhouse, Shape, noisy }
@@ -142,6 +143,39 @@ test "a lost docket and a mistyped dip are set aside" {
   evidence = evidence_in(books)
   expect evidence.set_aside.map(span => span.first) == [lost.date, day(100), day(101)]
   expect onset_in(books)?.day == day(70)
+}
+
+// The tank gains this many litres on a day, which the records don't account for.
+fn with_stray_litres(take books: Records, on: Int, litres: Int) -> Records {
+  for edit dip in books.dips {
+    if dip.date >= day(on) { dip.litres += records.Volume(litres) }
+  }
+
+  books
+}
+
+test "with exact records, a loss of over 1% of a day's sales and 9 litres is set aside" {
+  books = exact_books([Seller { faults: [(40, 61)] }])
+  expect evidence_in(with_stray_litres(books, 20, -18)).set_aside.is_empty()
+  expect evidence_in(with_stray_litres(books, 20, -20)).set_aside.map(span => span.first)
+    == [day(20)]
+}
+
+test "with noisy records, a docket that's 500 litres out is set aside" {
+  books = with_stray_litres(noisy.books(), 50, each(500, -500))
+  expect evidence_in(books).set_aside.map(span => span.first) == [day(50)]
+}
+
+test "a steady leak or gain isn't set aside, however large" {
+  var books = exact_books([Seller { faults: [(40, 61)] }], full: 100_000)
+  litres = each(-200, 200)
+  for on in 2..=61 { books = with_stray_litres(books, on, litres) }
+  expect evidence_in(books).set_aside.is_empty()
+}
+
+test "a mistyped first dip doesn't date an older error from the day that it spoils" {
+  found = onset_in(with_stray_litres(exact_books([Seller { faults: [(1, 61)] }]), 2, 9000))
+  expect found?.day == day(3) and found?.earliest is none
 }
 
 test "an error that began among missed or mistyped dips is dated from the first of those days" {

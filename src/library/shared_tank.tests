@@ -33,6 +33,13 @@ test "a faulty pump that rang up no fuel hides nothing" {
   expect assessment.statement.overcharge == 1320
 }
 
+test "another pump is the reason if it left too few dips, even from before this one was cleared" {
+  tests = [failed(56, pump: "2"), passed(56, "2"), passed(56), failed(61)]
+  sellers = [Seller { faults: [(58, 61)] }, Seller { pump: "2", faults: [(2, 56)] }]
+  books = exact_books(sellers, tests, full: 200_000)
+  expect assess(books, fortnight, "1").evidence.finding == :weak(:other_suspect)
+}
+
 type Day = Int where 1 <= it <= 55
 type Length = Int where 1 <= it <= 6
 
