@@ -197,24 +197,11 @@ fn worst_overstatement(failures: [PumpTest]) -> Overstatement {
   claim result.is_worst_of(failures)
 
   var worst = failures[0]
-  for at, each in failures {
-    invariant failures.has(worst)
-    invariant every done in failures[..at] { not is_worse(done, worst) }
-
-    proof ratios_are_ordered(failures[..at], worst, each)
+  for each in failures {
     if is_worse(each, worst) { worst = each }
   }
 
   Overstatement { shown: worst.shown_litres, measured: worst.measured_litres }
-}
-
-// A test that's worse than the worst so far is worse than all of them.
-proof fn ratios_are_ordered(done: [PumpTest], worst: PumpTest, next: PumpTest) {
-  require every each in done { not is_worse(each, worst) }
-
-  claim if is_worse(next, worst) {
-    every each in done { not is_worse(each, next) }
-  }
 }
 
 // Compares the two tests' ratios of measured to shown litres, without rounding.

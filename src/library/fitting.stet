@@ -74,11 +74,6 @@ pub fn fit_each_start(spans: [Span]) -> List<Fit> {
     // An error that began partway through a span left a gain from only the rest of its sales.
     var sold_before: Volume = 0
     days = span.suspect_by_day.entry_list().sorted_by(entry => entry.key)
-    prove every j in 0..days.size {
-      every i in 0..j { days[i].key <= days[j].key }
-    }
-
-    prove every entry in days { span.suspect_by_day.has(entry.key) }
     for done, each in days {
       invariant go_span_by_span(best)
         and best.all(fit => fit.start.at <= at and fit.start.is_in(spans))

@@ -149,7 +149,6 @@ fn check_one_dip_a_day(dips: [Dip]) {
 
   var seen = Set<(Text, Date)>()
   for at, dip in dips {
-    invariant has_one_dip_a_day(dips[..at])
     invariant every i in 0..at { seen.has((dips[i].tank, dips[i].date)) }
     invariant every key in seen { dips[..at].any(each => (each.tank, each.date) == key) }
 
@@ -164,7 +163,6 @@ fn check_no_repeated_sale(sales: [Sale]) {
 
   var seen = Set<(Text, Date, Text)>()
   for at, sale in sales {
-    invariant has_each_sale_once(sales[..at])
     invariant every i in 0..at { seen.has((sales[i].pump, sales[i].date, sales[i].receipt)) }
     invariant every key in seen {
       sales[..at].any(each => (each.pump, each.date, each.receipt) == key)

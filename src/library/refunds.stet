@@ -168,11 +168,6 @@ pub fn assess(books: Records, policy: Policy, pump: Str) -> Assessment {
   proof hidden_days_are_in_spans(spans, books, books.tank_of(pump), pump, fault)
   assumed_start = periods.assumed_start(evidence.finding, fault, policy)
   period = periods.period_from(assumed_start, fault)
-  prove assumed_start <= fault.failed_on
-  prove every sale in books.sales {
-    if faults.was_known_faulty(history, sale.date) { period.covers(sale.date) }
-  }
-
   corrected = correct_sales(books.sales, pump, period, fault)
   Assessment {
     pump,

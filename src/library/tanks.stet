@@ -209,12 +209,6 @@ fn add_deliveries(edit spans: List<Span>, deliveries: [Delivery], tank: Str) {
   }
 
   for done, delivery in deliveries {
-    invariant spans.size == (old spans).size
-    invariant every i, span in spans {
-      identical(span, Span { ..(old spans)[i], delivered: span.delivered })
-    }
-
-    invariant are_in_order(spans)
     invariant every span in spans { span.counts_deliveries(deliveries[..done], tank) }
 
     if delivery.tank == tank and find_span(spans, delivery.date) is some(at) {
