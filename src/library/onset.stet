@@ -1,4 +1,6 @@
 // Looks for the day when sales and tank levels began to part, and judges the evidence for it.
+part proofs/onset
+
 import sorted
 import time { Date }
 import ./faults { Fault }
@@ -137,18 +139,10 @@ pub spec fn Onset.is_convincing(self, tested_share: F64, policy: Policy) -> Bool
 
 pub spec fn Onset.is_in_its_range(self) -> Bool { (@earliest else @day) <= @day <= @latest }
 
-spec fn are_chosen_from(chosen: [Span], spans: [Span]) -> Bool {
-  tanks.are_in_order(chosen) and every kept in chosen { spans.any(span => identical(span, kept)) }
-}
-
 spec fn keep_to_their_days(spans: [Span]) -> Bool {
   every span in spans {
     every day, _ in span.suspect_by_day { span.covers(day) }
   }
-}
-
-proof fn filter_chooses(spans: [Span], keeps: fn(Span) -> Bool) {
-  claim if tanks.are_in_order(spans) { are_chosen_from(spans.filter(keeps), spans) }
 }
 
 fn spans_in_reach(spans: [Span], fault: Fault) -> List<Span> {
@@ -245,6 +239,8 @@ fn search(usable: [Span], left_out: [Span], tested_share: F64, policy: Policy) -
 
   plausible = gains.filter(fit => fit.misfit <= best.misfit + plausible_misfit)
   (first, last) = (plausible[0].start, plausible[plausible.size - 1].start)
+
+  // The best fit is one of the plausible ones, which are in order, so its day is in their range.
   prove fitting.go_span_by_span(gains) and fitting.go_span_by_span(plausible)
   prove plausible[0].misfit <= best.misfit + plausible_misfit
   prove best.misfit <= best.misfit + plausible_misfit
@@ -310,17 +306,6 @@ fn date_of(start: Start, usable: [Span], left_out: [Span]) -> Date {
 
   own = usable[start.at].first
   min(unseen?.first else own, own)
-}
-
-proof fn later_starts_are_dated_later(a: Start, b: Start, usable: [Span], left_out: [Span]) {
-  require tanks.are_in_order(usable) and tanks.are_in_order(left_out)
-  require 0 <= a.at <= b.at < usable.size and a.day <= b.day
-
-  claim if last_seen_sound(a, usable) returns sound
-      and date_of(a, usable, left_out) returns sooner
-      and date_of(b, usable, left_out) returns later {
-    sound is none or sooner <= later
-  }
 }
 
 // Says whether daily dips could have saved some of the days of a span that was left out.
