@@ -28,6 +28,11 @@ pub fn assess(books: Records, policy: Policy, pump: Str) -> Assessment {
     and faults.is_oldest_first(history)
     and history.any(each => faults.showed_too_much(each))
   claim is_assessable == (succeeds or fails periods.NoNextDay or fails statements.TotalTooLarge)
+  claim if fails periods.NoNextDay(_) {
+    history.any(each => each.date == Date { year: 9999, month: 12, day: 31 })
+  }
+
+  claim if fails statements.TotalTooLarge(_) { books.sales.size > 900_000 }
 
   // The fault is the pump's last run of failed tests, at the worst of their ratios.
   claim if succeeds { result.fault.is_latest_in(history) }
@@ -181,6 +186,8 @@ pub fn assess(books: Records, policy: Policy, pump: Str) -> Assessment {
 }
 
 fn correct_sales(sales: [Sale], pump: Str, period: Period, fault: Fault) -> List<Correction> {
+  claim result.size <= sales.size
+    and result.sum(each => each.refund.units) <= result.size * 10_000_000_000_000
   claim result.map(each => each.sale)
     == sales.filter(sale => sale.pump == pump and period.covers(sale.date))
   claim every each in result {
