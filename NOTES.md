@@ -18,6 +18,8 @@
    test goes unrefunded because dips were missed.
 8. The report never says that sales and tank levels don't part when it left out the days in question
    because of another pump.
+9. Whatever the tank shows, a sale made between the pump's last failed test and its retest is
+   refunded, unless the pump was cleared earlier that day. No sale from a day after the retest is.
 
 ## Other rules
 Tests:
@@ -39,6 +41,11 @@ Evidence:
 - The search uses dips from 90 days before the last passed test up to the failed one. It leaves out
   days before the tank's first recorded sale, days up to the end of the pump's earlier failure, and
   days when another pump on the tank sold fuel between the tests on either side of its own failure.
+- A sale of no litres isn't fuel sold, so it leaves out no day.
+- An earlier failure, even for giving too much, ends at the next test. If that's the failed test
+  itself, no dips are usable.
+- A sound tank is allowed to drift by about 0.3% of its sales. So on a tank with one pump, an error
+  of under about 1.5% that was there from the first usable dip is weak evidence, at the usual strength.
 - Weak evidence is put down to another pump if that left out any day after this pump was last cleared
   (any day at all, if it never was) up to its failed test, or left under seven spans where there were
   enough. One such day in a gap leaves out the whole gap. This changes only the reason that's given.

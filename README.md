@@ -73,30 +73,56 @@ The `Assessment` also has the fault, the tank's evidence, the period and each co
 
 ## What's proved, and what's only tested
 
-Proved, for every assessment that the library returns:
+Proved, for every call of `assess` that returns or is refused:
 
-- Each corrected sale is from a later day than every test that the pump passed on a day before it
-  failed by overstating.
-- No other pump's sale is corrected, and each of this pump's sales in the period is corrected once.
-- A refund is what was charged less what the delivered fuel cost at that sale's own price, both to
-  the nearest cent, by the figures of a test that this pump failed. It's never negative, and never
-  more than was charged.
-- Each account's credit is the sum of its own refunds. The credits and the unidentified total add up
-  to the whole overcharge, to the cent.
-- With weak evidence, the period starts where the default period does, and with clear evidence, no
-  later than the day that was found. Only the test that last cleared the pump can make it later.
-- If the evidence is weak, and the search left out days between this pump's tests because of another
-  pump, that's the reason that it gives. Finding those days is only tested.
+- **The records.** They're refused if they list a pump twice, name an unlisted pump, or repeat a dip
+  or a receipt, or if this pump's tests are out of order or it never failed by overstating. All
+  others are accepted, except that a test on the calendar's last day may be refused, and so may a
+  total that's too large to count, which takes over 900,000 sales.
+- **The fault.** It's the pump's last unbroken run of failures by overstating, dated by the first and
+  corrected at the worst of their ratios. The tests on either side are the one that cleared the pump
+  and the retest.
+- **The last passed test.** Each corrected sale is from a later day than the test that cleared the
+  pump, and than every test that it passed on a day before it failed by overstating.
+- **The period's end.** It's the day of the retest, and there's no end until there's been one.
+  Whatever the tank shows, every sale from the day of the last failure through the retest is
+  corrected, unless the pump was also cleared earlier on the day of the sale.
+- **Its start, with weak evidence.** It's where the default period starts, or the day after the pump
+  was cleared if that's later.
+- **Its start, with clear evidence.** It's the day that was found, which follows a dip of the pump's
+  own tank, lies in the reported range, and is no later than the failed test. If the error may be
+  older than the usable dips, and only then, it's the default period's start if that's earlier.
+  Either way, it's moved to the day after the pump was cleared if that's later.
+- **What counts as clear.** The reported strength is at least `min_strength`, and the reported gain is
+  from half to twice the failed test's. Working out those figures is only tested.
+- **Another pump.** Weak evidence is put down to another pump if one sold from the tank, while it may
+  have been overstating, between two dips of which the later is after this pump was cleared and no
+  later than its failed test. That leaves out a gap that holds some of this pump's earlier fault.
+  No pump is blamed unless it made a sale while in doubt, by the day of the failed test.
+- **The sales.** No other pump's sale is corrected. Each of this pump's sales in the period is
+  corrected once, and no two of them share a day and a receipt.
+- **The refunds.** Each is what was charged less what the delivered fuel cost at that sale's own
+  price, both to the nearest cent. It's never negative, and never more than was charged.
+- **The totals.** Each account's credit is the sum of its own refunds. The credits and the
+  unidentified total add up to the whole overcharge, to the cent.
+
+It's also proved, of the step that prepares the search, that each span from one dip to the next holds
+just its own change of level, deliveries and sales.
+
+The proofs stop at the `Assessment`, and don't rule out a panic. Overflow and indexes are checked as
+the program runs.
 
 Only tested:
 
-- Finding the day and judging the evidence. That's statistics, tried on simulated roadhouses and not
-  on real records. It assumes that the error began at once and stayed the same size.
-- That missed dips cost no buyer their refund when exact records give clear evidence. With misread
-  dips the day is an estimate, and the range holds the true one about 19 times in 20 on simulated
-  records, whether the tank is dipped daily or about once a week.
-- Which tests make up the fault: its date, its worst ratio, the test that cleared the pump and the
-  retest that ends the period. These are compared with a plain model.
-- That good records are accepted and bad ones refused, such as a sale that's listed twice.
+- Which day is found, how wide its range is, which spans are set aside, and that good evidence is
+  called clear. That's statistics, tried on simulated roadhouses with one to five pumps and not on
+  real records. It assumes that the error began at once and stayed the same size.
+- That exact records give the evidence, the period and the refunds that a plain model does, as four
+  pumps break and are mended, dips are missed and fuel is delivered.
+- That missed dips cost no buyer their refund when exact records give clear evidence, for errors from
+  0.5% to 50%. With misread dips the day is an estimate, and the range holds the true one about 19
+  times in 20 on simulated records, whether the tank is dipped daily or about once a week.
+- That noise alone is seldom called clear, with daily dips. For a pump that's used on only two days a
+  week, it was in 6 simulated runs of 2,000.
 - Reading the files and printing the report. Ten years with a million sales take about a second and
   300 MB.
