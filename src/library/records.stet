@@ -149,6 +149,7 @@ fn check_one_dip_a_day(dips: [Dip]) {
 
   var seen = Set<(Text, Date)>()
   for at, dip in dips {
+    // The set holds the tank and day of each dip so far, and nothing else.
     invariant every i in 0..at { seen.has((dips[i].tank, dips[i].date)) }
     invariant every key in seen { dips[..at].any(each => (each.tank, each.date) == key) }
 
