@@ -1,6 +1,5 @@
 // Lives through forty days at a site whose pumps break and are mended, and keeps exact records. A
 // plain model, which knows what really happened, then says what each buyer should get.
-import arrays
 import random
 import ./corrections { Dollars }
 import ./onset { Weakness }
@@ -236,11 +235,12 @@ fn any_purchase(edit rng: random.Rng) -> Purchase {
 
 fn any_story(edit rng: random.Rng) -> Story {
   missed_in_ten = rng.below(8)
-  days = arrays.map([0; last_day], _ => DrawnDay {
-    purchases: List.filled_by(rng.below(5), _ => any_purchase(edit rng)),
-    delivery: if rng.below(5) == 0 { u16(rng.below(20_000)) } else { none },
-    misses_dip: rng.below(10) < missed_in_ten,
-  })
+  var days = [DrawnDay { purchases: [], delivery: none, misses_dip: false }; last_day]
+  for edit each in days {
+    each.purchases = List.filled_by(rng.below(5), _ => any_purchase(edit rng))
+    if rng.below(5) == 0 { each.delivery = u16(rng.below(20_000)) }
+    each.misses_dip = rng.below(10) < missed_in_ten
+  }
 
   events = List.filled_by(rng.below(7), _ => Event {
     on: rng.between(1, last_day),
