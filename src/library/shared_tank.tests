@@ -25,6 +25,19 @@ test "a sound pump on the same tank leaves the evidence clear" {
   expect assessment.statement.overcharge == 1320
 }
 
+test "the day that a pump stopped giving too much isn't taken for the start of this one's error" {
+  generous = Seller { pump: "2", faults: [(30, 50)], measured: 20.6 }
+  books = beside(generous, [passed(29, "2"), failed(50, 20.6, "2"), passed(50, "2")])
+  assessment = assess(books, fortnight, "1")
+  expect assessment.period.first == day(30) and assessment.statement.overcharge == 1920
+}
+
+test "a pump that gave too much is the reason when it cancels this one's gain" {
+  generous = Seller { pump: "2", faults: [(40, 61)], measured: 20.6 }
+  books = beside(generous, [passed(1, "2"), failed(61, 20.6, "2")])
+  expect assess(books, fortnight, "1").evidence.finding == :weak(:other_suspect)
+}
+
 test "a faulty pump that rang up no fuel hides nothing" {
   var books = beside(Seller { pump: "2", faults: [], litres: [0] }, usual_tests("2"))
   for on in 2..=61 { books.sales.push(sale(on, 0, pump: "2")) }
