@@ -19,6 +19,7 @@ table Bowser | label: Str | tank: Str  | measured: Int {
   beside     | "2"        | "diesel"   | 18
   far_side   | "3"        | "diesel"   | 17
   elsewhere  | "4"        | "unleaded" | 18
+  generous   | "5"        | "diesel"   | 23
 }
 
 // A pump breaks before a day's sales, and is inspected after them. One that's mended is retested.
@@ -226,7 +227,7 @@ test "with exact dips, each buyer gets what the model gives them" (
 
 fn any_purchase(edit rng: random.Rng) -> Purchase {
   Purchase {
-    bowser: Bowser.all[rng.below(4)],
+    bowser: Bowser.all[rng.below(Bowser.all.size)],
     buyer: rng.below(3),
     litres: rng.between(500, 900),
     price: u16(rng.between(15_000, 30_000)),
@@ -244,7 +245,7 @@ fn any_story(edit rng: random.Rng) -> Story {
 
   events = List.filled_by(rng.below(7), _ => Event {
     on: rng.between(1, last_day),
-    bowser: Bowser.all[rng.below(4)],
+    bowser: Bowser.all[rng.below(Bowser.all.size)],
     what: Happening.all[rng.below(3)],
   })
 

@@ -39,6 +39,11 @@ pub fn overstated(each: PumpTest) -> Bool {
   each.result is :failed and each.measured_litres < each.shown_litres
 }
 
+// The pump failed for its measure, whichever way. Either way the tank's level was off too.
+pub spec fn was_inaccurate(each: PumpTest) -> Bool {
+  each.result is :failed and each.shown_litres != each.measured_litres
+}
+
 pub spec fn was_passed_before_a_failure(pass: PumpTest, tests: [PumpTest], pump: Str) -> Bool {
   pass.pump == pump and pass.result is :passed and any failure in tests {
     failure.pump == pump
@@ -220,21 +225,21 @@ pub fn Doubt.covers(self, date: Date) -> Bool {
 }
 
 // The day is after the test before one of the pump's failures, and no later than the test after it.
-pub spec fn may_have_overstated(tests: [PumpTest], pump: Str, date: Date) -> Bool {
+pub spec fn may_have_been_inaccurate(tests: [PumpTest], pump: Str, date: Date) -> Bool {
   history = tests_by_date(tests, pump)
   any at in 0..history.size { puts_in_doubt(history, at, date) }
 }
 
 pub spec fn puts_in_doubt(history: [PumpTest], at: Int, date: Date) -> Bool {
   0 <= at < history.size
-    and showed_too_much(history[at])
+    and was_inaccurate(history[at])
     and (at == 0 or history[at - 1].date < date)
     and (at == history.size - 1 or date <= history[at + 1].date)
 }
 
 pub fn doubts_about(tests: [PumpTest], pump: Str) -> List<Doubt> {
   claim every date: Date {
-    result.any(doubt => doubt.covers(date)) == may_have_overstated(tests, pump, date)
+    result.any(doubt => doubt.covers(date)) == may_have_been_inaccurate(tests, pump, date)
   }
 
   history = tests_by_date(tests, pump)

@@ -86,7 +86,7 @@ pub spec fn is_doubtful(sale: Sale, books: Records, tank: Str, suspect: Str) -> 
   sale.pump != suspect
     and sale.litres > 0
     and books.draws_from(sale.pump, tank)
-    and faults.may_have_overstated(books.tests, sale.pump, sale.date)
+    and faults.may_have_been_inaccurate(books.tests, sale.pump, sale.date)
 }
 
 pub spec fn Span.marks_doubts(
@@ -237,7 +237,8 @@ fn add_sales(edit spans: List<Span>, books: Records, tank: Str, suspect: Str) {
   prove every name: Text { doubts_by_pump.has(name) == books.draws_from(name, tank) }
   prove every name, doubts in doubts_by_pump {
     every date: Date {
-      doubts.any(doubt => doubt.covers(date)) == faults.may_have_overstated(books.tests, name, date)
+      doubts.any(doubt => doubt.covers(date))
+        == faults.may_have_been_inaccurate(books.tests, name, date)
     }
   }
 
