@@ -40,7 +40,8 @@ Evidence:
   fixed, and the policy sets only `min_strength`.
 - The search uses dips from 90 days before the last passed test up to the failed one. It leaves out
   days before the tank's first recorded sale, days up to the end of the pump's earlier failure, and
-  days when another pump on the tank sold fuel between the tests on either side of its own failure.
+  days when another pump on the tank sold fuel between the tests on either side of its own failure,
+  whether it gave too little or too much.
 - A sale of no litres isn't fuel sold, so it leaves out no day.
 - An earlier failure, even for giving too much, ends at the next test. If that's the failed test
   itself, no dips are usable.

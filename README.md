@@ -96,7 +96,7 @@ Proved, for every call of `assess` that returns or is refused:
 - **What counts as clear.** The reported strength is at least `min_strength`, and the reported gain is
   from half to twice the failed test's. Working out those figures is only tested.
 - **Another pump.** Weak evidence is put down to another pump if one sold from the tank, while it may
-  have been overstating, between two dips of which the later is after this pump was cleared and no
+  have been inaccurate, between two dips of which the later is after this pump was cleared and no
   later than its failed test. That leaves out a gap that holds some of this pump's earlier fault.
   No pump is blamed unless it made a sale while in doubt, by the day of the failed test.
 - **The sales.** No other pump's sale is corrected. Each of this pump's sales in the period is
@@ -117,7 +117,7 @@ Only tested:
 - Which day is found, how wide its range is, which spans are set aside, and that good evidence is
   called clear. That's statistics, tried on simulated roadhouses with one to five pumps and not on
   real records. It assumes that the error began at once and stayed the same size.
-- That exact records give the evidence, the period and the refunds that a plain model does, as four
+- That exact records give the evidence, the period and the refunds that a plain model does, as five
   pumps break and are mended, dips are missed and fuel is delivered.
 - That missed dips cost no buyer their refund when exact records give clear evidence, for errors from
   0.5% to 50%. With misread dips the day is an estimate, and the range holds the true one about 19

@@ -205,7 +205,7 @@ test "the report says when another pump's fault hides the tank's evidence" with 
         + "2026-03-11,2,passed,20,20\n2026-03-20,1,failed,20,19.4\n2026-03-20,2,failed,20,19.4\n",
     )
     expect run_command("site 1").stdout.lines()[3..5] == [
-      "Tank evidence    weak: another pump on the same tank may have been overstating too",
+      "Tank evidence    weak: another pump on the same tank may have been inaccurate too",
       "Set aside        2026-03-05: the tank is 8,000 L over, so check its dips and dockets",
     ]
   })

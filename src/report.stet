@@ -73,7 +73,7 @@ fn describe_finding(finding: Finding) -> List<Text> {
 
 table describe_weakness(reason: Weakness) -> Str {
   :too_few_dips  => "there are too few usable dips"
-  :other_suspect => "another pump on the same tank may have been overstating too"
+  :other_suspect => "another pump on the same tank may have been inaccurate too"
   :no_clear_gain => "sales and tank levels don't clearly part"
   :wrong_size    => "sales and tank levels part by an amount that doesn't match the failed test"
   :too_brief     => "sales and tank levels part for too few dips to be sure"

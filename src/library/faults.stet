@@ -215,7 +215,7 @@ fn is_worse(a: PumpTest, b: PumpTest) -> Bool {
     < i128(b.measured_litres.units) * a.shown_litres.units
 }
 
-// The days on which a pump may have been overstating, from the test before a failure to the one
+// The days on which a pump may have been inaccurate, from the test before a failure to the one
 // after it. An end is none if there's no such test.
 pub data Doubt { after: Date?, through: Date? }
 
@@ -250,7 +250,7 @@ pub fn doubts_about(tests: [PumpTest], pump: Str) -> List<Doubt> {
         == any done in 0..at { puts_in_doubt(history, done, date) }
     }
 
-    if overstated(each) {
+    if each.result is :failed and each.shown_litres != each.measured_litres {
       doubts.push(Doubt { after: history.get(at - 1)?.date, through: history.get(at + 1)?.date })
     }
   }

@@ -111,7 +111,7 @@ pub fn assess(books: Records, policy: Policy, pump: Str) -> Assessment {
     }
   }
 
-  // No pump is blamed unless it sold from this tank while it may have been overstating.
+  // No pump is blamed unless it sold from this tank while it may have been inaccurate.
   claim if succeeds
       and result.evidence.finding is :weak(:other_suspect)
       and books.tank_of(pump) returns tank {

@@ -38,6 +38,11 @@ test "a pump that gave too much is the reason when it cancels this one's gain" {
   expect assess(books, fortnight, "1").evidence.finding == :weak(:other_suspect)
 }
 
+test "a pump that measured true hides nothing, whatever else it failed for" {
+  books = beside(Seller { pump: "2", faults: [] }, [passed(1, "2"), failed(61, 20, "2")])
+  expect assess(books, fortnight, "1").period.first == day(40)
+}
+
 test "a faulty pump that rang up no fuel hides nothing" {
   var books = beside(Seller { pump: "2", faults: [], litres: [0] }, usual_tests("2"))
   for on in 2..=61 { books.sales.push(sale(on, 0, pump: "2")) }

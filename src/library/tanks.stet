@@ -14,7 +14,7 @@ pub data Span {
   delivered: Volume = 0,
   sold: Volume = 0,                           // by all of the tank's pumps
   suspect_by_day: Map<Date, Volume> = Map(),  // its litres, on each day that it sold any
-  // The days on which another pump sold fuel while it may have been overstating.
+  // The days on which another pump sold fuel while it may have been inaccurate.
   doubtful_days: Set<Date> = Set(),
 }
 
@@ -81,7 +81,7 @@ pub spec fn Span.counts_sales(
     }
 }
 
-// Another pump on the tank sold this fuel while it may have been overstating.
+// Another pump on the tank sold this fuel while it may have been inaccurate.
 pub spec fn is_doubtful(sale: Sale, books: Records, tank: Str, suspect: Str) -> Bool {
   sale.pump != suspect
     and sale.litres > 0
