@@ -64,6 +64,17 @@ test "the report lists the credits, and each sale if it's asked to" with scenari
   })
 }
 
+test "the report gives the failed test's own figures, and a worse failure's apart" with scenarios {
+  with_site(() => {
+    tests = "2026-03-09,1,failed,20,19.8\n2026-03-11,1,failed,20,19.4\n"
+    write_file("site/tests.csv", tests_header + tests)
+    expect run_command("site 1").stdout.lines()[1..3] == [
+      "Failed test      2026-03-09: showed 20 L for 19.8 L, so 1.00% was missing",
+      "Corrected at     a later failure, which showed 20 L for 19.4 L, so 3.00% was missing",
+    ]
+  })
+}
+
 test "a missing file, a pump with no fault and a missing operand are refused" with scenarios {
   with_site(() => {
     expect run_command("elsewhere 1") == refusal(`"elsewhere/pumps.csv": no such file or folder`)

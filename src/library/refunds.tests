@@ -82,6 +82,12 @@ test "clear evidence replaces the default period, whether it's longer or shorter
   expect assessment.period.first == day(began) and assessment.corrections.size == 121 - began
 }
 
+test "a botched repair doesn't spoil the evidence of the error before it" {
+  tests = [passed(0), failed(120), failed(122, 18), passed(122)]
+  assessment = assess(Records { ..Roadhouse {}.books(), tests }, policy, "1")
+  expect assessment.period == Period { first: day(70), last: day(122) }
+}
+
 test "weak evidence falls back on the default period" {
   expect first_day(Roadhouse { share: each(0.0, 0.01, 0.1) }) == day(91)
 }
