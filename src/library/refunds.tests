@@ -1,5 +1,5 @@
 import time { Date }
-import ./records { PumpTest }
+import ./records { PositiveLitres, PumpTest }
 import ./roadhouse { Roadhouse }
 import ./samples { day, failed, passed, pumps, sale }
 
@@ -86,6 +86,26 @@ test "a botched repair doesn't spoil the evidence of the error before it" {
   tests = [passed(0), failed(120), failed(122, 18), passed(122)]
   assessment = assess(Records { ..Roadhouse {}.books(), tests }, policy, "1")
   expect assessment.period == Period { first: day(70), last: day(122) }
+}
+
+// A failure by overstating, this many days after the one before.
+data LaterFailure { wait: u8, measured: Overstating }
+type Overstating = PositiveLitres where it < 20
+
+test "the evidence and the period's start are settled by the first failure" (
+  share: u8,
+  later: List<LaterFailure>,
+) {
+  // The tank's gain is from nothing to four times the first failure's.
+  var books = Roadhouse { days: 30, onset: 10, share: F64(share) / 2000 }.books(), on = 30
+  at_first = assess(books, policy, "1")
+  for failure in later {
+    on += failure.wait
+    books.tests.push(failed(on, failure.measured))
+  }
+
+  at_last = assess(books, policy, "1")
+  expect at_last.evidence == at_first.evidence and at_last.period == at_first.period
 }
 
 test "weak evidence falls back on the default period" {
