@@ -29,7 +29,8 @@ Tests:
 - Sales after the failed test are corrected through the day of the retest, or to the end of the
   records if there's been none.
 - Only a pump's latest fault is assessed. Nothing remembers what has already been paid.
-- Failures in a row are one fault, dated by the first and corrected at the worst of their ratios.
+- Failures in a row are one fault, dated by the first and corrected at the worst of their ratios. The
+  first is "the failed test", and it's the one that the tank's gain has to match.
 - A failure for giving too much bounds a fault as a pass does. Nobody is billed for extra fuel.
 - Tests on one day happened in the order they're listed. So the day of a repair is corrected in full.
 - If the pump has no earlier test, only the evidence or the default period limits the start.

@@ -1,7 +1,7 @@
 // Writes an assessment for people to read.
 import unicode
 import ./library/corrections { Correction }
-import ./library/faults { Fault }
+import ./library/faults { Overstatement }
 import ./library/onset { Finding, Weakness }
 import ./library/periods { Period }
 import ./library/refunds { Assessment }
@@ -9,12 +9,17 @@ import ./library/statements { Statement }
 import ./library/tanks { Span }
 
 pub fn summary(assessment: Assessment) -> Text {
+  fault = assessment.fault
   var facts: List<List<Text>> = [
     ["Pump", assessment.pump],
-    ["Failed test", describe_failure(assessment.fault)],
-    ["Last cleared", if assessment.fault.cleared_on is some(date) { "{date}" } else { "never" }],
+    ["Failed test", "{fault.failed_on}: {describe_error(fault.as_found)}"],
   ]
 
+  if fault.overstatement != fault.as_found {
+    facts.push(["Corrected at", "a later failure, which {describe_error(fault.overstatement)}"])
+  }
+
+  facts.push(["Last cleared", if fault.cleared_on is some(date) { "{date}" } else { "never" }])
   for at, line in describe_finding(assessment.evidence.finding) {
     facts.push([if at == 0 { "Tank evidence" } else { "" }, line])
   }
@@ -50,11 +55,10 @@ pub fn sales_table(corrected: [Correction]) -> Text {
   unicode.format_table(rows, [:left, :left, :left, :right, :right, :right, :right, :right, :right])
 }
 
-fn describe_failure(fault: Fault) -> Text {
-  error = fault.overstatement
+fn describe_error(error: Overstatement) -> Text {
   shown = error.shown.text().without_trailing_zeros()
   measured = error.measured.text().without_trailing_zeros()
-  "{fault.failed_on}: showed {shown} L for {measured} L, so {percent(error.share())} was missing"
+  "showed {shown} L for {measured} L, so {percent(error.share())} was missing"
 }
 
 fn describe_finding(finding: Finding) -> List<Text> {

@@ -13,6 +13,7 @@ pub fn Overstatement.share(self) -> F64 { F64(@shown - @measured) / F64(@shown) 
 pub data Fault {
   overstatement: Overstatement,   // the worst of the run
   failed_on: Date,                // the first of the run
+  as_found: Overstatement,        // what that first one measured, before any repair
   cleared_on: Date?,              // the test before the run
   retested_on: Date?,             // the test after the run
   earlier_fault_ended_on: Date?,  // the test after the pump's previous failure of any kind
@@ -107,6 +108,8 @@ pub spec fn Fault.is_latest_in(self, history: [PumpTest]) -> Bool {
     any last in first..history.size {
       is_last_run(history, first, last)
         and @failed_on == history[first].date
+        and @as_found.shown == history[first].shown_litres
+        and @as_found.measured == history[first].measured_litres
         and @cleared_on == history.get(first - 1)?.date
         and @retested_on == history.get(last + 1)?.date
         and @overstatement.is_worst_of(history[first..last + 1])
@@ -189,6 +192,10 @@ pub fn latest_fault(tests: [PumpTest], pump: Str) -> Fault {
   Fault {
     overstatement: worst_overstatement(history[first..last + 1]),
     failed_on: history[first].date,
+    as_found: Overstatement {
+      shown: history[first].shown_litres,
+      measured: history[first].measured_litres,
+    },
     cleared_on: cleared.map(at => history[at].date),
     retested_on: history.get(last + 1)?.date,
     earlier_fault_ended_on: earlier_failure.map(at => history[at + 1].date),

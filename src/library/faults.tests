@@ -4,6 +4,7 @@ test "a fault lies between the tests on either side of it" {
   expect latest_fault([passed(1), passed(50), failed(90), passed(93), passed(200)], "1") == Fault {
     overstatement: Overstatement { shown: 20, measured: 19.4 },
     failed_on: day(90),
+    as_found: Overstatement { shown: 20, measured: 19.4 },
     cleared_on: day(50),
     retested_on: day(93),
     earlier_fault_ended_on: none,

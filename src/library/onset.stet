@@ -59,14 +59,14 @@ pub fn weigh(spans: [Span], fault: Fault, policy: Policy) -> Evidence {
   }
 
   claim if result.finding is :clear(found) {
-    spans.size >= 7 and found.is_convincing(fault.overstatement.share(), policy)
+    spans.size >= 7 and found.is_convincing(fault.as_found.share(), policy)
   }
 
   claim if result.finding is :clear(found) {
     found.is_in_its_range() and found.latest <= fault.failed_on
   }
 
-  tested_share = fault.overstatement.share()
+  tested_share = fault.as_found.share()
   in_reach = spans_in_reach(spans, fault)
   relevant = in_reach.filter(span => not has_earlier_fault(span, fault))
   proof filter_chooses(in_reach, span => not has_earlier_fault(span, fault))

@@ -154,7 +154,7 @@ pub fn assess(books: Records, policy: Policy, pump: Str) -> Assessment {
 
   // A gain that's faint, or that doesn't match the failed test, never replaces the default period.
   claim if succeeds and result.evidence.finding is :clear(found) {
-    found.is_convincing(result.fault.overstatement.share(), policy)
+    found.is_convincing(result.fault.as_found.share(), policy)
   }
 
   // Whatever the tank shows, nobody who bought from a pump that had failed goes without a refund.
