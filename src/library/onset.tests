@@ -72,6 +72,16 @@ test "however the roadhouse trades, noise alone is hardly ever taken for an onse
   expect false_alarms <= if shape is :seldom_used { 1 } else { 0 }
 }
 
+test "dips that are rounded to 100 litres don't show a gain in an idle tank that has none" {
+  seller = Seller { faults: [], litres: [1025, 0, 0, 0, 0, 0, 1025] }
+  var books = exact_books([seller], first_dip: -30, full: 70_040)
+  for edit dip in books.dips {
+    dip.litres = records.Volume((dip.litres.units + 50_000) / 100_000 * 100)
+  }
+
+  expect evidence_in(books) == Evidence { finding: :weak(:no_clear_gain), set_aside: [] }
+}
+
 // Keeps about one dip in seven, on no regular day.
 fn with_few_dips(take books: Records, seed: u64) -> Records {
   var rng = random.new(seed + 1000)
