@@ -1,0 +1,81 @@
+// Whole assessments of tanks that are often quiet, whose dips keep their error from day to day.
+import ./onset { Evidence }
+import ./records { Policy, Records, Volume }
+import ./refunds { assess }
+import ./roadhouse { Roadhouse, Trade }
+import ./samples { day }
+
+type Dipping = to_100_litres | to_a_mark_on_the_stick | copied_on_idle_days
+
+fn round_dips(edit books: Records, step: Volume) {
+  for edit dip in books.dips {
+    dip.litres = Volume.units((dip.litres.units + step.units / 2) / step.units * step.units)
+  }
+}
+
+fn copy_idle_dips(edit books: Records) {
+  for at in 1..books.dips.size {
+    date = books.dips[at].date
+    if not books.sales.any(sale => sale.date == date) {
+      books.dips[at].litres = books.dips[at - 1].litres
+    }
+  }
+}
+
+fn books_of(site: Roadhouse, dipping: Dipping, seed: Int) -> Records {
+  dip_noise = if dipping is :copied_on_idle_days { 30.0 } else { 0.0 }
+  var books = Roadhouse { ..site, dip_noise }.books(u64(seed))
+  match dipping {
+    :to_100_litres => round_dips(edit books, 100)
+    :to_a_mark_on_the_stick => round_dips(edit books, 113.7)
+    :copied_on_idle_days => copy_idle_dips(edit books)
+  }
+
+  books
+}
+
+// A trickle is from a second pump, and is too little for a day's dip to show.
+type Custom = varied | with_a_trickle | always_the_same
+
+fn trades_of(custom: Custom, idle_days_a_week: Int, seed: Int) -> List<Trade> {
+  match custom {
+    :varied => [Trade { idle_days_a_week }]
+    :with_a_trickle => [Trade { idle_days_a_week }, Trade { least: 5, most: 20 }]
+    :always_the_same => [Trade { idle_days_a_week, least: 900 + 7 * seed, most: 900 + 7 * seed }]
+  }
+}
+
+fn evidence_in(books: Records) -> Evidence {
+  assess(books, Policy { default_days: 30 }, "1").evidence
+}
+
+test "however quiet the tank, rough dips aren't taken for an onset or a mistake" {
+  (custom, idle_days, dipping) = (each(Custom.all), each(0, 2, 4, 5, 6), each(Dipping.all))
+  var false_alarms = 0, set_aside = 0
+  for seed in 0..40 {
+    site = Roadhouse { share: 0, trades: trades_of(custom, idle_days, seed) }
+    evidence = evidence_in(books_of(site, dipping, seed))
+    if evidence.finding is :clear(_) { false_alarms += 1 }
+    set_aside += evidence.set_aside.size
+  }
+
+  // If each sale is very nearly a whole number of marks, the dips look exact until they skip one.
+  expect false_alarms <= if custom is :always_the_same { 1 } else { 0 }
+  expect set_aside <= 10
+}
+
+test "however quiet the tank, rough dips nearly always give a range that holds the day" {
+  (custom, idle_days, dipping) = (each(Custom.all), each(0, 2, 4, 5, 6), each(Dipping.all))
+  var clear = 0, outside_range = 0
+  for seed in 0..40 {
+    trades = trades_of(custom, idle_days, seed)
+    books = books_of(Roadhouse { onset: 40 + seed, trades }, dipping, seed)
+    :clear(found) = evidence_in(books).finding else continue
+    shown = books.sales.first_where(sale => sale.pump == "1" and sale.date >= day(40 + seed))
+    date = (shown else panic("the pump is used every week")).date
+    clear += 1
+    if not ((found.earliest else date) <= date <= found.latest) { outside_range += 1 }
+  }
+
+  expect clear >= 30 and outside_range <= 2
+}
