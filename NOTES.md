@@ -39,6 +39,8 @@ Evidence:
 - It's weak if there are under seven usable spans between dips, if the gain is under half or over
   twice what the failed test predicts, or if it has lasted under three spans. These thresholds are
   fixed, and the policy sets only `min_strength`.
+- A span counts toward those only if it had a delivery, or else a sale and a change of level. The
+  others may only repeat the last dip's error, so they don't show how noisy the records are either.
 - The search uses dips from 90 days before the last passed test up to the failed one. It leaves out
   days before the tank's first recorded sale, days up to the end of the pump's earlier failure, and
   days when another pump on the tank sold fuel between the tests on either side of its own failure,
@@ -52,6 +54,7 @@ Evidence:
   (any day at all, if it never was) up to its failed test, or left under seven spans where there were
   enough. One such day in a gap leaves out the whole gap. This changes only the reason that's given.
 - A span that's far out, as with a lost docket, is set aside and listed. Its sales are still corrected.
+  If the dips are all in round figures, one that's out by no more than their rounding is kept.
 - An error that began among missed or unused dips is dated from the first of those days, wherever
   among them it began. Missed dips run from the day after one dip through the day of the next, and the
   range of possible days holds them all.

@@ -123,7 +123,7 @@ fn live_through(story: Story) -> Past {
 }
 
 // The days from one dip to the next.
-data Stretch { first: Int, last: Int, ours: List<Sold>, doubtful_days: Int }
+data Stretch { first: Int, last: Int, ours: List<Sold>, doubtful_days: Int, is_idle: Bool }
 
 fn Past.is_doubtful(self, sold: Sold) -> Bool {
   bowser = sold.purchase.bowser
@@ -142,6 +142,10 @@ fn Past.stretches(self) -> List<Stretch> {
       last,
       ours: sold.filter(each => each.purchase.bowser == :ours),
       doubtful_days: Set.of(sold.filter(each => @is_doubtful(each)).map(each => each.on)).size,
+      is_idle: sold.is_empty()
+        and not @books.deliveries.any(
+          each => day(first) <= each.date <= day(last) and each.litres > 0
+        ),
     })
   }
 
@@ -150,15 +154,17 @@ fn Past.stretches(self) -> List<Stretch> {
 
 type Verdict = weak(Weakness) | clear(began: Int, may_be_older: Bool)
 
+fn count_busy(stretches: [Stretch]) -> Int { stretches.count(each => not each.is_idle) }
+
 fn model_verdict(all: [Stretch], trouble: Trouble, mended_on: Int) -> Verdict {
   in_reach = all.filter(each => mended_on < each.last <= trouble.failed_on)
   relevant = in_reach.filter(each => each.first > mended_on)
   usable = relevant.filter(each => each.doubtful_days == 0)
   shown_at = usable.find_where(each => each.ours.any(sold => sold.is_overstated)) else usable.size
-  if usable.size < 7 or usable.size - shown_at < 3 {
+  if count_busy(usable) < 7 or count_busy(usable[shown_at..]) < 3 {
     is_hidden = relevant.any(each => each.doubtful_days > 0 and each.last >= trouble.first)
-    if is_hidden or usable.size < 7 <= relevant.size { return :weak(:other_suspect) }
-    if usable.size < 7 { return :weak(:too_few_dips) }
+    if is_hidden or count_busy(usable) < 7 <= count_busy(relevant) { return :weak(:other_suspect) }
+    if count_busy(usable) < 7 { return :weak(:too_few_dips) }
     return :weak(if shown_at == usable.size { :no_clear_gain } else { :too_brief })
   }
 

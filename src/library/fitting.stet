@@ -55,24 +55,24 @@ pub spec fn go_span_by_span(fits: [Fit]) -> Bool {
 // Returns the best fit for each day on which the suspect sold fuel, oldest first. The time grows
 // with the number of those days times the number of spans.
 pub fn fit_each_start(spans: [Span]) -> List<Fit> {
-  require spans.size > 2
+  require spans.count(span => not span.is_still()) > 2
 
   claim go_span_by_span(result) and result.all(fit => fit.start.is_in(spans))
 
+  joined = join_still(spans)
   var all_series = List<Series>()
   for from_dips in dip_noises {
     for from_delivery in delivery_noises {
-      all_series.push(Series(spans, Noise { from_dips, from_delivery }))
+      all_series.push(Series(joined, Noise { from_dips, from_delivery }))
     }
   }
 
-  var best = List<Fit>()
+  // An error that began partway through a row left a gain from only the rest of its sales.
+  var best = List<Fit>(), row = 0, sold_before: Volume = 0
   for at, span in spans {
     invariant go_span_by_span(best)
       and best.all(fit => fit.start.at < at and fit.start.is_in(spans))
 
-    // An error that began partway through a span left a gain from only the rest of its sales.
-    var sold_before: Volume = 0
     days = span.suspect_by_day.entry_list().sorted_by(entry => entry.key)
     for done, each in days {
       invariant go_span_by_span(best)
@@ -81,14 +81,34 @@ pub fn fit_each_start(spans: [Span]) -> List<Fit> {
         fit => fit.start.at < at or done > 0 and fit.start.day <= days[done - 1].key
       )
 
+      while joined[row].last < each.key {
+        row += 1
+        sold_before = 0
+      }
+
       start = Start { at, day: each.key }
-      fits = all_series.map(series => series.fit_from(start, F64(sold_before)))
+      fits = all_series.map(series => series.fit_from(start, row, F64(sold_before)))
       best.push(fits.min_by(fit => fit.misfit) else panic("there are shapes of noise"))
       sold_before += each.value
     }
   }
 
   best
+}
+
+// Still spans would make the records look more exact than they are. So each is joined to the span
+// after it, or else is dropped if it sold nothing.
+fn join_still(spans: [Span]) -> List<Span> {
+  var joined = List<Span>()
+  for at, span in spans {
+    if at > 0 and spans[at - 1].is_still() and spans[at - 1].is_just_before(span) {
+      joined[joined.size - 1].join(span)
+    } else {
+      joined.push(span)
+    }
+  }
+
+  joined.filter(span => span.sold > 0 or not span.is_still())
 }
 
 // A span with the noise that it shares with the one before taken out (a Cholesky step).
@@ -107,7 +127,7 @@ fn Series.new(spans: [Span], noise: Noise) -> Series {
   var rows = List<Row>()
   var previous = Row { carry: 0, weight: 0, gain: 0, sold: 0, raw_suspect: 0 }
   for at, span in spans {
-    shares_a_dip = at > 0 and spans[at - 1].last.plus_days(1) == span.first
+    shares_a_dip = at > 0 and spans[at - 1].is_just_before(span)
     overlap = if shares_a_dip { noise.from_dips / 2 } else { 0.0 }
     variance = if span.delivered > 0 { 1 + noise.from_delivery } else { 1.0 }
     carry = overlap * previous.weight
@@ -131,12 +151,12 @@ fn Series.new(spans: [Span], noise: Noise) -> Series {
   }
 }
 
-// `sold_before` is the suspect's litres in the start's span, on the days before the start.
-fn Series.fit_from(self, start: Start, sold_before: F64) -> Fit {
+// `sold_before` is the suspect's litres in the start's row, on the days before the start.
+fn Series.fit_from(self, start: Start, first_row: Int, sold_before: F64) -> Fit {
   claim result.start == start
 
   var suspect = 0.0, suspect_suspect = 0.0, suspect_gain = 0.0, suspect_sold = 0.0
-  for since, row in @rows[start.at..] {
+  for since, row in @rows[first_row..] {
     overstated = if since == 0 { row.raw_suspect - sold_before } else { row.raw_suspect }
     suspect = overstated + row.carry * suspect
     suspect_suspect += row.weight * suspect * suspect

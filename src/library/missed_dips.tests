@@ -141,6 +141,11 @@ fn Site.seller(self) -> Seller {
   }
 }
 
+fn Site.moves_fuel(self, on: Int) -> Bool {
+  @seller().litres_on(on) > 0
+    or @deliveries.any(((came_on, litres)) => came_on == on and litres > 0)
+}
+
 fn Site.last_tests(self) -> List<records.PumpTest> {
   if @is_mended { [failed(61, @error.measured), passed(61)] } else { [failed(61, @error.measured)] }
 }
@@ -181,11 +186,14 @@ test "wherever dips are missed, exact records date an error from the day after t
   :clear(found) = assessment.evidence.finding else {
     // Only a shortage of dips, or of fuel sold between them, can make exact records weak.
     last_dip = dipped[dipped.size - 1]
+    busy = days(1, dipped.size - 1)
+      .filter(at => days(dipped[at - 1] + 1, dipped[at]).any(on => site.moves_fuel(on)))
+      .map(at => dipped[at])
 
     // A small error also needs a day of sound sales before it, to be told from the tank's drift.
     is_small = site.error is :slight | :small
-    expect dipped.count(on => day(on) >= books.sales[0].date) < 7
-      or dipped.count(on => on >= first_overstated) < 3
+    expect busy.count(on => day(on) >= books.sales[0].date) < 7
+      or busy.count(on => on >= first_overstated) < 3
       or days(began, last_dip).all(on => not seller.would_keep_15_litres(on))
       or (is_small and days(2, dip_before).all(on => not seller.would_keep_15_litres(on)))
     return

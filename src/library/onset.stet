@@ -5,7 +5,7 @@ import sorted
 import time { Date }
 import ./faults { Fault }
 import ./fitting { Fit, Start }
-import ./records { Dip, Policy }
+import ./records { Dip, Policy, Volume }
 import ./tanks { Span }
 
 // The days before the last passed test show how the tank behaves when the pump is sound. Older ones
@@ -74,7 +74,7 @@ pub fn weigh(spans: [Span], fault: Fault, policy: Policy) -> Evidence {
   // A tank can't say which of two faulty pumps its gain came from.
   attributable = relevant.filter(span => not span.has_other_suspect())
   proof filter_chooses(relevant, span => not span.has_other_suspect())
-  if attributable.size < min_spans <= relevant.size {
+  if count_moving(attributable) < min_spans <= count_moving(relevant) {
     return Evidence { finding: :weak(:other_suspect), set_aside: [] }
   }
 
@@ -183,25 +183,39 @@ fn hides_fault(span: Span, fault: Fault) -> Bool {
   span.has_other_suspect()
 }
 
+// Only these spans count toward the thresholds. One misread dip is no surer for being repeated.
+fn count_moving(spans: [Span]) -> Int { spans.count(span => not span.is_still()) }
+
 // Splits the spans into the usable ones and the wild ones. One lost docket or mistyped dip can be
 // worth more litres than the whole fault, and would drown it.
 fn screen(spans: [Span], tested_share: F64) -> (List<Span>, List<Span>) {
   claim result.0.size <= spans.size
   claim if tanks.are_in_order(spans) { are_chosen_from(result.0, spans) }
 
-  if spans.size < min_spans { return (copy spans, []) }
-  usual = median(spans.map(span => F64(span.gain())))
-  scatter = median(spans.map(span => (F64(span.gain()) - usual).abs()))
+  gains = spans.filter(span => not span.is_still()).map(span => F64(span.gain()))
+  if gains.size < min_spans { return (copy spans, []) }
+  usual = median(gains)
+  scatter = median(gains.map(gain => (gain - usual).abs()))
+
+  // This is about six standard deviations. When most sales are alike, so is their dips' rounding.
+  dip_noise = max(9 * max(scatter, 1.0), most_rounding(spans))
   (
-    spans.filter(span => not is_wild(span, usual, scatter, tested_share)),
-    spans.filter(span => is_wild(span, usual, scatter, tested_share)),
+    spans.filter(span => not is_wild(span, usual, dip_noise, tested_share)),
+    spans.filter(span => is_wild(span, usual, dip_noise, tested_share)),
   )
 }
 
-// Allows about six standard deviations of noise, a drift of 1%, and all that the fault could add to
-// this span or to the usual one.
-fn is_wild(span: Span, usual: F64, scatter: F64, tested_share: F64) -> Bool {
-  noise = 9 * max(scatter, 1.0) + 0.01 * F64(span.sold)
+// If the level only moves in steps, such as of 100 litres, a span can be out by just under one.
+fn most_rounding(spans: [Span]) -> F64 {
+  var step = 0
+  for span in spans { step = step.gcd(span.level_change.units) }
+  F64(Volume.units(step - 1))
+}
+
+// Allows the dips' noise, a drift of 1%, and all that the fault could add to this span or to the
+// usual one.
+fn is_wild(span: Span, usual: F64, dip_noise: F64, tested_share: F64) -> Bool {
+  noise = dip_noise + 0.01 * F64(span.sold)
   from_fault = size_factor * tested_share * F64(span.sold_by_suspect())
   not (min(usual, 0.0) - noise <= F64(span.gain()) <= max(usual, 0.0) + from_fault + noise)
 }
@@ -229,11 +243,11 @@ fn search(usable: [Span], left_out: [Span], tested_share: F64, policy: Policy) -
 
   claim result is not :weak(:other_suspect)
 
-  if usable.size < min_spans { return :weak(:too_few_dips) }
+  if count_moving(usable) < min_spans { return :weak(:too_few_dips) }
 
   gains = fitting.fit_each_start(usable).filter(fit => fit.share > 0)
   best = likeliest(gains, tested_share) else return :weak(:no_clear_gain)
-  if weakness(best, usable.size - best.start.at, tested_share, policy) is some(reason) {
+  if weakness(best, count_moving(usable[best.start.at..]), tested_share, policy) is some(reason) {
     return :weak(reason)
   }
 

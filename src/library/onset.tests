@@ -136,6 +136,15 @@ test "it takes eight dips" {
   expect onset_in(Roadhouse { days: 7, onset: 4 }.books())?.day == day(4)
 }
 
+test "idle days count neither toward the eight dips nor toward how long a gain has lasted" {
+  litres: List<records.Litres> = [1000, 0, 0, 0, 0, 0, 0]
+  weekly = exact_books([Seller { faults: [(50, 61)], litres }])
+  expect evidence_in(weekly).finding == :weak(:too_brief)
+
+  six_weeks = exact_books([Seller { faults: [(40, 61)], litres }], first_dip: 15)
+  expect evidence_in(six_weeks).finding == :weak(:too_few_dips)
+}
+
 test "the policy says how strong the evidence has to be" {
   strict = Policy { default_days: 30, min_strength: 1000 }
   expect evidence_in(noisy.books(), strict).finding == :weak(:no_clear_gain)

@@ -26,6 +26,25 @@ pub fn Span.has_other_suspect(self) -> Bool { not @doubtful_days.is_empty() }
 
 pub fn Span.day_count(self) -> Int { time.days_between(@first, @last) + 1 }
 
+// Says whether nothing was delivered, and either nothing was sold or the level reads the same. Such
+// a span can balance however rough the dips are, since its dip may just repeat the error of the
+// last.
+pub fn Span.is_still(self) -> Bool { @delivered == 0 and (@sold == 0 or @level_change == 0) }
+
+pub fn Span.is_just_before(self, next: Span) -> Bool { @last.plus_days(1) == next.first }
+
+// Takes in the span that follows, as if the dip between them had been missed.
+pub fn Span.join(edit self, next: Span) {
+  require @is_just_before(next)
+
+  @last = next.last
+  @level_change += next.level_change
+  @delivered += next.delivered
+  @sold += next.sold
+  for day, litres in next.suspect_by_day { @suspect_by_day[day] = litres }
+  @doubtful_days.add_all(next.doubtful_days)
+}
+
 pub spec fn Span.covers(self, date: Date) -> Bool { @first <= date <= @last }
 
 // The span runs from the day after one of the tank's dips through the day of its next.
