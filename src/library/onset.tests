@@ -192,6 +192,13 @@ test "a steady leak or gain isn't set aside, however large" {
   expect evidence_in(books).set_aside.is_empty()
 }
 
+test "the day that trade picked up at a leaking tank isn't taken for the onset" {
+  litres = List<records.Litres>.filled_by(62, on => if on < 50 { 300 } else { 1200 })
+  var books = exact_books([Seller { faults: [(30, 61)], litres }])
+  for on in 2..=61 { books = with_stray_litres(books, on, -10) }
+  expect onset_in(books)?.day == day(30)
+}
+
 test "a mistyped first dip doesn't date an older error from the day that it spoils" {
   found = onset_in(with_stray_litres(exact_books([Seller { faults: [(1, 61)] }]), 2, 9000))
   expect found?.day == day(3) and found?.earliest is none
