@@ -2,7 +2,7 @@ import random
 import ./exact { Seller, exact_books }
 import ./faults
 import ./records { Records }
-import ./roadhouse { Roadhouse, Shape, noisy }
+import ./roadhouse { Roadhouse, Shape, Trade, noisy }
 import ./samples { day, failed, passed }
 
 fn evidence_in(books: Records, policy: Policy = Policy { default_days: 30 }) -> Evidence {
@@ -197,6 +197,22 @@ test "the day that trade picked up at a leaking tank isn't taken for the onset" 
   var books = exact_books([Seller { faults: [(30, 61)], litres }])
   for on in 2..=61 { books = with_stray_litres(books, on, -10) }
   expect onset_in(books)?.day == day(30)
+}
+
+test "whatever the leak and the seasons, the day is found, and the range nearly always holds it" {
+  leak = each(3.0, 10.0, 30.0, 100.0)
+  season = each((0, 0), (0, 40), (20, 60), (70, 110), (100, 121))
+  trades: List<Trade> = [Trade { least: 200, most: 400, season }]
+  var within_range = 0, within_a_week = 0
+  for seed in 0..50 {
+    began = 30 + seed
+    site = Roadhouse { onset: began, leak, trades, dip_noise: 5, docket_noise: 10 }
+    found = onset_in(site.books(u64(seed))) else continue
+    if (found.earliest else day(0)) <= day(began) <= found.latest { within_range += 1 }
+    if time.days_between(day(began), found.day).abs() <= 7 { within_a_week += 1 }
+  }
+
+  expect within_range >= 47 and within_a_week >= 47
 }
 
 test "a mistyped first dip doesn't date an older error from the day that it spoils" {

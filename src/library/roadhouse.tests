@@ -9,6 +9,8 @@ pub data Trade {
   least: Int = 400,
   most: Int = 1600,
   idle_days_a_week: Int = 0,
+  // From the first day until the second, sales are four times as large.
+  season: (Int, Int) = (0, 0),
 }
 
 pub data Roadhouse {
@@ -17,6 +19,7 @@ pub data Roadhouse {
   onset: Int = 70,
   share: F64 = 0.03,   // what pump 1 really leaves in the tank, from the onset on
   drift: F64 = 0,      // the tank's gain for each litre sold
+  leak: F64 = 0,       // the litres that it loses each day, whatever is sold
   dip_noise: F64 = 0,  // standard deviations, in litres
   docket_noise: F64 = 0,
   daily_noise: F64 = 0,
@@ -57,8 +60,9 @@ pub fn Roadhouse.books(self, seed: u64 = 1) -> Records {
     for at, trade in @trades {
       if on % 7 < trade.idle_days_a_week { continue }
       kept = if at == 0 and on >= @onset { @share } else { 0.0 }
+      scale = if trade.season.0 <= on < trade.season.1 { 4 } else { 1 }
       for receipt in 0..trade.sales_a_day {
-        shown = F64(rng.between(trade.least, trade.most))
+        shown = F64(rng.between(trade.least, trade.most) * scale)
         level -= shown * (1 - kept - @drift)
         sales.push(sale(on, litres(shown), pump: "{at + 1}", receipt: "{receipt}"))
       }
@@ -69,7 +73,7 @@ pub fn Roadhouse.books(self, seed: u64 = 1) -> Records {
       deliveries.push(Delivery { date: day(on), tank: "diesel", litres: Volume(@load) })
     }
 
-    level += @daily_noise * rng.normal()
+    level += @daily_noise * rng.normal() - @leak
     read = litres(level + @dip_noise * rng.normal())
     dips.push(Dip { date: day(on), tank: "diesel", litres: read })
   }
