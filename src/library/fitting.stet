@@ -2,9 +2,11 @@
 //
 // It fits this by generalized least squares, with the second term only from the start on:
 //
-//     gain = drift * (litres sold by all pumps) + share * (litres sold by the suspect) + noise
+//     gain = drift * (litres sold by all pumps) + share * (litres sold by the suspect)
+//            - leak * days + noise
 //
-// The drift stands for evaporation, a steady leak and the small errors of sound pumps.
+// The drift stands for what goes with trade, such as the small errors of sound pumps. The leak
+// stands for what's lost each day whatever is sold, and is zero unless the records call for one.
 import time { Date }
 import ./records { Volume }
 import ./tanks { Span }
@@ -12,6 +14,13 @@ import ./tanks { Span }
 // A sound tank's drift is expected to be within about this share of its sales. Without that, an
 // error that was there from the first dip couldn't be told from drift.
 const usual_drift = 0.003
+
+// A leak is expected to be within about this many litres a day. It's only a weak pull toward zero,
+// for when sales are too even to tell a leak from drift.
+const usual_leak = 50.0
+
+// Most tanks don't leak, so a fit with a leak has to be better by this much.
+const leak_misfit = 4.0
 
 // However neatly the figures agree, they aren't trusted to better than a litre.
 const least_variance = 1.0
@@ -117,15 +126,29 @@ data Row {
   weight: F64,  // one over the variance that's left
   gain: F64,
   sold: F64,
+  days: F64,
   raw_suspect: F64,  // the carry depends on the start, so it's applied later
 }
 
-// The rows, and the weighted sums of their products that don't depend on the start.
-data Series { rows: List<Row>, gain_gain: F64, gain_sold: F64, sold_sold: F64, log_variances: F64 }
+// The weighted sums of the rows' products. Those with the suspect's litres depend on the start.
+data Sums {
+  gain_gain: F64,
+  gain_sold: F64,
+  gain_days: F64,
+  sold_sold: F64,
+  sold_days: F64,
+  days_days: F64,
+  suspect_suspect: F64 = 0,
+  suspect_gain: F64 = 0,
+  suspect_sold: F64 = 0,
+  suspect_days: F64 = 0,
+}
+
+data Series { rows: List<Row>, sums: Sums, log_variances: F64 }
 
 fn Series.new(spans: [Span], noise: Noise) -> Series {
   var rows = List<Row>()
-  var previous = Row { carry: 0, weight: 0, gain: 0, sold: 0, raw_suspect: 0 }
+  var previous = Row { carry: 0, weight: 0, gain: 0, sold: 0, days: 0, raw_suspect: 0 }
   for at, span in spans {
     shares_a_dip = at > 0 and spans[at - 1].is_just_before(span)
     overlap = if shares_a_dip { noise.from_dips / 2 } else { 0.0 }
@@ -136,52 +159,75 @@ fn Series.new(spans: [Span], noise: Noise) -> Series {
       weight: 1 / (variance - carry * overlap),
       gain: F64(span.gain()) + carry * previous.gain,
       sold: F64(span.sold) + carry * previous.sold,
+      days: F64(span.day_count()) + carry * previous.days,
       raw_suspect: F64(span.sold_by_suspect()),
     }
 
     rows.push(previous)
   }
 
-  Series {
+  sums = Sums {
     gain_gain: rows.sum(row => row.weight * row.gain * row.gain),
     gain_sold: rows.sum(row => row.weight * row.gain * row.sold),
+    gain_days: rows.sum(row => row.weight * row.gain * row.days),
     sold_sold: rows.sum(row => row.weight * row.sold * row.sold),
-    log_variances: rows.sum(row => -row.weight.ln()),
-    rows,
+    sold_days: rows.sum(row => row.weight * row.sold * row.days),
+    days_days: rows.sum(row => row.weight * row.days * row.days),
   }
+
+  Series { sums, log_variances: rows.sum(row => -row.weight.ln()), rows }
 }
 
 // `sold_before` is the suspect's litres in the start's row, on the days before the start.
 fn Series.fit_from(self, start: Start, first_row: Int, sold_before: F64) -> Fit {
   claim result.start == start
 
-  var suspect = 0.0, suspect_suspect = 0.0, suspect_gain = 0.0, suspect_sold = 0.0
+  var sums = @sums, suspect = 0.0
   for since, row in @rows[first_row..] {
     overstated = if since == 0 { row.raw_suspect - sold_before } else { row.raw_suspect }
     suspect = overstated + row.carry * suspect
-    suspect_suspect += row.weight * suspect * suspect
-    suspect_gain += row.weight * suspect * row.gain
-    suspect_sold += row.weight * suspect * row.sold
+    sums.suspect_suspect += row.weight * suspect * suspect
+    sums.suspect_gain += row.weight * suspect * row.gain
+    sums.suspect_sold += row.weight * suspect * row.sold
+    sums.suspect_days += row.weight * suspect * row.days
   }
 
-  // The noisier the records, the harder the drift is pulled toward zero. But the noise is whatever
-  // the fit leaves over, so the two are worked out in turn. A few rounds settle them.
-  count = F64(@rows.size)
+  tight = sums.solve(@rows.size, may_leak: false)
+  leaking = sums.solve(@rows.size, may_leak: true)
+  best = if leaking.leak > 0 and leaking.misfit < tight.misfit { leaking } else { tight }
+  Fit { start, share: best.share, strength: best.strength, misfit: best.misfit + @log_variances }
+}
+
+data Solution { share: F64, leak: F64, strength: F64, misfit: F64 }
+
+fn Sums.solve(self, row_count: Int, may_leak: Bool) -> Solution {
+  // The noisier the records, the harder the drift and the leak are pulled toward zero. But the
+  // noise is whatever the fit leaves over, so they're worked out in turn. A few rounds settle them.
+  count = F64(row_count)
   var variance = max(@gain_gain / count, least_variance)
-  var share = 0.0, information = 0.0, left_over = 0.0
+  var share = 0.0, leak = 0.0, information = 0.0, left_over = 0.0
   for _ in 0..5 {
-    drift_weight = @sold_sold + variance / (usual_drift * usual_drift)
+    // Each sum first gives up the part that a leak could explain.
+    to_leak = if may_leak { 1 / (@days_days + variance / (usual_leak * usual_leak)) } else { 0.0 }
+    gain_sold = @gain_sold - @gain_days * @sold_days * to_leak
+    sold_sold = @sold_sold - @sold_days * @sold_days * to_leak
+    suspect_suspect = @suspect_suspect - @suspect_days * @suspect_days * to_leak
+    suspect_gain = @suspect_gain - @suspect_days * @gain_days * to_leak
+    suspect_sold = @suspect_sold - @suspect_days * @sold_days * to_leak
+
+    drift_weight = sold_sold + variance / (usual_drift * usual_drift)
     information = suspect_suspect - suspect_sold * suspect_sold / drift_weight
-    share = (suspect_gain - suspect_sold * @gain_sold / drift_weight) / information
-    drift = (@gain_sold - share * suspect_sold) / drift_weight
-    left_over = @gain_gain - drift * @gain_sold - share * suspect_gain
+    share = (suspect_gain - suspect_sold * gain_sold / drift_weight) / information
+    drift = (gain_sold - share * suspect_sold) / drift_weight
+    leak = (drift * @sold_days + share * @suspect_days - @gain_days) * to_leak
+    left_over = @gain_gain - drift * @gain_sold - share * @suspect_gain + leak * @gain_days
     variance = max(left_over / (count - 2), least_variance)
   }
 
-  Fit {
-    start,
+  Solution {
     share,
+    leak,
     strength: share * (information / variance).sqrt(),
-    misfit: count * variance.ln() + @log_variances + left_over / variance,
+    misfit: count * variance.ln() + left_over / variance + if may_leak { leak_misfit } else { 0.0 },
   }
 }
