@@ -192,6 +192,15 @@ test "a steady leak or gain isn't set aside, however large" {
   expect evidence_in(books).set_aside.is_empty()
 }
 
+test "a steady leak isn't set aside on the sound days, even if they're the fewer" {
+  began = each(12, 20, 30, 50)
+  litres: List<records.Litres> = each([1000], [1000, 1000, 1000, 0, 0])
+  leak = each(25, 40, 200)
+  var books = exact_books([Seller { faults: [(began, 61)], litres }], full: 100_000)
+  for on in 2..=61 { books = with_stray_litres(books, on, -leak) }
+  expect evidence_in(books).set_aside.is_empty() and onset_in(books)?.day == day(began)
+}
+
 test "the day that trade picked up at a leaking tank isn't taken for the onset" {
   litres = List<records.Litres>.filled_by(62, on => if on < 50 { 300 } else { 1200 })
   var books = exact_books([Seller { faults: [(30, 61)], litres }])
