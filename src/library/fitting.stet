@@ -17,7 +17,7 @@ const usual_drift = 0.003
 
 // A leak is expected to be within about this many litres a day. It's only a weak pull toward zero,
 // for when sales are too even to tell a leak from drift.
-const usual_leak = 50.0
+const usual_leak = 200.0
 
 // Most tanks don't leak, so a fit with a leak has to be better by this much.
 const leak_misfit = 4.0

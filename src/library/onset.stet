@@ -78,7 +78,7 @@ pub fn weigh(spans: [Span], fault: Fault, policy: Policy) -> Evidence {
     return Evidence { finding: :weak(:other_suspect), set_aside: [] }
   }
 
-  (usable, set_aside) = screen(attributable, tested_share)
+  (usable, set_aside) = screen(attributable, fault)
   used = Set.of(usable.map(span => span.first))
   left_out = in_reach.filter(span => not used.has(span.first))
   proof filter_chooses(in_reach, span => not used.has(span.first))
@@ -188,21 +188,38 @@ fn count_moving(spans: [Span]) -> Int { spans.count(span => not span.is_still())
 
 // Splits the spans into the usable ones and the wild ones. One lost docket or mistyped dip can be
 // worth more litres than the whole fault, and would drown it.
-fn screen(spans: [Span], tested_share: F64) -> (List<Span>, List<Span>) {
+fn screen(spans: [Span], fault: Fault) -> (List<Span>, List<Span>) {
   claim result.0.size <= spans.size
   claim if tanks.are_in_order(spans) { are_chosen_from(result.0, spans) }
 
-  gains = spans.filter(span => not span.is_still()).map(span => F64(span.gain()))
-  if gains.size < min_spans { return (copy spans, []) }
+  moving = spans.filter(span => not span.is_still())
+  if moving.size < min_spans { return (copy spans, []) }
+  band = ordinary_gains(moving, fault)
+  tested_share = fault.as_found.share()
+  (
+    spans.filter(span => not is_wild(span, band, tested_share)),
+    spans.filter(span => is_wild(span, band, tested_share)),
+  )
+}
+
+data Band { low: F64, high: F64 }
+
+// The gains that a span can have from the tank's usual behavior and the noise of its dips.
+fn ordinary_gains(spans: [Span], fault: Fault) -> Band {
+  gains = spans.map(span => F64(span.gain()))
   usual = median(gains)
   scatter = median(gains.map(gain => (gain - usual).abs()))
 
   // This is about six standard deviations. When most sales are alike, so is their dips' rounding.
-  dip_noise = max(9 * max(scatter, 1.0), most_rounding(spans))
-  (
-    spans.filter(span => not is_wild(span, usual, dip_noise, tested_share)),
-    spans.filter(span => is_wild(span, usual, dip_noise, tested_share)),
-  )
+  noise = max(9 * max(scatter, 1.0), most_rounding(spans))
+
+  // In the usual span, the fault may be hiding a leak. It would still show in the last spans before
+  // the pump was cleared, or else in the first of all.
+  cleared = spans.count(span => fault.cleared_on is some(date) and span.last <= date)
+  soundest = gains.first_items(max(cleared, min_spans)).last_items(min_spans)
+  hidden = median(spans.map(span => most_from_fault(span, fault.as_found.share())))
+  when_sound = median(soundest).clamp(usual - hidden, usual)
+  Band { low: min(when_sound, 0.0) - noise, high: max(usual, 0.0) + noise }
 }
 
 // If the level only moves in steps, such as of 100 litres, a span can be out by just under one.
@@ -212,12 +229,16 @@ fn most_rounding(spans: [Span]) -> F64 {
   F64(Volume.units(step - 1))
 }
 
-// Allows the dips' noise, a drift of 1%, and all that the fault could add to this span or to the
-// usual one.
-fn is_wild(span: Span, usual: F64, dip_noise: F64, tested_share: F64) -> Bool {
-  noise = dip_noise + 0.01 * F64(span.sold)
-  from_fault = size_factor * tested_share * F64(span.sold_by_suspect())
-  not (min(usual, 0.0) - noise <= F64(span.gain()) <= max(usual, 0.0) + from_fault + noise)
+fn most_from_fault(span: Span, tested_share: F64) -> F64 {
+  size_factor * tested_share * F64(span.sold_by_suspect())
+}
+
+// Beyond the band, this allows a drift of 1% and all that the fault could add to the span.
+fn is_wild(span: Span, band: Band, tested_share: F64) -> Bool {
+  drift = 0.01 * F64(span.sold)
+  not (band.low - drift
+    <= F64(span.gain())
+    <= band.high + drift + most_from_fault(span, tested_share))
 }
 
 fn median(values: [F64]) -> F64 {

@@ -201,6 +201,12 @@ test "a steady leak isn't set aside on the sound days, even if they're the fewer
   expect evidence_in(books).set_aside.is_empty() and onset_in(books)?.day == day(began)
 }
 
+test "a leak that was mended well before the pump was cleared is still set aside" {
+  var books = exact_books([Seller { faults: [(50, 61)] }], first_dip: -80, full: 200_000)
+  for on in -79..-30 { books = with_stray_litres(books, on, -30) }
+  expect onset_in(books)?.day == day(50)
+}
+
 test "the day that trade picked up at a leaking tank isn't taken for the onset" {
   litres = List<records.Litres>.filled_by(62, on => if on < 50 { 300 } else { 1200 })
   var books = exact_books([Seller { faults: [(30, 61)], litres }])
