@@ -230,6 +230,21 @@ test "whatever the leak and the seasons, the day is found, and the range nearly 
   expect within_range >= 47 and within_a_week >= 47
 }
 
+test "the day that a leak was mended isn't taken for the onset" {
+  leak = each(30, 60)
+  (mended, began) = each((30, 100), (60, 90), (40, 110), (80, 30))
+  var within_range = 0
+  for seed in 0..30 {
+    var books = Roadhouse { ..noisy, onset: began }.shaped(:one_pump).books(u64(seed))
+    for on in 1..mended { books = with_stray_litres(books, on, -leak) }
+    found = onset_in(books) else continue
+    if (found.earliest else day(0)) <= day(began) <= found.latest { within_range += 1 }
+  }
+
+  // At 30 litres the two steps are the same size, so now and then they're taken for each other.
+  expect within_range >= if leak == 30 { 24 } else { 27 }
+}
+
 test "a mistyped first dip doesn't date an older error from the day that it spoils" {
   found = onset_in(with_stray_litres(exact_books([Seller { faults: [(1, 61)] }]), 2, 9000))
   expect found?.day == day(3) and found?.earliest is none
