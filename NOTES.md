@@ -50,8 +50,8 @@ Evidence:
   itself, no dips are usable.
 - A sound tank is allowed to drift by about 0.3% of its sales. So on a tank with one pump, an error
   of under about 1.5% that was there from the first usable dip is weak evidence, at the usual strength.
-- A tank may also leak a steady amount each day, and that's allowed for if its records show it. A
-  steady gain, such as from water getting in, isn't.
+- A tank may also leak a steady amount each day, and that's allowed for if its records show it, as
+  is the leak being mended. A leak that starts partway, or a steady gain as from water, isn't.
 - Weak evidence is put down to another pump if that left out any day after this pump was last cleared
   (any day at all, if it never was) up to its failed test, or left under seven spans where there were
   enough. One such day in a gap leaves out the whole gap. This changes only the reason that's given.

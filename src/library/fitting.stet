@@ -22,6 +22,9 @@ const usual_leak = 200.0
 // Most tanks don't leak, so a fit with a leak has to be better by this much.
 const leak_misfit = 4.0
 
+// A leak that stops can mimic any onset, so it has to be better than a steady one by this much.
+const mended_misfit = 12.0
+
 // However neatly the figures agree, they aren't trusted to better than a litre.
 const least_variance = 1.0
 
@@ -33,6 +36,7 @@ pub data Fit {
   share: F64,     // the part of the suspect's litres that stayed in the tank
   strength: F64,  // the share, counted in its own standard errors
   misfit: F64,    // minus twice the log of the likelihood, so lower is better
+  has_leak: Bool,
 }
 
 // The shape of the noise, in units of an ordinary span's variance. Each of these is tried, so the
@@ -68,11 +72,31 @@ pub fn fit_each_start(spans: [Span]) -> List<Fit> {
 
   claim go_span_by_span(result) and result.all(fit => fit.start.is_in(spans))
 
+  steady = fit_with_leak(spans, [none])
+  step = best_of(steady) else return steady
+  if not step.has_leak { return steady }
+
+  // A tank also starts to keep more fuel when its leak is mended, so there may be two steps.
+  mended = fit_with_leak(spans, [step.start.day])
+  other_step = best_of(mended) else panic("it has the same starts")
+  if other_step.misfit + mended_misfit >= step.misfit { return steady }
+
+  // Either could be the mending.
+  fit_with_leak(spans, [step.start.day, other_step.start.day])
+}
+
+fn best_of(fits: [Fit]) -> Fit? { fits.min_by(fit => fit.misfit) }
+
+// Tries a leak that's mended on each of these days, where none is a leak that goes on.
+fn fit_with_leak(spans: [Span], mendings: [Date?]) -> List<Fit> {
+  claim go_span_by_span(result) and result.all(fit => fit.start.is_in(spans))
+
   joined = join_still(spans)
   var all_series = List<Series>()
   for from_dips in dip_noises {
     for from_delivery in delivery_noises {
-      all_series.push(Series(joined, Noise { from_dips, from_delivery }))
+      noise = Noise { from_dips, from_delivery }
+      for mended_on in mendings { all_series.push(Series(joined, noise, mended_on)) }
     }
   }
 
@@ -97,7 +121,7 @@ pub fn fit_each_start(spans: [Span]) -> List<Fit> {
 
       start = Start { at, day: each.key }
       fits = all_series.map(series => series.fit_from(start, row, F64(sold_before)))
-      best.push(fits.min_by(fit => fit.misfit) else panic("there are shapes of noise"))
+      best.push(best_of(fits) else panic("there are shapes of noise"))
       sold_before += each.value
     }
   }
@@ -146,20 +170,22 @@ data Sums {
 
 data Series { rows: List<Row>, sums: Sums, log_variances: F64 }
 
-fn Series.new(spans: [Span], noise: Noise) -> Series {
+fn Series.new(spans: [Span], noise: Noise, mended_on: Date?) -> Series {
   var rows = List<Row>()
   var previous = Row { carry: 0, weight: 0, gain: 0, sold: 0, days: 0, raw_suspect: 0 }
   for at, span in spans {
     shares_a_dip = at > 0 and spans[at - 1].is_just_before(span)
     overlap = if shares_a_dip { noise.from_dips / 2 } else { 0.0 }
     variance = if span.delivered > 0 { 1 + noise.from_delivery } else { 1.0 }
+    is_mended = mended_on is some(date) and span.last >= date
+    leaking_days = if is_mended { 0 } else { span.day_count() }
     carry = overlap * previous.weight
     previous = Row {
       carry,
       weight: 1 / (variance - carry * overlap),
       gain: F64(span.gain()) + carry * previous.gain,
       sold: F64(span.sold) + carry * previous.sold,
-      days: F64(span.day_count()) + carry * previous.days,
+      days: F64(leaking_days) + carry * previous.days,
       raw_suspect: F64(span.sold_by_suspect()),
     }
 
@@ -194,8 +220,15 @@ fn Series.fit_from(self, start: Start, first_row: Int, sold_before: F64) -> Fit 
 
   tight = sums.solve(@rows.size, may_leak: false)
   leaking = sums.solve(@rows.size, may_leak: true)
-  best = if leaking.leak > 0 and leaking.misfit < tight.misfit { leaking } else { tight }
-  Fit { start, share: best.share, strength: best.strength, misfit: best.misfit + @log_variances }
+  has_leak = leaking.leak > 0 and leaking.misfit < tight.misfit
+  best = if has_leak { leaking } else { tight }
+  Fit {
+    start,
+    share: best.share,
+    strength: best.strength,
+    misfit: best.misfit + @log_variances,
+    has_leak,
+  }
 }
 
 data Solution { share: F64, leak: F64, strength: F64, misfit: F64 }
