@@ -1,6 +1,19 @@
 # Notes
 
 ## Open questions
+The sums are for a pump that sells 1,000 L a day at $2, and a default period of 14 days.
+- **Are a pump's tests on one day a single inspection?** Not at present: each stands alone, and only the
+  latest fault is assessed. So if a run passes just before the one that fails, or a repair overshoots
+  and the pump then overstates again, six weeks at 3% are refunded $0 and not $2,520. To get the
+  refund, leave out that day's other tests.
+- **Should sales before the first failure be corrected at its own ratio?** At present they get the worst
+  one. If a repair turns 1% into 3%, six weeks at 1% are refunded $2,520 and not $840.
+- **Should an error that grew be refunded from when it began?** At present it's dated by its main step,
+  and that's called clear. With 1% for 40 days and then 3% for 12, the 40 days get nothing.
+- **Should a slight failure of another pump hide the tank's evidence?** At present any does, in either
+  direction. A neighbour that gave 0.6% too much cuts six weeks at 3% to the default period.
+- **Should dips count when the pump's previous test was a failure for giving too much?** Not at present,
+  since nothing says when it was mended. The default period applies, for "too few usable dips".
 - **Do the days before a tank's first dip count as missed dips?** Not at present, since missed dips lie
   between two dips. So an error that's older than the first dip is refunded from the day after that
   dip, or from the start of the default period if that's earlier, and its earlier sales aren't.

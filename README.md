@@ -49,6 +49,9 @@ folder holds these files. Dates are written as 2026-09-25, and other columns are
 The default period is `default_days` long, and ends on the day of the failed test. Strength is how
 many standard errors the tank's gain stands out by, and below `min_strength` the evidence is weak.
 
+If the pump fails again and worse before it's mended, every sale is corrected at the worst ratio, and
+the report gives that on a line headed `Corrected at`.
+
 An error that began among missed dips is dated from the day after the last dip before it. So missed
 dips can start the refund early, by up to the length of the gap, though never before the last passed
 test. NOTES.md has the finer rules.
@@ -90,15 +93,16 @@ Proved, for every call of `assess` that returns or is refused:
 - **Its start, with weak evidence.** It's where the default period starts, or the day after the pump
   was cleared if that's later.
 - **Its start, with clear evidence.** It's the day that was found, which follows a dip of the pump's
-  own tank, lies in the reported range, and is no later than the failed test. If the error may be
-  older than the usable dips, and only then, it's the default period's start if that's earlier.
+  own tank, lies in the reported range, and is no later than the failed test. If the range reaches
+  back before the usable dips, and only then, it's the default period's start if that's earlier.
   Either way, it's moved to the day after the pump was cleared if that's later.
 - **What counts as clear.** The reported strength is at least `min_strength`, and the reported gain is
-  from half to twice the failed test's. Working out those figures is only tested.
+  from half to twice the first failed test's. Working out those figures is only tested.
 - **Another pump.** Weak evidence is put down to another pump if one sold from the tank, while it may
   have been inaccurate, between two dips of which the later is after this pump was cleared and no
   later than its failed test. That leaves out a gap that holds some of this pump's earlier fault.
-  No pump is blamed unless it made a sale while in doubt, by the day of the failed test.
+  No pump is blamed unless it made a sale while in doubt, by the day of the failed test. That
+  clear evidence doesn't rest on such days is only tested.
 - **The sales.** No other pump's sale is corrected. Each of this pump's sales in the period is
   corrected once, and no two of them share a day and a receipt.
 - **The refunds.** Each is what was charged less what the delivered fuel cost at that sale's own
@@ -124,5 +128,15 @@ Only tested:
   times in 20 on simulated records, whether the tank is dipped daily or about once a week.
 - That noise alone is seldom called clear, with daily dips. For a pump that's used on only two days a
   week, it was in 6 simulated runs of 2,000.
+- That the range still nearly always holds the day when dips are rounded or copied at a tank that's
+  often idle, or when the tank has a steady leak. If a leak as large as the error was mended, the two
+  days are taken for each other about one time in six.
 - Reading the files and printing the report. Ten years with a million sales take about a second and
   300 MB.
+
+These can make clear evidence wrong without a warning, as tried by hand on simulated records:
+
+- An error that grew, which is dated late, or water getting into the tank, which can date it early.
+- Mistakes too small to be set aside. With one of up to 400 L on one day in 20, the range held the day
+  about 17 times in 20.
+- A gauge that's far more exact on quiet days than on busy ones. It was then 12 to 17 times in 20.
