@@ -9,6 +9,11 @@ pub fn usual_tests(pump: Str = "1") -> List<PumpTest> {
   [passed(1, pump), failed(61, pump: pump), passed(61, pump)]
 }
 
+// A pump's tests on one day, each given by what it measured for 20 litres. Only 20 is a pass.
+pub fn runs(on: Int, measures: List<PositiveLitres>, pump: Str = "1") -> List<PumpTest> {
+  measures.map(measure => if measure == 20 { passed(on, pump) } else { failed(on, measure, pump) })
+}
+
 // A pump that makes one sale a day to Bulloo, at $2 a litre.
 pub data Seller {
   pump: Text = "1",
