@@ -119,12 +119,15 @@ pub spec fn Fault.is_latest_in(self, history: [PumpTest]) -> Bool {
 }
 
 // The pump's last failure was on or before this day, and no other test came between the two. One on
-// the day itself may have come after the sale, unless it's listed before the failure.
+// the day itself may have come after the sale, unless it's listed before the failure. Even then, a
+// pass is no sign that the pump was sound.
 pub spec fn was_known_faulty(history: [PumpTest], date: Date) -> Bool {
   any at in 0..history.size {
     showed_too_much(history[at])
       and history[at].date <= date
-      and history[..at].all(each => showed_too_much(each) or each.date < date)
+      and history[..at].all(
+        each => showed_too_much(each) or each.result is :passed or each.date < date
+      )
       and history[at + 1..].all(each => not showed_too_much(each) and each.date >= date)
   }
 }

@@ -4,7 +4,7 @@ import ./exact { Seller, exact_books, fortnight, runs }
 import ./periods { Period }
 import ./records { PositiveLitres, PumpTest, Records }
 import ./refunds { Assessment, assess }
-import ./samples { day, passed }
+import ./samples { day, failed, passed }
 
 // Both pumps passed on day 1, and have had these tests since.
 fn books_of(sellers: [Seller], tests: [PumpTest], last_dip: Int = 61) -> Records {
@@ -43,4 +43,67 @@ test "a run that another pump passes before it fails doesn't make its error this
   expect assessment.evidence.finding == :weak(:other_suspect)
   expect assessment.period == Period { first: day(48), last: day(61) }
   expect assessment.corrections.size == 14 and assessment.statement.overcharge == 840
+}
+
+// What a run measures for 20 litres. A pump can fail for something other than its measure.
+table Outcome  | measured: PositiveLitres {
+  passes       | 20
+  short        | 19.4
+  a_bit_short  | 19.8
+  generous     | 20.4
+  fails_anyway | 20
+}
+
+type Wait = Int where 0 <= it <= 2
+data Run { weeks_later: Wait, is_ours: Bool, outcome: Outcome }
+type Runs = List<Run> where it.size <= 10
+
+// The drawn runs begin on day 40, and pump 1 overstates from day 20 and is found out at last.
+fn books_with(drawn: [Run]) -> Records {
+  var tests = List<PumpTest>(), on = 40
+  for run in drawn {
+    on += 7 * run.weeks_later
+    pump = if run.is_ours { "1" } else { "2" }
+    tests.push(
+      if run.outcome is :passes { passed(on, pump) } else { failed(on, run.outcome.measured, pump) }
+    )
+  }
+
+  if not tests.any(each => each.pump == "1" and each.measured_litres < 20) {
+    tests.push(failed(on))
+  }
+
+  books_of([Seller { faults: [(20, 70)] }, Seller { pump: "2", faults: [] }], tests, 70)
+}
+
+fn with_test(take books: Records, at: Int, added: PumpTest) -> Records {
+  books.tests.insert(at, added)
+  books
+}
+
+test "a passing run that's added before a failing one that day changes nothing" (drawn: Runs) {
+  books = books_with(drawn)
+  without = assess(books, fortnight, "1")
+  for at, each in books.tests {
+    for later in books.tests[at..] {
+      if later.result is :failed and later.date == each.date {
+        pass = PumpTest { ..later, result: :passed, measured_litres: 20 }
+        expect assess(with_test(books, at, pass), fortnight, "1") == without
+      }
+    }
+  }
+}
+
+test "a repair that overshoots changes nothing, if the pump overstates again that day" (
+  drawn: Runs,
+) {
+  books = books_with(drawn)
+  without = assess(books, fortnight, "1")
+  for at, each in books.tests {
+    before = books.tests[..at].last_where(other => other.pump == each.pump) else continue
+    if before.measured_litres < 20 and each.measured_litres < 20 {
+      overshoot = PumpTest { ..each, measured_litres: 20.4 }
+      expect assess(with_test(books, at, overshoot), fortnight, "1") == without
+    }
+  }
 }

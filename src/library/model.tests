@@ -47,16 +47,25 @@ fn books_of(drawn_tests: [DrawnTest], drawn_sales: [DrawnSale]) -> Records {
 
 data ModelFault { first_day: Int, last_day: Int, measured: Int }
 
+// What pump 1 measures in the tests that it fails on the rest of the day, given the tests to come.
+fn later_failures(to_come: [DrawnTest]) -> List<Int> {
+  that_day = to_come[..to_come.find_where(each => each.wait > 0) else to_come.size]
+  that_day.filter(each => each.is_ours and not each.passes).map(each => measures[each.measure])
+}
+
 // Walks through the tests as they happened, opening a fault at a failure and closing it at a
 // retest.
 fn model_fault(drawn_tests: [DrawnTest], default_days: Int) -> ModelFault? {
   var on = 3, cleared = -1000, is_open = false
   var fault: ModelFault? = none
-  for each in drawn_tests {
+  for at, each in drawn_tests {
     on += each.wait
     if not each.is_ours { continue }
     measured = measures[each.measure]
     is_faulty = not each.passes and measured < 20
+    later = later_failures(drawn_tests[at + 1..])
+    if each.passes and not later.is_empty() { continue }
+    if is_open and not is_faulty and later.any(litres => litres < 20) { continue }
     if is_open and edit fault is some(open) {
       if is_faulty { open.measured = min(open.measured, measured) } else { open.last_day = on }
     } else if is_faulty {
