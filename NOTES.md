@@ -2,10 +2,6 @@
 
 ## Open questions
 The sums are for a pump that sells 1,000 L a day at $2, and a default period of 14 days.
-- **Are a pump's tests on one day a single inspection?** Not at present: each stands alone, and only the
-  latest fault is assessed. So if a run passes just before the one that fails, or a repair overshoots
-  and the pump then overstates again, six weeks at 3% are refunded $0 and not $2,520. To get the
-  refund, leave out that day's other tests.
 - **Should sales before the first failure be corrected at its own ratio?** At present they get the worst
   one. If a repair turns 1% into 3%, six weeks at 1% are refunded $2,520 and not $840.
 - **Should an error that grew be refunded from when it began?** At present it's dated by its main step,
@@ -19,7 +15,7 @@ The sums are for a pump that sells 1,000 L a day at $2, and a default period of 
   dip, or from the start of the default period if that's earlier, and its earlier sales aren't.
 
 ## Rules that must always hold
-1. No sale from before the pump's last passed test is corrected.
+1. No sale from before the pump's last passed test that counts is corrected.
 2. Sales from other pumps stay untouched.
 3. Every sale from the faulty pump in the period is corrected, and none twice.
 4. A buyer ends up paying for the fuel that they really got, at that sale's own price. A refund is
@@ -32,10 +28,14 @@ The sums are for a pump that sells 1,000 L a day at $2, and a default period of 
 8. The report never says that sales and tank levels don't part when it left out the days in question
    because of another pump.
 9. Whatever the tank shows, a sale made between the pump's last failed test and its retest is
-   refunded, unless the pump was cleared earlier that day. No sale from a day after the retest is.
+   refunded, unless a failure that didn't overstate cleared the pump earlier that day. No sale from a
+   day after the retest is.
+10. Adding a passing run before a failing one, on the same pump and day, never changes any refund.
 
 ## Other rules
-Tests:
+Tests, where "test" means one that counts (README.md says which do):
+- A pass is overruled by a later failure of any kind that day, even one that measured true.
+- A test that doesn't count still has to be in date order.
 - A sale on the day of the last passed test isn't corrected, since records have no times and it may
   have come before the test. The correction starts on the next day at the earliest.
 - The last passed test is the last one before the failure, and never a retest after the repair.
@@ -45,7 +45,7 @@ Tests:
 - Failures in a row are one fault, dated by the first and corrected at the worst of their ratios. The
   first is "the failed test", and it's the one that the tank's gain has to match.
 - A failure for giving too much bounds a fault as a pass does. Nobody is billed for extra fuel.
-- Tests on one day happened in the order they're listed. So the day of a repair is corrected in full.
+- The day of a repair is corrected in full.
 - If the pump has no earlier test, only the evidence or the default period limits the start.
 
 Evidence:

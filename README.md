@@ -49,6 +49,18 @@ folder holds these files. Dates are written as 2026-09-25, and other columns are
 The default period is `default_days` long, and ends on the day of the failed test. Strength is how
 many standard errors the tank's gain stands out by, and below `min_strength` the evidence is weak.
 
+A pump's tests on one day happened in the order listed, and some of them don't count:
+
+- A pass doesn't count if the pump fails later that day.
+- Once the pump has failed by overstating, a test doesn't count if it would end that fault and the pump
+  overstates again later that day. The failures are one fault.
+- Otherwise a failure for giving too much clears the pump, even if it's left overstating that day.
+
+A test that doesn't count has no effect on the fault, the period or the tank's evidence, whichever of
+the tank's pumps it's of. A pass after the day's last failure is taken as the retest, since the records
+can't say whether there was a repair between them. So **list an inspection's passing runs before its
+failing ones**, or the refunds will stop on that day though the pump wasn't mended.
+
 If the pump fails again and worse before it's mended, every sale is corrected at the worst ratio, and
 the report gives that on a line headed `Corrected at`.
 

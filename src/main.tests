@@ -123,7 +123,7 @@ test "records that contradict themselves are refused, with the reason" with scen
     ),
     (
       "tests.csv",
-      tests_header + "9999-12-31,1,passed,20,20\n9999-12-31,1,failed,20,19.4\n",
+      tests_header + "9999-12-31,1,failed,20,21\n9999-12-31,1,failed,20,19.4\n",
       "there's no day after the test on 9999-12-31",
     ),
   )
@@ -262,9 +262,10 @@ test "the report lists a gap that's set aside for being short" with scenarios {
   })
 }
 
-test "a pump that passes, fails and is mended on one day has no days to refund" with scenarios {
+test "a pump that gives too much, overstates and is mended in a day has no days to refund"
+    with scenarios {
   with_site(() => {
-    tests = "2026-03-09,1,passed,20,20\n2026-03-09,1,failed,20,19.4\n2026-03-09,1,passed,20,20\n"
+    tests = "2026-03-09,1,failed,20,21\n2026-03-09,1,failed,20,19.4\n2026-03-09,1,passed,20,20\n"
     write_file("site/tests.csv", tests_header + tests)
     expect run_command("site 1").stdout.lines()[4..7] == [
       "Period           no days",

@@ -1,5 +1,6 @@
 // Reads a pump's test history, to find how much it overstated and which tests bound the fault.
 import time { Date }
+import ./inspections
 import ./records { PositiveLitres, PumpTest }
 
 // The pump showed this much when it delivered that much.
@@ -8,8 +9,8 @@ pub data Overstatement { shown: PositiveLitres, measured: PositiveLitres } where
 // The part of each shown litre that was never delivered.
 pub fn Overstatement.share(self) -> F64 { F64(@shown - @measured) / F64(@shown) }
 
-// An unbroken run of tests that a pump failed by overstating. Any other test clears the pump, since
-// one that failed by giving too much wasn't overcharging either.
+// An unbroken run of tests that a pump failed by overstating. Any other test that counts clears the
+// pump, since one that failed by giving too much wasn't overcharging either.
 pub data Fault {
   overstatement: Overstatement,   // the worst of the run
   failed_on: Date,                // the first of the run
@@ -45,13 +46,12 @@ pub spec fn was_inaccurate(each: PumpTest) -> Bool {
   each.result is :failed and each.shown_litres != each.measured_litres
 }
 
-pub spec fn was_passed_before_a_failure(pass: PumpTest, tests: [PumpTest], pump: Str) -> Bool {
-  pass.pump == pump and pass.result is :passed and any failure in tests {
-    failure.pump == pump
-      and failure.date > pass.date
-      and failure.result is :failed
-      and failure.shown_litres > failure.measured_litres
-  }
+// The pump passed this test, failed no later one that day, and overstated on a later day.
+pub spec fn was_passed_before_a_failure(history: [PumpTest], at: Int) -> Bool {
+  pass = history.get(at) else return false
+  pass.result is :passed
+    and not inspections.fails_later_that_day(history, at)
+    and history.any(failure => failure.date > pass.date and showed_too_much(failure))
 }
 
 pub spec fn was_measured(error: Overstatement, tests: [PumpTest], pump: Str) -> Bool {
@@ -143,7 +143,7 @@ pub spec fn was_known_mended(history: [PumpTest], date: Date) -> Bool {
 pub fn latest_fault(tests: [PumpTest], pump: Str) -> Fault {
   spec own = history_of(tests, pump)
   claim succeeds == (is_oldest_first(own) and own.any(each => showed_too_much(each)))
-  claim if succeeds { result.is_latest_in(own) }
+  claim if succeeds { result.is_latest_in(inspections.counted(own)) }
   claim if succeeds { was_measured(result.overstatement, tests, pump) }
 
   // It takes in the days when the pump was known to be faulty.
@@ -169,27 +169,28 @@ pub fn latest_fault(tests: [PumpTest], pump: Str) -> Fault {
     }
   }
 
-  // The pump was cleared no earlier than any test that it passed before a failure.
+  // The pump was cleared no earlier than any pass that counts and came before a failure.
   claim if succeeds {
-    every pass in tests {
-      if was_passed_before_a_failure(pass, tests, pump) {
+    every at, pass in own {
+      if was_passed_before_a_failure(own, at) {
         result.cleared_on is some(cleared) and pass.date <= cleared
       }
     }
   }
 
-  history = tests.filter(each => each.pump == pump)
+  listed = tests.filter(each => each.pump == pump)
 
   // Only their order says which of two tests on one day came first, so it has to be reliable.
-  if not history.map(each => each.date).is_sorted() { fail BadTests.out_of_order(pump) }
+  if not listed.map(each => each.date).is_sorted() { fail BadTests.out_of_order(pump) }
 
+  history = inspections.tests_that_count(listed)
   last = history.find_last_where(overstated) else fail BadTests.never_overstated(pump)
   cleared = history[..last].find_last_where(each => not overstated(each))
   first = if cleared is some(at) { at + 1 } else { 0 }
 
   // The list is in date order, so a pass that's older than a failure comes before the run.
   prove is_oldest_first(history)
-  prove history == own and is_last_run(history, first, last)
+  prove listed == own and is_last_run(history, first, last)
   earlier_failure = history[..first].find_last_where(each => each.result is :failed)
   prove ends_earlier_fault(earlier_failure.map(at => history[at + 1].date), history, first)
   Fault {
@@ -234,9 +235,10 @@ pub fn Doubt.covers(self, date: Date) -> Bool {
   date <= (@through else date)
 }
 
-// The day is after the test before one of the pump's failures, and no later than the test after it.
+// Among the tests that count, the day is after the one before a failure of the pump's, and no later
+// than the one after it.
 pub spec fn may_have_been_inaccurate(tests: [PumpTest], pump: Str, date: Date) -> Bool {
-  history = tests_by_date(tests, pump)
+  history = inspections.counted(tests_by_date(tests, pump))
   any at in 0..history.size { puts_in_doubt(history, at, date) }
 }
 
@@ -252,7 +254,7 @@ pub fn doubts_about(tests: [PumpTest], pump: Str) -> List<Doubt> {
     result.any(doubt => doubt.covers(date)) == may_have_been_inaccurate(tests, pump, date)
   }
 
-  history = tests_by_date(tests, pump)
+  history = inspections.tests_that_count(tests_by_date(tests, pump))
   var doubts = List<Doubt>()
   for at, each in history {
     invariant every date: Date {

@@ -34,7 +34,23 @@ test "tests on one day happened in the order they're listed" {
   expect mended.cleared_on == day(1) and mended.retested_on == day(90)
 
   broke = latest_fault([passed(1), passed(90), failed(90)], "1")
-  expect broke.cleared_on == day(90) and broke.retested_on is none
+  expect broke.cleared_on == day(1) and broke.retested_on is none
+}
+
+test "a pass doesn't count before a failure of any kind that day, then or afterwards" {
+  fault = latest_fault([passed(1), passed(40), failed(40, each(20, 21)), failed(90)], "1")
+  expect fault.cleared_on == day(40) and fault.earlier_fault_ended_on == day(90)
+
+  unmended = latest_fault([passed(1), failed(30), passed(40), failed(40), failed(90)], "1")
+  expect unmended.failed_on == day(30) and unmended.cleared_on == day(1)
+
+  generous = latest_fault([failed(10, 21), passed(40), failed(40, 21), passed(50), failed(90)], "1")
+  expect generous.earlier_fault_ended_on == day(50)
+}
+
+test "a retest ends a fault if the pump gets through the rest of that day" {
+  fault = latest_fault([failed(30), failed(40, 21), failed(41)], "1")
+  expect fault.cleared_on == day(40) and fault.failed_on == day(41)
 }
 
 test "a failure for giving too much bounds a fault as a pass does" {
@@ -51,4 +67,5 @@ test "a pump that never failed by overstating has no fault" {
 
 test "the pump's tests go oldest first" {
   expect latest_fault([failed(9), passed(1)], "1") fails :out_of_order("1")
+  expect latest_fault([passed(9), passed(1), failed(9)], "1") fails :out_of_order("1")
 }

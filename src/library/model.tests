@@ -121,7 +121,9 @@ test "any dips and sales at all get an answer" (days: List<(Litres?, Litres, Lit
     books.sales.append([sale(on, ours), sale(on, theirs, pump: "2")])
   }
 
-  expect assess(books, Policy { default_days: 30 }, "1").period.first >= day(3)
+  // With so few days, the pass is on the day of the failure and doesn't count.
+  first = assess(books, Policy { default_days: 30 }, "1").period.first
+  expect if days.size <= 2 { first == day(-27) } else { first >= day(3) }
 }
 
 test "the order of dips, deliveries and sales makes no difference" {

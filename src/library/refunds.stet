@@ -2,6 +2,7 @@
 import time { Date }
 import ./corrections { Correction }
 import ./faults { Fault }
+import ./inspections
 import ./onset { Evidence }
 import ./periods { Period }
 import ./records { Policy, Records, Sale }
@@ -34,16 +35,14 @@ pub fn assess(books: Records, policy: Policy, pump: Str) -> Assessment {
 
   claim if fails statements.TotalTooLarge(_) { books.sales.size > 900_000 }
 
-  // The fault is the pump's last run of failed tests, at the worst of their ratios.
-  claim if succeeds { result.fault.is_latest_in(history) }
+  // The fault is the pump's last run of failures among the tests that count.
+  claim if succeeds { result.fault.is_latest_in(inspections.counted(history)) }
 
-  // No sale is corrected unless it's from a later day than the last test passed before the failure.
+  // No sale is corrected unless it's from a later day than the last pass that counts.
   claim if succeeds {
     every each in result.corrections {
-      every pass in books.tests {
-        if faults.was_passed_before_a_failure(pass, books.tests, pump) {
-          each.sale.date > pass.date
-        }
+      every at, pass in history {
+        if faults.was_passed_before_a_failure(history, at) { each.sale.date > pass.date }
       }
     }
   }

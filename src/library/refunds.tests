@@ -30,7 +30,8 @@ test "the period starts on the day after the last passed test at the earliest" {
   expect corrected_days([passed(70), failed(100), passed(100)]) == (day(71), day(100))
   expect corrected_days([passed(71), failed(100), passed(100)]) == (day(72), day(100))
   expect corrected_days([passed(1), passed(90), failed(100), passed(100)]) == (day(91), day(100))
-  expect corrected_days([passed(100), failed(100), passed(100)]) is none
+  expect corrected_days([passed(100), failed(100), passed(100)]) == (day(71), day(100))
+  expect corrected_days([failed(100, 21), failed(100), passed(100)]) is none
 }
 
 test "sales after the failed test are corrected until the retest" {
@@ -45,7 +46,7 @@ test "a default period can be one day, or longer than the calendar" {
 
 test "a test on the calendar's last day is refused" {
   date = Date { year: 9999, month: 12, day: 31 }
-  tests = [PumpTest { ..passed(1), date }, PumpTest { ..failed(1), date }]
+  tests = [PumpTest { ..failed(1, 21), date }, PumpTest { ..failed(1), date }]
   expect corrected_days(copy tests) fails periods.NoNextDay { .. }
 }
 

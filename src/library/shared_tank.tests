@@ -91,6 +91,9 @@ test "weak evidence is put down to another pump just when it hid a day between t
   var first_hidden = other_passed + 1, last_hidden = other_failed
   if gap_first <= first_hidden <= next_dip { first_hidden = gap_first }
   if gap_first <= last_hidden <= next_dip { last_hidden = next_dip }
-  hid_a_day = max(first_hidden, (cleared else -30) + 1) <= min(last_hidden, 55)
+
+  // A pass on the day that it fails doesn't clear pump 1.
+  last_cleared = if cleared is some(on) and on < 55 { on } else { -30 }
+  hid_a_day = max(first_hidden, last_cleared + 1) <= min(last_hidden, 55)
   expect (reason == :other_suspect) == hid_a_day
 }
