@@ -107,3 +107,18 @@ test "a repair that overshoots changes nothing, if the pump overstates again tha
     }
   }
 }
+
+test "however a fault goes on, the refunds from before its first failure stay as they were" (
+  drawn: Runs,
+) {
+  books = books_with(drawn)
+  whole = assess(books, fortnight, "1")
+  failed_on = whole.fault.failed_on
+  for at, each in books.tests {
+    if each.pump != "1" or each.measured_litres >= 20 or each.date < failed_on { continue }
+    theirs = books.tests[at..].filter(later => later.pump == "2")
+    so_far = assess(Records { ..books, tests: books.tests[..at + 1] + theirs }, fortnight, "1")
+    expect so_far.corrections.filter(earlier => earlier.sale.date < failed_on)
+      == whole.corrections.filter(earlier => earlier.sale.date < failed_on)
+  }
+}

@@ -45,7 +45,7 @@ fn books_of(drawn_tests: [DrawnTest], drawn_sales: [DrawnSale]) -> Records {
   books
 }
 
-data ModelFault { first_day: Int, last_day: Int, measured: Int }
+data ModelFault { first_day: Int, failed_on: Int, last_day: Int, found: Int, worst: Int }
 
 // What pump 1 measures in the tests that it fails on the rest of the day, given the tests to come.
 fn later_failures(to_come: [DrawnTest]) -> List<Int> {
@@ -67,10 +67,16 @@ fn model_fault(drawn_tests: [DrawnTest], default_days: Int) -> ModelFault? {
     if each.passes and not later.is_empty() { continue }
     if is_open and not is_faulty and later.any(litres => litres < 20) { continue }
     if is_open and edit fault is some(open) {
-      if is_faulty { open.measured = min(open.measured, measured) } else { open.last_day = on }
+      if is_faulty { open.worst = min(open.worst, measured) } else { open.last_day = on }
     } else if is_faulty {
       first_day = max(on - default_days + 1, cleared + 1)
-      fault = ModelFault { first_day, last_day: 1000, measured }
+      fault = ModelFault {
+        first_day,
+        failed_on: on,
+        last_day: 1000,
+        found: measured,
+        worst: measured,
+      }
     }
 
     if not is_faulty { cleared = on }
@@ -83,7 +89,8 @@ fn model_fault(drawn_tests: [DrawnTest], default_days: Int) -> ModelFault? {
 fn model_refund(each: DrawnSale, fault: ModelFault) -> Int {
   if not each.is_ours or each.on < fault.first_day or each.on > fault.last_day { return 0 }
   value = Int(each.millilitres) * each.price
-  (value + 50_000) / 100_000 - (value * fault.measured + 1_000_000) / 2_000_000
+  measured = if each.on < fault.failed_on { fault.found } else { fault.worst }
+  (value + 50_000) / 100_000 - (value * measured + 1_000_000) / 2_000_000
 }
 
 test "with no dips, each buyer gets what the model gives them" (

@@ -93,7 +93,7 @@ test "a botched repair doesn't spoil the evidence of the error before it" {
 data LaterFailure { wait: u8, measured: Overstating }
 type Overstating = PositiveLitres where it < 20
 
-test "the evidence and the period's start are settled by the first failure" (
+test "the first failure settles the evidence, the period's start and the earlier days' refunds" (
   share: u8,
   later: List<LaterFailure>,
 ) {
@@ -107,6 +107,8 @@ test "the evidence and the period's start are settled by the first failure" (
 
   at_last = assess(books, policy, "1")
   expect at_last.evidence == at_first.evidence and at_last.period == at_first.period
+  expect at_last.corrections.filter(each => each.sale.date < day(30))
+    == at_first.corrections.filter(each => each.sale.date < day(30))
 }
 
 test "weak evidence falls back on the default period" {
