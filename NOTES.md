@@ -2,8 +2,6 @@
 
 ## Open questions
 The sums are for a pump that sells 1,000 L a day at $2, and a default period of 14 days.
-- **Should sales before the first failure be corrected at its own ratio?** At present they get the worst
-  one. If a repair turns 1% into 3%, six weeks at 1% are refunded $2,520 and not $840.
 - **Should an error that grew be refunded from when it began?** At present it's dated by its main step,
   and that's called clear. With 1% for 40 days and then 3% for 12, the 40 days get nothing.
 - **Should a slight failure of another pump hide the tank's evidence?** At present any does, in either
@@ -31,6 +29,7 @@ The sums are for a pump that sells 1,000 L a day at $2, and a default period of 
    refunded, unless a failure that didn't overstate cleared the pump earlier that day. No sale from a
    day after the retest is.
 10. Adding a passing run before a failing one, on the same pump and day, never changes any refund.
+11. A fault's later failures never change the refund on a sale from before the day of its first.
 
 ## Other rules
 Tests, where "test" means one that counts (README.md says which do):
@@ -42,8 +41,8 @@ Tests, where "test" means one that counts (README.md says which do):
 - Sales after the failed test are corrected through the day of the retest, or to the end of the
   records if there's been none.
 - Only a pump's latest fault is assessed. Nothing remembers what has already been paid.
-- Failures in a row are one fault, dated by the first and corrected at the worst of their ratios. The
-  first is "the failed test", and it's the one that the tank's gain has to match.
+- Failures in a row are one fault, dated by the first. That's "the failed test", and it's the one that
+  the tank's gain has to match.
 - A failure for giving too much bounds a fault as a pass does. Nobody is billed for extra fuel.
 - The day of a repair is corrected in full.
 - If the pump has no earlier test, only the evidence or the default period limits the start.

@@ -61,8 +61,9 @@ the tank's pumps it's of. A pass after the day's last failure is taken as the re
 can't say whether there was a repair between them. So **list an inspection's passing runs before its
 failing ones**, or the refunds will stop on that day though the pump wasn't mended.
 
-If the pump fails again and worse before it's mended, every sale is corrected at the worst ratio, and
-the report gives that on a line headed `Corrected at`.
+The first failing run that's listed is taken as how the pump was found, and sales from before its day
+are corrected at its ratio. Sales from that day on are corrected at the fault's worst ratio. If that's
+another, the report gives it, and the day that it applies from, on a line headed `Corrected at`.
 
 An error that began among missed dips is dated from the day after the last dip before it. So missed
 dips can start the refund early, by up to the length of the gap, though never before the last passed

@@ -70,7 +70,19 @@ test "the report gives the failed test's own figures, and a worse failure's apar
     write_file("site/tests.csv", tests_header + tests)
     expect run_command("site 1").stdout.lines()[1..3] == [
       "Failed test      2026-03-09: showed 20 L for 19.8 L, so 1.00% was missing",
-      "Corrected at     a later failure, which showed 20 L for 19.4 L, so 3.00% was missing",
+      "Corrected at     a later failure, which showed 20 L for 19.4 L, so 3.00% was missing, for sales from 2026-03-09 on",
+    ]
+  })
+}
+
+test "each sale's delivered litres are at its own ratio" with scenarios {
+  with_site(() => {
+    tests = "2026-03-05,1,failed,20,19.8\n2026-03-11,1,failed,20,19.4\n"
+    write_file("site/tests.csv", tests_header + tests)
+    expect run_command("site 1 --sales").stdout.lines().last_items(3) == [
+      "2026-03-02  102      Bulloo   100.000       99.000  2.1090   210.90   208.79    2.11",
+      "2026-03-05  104                40.500       39.285  2.2590    91.49    88.74    2.75",
+      "2026-03-09  105      Arkaroo  600.000      582.000  2.2590  1355.40  1314.74   40.66",
     ]
   })
 }

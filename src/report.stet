@@ -16,7 +16,8 @@ pub fn summary(assessment: Assessment) -> Text {
   ]
 
   if fault.overstatement != fault.as_found {
-    facts.push(["Corrected at", "a later failure, which {describe_error(fault.overstatement)}"])
+    worst = "a later failure, which {describe_error(fault.overstatement)}"
+    facts.push(["Corrected at", "{worst}, for sales from {fault.failed_on} on"])
   }
 
   facts.push(["Last cleared", if fault.cleared_on is some(date) { "{date}" } else { "never" }])

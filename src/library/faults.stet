@@ -20,6 +20,11 @@ pub data Fault {
   earlier_fault_ended_on: Date?,  // the test after the pump's previous failure of any kind
 }
 
+// What a sale on this day is corrected at. A repair can't have changed the days before it.
+pub fn Fault.overstatement_on(self, date: Date) -> Overstatement {
+  if date < @failed_on { @as_found } else { @overstatement }
+}
+
 pub type BadTests = out_of_order(pump: Text) | never_overstated(pump: Text)
 
 BadTests is Shown {
@@ -144,7 +149,9 @@ pub fn latest_fault(tests: [PumpTest], pump: Str) -> Fault {
   spec own = history_of(tests, pump)
   claim succeeds == (is_oldest_first(own) and own.any(each => showed_too_much(each)))
   claim if succeeds { result.is_latest_in(inspections.counted(own)) }
-  claim if succeeds { was_measured(result.overstatement, tests, pump) }
+  claim if succeeds {
+    was_measured(result.overstatement, tests, pump) and was_measured(result.as_found, tests, pump)
+  }
 
   // It takes in the days when the pump was known to be faulty.
   claim if succeeds {
@@ -206,7 +213,7 @@ pub fn latest_fault(tests: [PumpTest], pump: Str) -> Fault {
   }
 }
 
-// Taking the worst of several failures means that no buyer is refunded too little.
+// Taking the worst of several failures means that no buyer since the first is refunded too little.
 fn worst_overstatement(failures: [PumpTest]) -> Overstatement {
   require not failures.is_empty() and failures.all(overstated)
 

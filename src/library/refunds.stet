@@ -81,6 +81,7 @@ pub fn assess(books: Records, policy: Policy, pump: Str) -> Assessment {
   // failed. Before the day of the first failure they're that one's, whatever was measured later.
   claim if succeeds {
     faults.was_measured(result.fault.overstatement, books.tests, pump)
+      and faults.was_measured(result.fault.as_found, books.tests, pump)
   }
 
   claim if succeeds {
@@ -194,7 +195,7 @@ fn correct_sales(sales: [Sale], pump: Str, period: Period, fault: Fault) -> List
   claim every each in result {
     each.sale.pump == pump
       and period.covers(each.sale.date)
-      and corrections.is_fair(each, fault.overstatement)
+      and corrections.is_fair(each, fault.overstatement_on(each.sale.date))
       and 0 <= each.refund <= each.charged
   }
 
@@ -207,7 +208,7 @@ fn correct_sales(sales: [Sale], pump: Str, period: Period, fault: Fault) -> List
   }
 
   affected = sales.filter(sale => sale.pump == pump and period.covers(sale.date))
-  affected.map(sale => corrections.correct(sale, fault.overstatement))
+  affected.map(sale => corrections.correct(sale, fault.overstatement_on(sale.date)))
 }
 
 // Says of the records' sales what `weigh` says of the spans that were made from them.
