@@ -1,8 +1,10 @@
 // Whole assessments of tanks whose dips all read a little high, as they do from a wrong chart.
 import ./exact { Seller, exact_books, fortnight, runs, with_delivery }
-import ./records { Records, Volume }
+import ./onset { Onset }
+import ./records { Litres, Records, Volume }
 import ./refunds { assess }
-import ./samples { day, passed }
+import ./roadhouse { Roadhouse, Shape, Trade, noisy }
+import ./samples { day, failed, passed }
 
 // Each dip reads this many percent above the true level, to the nearest 10 litres.
 fn reading_high(take books: Records, percent: Int) -> Records {
@@ -28,4 +30,90 @@ test "dips that read 2% high still give the day" {
   assessment = assess(books, fortnight, "1")
   expect assessment.evidence.finding is :clear(found) and found.day == day(20)
   expect assessment.corrections.size == 42 and assessment.statement.overcharge == 2520
+}
+
+fn onset_in(books: Records) -> Onset? {
+  if assess(books, fortnight, "1").evidence.finding is :clear(found) { found } else { none }
+}
+
+// Whether the evidence is clear, with a range that holds the first overstated sale.
+fn is_found(books: Records, began: Int) -> Bool {
+  found = onset_in(books) else return false
+  shown = books.sales.first_where(sale => sale.pump == "1" and sale.date >= day(began))
+  date = (shown else panic("the pump is used every week")).date
+  (found.earliest else date) <= date <= found.latest
+}
+
+fn count_seeds(seeds: Int, holds: fn(Int) -> Bool) -> Int {
+  List.filled_by(seeds, seed => seed).count(holds)
+}
+
+test "misread dips that also read high nearly always give clear evidence of a long error" {
+  (reads_high, share, measured) = each((0.02, 0.015, Volume(19.7)), (0.03, 0.03, Volume(19.4)))
+  site = Roadhouse { ..noisy, days: 240, onset: 160, share, reads_high }
+  var clear = 0, within_range = 0
+  for seed in 0..100 {
+    books = Records { ..site.books(u64(seed)), tests: [passed(60), failed(240, measured)] }
+    found = onset_in(books) else continue
+    clear += 1
+    if (found.earliest else day(0)) <= day(160) <= found.latest { within_range += 1 }
+  }
+
+  expect clear >= 99 and within_range >= 93
+}
+
+test "however the roadhouse trades, high dips neither hide an error nor make one up" {
+  site = Roadhouse { ..noisy, reads_high: each(0.01, 0.03) }.shaped(each(Shape.all))
+  found = count_seeds(40, seed => {
+    is_found(Roadhouse { ..site, onset: 40 + seed }.books(u64(seed)), 40 + seed)
+  })
+
+  expect found >= 35
+  expect count_seeds(
+    40,
+    seed => onset_in(Roadhouse { ..site, share: 0 }.books(u64(seed))) is not none,
+  ) <= 1
+}
+
+test "whatever the seasons, high dips neither hide an error nor make one up, even with a leak" {
+  season = each((0, 60), (20, 60), (70, 121), (100, 121))
+  trades: List<Trade> = [Trade { least: 200, most: 400, season }]
+  site = Roadhouse { trades, reads_high: 0.02, leak: each(0.0, 10.0), dip_noise: each(5.0, 20.0) }
+  found = count_seeds(30, seed => {
+    is_found(Roadhouse { ..site, onset: 30 + 2 * seed }.books(u64(seed)), 30 + 2 * seed)
+  })
+
+  expect found >= 27
+  expect count_seeds(
+    30,
+    seed => onset_in(Roadhouse { ..site, share: 0 }.books(u64(seed))) is not none,
+  ) <= 1
+}
+
+test "with high dips too, the day that a leak was mended isn't taken for the onset" {
+  (mended, began) = each((30, 100), (60, 90), (40, 110), (80, 30))
+  site = Roadhouse { ..noisy, onset: began, reads_high: 0.02 }.shaped(:one_pump)
+  found = count_seeds(30, seed => {
+    var books = site.books(u64(seed))
+    for on, edit dip in books.dips { dip.litres -= Volume(60 * min(on, mended)) }
+    is_found(books, began)
+  })
+
+  expect found >= 27
+}
+
+// With even sales and no deliveries, high dips as trade falls look just like a leak and an error.
+// So does a leak as trade rises, like high dips and an error.
+test "a change of trade isn't clear evidence when a leak and high dips fit alike" {
+  (before, after, percent, leak) = each((1500, 500, 2, 0), (500, 2000, 0, 20))
+  litres = List<Litres>.filled_by(62, on => Volume(if on < 30 { before } else { after }))
+  var books = reading_high(exact_books([Seller { faults: [], litres }], full: 100_000), percent)
+  for on, edit dip in books.dips { dip.litres -= Volume(leak * on) }
+  expect assess(books, fortnight, "1").evidence.finding == :weak(:no_clear_gain)
+}
+
+test "with no deliveries to tell them apart, a leak isn't taken for high dips and an error" {
+  trades: List<Trade> = [Trade { least: 200, most: 400, season: each((70, 121), (100, 121)) }]
+  site = Roadhouse { trades, share: 0, leak: 10, dip_noise: 20, full: 200_000 }
+  expect count_seeds(100, seed => onset_in(site.books(u64(seed))) is not none) <= 1
 }

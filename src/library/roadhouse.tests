@@ -17,14 +17,16 @@ pub data Roadhouse {
   days: Int = 120,  // The pump fails its test by 3% on the last day.
   passed_on: Int = 0,
   onset: Int = 70,
-  share: F64 = 0.03,   // what pump 1 really leaves in the tank, from the onset on
-  drift: F64 = 0,      // the tank's gain for each litre sold
-  leak: F64 = 0,       // the litres that it loses each day, whatever is sold
-  dip_noise: F64 = 0,  // standard deviations, in litres
+  share: F64 = 0.03,    // what pump 1 really leaves in the tank, from the onset on
+  drift: F64 = 0,       // the tank's gain for each litre sold
+  leak: F64 = 0,        // the litres that it loses each day, whatever is sold
+  reads_high: F64 = 0,  // the share of the level that a wrong chart adds to each dip
+  dip_noise: F64 = 0,   // standard deviations, in litres
   docket_noise: F64 = 0,
   daily_noise: F64 = 0,
   trades: List<Trade> = [Trade {}, Trade {}],  // one for each of the tank's pumps, from pump 1 on
   load: Int = 15_000,                          // the litres in a delivery
+  full: F64 = 20_000,                          // the tank's level at first
 }
 
 // Sticks that are read to about 20 litres, dockets that are a little off, and some evaporation.
@@ -54,7 +56,7 @@ fn litres(amount: F64) -> Litres {
 }
 
 pub fn Roadhouse.books(self, seed: u64 = 1) -> Records {
-  var rng = random.new(seed), level = 20_000.0
+  var rng = random.new(seed), level = @full
   var dips = List<Dip>(), deliveries = List<Delivery>(), sales = List<Sale>()
   for on in 0..=@days {
     for at, trade in @trades {
@@ -74,7 +76,7 @@ pub fn Roadhouse.books(self, seed: u64 = 1) -> Records {
     }
 
     level += @daily_noise * rng.normal() - @leak
-    read = litres(level + @dip_noise * rng.normal())
+    read = litres(level * (1 + @reads_high) + @dip_noise * rng.normal())
     dips.push(Dip { date: day(on), tank: "diesel", litres: read })
   }
 
