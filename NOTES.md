@@ -64,6 +64,9 @@ Evidence:
   of under about 1.5% that was there from the first usable dip is weak evidence, at the usual strength.
 - A tank may also leak a steady amount each day, and that's allowed for if its records show it, as
   is the leak being mended. A leak that starts partway, or a steady gain as from water, isn't.
+- Dips that all read high are allowed for when the tank seems to leak, unless its usual delivery is
+  over by 0.5% or less. Dips that read low aren't. A delivery that high dips put far out is still set
+  aside and listed.
 - Weak evidence is put down to another pump if that left out any day after this pump was last cleared
   (any day at all, if it never was) up to its failed test, or left under seven spans where there were
   enough. One such day in a gap leaves out the whole gap. This changes only the reason that's given.

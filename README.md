@@ -65,6 +65,11 @@ The first failing run that's listed is taken as how the pump was found, and sale
 are corrected at its ratio. Sales from that day on are corrected at the fault's worst ratio. If that's
 another, the report gives it, and the day that it applies from, on a line headed `Corrected at`.
 
+A leak is allowed for, and so are dips that all read a few percent high, as from a wrong chart. The
+records can't always tell the two apart, as when sales are very even and trade rises or falls at about
+the time of the error. If the gain shows with only one of them, the evidence is weak. With high dips,
+an error that's older than the first dip is usually weak too.
+
 An error that began among missed dips is dated from the day after the last dip before it. So missed
 dips can start the refund early, by up to the length of the gap, though never before the last passed
 test. NOTES.md has the finer rules.
@@ -144,12 +149,16 @@ Only tested:
 - That the range still nearly always holds the day when dips are rounded or copied at a tank that's
   often idle, or when the tank has a steady leak. If a leak as large as the error was mended, the two
   days are taken for each other about one time in six.
+- That dips which read 1% to 3% high seldom hide an error or make one up, with or without a leak. On
+  two-pump sites where the error lasted 81 days, 99 of 100 gave clear evidence.
 - Reading the files and printing the report. Ten years with a million sales take about a second and
   300 MB.
 
 These can make clear evidence wrong without a warning, as tried by hand on simulated records:
 
 - An error that grew, which is dated late, or water getting into the tank, which can date it early.
+- A leak that's mended, when the error itself is too recent to show. The mending is often taken for the
+  error, and more often if the tank has no usable deliveries, since it then looks like high dips.
 - Mistakes too small to be set aside. With one of up to 400 L on one day in 20, the range held the day
   about 17 times in 20.
 - A gauge that's far more exact on quiet days than on busy ones. It was then 12 to 17 times in 20.

@@ -7,6 +7,11 @@
 //
 // The drift stands for what goes with trade, such as the small errors of sound pumps. The leak
 // stands for what's lost each day whatever is sold, and is zero unless the records call for one.
+//
+// Dips that all read high, from a wrong chart, overstate each change of level. So the tank seems to
+// lose a share of what's sold, which is fitted as a larger drift, and each delivery seems to be
+// over.
+import sorted
 import time { Date }
 import ./records { Volume }
 import ./tanks { Span }
@@ -25,6 +30,21 @@ const leak_misfit = 4.0
 // A leak that stops can mimic any onset, so it has to be better than a steady one by this much.
 const mended_misfit = 12.0
 
+// Dips that read high are expected to be within about this share of the true level.
+const usual_chart_error = 0.03
+
+// If the usual delivery is over by no more than this share, the chart is taken to be right.
+const least_chart_error = 0.005
+
+// Most charts are right, so a fit with dips that read high has to be better by this much.
+const chart_misfit = 4.0
+
+// The records can't tell a leak from dips that read high, if the two misfits are this close.
+const rival_misfit = 6.0
+
+const min_deliveries = 3   // Fewer don't show what the usual one is over by.
+const same_step_spans = 3  // Steps that are this close may be one.
+
 // However neatly the figures agree, they aren't trusted to better than a litre.
 const least_variance = 1.0
 
@@ -37,7 +57,11 @@ pub data Fit {
   strength: F64,  // the share, counted in its own standard errors
   misfit: F64,    // minus twice the log of the likelihood, so lower is better
   has_leak: Bool,
+  chart: Chart,
 }
+
+// How the tank's dips compare with its true level.
+pub type Chart = right | reads_high
 
 // The shape of the noise, in units of an ordinary span's variance. Each of these is tried, so the
 // owner doesn't have to know how good their measurements are.
@@ -67,28 +91,59 @@ pub spec fn go_span_by_span(fits: [Fit]) -> Bool {
 
 // Returns the best fit for each day on which the suspect sold fuel, oldest first. The time grows
 // with the number of those days times the number of spans.
-pub fn fit_each_start(spans: [Span]) -> List<Fit> {
+pub fn fit_each_start(spans: [Span], tested_share: F64) -> List<Fit> {
   require spans.count(span => not span.is_still()) > 2
 
   claim go_span_by_span(result) and result.all(fit => fit.start.is_in(spans))
 
-  steady = fit_with_leak(spans, [none])
-  step = best_of(steady) else return steady
-  if not step.has_leak { return steady }
+  plain = fit_with_leak(spans, [:right], [none])
+  if not (best_gain(plain)?.has_leak else false) { return plain }
+
+  // What looks like a leak may be dips that read high, unless the deliveries show that they don't.
+  surpluses = delivery_surpluses(spans)
+  may_read_high = surpluses.is_empty() or median(surpluses) > least_chart_error
+  charts: List<Chart> = if may_read_high { [:right, :reads_high] } else { [:right] }
+
+  // Generous dockets leave a surplus too, so it's taken off and counts for neither.
+  surplus = if may_read_high and surpluses.size >= min_deliveries { median(surpluses) } else { 0.0 }
+  steady = if may_read_high { fit_with_leak(spans, charts, [none], surplus) } else { plain }
+  step = best_gain(steady) else return steady
 
   // A tank also starts to keep more fuel when its leak is mended, so there may be two steps.
-  mended = fit_with_leak(spans, [step.start.day])
+  mended = fit_with_leak(spans, charts, [step.start.day], surplus)
   other_step = best_of(mended) else panic("it has the same starts")
   if other_step.misfit + mended_misfit >= step.misfit { return steady }
+  if may_read_high and is_same_step(step, other_step, tested_share) { return steady }
 
   // Either could be the mending.
-  fit_with_leak(spans, [step.start.day, other_step.start.day])
+  fit_with_leak(spans, charts, [step.start.day, other_step.start.day], surplus)
 }
 
 fn best_of(fits: [Fit]) -> Fit? { fits.min_by(fit => fit.misfit) }
 
-// Tries a leak that's mended on each of these days, where none is a leak that goes on.
-fn fit_with_leak(spans: [Span], mendings: [Date?]) -> List<Fit> {
+fn best_gain(fits: [Fit]) -> Fit? { best_of(fits.filter(fit => fit.share > 0)) }
+
+// The gain of each span that was mostly a delivery, as a share of how far the level should have
+// risen.
+fn delivery_surpluses(spans: [Span]) -> List<F64> {
+  filled = spans.filter(span => span.delivered > span.sold * 2)
+  filled.map(span => F64(span.gain()) / F64(span.delivered - span.sold))
+}
+
+pub fn median(values: [F64]) -> F64 {
+  (sorted.quantiles(values, [0.5]) else panic("there are values, and all are finite"))[0]
+}
+
+// Rounding can even out what high dips lose each day. That looks like a leak that was mended just
+// as a smaller error began, and then only the inspector's figure can choose.
+fn is_same_step(whole: Fit, beside_mending: Fit, tested_share: F64) -> Bool {
+  (whole.start.at - beside_mending.start.at).abs() <= same_step_spans
+    and (whole.share - tested_share).abs() < (beside_mending.share - tested_share).abs()
+}
+
+// Tries each chart, and a leak that's mended on each of these days, where none is a leak that goes
+// on. The surplus is the share of each delivery that's left out of the gain.
+fn fit_with_leak(spans: [Span], charts: [Chart], mendings: [Date?], surplus: F64 = 0) -> List<Fit> {
   claim go_span_by_span(result) and result.all(fit => fit.start.is_in(spans))
 
   joined = join_still(spans)
@@ -96,7 +151,7 @@ fn fit_with_leak(spans: [Span], mendings: [Date?]) -> List<Fit> {
   for from_dips in dip_noises {
     for from_delivery in delivery_noises {
       noise = Noise { from_dips, from_delivery }
-      for mended_on in mendings { all_series.push(Series(joined, noise, mended_on)) }
+      for mended_on in mendings { all_series.push(Series(joined, noise, mended_on, surplus)) }
     }
   }
 
@@ -120,13 +175,31 @@ fn fit_with_leak(spans: [Span], mendings: [Date?]) -> List<Fit> {
       }
 
       start = Start { at, day: each.key }
-      fits = all_series.map(series => series.fit_from(start, row, F64(sold_before)))
-      best.push(best_of(fits) else panic("there are shapes of noise"))
+      fits = all_series.flat_map(series => series.fit_from(start, row, F64(sold_before), charts))
+      best.push(choose_among(fits))
       sold_before += each.value
     }
   }
 
   best
+}
+
+// Takes the fits of one start. When trade rises or falls, mistaking a leak for high dips or the
+// reverse leaves a step that isn't there. So if either would do, the gain has to be strong with
+// both.
+fn choose_among(fits: [Fit]) -> Fit {
+  claim fits.any(fit => fit.start == result.start)
+
+  best = best_of(fits) else panic("a right chart with no leak always has a fit")
+  rival = best_of(fits.filter(fit => fit.is_rival_of(best))) else return best
+  if rival.misfit > best.misfit + rival_misfit { return best }
+  Fit { ..best, strength: min(best.strength, rival.strength) }
+}
+
+// Both find a loss, and just one of them blames a leak.
+fn Fit.is_rival_of(self, other: Fit) -> Bool {
+  without_leak = if @has_leak { other } else { self }
+  @has_leak != other.has_leak and without_leak.chart is :reads_high
 }
 
 // Still spans would make the records look more exact than they are. So each is joined to the span
@@ -170,7 +243,7 @@ data Sums {
 
 data Series { rows: List<Row>, sums: Sums, log_variances: F64 }
 
-fn Series.new(spans: [Span], noise: Noise, mended_on: Date?) -> Series {
+fn Series.new(spans: [Span], noise: Noise, mended_on: Date?, surplus: F64) -> Series {
   var rows = List<Row>()
   var previous = Row { carry: 0, weight: 0, gain: 0, sold: 0, days: 0, raw_suspect: 0 }
   for at, span in spans {
@@ -183,7 +256,7 @@ fn Series.new(spans: [Span], noise: Noise, mended_on: Date?) -> Series {
     previous = Row {
       carry,
       weight: 1 / (variance - carry * overlap),
-      gain: F64(span.gain()) + carry * previous.gain,
+      gain: F64(span.gain()) - surplus * F64(span.delivered) + carry * previous.gain,
       sold: F64(span.sold) + carry * previous.sold,
       days: F64(leaking_days) + carry * previous.days,
       raw_suspect: F64(span.sold_by_suspect()),
@@ -204,9 +277,16 @@ fn Series.new(spans: [Span], noise: Noise, mended_on: Date?) -> Series {
   Series { sums, log_variances: rows.sum(row => -row.weight.ln()), rows }
 }
 
-// `sold_before` is the suspect's litres in the start's row, on the days before the start.
-fn Series.fit_from(self, start: Start, first_row: Int, sold_before: F64) -> Fit {
-  claim result.start == start
+// Returns the fits for each chart, with and without a leak. `sold_before` is the suspect's litres
+// in the start's row, on the days before the start.
+fn Series.fit_from(
+  self,
+  start: Start,
+  first_row: Int,
+  sold_before: F64,
+  charts: [Chart],
+) -> List<Fit> {
+  claim result.all(fit => fit.start == start)
 
   var sums = @sums, suspect = 0.0
   for since, row in @rows[first_row..] {
@@ -218,27 +298,30 @@ fn Series.fit_from(self, start: Start, first_row: Int, sold_before: F64) -> Fit 
     sums.suspect_days += row.weight * suspect * row.days
   }
 
-  tight = sums.solve(@rows.size, may_leak: false)
-  leaking = sums.solve(@rows.size, may_leak: true)
-  has_leak = leaking.leak > 0 and leaking.misfit < tight.misfit
-  best = if has_leak { leaking } else { tight }
-  Fit {
-    start,
-    share: best.share,
-    strength: best.strength,
-    misfit: best.misfit + @log_variances,
-    has_leak,
+  var fits = List<Fit>()
+  for chart in charts {
+    for has_leak in [false, true] {
+      Solution { share, drift, leak, strength, misfit } = sums.solve(@rows.size, chart, has_leak)
+
+      // These have to be losses. As gains, they'd explain away an error that's older than the dips.
+      if has_leak and not (leak > 0) { continue }
+      if chart is :reads_high and not (drift < 0) { continue }
+      fits.push(Fit { start, share, strength, misfit: misfit + @log_variances, has_leak, chart })
+    }
   }
+
+  fits
 }
 
-data Solution { share: F64, leak: F64, strength: F64, misfit: F64 }
+data Solution { share: F64, drift: F64, leak: F64, strength: F64, misfit: F64 }
 
-fn Sums.solve(self, row_count: Int, may_leak: Bool) -> Solution {
+fn Sums.solve(self, row_count: Int, chart: Chart, may_leak: Bool) -> Solution {
   // The noisier the records, the harder the drift and the leak are pulled toward zero. But the
   // noise is whatever the fit leaves over, so they're worked out in turn. A few rounds settle them.
   count = F64(row_count)
+  usual = if chart is :reads_high { usual_chart_error } else { usual_drift }
   var variance = max(@gain_gain / count, least_variance)
-  var share = 0.0, leak = 0.0, information = 0.0, left_over = 0.0
+  var share = 0.0, drift = 0.0, leak = 0.0, information = 0.0, left_over = 0.0
   for _ in 0..5 {
     // Each sum first gives up the part that a leak could explain.
     to_leak = if may_leak { 1 / (@days_days + variance / (usual_leak * usual_leak)) } else { 0.0 }
@@ -248,7 +331,7 @@ fn Sums.solve(self, row_count: Int, may_leak: Bool) -> Solution {
     suspect_gain = @suspect_gain - @suspect_days * @gain_days * to_leak
     suspect_sold = @suspect_sold - @suspect_days * @sold_days * to_leak
 
-    drift_weight = sold_sold + variance / (usual_drift * usual_drift)
+    drift_weight = sold_sold + variance / (usual * usual)
     information = suspect_suspect - suspect_sold * suspect_sold / drift_weight
     share = (suspect_gain - suspect_sold * gain_sold / drift_weight) / information
     drift = (gain_sold - share * suspect_sold) / drift_weight
@@ -257,10 +340,13 @@ fn Sums.solve(self, row_count: Int, may_leak: Bool) -> Solution {
     variance = max(left_over / (count - 2), least_variance)
   }
 
+  for_leak = if may_leak { leak_misfit } else { 0.0 }
+  for_chart = if chart is :reads_high { chart_misfit } else { 0.0 }
   Solution {
     share,
+    drift,
     leak,
     strength: share * (information / variance).sqrt(),
-    misfit: count * variance.ln() + left_over / variance + if may_leak { leak_misfit } else { 0.0 },
+    misfit: count * variance.ln() + left_over / variance + for_leak + for_chart,
   }
 }

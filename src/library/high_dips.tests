@@ -15,15 +15,20 @@ fn reading_high(take books: Records, percent: Int) -> Records {
   books
 }
 
-test "dips that read 2% high still give the day" {
+// The sales are 800 and 1,200 litres by turns. Rounded, each sound day seems to lose just 20.
+fn two_percent_high(began: Int) -> Records {
   tests = [passed(1), passed(1, "2")] + runs(61, [19.4, 20])
-  seller = Seller { faults: [(20, 61)], litres: [800, 1200] }
+  seller = Seller { faults: [(began, 61)], litres: [800, 1200] }
 
   // The tank starts with 20,000 litres, but can't go below none until its deliveries are added.
   var books = exact_books([seller], tests, full: 80_000)
   for on in [14, 29, 44, 60] { books = with_delivery(books, on, 15_000) }
   for edit dip in books.dips { dip.litres -= 60_000 }
-  books = reading_high(books, 2)
+  reading_high(books, 2)
+}
+
+test "dips that read 2% high still give the day" {
+  books = two_percent_high(20)
   expect books.dips[..4].map(dip => dip.litres) == [20_400, 19_580, 18_360, 17_540]
   expect books.dips.last()?.litres == 21_690
 
@@ -42,6 +47,18 @@ fn is_found(books: Records, began: Int) -> Bool {
   shown = books.sales.first_where(sale => sale.pump == "1" and sale.date >= day(began))
   date = (shown else panic("the pump is used every week")).date
   (found.earliest else date) <= date <= found.latest
+}
+
+test "whenever the error began, rounding doesn't make high dips a leak that was mended then" {
+  began = each(10..50)
+  expect is_found(two_percent_high(began), began)
+}
+
+test "a leak that really was mended about then doesn't move the day, even with no deliveries" {
+  (leak, mended) = (each(20, 40), each(29..=31))
+  var books = exact_books([Seller { faults: [(30, 61)], litres: [800, 1200] }])
+  for on, edit dip in books.dips { dip.litres -= Volume(leak * min(on, mended - 2)) }
+  expect onset_in(books)?.day == day(30)
 }
 
 fn count_seeds(seeds: Int, holds: fn(Int) -> Bool) -> Int {
@@ -83,7 +100,9 @@ test "whatever the seasons, high dips neither hide an error nor make one up, eve
     is_found(Roadhouse { ..site, onset: 30 + 2 * seed }.books(u64(seed)), 30 + 2 * seed)
   })
 
-  expect found >= 27
+  // Once trade has fallen, the error is 9 litres a day. With rough dips, one that began about then
+  // can't be told from the fall itself, and is weak.
+  expect found >= if season == (0, 60) and site.dip_noise == 20 { 23 } else { 27 }
   expect count_seeds(
     30,
     seed => onset_in(Roadhouse { ..site, share: 0 }.books(u64(seed))) is not none,
@@ -116,4 +135,14 @@ test "with no deliveries to tell them apart, a leak isn't taken for high dips an
   trades: List<Trade> = [Trade { least: 200, most: 400, season: each((70, 121), (100, 121)) }]
   site = Roadhouse { trades, share: 0, leak: 10, dip_noise: 20, full: 200_000 }
   expect count_seeds(100, seed => onset_in(site.books(u64(seed))) is not none) <= 1
+}
+
+test "a leak isn't taken for high dips and an error because the dockets are generous" {
+  trades: List<Trade> = [Trade { least: 200, most: 400, season: each((0, 60), (70, 121)) }]
+  site = Roadhouse { trades, share: 0, leak: 30, dip_noise: 20 }
+  for seed in 0..30 {
+    var books = site.books(u64(seed))
+    for edit delivery in books.deliveries { delivery.litres -= 300 }
+    expect onset_in(books) is none
+  }
 }

@@ -1,10 +1,9 @@
 // Looks for the day when sales and tank levels began to part, and judges the evidence for it.
 part proofs/onset
 
-import sorted
 import time { Date }
 import ./faults { Fault }
-import ./fitting { Fit, Start }
+import ./fitting { Fit, Start, median }
 import ./records { Dip, Policy, Volume }
 import ./tanks { Span }
 
@@ -241,10 +240,6 @@ fn is_wild(span: Span, band: Band, tested_share: F64) -> Bool {
     <= band.high + drift + most_from_fault(span, tested_share))
 }
 
-fn median(values: [F64]) -> F64 {
-  (sorted.quantiles(values, [0.5]) else panic("there are values, and all are finite"))[0]
-}
-
 fn search(usable: [Span], left_out: [Span], tested_share: F64, policy: Policy) -> Finding {
   proved require tanks.are_in_order(usable)
     and tanks.are_in_order(left_out)
@@ -266,7 +261,7 @@ fn search(usable: [Span], left_out: [Span], tested_share: F64, policy: Policy) -
 
   if count_moving(usable) < min_spans { return :weak(:too_few_dips) }
 
-  gains = fitting.fit_each_start(usable).filter(fit => fit.share > 0)
+  gains = fitting.fit_each_start(usable, tested_share).filter(fit => fit.share > 0)
   best = likeliest(gains, tested_share) else return :weak(:no_clear_gain)
   if weakness(best, count_moving(usable[best.start.at..]), tested_share, policy) is some(reason) {
     return :weak(reason)
