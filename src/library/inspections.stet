@@ -53,6 +53,19 @@ pub spec fn counted(history: [PumpTest]) -> [PumpTest] {
   counted_before(history, history.size).map(at => history[at])
 }
 
+// Every day on which the pump was tested has a test that counts, since its last one does.
+pub proof fn each_day_has_one(history: [PumpTest], at: Int) {
+  require 0 <= at < history.size
+  decreases history.size - at
+
+  claim counted(history).any(each => each.date == history[at].date)
+
+  if not counts(history, at) {
+    later = history[at + 1..].find_where(each => each.date == history[at].date) else never
+    each_day_has_one(history, at + 1 + later)
+  }
+}
+
 // Takes one pump's tests.
 pub fn tests_that_count(history: [PumpTest]) -> List<PumpTest> {
   proved require is_oldest_first(history)
@@ -62,8 +75,17 @@ pub fn tests_that_count(history: [PumpTest]) -> List<PumpTest> {
   var kept = List<PumpTest>()
   for at, each in history {
     invariant kept == counted_before(history, at).map(place => history[place])
+    invariant if at < history.size and kept.last() is some(last) and showed_too_much(last) {
+      follows_a_fault(history, at)
+    }
+
+    invariant if follows_a_fault(history, at) and overstates_later_that_day(history, at) {
+      kept.last() is some(last) and showed_too_much(last)
+    }
 
     later_that_day = history[at + 1..history.partition_point(other => other.date <= each.date)]
+    prove later_that_day.any(later => later.result is :failed) == fails_later_that_day(history, at)
+    prove later_that_day.any(overstated) == overstates_later_that_day(history, at)
     if each.result is :passed and later_that_day.any(later => later.result is :failed) { continue }
     ends_a_fault = kept.last() is some(last) and overstated(last) and not overstated(each)
     if ends_a_fault and later_that_day.any(overstated) { continue }
