@@ -1,4 +1,6 @@
 // Reads a pump's test history, to find how much it overstated and which tests bound the fault.
+part proofs/faults
+
 import time { Date }
 import ./inspections
 import ./records { PositiveLitres, PumpTest }
@@ -212,63 +214,6 @@ pub fn latest_fault(tests: [PumpTest], pump: Str) -> Fault {
     cleared_on: cleared.map(at => history[at].date),
     retested_on: history.get(last + 1)?.date,
     earlier_fault_ended_on: earlier_failure.map(at => history[at + 1].date),
-  }
-}
-
-// These two say of all the pump's tests what `is_last_run` says of those that count.
-proof fn run_holds_known_days(own: [PumpTest], first: Int, last: Int) {
-  spec history = inspections.counted(own)
-
-  require is_oldest_first(own) and is_last_run(history, first, last)
-
-  claim every each in own {
-    if showed_too_much(each) { each.date <= history[last].date }
-  }
-
-  claim every date: Date {
-    if was_known_faulty(own, date) {
-      history[last].date <= date
-        and (first == 0 or history[first - 1].date < date)
-        and (last + 1 == history.size or date <= history[last + 1].date)
-    }
-  }
-
-  places = inspections.counted_before(own, own.size)
-  prove every i in 0..history.size { history[i] == own[places[i]] }
-  prove showed_too_much(own[places[last]])
-  prove every at in 0..own.size {
-    if showed_too_much(own[at]) { at <= places[last] }
-  }
-
-  prove if first > 0 {
-    places[first - 1] < places[last]
-      and inspections.counts(own, places[first - 1])
-      and not showed_too_much(own[places[first - 1]])
-  }
-
-  prove if last + 1 < history.size { places[last] < places[last + 1] }
-}
-
-proof fn run_is_between_sound_days(own: [PumpTest], first: Int, last: Int) {
-  spec history = inspections.counted(own)
-
-  require is_oldest_first(history) and is_last_run(history, first, last)
-
-  claim every at, pass in own {
-    if was_passed_before_a_failure(own, at) { first > 0 and pass.date <= history[first - 1].date }
-  }
-
-  claim every date: Date {
-    if was_known_mended(own, date) { last + 1 < history.size and history[last + 1].date < date }
-  }
-
-  prove every at in 0..own.size {
-    if inspections.counts(own, at) { history.has(own[at]) }
-  }
-
-  prove own.has(history[last])
-  prove every at in 0..own.size { history.any(each => each.date == own[at].date) } by {
-    inspections.each_day_has_one(own, at)
   }
 }
 
