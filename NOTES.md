@@ -1,16 +1,7 @@
 # Notes
 
 ## Open questions
-The sums are for a pump that sells 1,000 L a day at $2, and a default period of 14 days.
-- **Should an error that grew be refunded from when it began?** At present it's dated by its main step,
-  and that's called clear. With 1% for 40 days and then 3% for 12, the 40 days get nothing.
-- **Should a slight failure of another pump hide the tank's evidence?** At present any does, in either
-  direction. A neighbour that gave 0.6% too much cuts six weeks at 3% to the default period.
-- **Should dips count when the pump's previous test was a failure for giving too much?** Not at present,
-  since nothing says when it was mended. The default period applies, for "too few usable dips".
-- **Do the days before a tank's first dip count as missed dips?** Not at present, since missed dips lie
-  between two dips. So an error that's older than the first dip is refunded from the day after that
-  dip, or from the start of the default period if that's earlier, and its earlier sales aren't.
+None.
 
 ## Rules that must always hold
 1. No sale from before the pump's last passed test that counts is corrected.
@@ -58,8 +49,10 @@ Evidence:
   days when another pump on the tank sold fuel between the tests on either side of its own failure,
   whether it gave too little or too much.
 - A sale of no litres isn't fuel sold, so it leaves out no day.
+- Any failure of another pump for its measure leaves out those days, however slight it was.
 - An earlier failure, even for giving too much, ends at the next test. If that's the failed test
-  itself, no dips are usable.
+  itself, no dips are usable, since nothing says when the pump was mended.
+- An error that grew is dated by its main step, and that can be clear evidence.
 - A sound tank is allowed to drift by about 0.3% of its sales. So on a tank with one pump, an error
   of under about 1.5% that was there from the first usable dip is weak evidence, at the usual strength.
 - A tank may also leak a steady amount each day, and that's allowed for if its records show it, as
@@ -74,7 +67,7 @@ Evidence:
   If the dips are all in round figures, one that's out by no more than their rounding is kept.
 - An error that began among missed or unused dips is dated from the first of those days, wherever
   among them it began. Missed dips run from the day after one dip through the day of the next, and the
-  range of possible days holds them all.
+  range of possible days holds them all. The days before a tank's first dip aren't missed dips.
 - An error shows only in sales. One that began after the pump's last sale in a gap is dated by its
   first overstated sale, and the range reaches back to the day after the last sound one.
 - If the tank may have been gaining from the first usable dip, the correction starts on the likeliest

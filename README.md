@@ -65,14 +65,25 @@ The first failing run that's listed is taken as how the pump was found, and sale
 are corrected at its ratio. Sales from that day on are corrected at the fault's worst ratio. If that's
 another, the report gives it, and the day that it applies from, on a line headed `Corrected at`.
 
-A leak is allowed for, and so are dips that all read a few percent high, as from a wrong chart. The
-records can't always tell the two apart, as when sales are very even and trade rises or falls at about
-the time of the error. If the gain shows with only one of them, the evidence is weak. With high dips,
-an error that's older than the first dip is usually weak too.
-
 An error that began among missed dips is dated from the day after the last dip before it. So missed
 dips can start the refund early, by up to the length of the gap, though never before the last passed
 test. NOTES.md has the finer rules.
+
+### Limits of the evidence
+
+- **An error that grew** is dated by its main step, and that can be called clear. With 1% for 40 days
+  and then 3% for 12, the 40 days get nothing.
+- **Another pump's failure** hides the days that it sold fuel in doubt, however slight the failure and
+  in either direction. A neighbour that gave 0.6% too much can cut six weeks to the default period.
+- **After a failure for giving too much,** no dips are usable until the pump's next test. If that's the
+  failed test, the default period applies, for "too few usable dips".
+- **The days before a tank's first dip** aren't missed dips. An error that's older is refunded from the
+  day after that dip, or from the start of the default period if that's earlier, and no further back.
+- **Idle days** don't count toward the evidence, so a tank that's seldom used needs a longer record.
+- **Dips that read high,** as from a wrong chart, are allowed for up to a few percent, and so is a
+  leak. The records can't always tell the two apart, as when trade rises or falls at about the time of
+  the error. If the gain shows with only one of them, the evidence is weak. With high dips, an error
+  that's older than the first dip is usually weak too.
 
 ## The library
 
@@ -100,14 +111,14 @@ Proved, for every call of `assess` that returns or is refused:
   or a receipt, or if this pump's tests are out of order or it never failed by overstating. All
   others are accepted, except that a test on the calendar's last day may be refused, and so may a
   total that's too large to count, which takes over 900,000 sales.
-- **The fault.** It's the pump's last unbroken run of failures by overstating, dated by the first and
-  corrected at the worst of their ratios. The tests on either side are the one that cleared the pump
-  and the retest.
+- **The fault.** The tests that count are just those given above. Among them, the fault is the pump's
+  last unbroken run of failures by overstating, dated by the first. The tests on either side are the
+  one that cleared the pump and the retest.
 - **The last passed test.** Each corrected sale is from a later day than the test that cleared the
-  pump, and than every test that it passed on a day before it failed by overstating.
+  pump, and than every pass that counts and is from a day before it failed by overstating.
 - **The period's end.** It's the day of the retest, and there's no end until there's been one.
   Whatever the tank shows, every sale from the day of the last failure through the retest is
-  corrected, unless the pump was also cleared earlier on the day of the sale.
+  corrected, unless earlier on the day of the sale the pump failed a test without overstating.
 - **Its start, with weak evidence.** It's where the default period starts, or the day after the pump
   was cleared if that's later.
 - **Its start, with clear evidence.** It's the day that was found, which follows a dip of the pump's
@@ -117,14 +128,16 @@ Proved, for every call of `assess` that returns or is refused:
 - **What counts as clear.** The reported strength is at least `min_strength`, and the reported gain is
   from half to twice the first failed test's. Working out those figures is only tested.
 - **Another pump.** Weak evidence is put down to another pump if one sold from the tank, while it may
-  have been inaccurate, between two dips of which the later is after this pump was cleared and no
-  later than its failed test. That leaves out a gap that holds some of this pump's earlier fault.
-  No pump is blamed unless it made a sale while in doubt, by the day of the failed test. That
-  clear evidence doesn't rest on such days is only tested.
+  have been inaccurate by its tests that count, between two dips of which the later is after this pump
+  was cleared and no later than its failed test. That leaves out a gap that holds some of this pump's
+  earlier fault. No pump is blamed unless it made a sale while in doubt, by the day of the failed
+  test. That clear evidence doesn't rest on such days is only tested.
 - **The sales.** No other pump's sale is corrected. Each of this pump's sales in the period is
   corrected once, and no two of them share a day and a receipt.
 - **The refunds.** Each is what was charged less what the delivered fuel cost at that sale's own
-  price, both to the nearest cent. It's never negative, and never more than was charged.
+  price, both to the nearest cent. That fuel goes by the first failure's ratio for a sale from before
+  its day, and otherwise by the fault's worst. A refund is never negative, and never more than was
+  charged.
 - **The totals.** Each account's credit is the sum of its own refunds. The credits and the
   unidentified total add up to the whole overcharge, to the cent.
 
@@ -139,6 +152,8 @@ Only tested:
 - Which day is found, how wide its range is, which spans are set aside, and that good evidence is
   called clear. That's statistics, tried on simulated roadhouses with one to five pumps and not on
   real records. It assumes that the error began at once and stayed the same size.
+- That a passing run added before a failing one that day changes nothing at all, and that a fault's
+  later failures don't move the period's start.
 - That exact records give the evidence, the period and the refunds that a plain model does, as five
   pumps break and are mended, dips are missed and fuel is delivered.
 - That missed dips cost no buyer their refund when exact records give clear evidence, for errors from
@@ -151,8 +166,8 @@ Only tested:
   days are taken for each other about one time in six.
 - That dips which read 1% to 3% high seldom hide an error or make one up, with or without a leak. On
   two-pump sites where the error lasted 81 days, 99 of 100 gave clear evidence.
-- Reading the files and printing the report. Ten years with a million sales take about a second and
-  300 MB.
+- Reading the files and printing the report, with each sale's delivered litres. Ten years with a
+  million sales take about a second and 300 MB.
 
 These can make clear evidence wrong without a warning, as tried by hand on simulated records:
 
