@@ -4,6 +4,8 @@
 None.
 
 ## Rules that must always hold
+For each fault, whether it's assessed alone or in a settlement, where the pump's tests on days after
+its retest are left out:
 1. No sale from before the pump's last passed test that counts is corrected.
 2. Sales from other pumps stay untouched.
 3. Every sale from the faulty pump in the period is corrected, and none twice.
@@ -22,6 +24,19 @@ None.
 10. Adding a passing run before a failing one, on the same pump and day, never changes any refund.
 11. A fault's later failures never change the refund on a sale from before the day of its first.
 
+For a settlement:
+
+12. It covers every fault of every pump. Each gets just the evidence, period and refunds that assessing
+    its pump would give, if that pump's tests on days after its retest were left out.
+13. No sale is refunded under two faults, and paying what's listed as due never takes its payments
+    above its refund.
+14. Once the due rows are added to the payments, the same records owe nothing.
+15. Refunds plus overpaid equal paid plus still owed, to the cent, for each account, the unidentified
+    buyers and the whole.
+16. Nobody is billed for an overpayment, and it's never set against another sale.
+17. Payments never change the evidence, a period or a refund.
+18. A customer's statement shows nothing of any other buyer's, nor the roadhouse's totals.
+
 ## Other rules
 Tests, where "test" means one that counts (README.md says which do):
 - A pass is overruled by a later failure of any kind that day, even one that measured true.
@@ -31,7 +46,7 @@ Tests, where "test" means one that counts (README.md says which do):
 - The last passed test is the last one before the failure, and never a retest after the repair.
 - Sales after the failed test are corrected through the day of the retest, or to the end of the
   records if there's been none.
-- Only a pump's latest fault is assessed. Nothing remembers what has already been paid.
+- Assessing one pump covers only its latest fault, and takes no account of payments.
 - Failures in a row are one fault, dated by the first. That's "the failed test", and it's the one that
   the tank's gain has to match.
 - A failure for giving too much bounds a fault as a pass does. Nobody is billed for extra fuel.
@@ -84,3 +99,16 @@ Money and records:
   tanks are ignored.
 - Litres have up to three places and go from 0 to 100 million. Prices have up to four, and go from $0
   to $1,000. So a reversal can't be a negative sale: leave out the sale that it cancels.
+
+Settlements:
+- A payment names its sale by date, pump and receipt. Payments whose total is too large to count in
+  cents are refused.
+- A sale in a fault's period is corrected even if its refund rounds to $0. Its account then has a line
+  and it's on their statement, but it has no due row.
+- The failed tests behind a customer's refunds are the first failure of each fault that corrected a
+  sale of theirs, and a worse later one if any of their sales was corrected at it. If several are the
+  worst, that's the first of them.
+- On a statement, a paid sale that isn't corrected delivered what it showed. Sales on one day keep the
+  order of sales.csv.
+- Due rows have just the five columns, and names exactly as they're matched. A name that starts with
+  `=` isn't marked for a spreadsheet, since the row has to be read back as a payment.
