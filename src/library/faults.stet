@@ -187,21 +187,46 @@ pub fn latest_fault(tests: [PumpTest], pump: Str) -> Fault {
     }
   }
 
+  history = counted_tests(tests, pump)
+  last = history.find_last_where(overstated) else fail BadTests.never_overstated(pump)
+  spec first = start_of_run(history, last)
+
+  // The list is in date order, so a pass that's older than a failure comes before the run.
+  prove is_last_run(history, first, last)
+  proof run_holds_known_days(own, first, last)
+  proof run_is_between_sound_days(own, first, last)
+  fault_ending_at(history, last)
+}
+
+// Returns all of the pump's faults, oldest first.
+pub fn all_faults(tests: [PumpTest], pump: Str) -> List<Fault> {
+  history = counted_tests(tests, pump)
+  var found = List<Fault>()
+  for at, each in history {
+    goes_on = history.get(at + 1) is some(next) and overstated(next)
+    if overstated(each) and not goes_on { found.push(fault_ending_at(history, at)) }
+  }
+
+  found
+}
+
+fn counted_tests(tests: [PumpTest], pump: Str) -> List<PumpTest> {
   listed = tests.filter(each => each.pump == pump)
 
   // Only their order says which of two tests on one day came first, so it has to be reliable.
   if not listed.map(each => each.date).is_sorted() { fail BadTests.out_of_order(pump) }
 
-  history = inspections.tests_that_count(listed)
-  last = history.find_last_where(overstated) else fail BadTests.never_overstated(pump)
-  cleared = history[..last].find_last_where(each => not overstated(each))
-  first = if cleared is some(at) { at + 1 } else { 0 }
+  inspections.tests_that_count(listed)
+}
 
-  // The list is in date order, so a pass that's older than a failure comes before the run.
-  prove is_oldest_first(history)
-  prove listed == own and is_last_run(history, first, last)
-  proof run_holds_known_days(own, first, last)
-  proof run_is_between_sound_days(own, first, last)
+fn start_of_run(history: [PumpTest], last: Int) -> Int {
+  cleared = history[..last].find_last_where(each => not overstated(each))
+  if cleared is some(at) { at + 1 } else { 0 }
+}
+
+// Takes the tests that count, and the position of the fault's last failure among them.
+fn fault_ending_at(history: [PumpTest], last: Int) -> Fault {
+  first = start_of_run(history, last)
   earlier_failure = history[..first].find_last_where(each => each.result is :failed)
   prove ends_earlier_fault(earlier_failure.map(at => history[at + 1].date), history, first)
   Fault {
@@ -211,7 +236,7 @@ pub fn latest_fault(tests: [PumpTest], pump: Str) -> Fault {
       shown: history[first].shown_litres,
       measured: history[first].measured_litres,
     },
-    cleared_on: cleared.map(at => history[at].date),
+    cleared_on: history.get(first - 1)?.date,
     retested_on: history.get(last + 1)?.date,
     earlier_fault_ended_on: earlier_failure.map(at => history[at + 1].date),
   }

@@ -69,3 +69,19 @@ test "the pump's tests go oldest first" {
   expect latest_fault([failed(9), passed(1)], "1") fails :out_of_order("1")
   expect latest_fault([passed(9), passed(1), failed(9)], "1") fails :out_of_order("1")
 }
+
+test "all of a pump's faults are found, oldest first" {
+  tests = [failed(10, 18), failed(11), passed(12), failed(40), failed(50, 21), failed(90)]
+  expect all_faults(tests, "1").map(fault => (fault.cleared_on, fault.failed_on, fault.retested_on))
+    == [(none, day(10), day(12)), (day(12), day(40), day(50)), (day(50), day(90), none)]
+}
+
+test "a test that doesn't count splits no fault in two" {
+  tests = [failed(10), each(passed(12), failed(12, 21)), failed(12), passed(12)]
+  expect all_faults(tests, "1") == [latest_fault(tests, "1")]
+}
+
+test "a pump may have no faults, but its tests still go oldest first" {
+  expect all_faults([passed(1), failed(5, 21), failed(9, pump: "2")], "1").is_empty()
+  expect all_faults([passed(9), passed(1)], "1") fails :out_of_order("1")
+}
