@@ -1,4 +1,4 @@
-// The library's entry point. `assess` takes the owner's records and says who gets what back.
+// Takes the owner's records and says who gets what back, for one fault or for all of them.
 import time { Date }
 import ./corrections { Correction }
 import ./faults { Fault }
@@ -171,8 +171,35 @@ pub fn assess(books: Records, policy: Policy, pump: Str) -> Assessment {
   books.check()
   spans = tanks.reconcile(books, pump)
   fault = faults.latest_fault(books.tests, pump)
-  evidence = onset.weigh(spans, fault, policy)
   proof hidden_days_are_in_spans(spans, books, books.tank_of(pump), pump, fault)
+  assess_fault(books, policy, pump, spans, fault)
+}
+
+// Assesses every fault of every pump. They go by the day of the failed test, and then as the pumps
+// are listed.
+pub fn assess_all(books: Records, policy: Policy) -> List<Assessment> {
+  books.check()
+  by_pump = books.pumps.flat_map(pump => assess_each_fault(books, policy, pump.name))
+  by_pump.sorted_by(each => each.fault.failed_on)
+}
+
+fn assess_each_fault(books: Records, policy: Policy, pump: Str) -> List<Assessment> {
+  found = faults.all_faults(books.tests, pump)
+  if found.is_empty() { return [] }
+
+  // The spans don't depend on the pump's own tests, so its faults can share them.
+  spans = tanks.reconcile(books, pump)
+  found.map(fault => assess_fault(books, policy, pump, spans, fault))
+}
+
+fn assess_fault(
+  books: Records,
+  policy: Policy,
+  pump: Str,
+  spans: [Span],
+  fault: Fault,
+) -> Assessment {
+  evidence = onset.weigh(spans, fault, policy)
   assumed_start = periods.assumed_start(evidence.finding, fault, policy)
   period = periods.period_from(assumed_start, fault)
   corrected = correct_sales(books.sales, pump, period, fault)

@@ -1,4 +1,5 @@
 import time { Date }
+import ./histories { DrawnTest }
 import ./records { PositiveLitres, PumpTest }
 import ./roadhouse { Roadhouse }
 import ./samples { day, failed, passed, pumps, sale }
@@ -122,4 +123,56 @@ test "even clear evidence doesn't reach back before the last passed test" {
 test "an error older than the dips gets all of their days, or the default period if that's longer" {
   expect first_day(Roadhouse { onset: -50, passed_on: -100 }) == day(1)
   expect first_day(Roadhouse { onset: -50, passed_on: -100, days: 10 }) == day(-19)
+}
+
+test "all faults go by the day of the failed test, and then as the pumps are listed" {
+  tests = [failed(50), passed(50), failed(90), failed(20, pump: "2"), failed(50, pump: "3")]
+  books = Records { pumps: pumps().reversed(), tests }
+  expect assess_all(books, policy).map(each => (each.pump, each.fault.failed_on))
+    == [("2", day(20)), ("3", day(50)), ("1", day(50)), ("1", day(90))]
+}
+
+test "a pump's second fault starts after the retest that ended its first" {
+  books = books_with([failed(50), passed(55), failed(60), passed(60)])
+  expect assess_all(books, policy).map(each => each.period)
+    == [Period { first: day(21), last: day(55) }, Period { first: day(56), last: day(60) }]
+}
+
+test "bad records are refused even if there's no fault, and so are any pump's unordered tests" {
+  expect assess_all(books_with([passed(1)]), policy).is_empty()
+  expect assess_all(books_with([passed(1, "9")]), policy) fails records.BadRecords.unknown_pump("9")
+
+  books = books_with([failed(50), passed(9, "3"), passed(1, "3")])
+  expect assess_all(books, policy) fails faults.BadTests.out_of_order("3")
+}
+
+// Finds a pump's faults with `assess` alone, by leaving out its tests after each day in turn.
+fn assessed_one_by_one(books: Records, pump: Str) -> List<Assessment> {
+  var by_failed_day = Map<Date, Assessment>()
+  for last in books.tests.filter(each => each.pump == pump) {
+    tests = books.tests.filter(each => each.pump != pump or each.date <= last.date)
+    found = assess(
+      Records { ..books, tests },
+      policy,
+      pump,
+    ) catch faults.BadTests.never_overstated(_) {
+      continue
+    }
+
+    was_retested = by_failed_day.get(found.fault.failed_on)?.fault.retested_on is not none
+    if not was_retested { by_failed_day[found.fault.failed_on] = found }
+  }
+
+  by_failed_day.values()
+}
+
+test "each fault gets what it would if its pump's tests after its retest were left out" (
+  drawn: List<DrawnTest>,
+) {
+  books = histories.dipped_books_of(drawn.first_items(24))
+  assessments = assess_all(books, policy)
+  for pump in pumps() {
+    expect assessments.filter(each => each.pump == pump.name)
+      == assessed_one_by_one(books, pump.name)
+  }
 }
