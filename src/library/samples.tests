@@ -1,5 +1,6 @@
 // Short ways to write records in tests.
 import time { Date }
+import ./payments { Payment, PositiveDollars }
 import ./records { Litres, PositiveLitres, Price, Pump, PumpTest, Sale }
 
 // Day 1 is 1 January 2026.
@@ -34,4 +35,14 @@ pub fn sale(
   receipt: Str = "A",
 ) -> Sale {
   Sale { date: day(on), pump, receipt, litres, dollars_per_litre: price, account }
+}
+
+pub fn payment(
+  on: Int,
+  dollars: PositiveDollars,
+  account: Text? = none,
+  pump: Str = "1",
+  receipt: Str = "A",
+) -> Payment {
+  Payment { date: day(on), pump, receipt, account, dollars }
 }
