@@ -1,5 +1,7 @@
 // Draws roadhouses whose three pumps break and are mended, for tests of whole settlements.
-import ./records { Dip, Litres, Price, Records, Volume }
+import ./corrections { Dollars }
+import ./payments { Payment }
+import ./records { Dip, Litres, Price, Records, Sale, Volume }
 import ./samples { day, failed, passed, pumps, sale }
 
 pub type Few = Int where 0 <= it <= 2
@@ -8,6 +10,7 @@ pub type Outcome = Int where 0 <= it <= 4
 // The test comes none, one or twelve days after the one before, whichever pump that was of.
 pub data DrawnTest { wait: Few, pump: Few, outcome: Outcome }
 pub data DrawnSale { on: u8, pump: Few, buyer: Few, millilitres: u16, price: u16 }
+pub data DrawnPayment { sale: u8, cents: u8 }
 
 const waits = [0, 1, 12]
 const measures: List<Volume> = [20, 20, 19.4, 19, 21]
@@ -53,4 +56,12 @@ pub fn dipped_books_of(drawn_tests: [DrawnTest]) -> Records {
   }
 
   books
+}
+
+pub fn payments_of(drawn: [DrawnPayment], sales: [Sale]) -> List<Payment> {
+  if sales.is_empty() { return [] }
+  drawn.map(each => {
+    Sale { date, pump, receipt, account, .. } = sales[Int(each.sale) % sales.size]
+    Payment { date, pump, receipt, account, dollars: Dollars.units(Int(each.cents) + 1) }
+  })
 }
