@@ -2,6 +2,7 @@
 import csv { Csv }
 import io
 import json
+import ./library/payments { Payment }
 import ./library/records { Delivery, Dip, Policy, Pump, PumpTest, Records, Sale }
 
 pub data BadFile { name: Text, problem: Text }
@@ -21,6 +22,9 @@ pub fn read_records(folder: Path) -> Records {
     sales: read_rows<Sale>(folder, "sales.csv"),
   }
 }
+
+// This has to be there too. Otherwise a misnamed file would have every refund paid again.
+pub fn read_payments(folder: Path) -> List<Payment> { read_rows<Payment>(folder, "payments.csv") }
 
 pub fn read_policy(folder: Path) -> Policy {
   name = "policy.json"

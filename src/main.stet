@@ -4,24 +4,37 @@ import io
 import system
 import ./input
 import ./library/refunds
+import ./library/settlements
 import ./report
 
-// Works out the refunds for a pump that failed its accuracy test. FOLDER holds pumps.csv,
-// tests.csv, dips.csv, deliveries.csv, sales.csv and policy.json.
+// Works out the refunds for a pump that failed its accuracy test, or settles the whole roadhouse.
+// FOLDER holds pumps.csv, tests.csv, dips.csv, deliveries.csv, sales.csv and policy.json. A
+// settlement also needs payments.csv.
 data Options {
   folder: cli.File,
-  pump: Text,
-  sales: Bool,  // also list each corrected sale
+  pump: Text?,   // assess this pump's latest fault
+  sales: Bool,   // with PUMP, also list each corrected sale
+  settle: Bool,  // list every fault, and what each account is still owed
 }
+  where [pump is not none, settle].count(is_given => is_given) == 1,
+    "give just one of PUMP and --settle",
+    pump is not none or not sales, "--sales needs a PUMP"
 
 Options is cli.Cli { folder as "FOLDER", pump as "PUMP" }
 
 fn run(options: Options) -> Text {
   folder = options.folder.path()
-  assessment = refunds.assess(input.read_records(folder), input.read_policy(folder), options.pump)
-  var output = report.summary(assessment)
-  if options.sales { output += "\n" + report.sales_table(assessment.corrections) }
-  output
+  books = input.read_records(folder)
+  policy = input.read_policy(folder)
+  if options.pump is some(pump) {
+    assessment = refunds.assess(books, policy, pump)
+    var output = report.summary(assessment)
+    if options.sales { output += "\n" + report.sales_table(assessment.corrections) }
+    return output
+  }
+
+  settlement = settlements.settle(books, policy, input.read_payments(folder))
+  report.settlement_summary(settlement)
 }
 
 fn report_error(exit_code: u8, message: Str) -> u8 {

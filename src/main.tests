@@ -286,3 +286,193 @@ test "a pump that gives too much, overstates and is mended in a day has no days 
     ]
   })
 }
+
+// The rest are of settlements.
+
+const payments_header = "date,pump,receipt,account,dollars\n"
+
+// Each is a day in 2026, a pump, and what its tests measured for 20 litres. Only 20 passes.
+const first_tests = ["01-01 1 20", "01-01 2 20", "01-01 3 20"]
+const later_tests = ["03-02 1 19.4 20", "03-02 2 19.6", "03-07 2 20", "06-01 1 19.8 20"]
+
+fn write_tests(visits: [Str]) {
+  var text = Text(tests_header)
+  for visit in visits {
+    words = visit.words().list()
+    for measured in words[2..] {
+      verdict = if measured == "20" { "passed" } else { "failed" }
+      text += "2026-{words[0]},{words[1]},{verdict},20,{measured}\n"
+    }
+  }
+
+  write_file("site/tests.csv", text)
+}
+
+fn write_payments(rows: [Str]) {
+  write_file("site/payments.csv", payments_header + rows.map(row => "{row}\n").join(""))
+}
+
+const roadhouse_sales = """
+  2026-02-10,1,100,500,2,Bulloo
+  2026-02-20,1,101,1000,2,Bulloo
+  2026-02-20,2,101,200,2.5,Bulloo
+  2026-02-20,3,102,100,2,Shire
+  2026-02-25,1,103,50,2.1,
+  2026-03-05,2,104,100,2.5,"Kidman, Sons"
+  2026-05-25,1,105,1000,2.2,Bulloo
+
+  """
+
+fn with_roadhouse(scene: fn()) {
+  with_site(() => {
+    write_file("site/pumps.csv", "pump,tank\n1,diesel\n2,unleaded\n3,diesel\n")
+    write_tests(first_tests[..] + later_tests)
+    write_file("site/sales.csv", sales_header + roadhouse_sales)
+    write_file("site/policy.json", `{"default_days": 14}`)
+    write_payments([])
+    scene()
+  })
+}
+
+// Returns the rest of each line that begins with this label, with single spaces.
+fn printed(arguments: Str, label: Str) -> List<Text> {
+  lines = run_command(arguments).stdout.lines()
+  lines.filter_map(line => (try line.strip_prefix(label)).words().list().join(" "))
+}
+
+fn settled(label: Str) -> List<Text> { printed("site --settle", label) }
+
+test "a settlement gives every fault, and then each buyer's totals" with scenarios {
+  with_roadhouse(() => {
+    expect run_command("site --settle") == CommandResult {
+      stdout: """
+        Pump             1
+        Failed test      2026-03-02: showed 20 L for 19.4 L, so 3.00% was missing
+        Last cleared     2026-01-01
+        Tank evidence    weak: there are too few usable dips
+        Period           2026-02-17 to 2026-03-02
+        Its start is     from the policy's default period
+        Sales corrected  2
+        Overcharge       $63.15
+
+        Pump             2
+        Failed test      2026-03-02: showed 20 L for 19.6 L, so 2.00% was missing
+        Last cleared     2026-01-01
+        Tank evidence    weak: there are too few usable dips
+        Period           2026-02-17 to 2026-03-07
+        Its start is     from the policy's default period
+        Sales corrected  2
+        Overcharge       $15.00
+
+        Pump             1
+        Failed test      2026-06-01: showed 20 L for 19.8 L, so 1.00% was missing
+        Last cleared     2026-03-02
+        Tank evidence    weak: there are too few usable dips
+        Period           2026-05-19 to 2026-06-01
+        Its start is     from the policy's default period
+        Sales corrected  1
+        Overcharge       $22.00
+
+        Settlement in $       Refund  Paid  Still owed  Overpaid
+        Account Bulloo         92.00  0.00       92.00      0.00
+        Account Kidman, Sons    5.00  0.00        5.00      0.00
+        Unidentified buyers     3.15  0.00        3.15      0.00
+        Whole roadhouse       100.15  0.00      100.15      0.00
+
+        """,
+    }
+  })
+}
+
+test "a roadhouse with no faults is settled, and any payment there is overpaid" with scenarios {
+  with_roadhouse(() => {
+    write_tests(first_tests)
+    expect run_command("site --settle") == CommandResult {
+      stdout: """
+        There are no faults.
+
+        Settlement in $      Refund  Paid  Still owed  Overpaid
+        Unidentified buyers    0.00  0.00        0.00      0.00
+        Whole roadhouse        0.00  0.00        0.00      0.00
+
+        """,
+    }
+
+    write_file("site/sales.csv", sales_header + sales)
+    write_payments(["2026-03-01,1,101,Bulloo,2", "2026-03-09,1,105,Arkaroo,1000"])
+    expect settled("Account")
+      == ["Arkaroo 0.00 1,000.00 0.00 1,000.00", "Bulloo 0.00 2.00 0.00 2.00"]
+  })
+}
+
+const part_payments = [
+  "2026-02-20,1,101,Bulloo,40.00",
+  "2026-02-20,1,101,Bulloo,15.00",
+  "2026-02-25,1,103,,3.15",
+]
+
+test "payments are taken off, and their file may have other columns" with scenarios {
+  with_roadhouse(() => {
+    write_payments(part_payments)
+    expect settled("Whole roadhouse") == ["100.15 58.15 42.00 0.00"]
+
+    write_file("site/payments.csv", "how," + payments_header + "cash,2026-02-25,1,103,,3\n")
+    expect settled("Unidentified buyers") == ["3.15 3.00 0.15 0.00"]
+  })
+}
+
+test "a bad payment is refused, saying which, and one pump can still be assessed" with scenarios {
+  (row, message) = each(
+    (
+      "2026-02-21,1,101,Bulloo,60.00",
+      "the payment of $60.00 on pump 1's receipt 101 of 2026-02-21 names no sale in the records",
+    ),
+    (
+      "2026-02-25,1,103,Bulloo,3.15",
+      "the payment of $3.15 on pump 1's receipt 103 of 2026-02-25 is to account Bulloo, but the sale was to an unidentified buyer",
+    ),
+    ("2026-02-20,1,101,Bulloo,0.00", "payments.csv: dollars: has to be above $0, on line 2"),
+    ("2026-02-20,1,101,Bulloo,-5", "payments.csv: dollars: has to be above $0, on line 2"),
+    (
+      "2026-02-20,1,101,Bulloo,1.005",
+      "payments.csv: dollars: must be a number with at most 2 decimal places, on line 2",
+    ),
+  )
+
+  with_roadhouse(() => {
+    write_payments([row])
+    expect_only_settling_refused(message)
+  })
+}
+
+fn expect_only_settling_refused(message: Str) {
+  expect run_command("site --settle") == refusal(message)
+  expect printed("site 1", "Whole overcharge") == ["22.00"]
+}
+
+test "a settlement needs payments.csv, with its header" with scenarios {
+  with_roadhouse(() => {
+    write_file("site/payments.csv", "")
+    expect_only_settling_refused("payments.csv: date: there's no column with this name, on line 1")
+
+    scenarios.main_host().edit_disk(disk => { _ = disk.files.swap_remove("site/payments.csv") })
+    expect_only_settling_refused(`"site/payments.csv": no such file or folder`)
+  })
+}
+
+test "a settlement is refused if even a sound pump's tests are out of order" with scenarios {
+  with_roadhouse(() => {
+    tests = read_file("site/tests.csv") else panic("it was just written")
+    write_file("site/tests.csv", tests + "2025-12-01,3,passed,20,20\n")
+    expect_only_settling_refused("the tests of pump 3 have to be listed oldest first")
+  })
+}
+
+test "a command line has just one form" with scenarios {
+  with_roadhouse(() => {
+    for options in ["1 --settle", "--settle --sales", "--sales"] {
+      outcome = run_command("site {options}")
+      expect outcome.exit_code == 2 and outcome.stdout == ""
+    }
+  })
+}

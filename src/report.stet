@@ -1,14 +1,31 @@
-// Writes an assessment for people to read.
+// Writes assessments and settlements for people to read.
 import unicode
+import ./library/balances { Amounts, Totals }
 import ./library/corrections { Correction }
 import ./library/faults { Overstatement }
 import ./library/onset { Finding, Weakness }
 import ./library/periods { Period }
 import ./library/refunds { Assessment }
+import ./library/settlements { Settlement }
 import ./library/statements { Statement }
 import ./library/tanks { Span }
 
 pub fn summary(assessment: Assessment) -> Text {
+  unicode.format_table(facts_of(assessment), []) + "\n" + credits_table(assessment.statement)
+}
+
+pub fn settlement_summary(settlement: Settlement) -> Text {
+  var output = if settlement.assessments.is_empty() { "There are no faults.\n\n" } else { "" }
+  for assessment in settlement.assessments {
+    var facts = facts_of(assessment)
+    facts.push(["Overcharge", "${assessment.statement.overcharge.text().with_commas()}"])
+    output += unicode.format_table(facts, []) + "\n"
+  }
+
+  output + totals_table(settlement.totals)
+}
+
+fn facts_of(assessment: Assessment) -> List<List<Text>> {
   fault = assessment.fault
   var facts: List<List<Text>> = [
     ["Pump", assessment.pump],
@@ -29,8 +46,7 @@ pub fn summary(assessment: Assessment) -> Text {
   facts.push(["Period", describe_period(assessment.period)])
   facts.push(["Its start is", describe_start(assessment)])
   facts.push(["Sales corrected", assessment.corrections.size.with_commas()])
-
-  unicode.format_table(facts, []) + "\n" + credits_table(assessment.statement)
+  facts
 }
 
 pub fn sales_table(corrected: [Correction]) -> Text {
@@ -115,6 +131,22 @@ fn credits_table(statement: Statement) -> Text {
   rows.push(["Unidentified buyers", statement.unidentified.text().with_commas()])
   rows.push(["Whole overcharge", statement.overcharge.text().with_commas()])
   unicode.format_table(rows, [:left, :right])
+}
+
+fn totals_table(totals: Totals) -> Text {
+  var rows: List<List<Text>> = [["Settlement in $", "Refund", "Paid", "Still owed", "Overpaid"]]
+  for account in totals.accounts.entry_list().sorted_by(entry => entry.key[..]) {
+    rows.push(amounts_row("Account {account.key}", account.value))
+  }
+
+  rows.push(amounts_row("Unidentified buyers", totals.unidentified))
+  rows.push(amounts_row("Whole roadhouse", totals.whole))
+  unicode.format_table(rows, [:left, :right, :right, :right, :right])
+}
+
+fn amounts_row(label: Text, amounts: Amounts) -> List<Text> {
+  figures = [amounts.refund, amounts.paid, amounts.still_owed, amounts.overpaid]
+  [label] + figures.map(dollars => dollars.text().with_commas())
 }
 
 fn percent(share: F64) -> Text { "{(share * 100).to_fixed(2)}%" }
