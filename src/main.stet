@@ -15,9 +15,10 @@ data Options {
   pump: Text?,   // assess this pump's latest fault
   sales: Bool,   // with PUMP, also list each corrected sale
   settle: Bool,  // list every fault, and what each account is still owed
+  due: Bool,     // print what's still owed on each sale, as rows for payments.csv
 }
-  where [pump is not none, settle].count(is_given => is_given) == 1,
-    "give just one of PUMP and --settle",
+  where [pump is not none, settle, due].count(is_given => is_given) == 1,
+    "give just one of PUMP, --settle and --due",
     pump is not none or not sales, "--sales needs a PUMP"
 
 Options is cli.Cli { folder as "FOLDER", pump as "PUMP" }
@@ -34,7 +35,11 @@ fn run(options: Options) -> Text {
   }
 
   settlement = settlements.settle(books, policy, input.read_payments(folder))
-  report.settlement_summary(settlement)
+  if options.due {
+    report.due_rows(settlement.due())
+  } else {
+    report.settlement_summary(settlement)
+  }
 }
 
 fn report_error(exit_code: u8, message: Str) -> u8 {

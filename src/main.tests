@@ -1,5 +1,8 @@
 // These tests run the real main on a simulated machine.
+import csv
+import time { Date }
 import server/scenarios { CommandResult, read_file, run_command, write_file }
+import ./library/records { Name }
 
 const tests_header = "date,pump,result,shown_litres,measured_litres\n"
 const sales_header = "date,pump,receipt,litres,dollars_per_litre,account\n"
@@ -308,9 +311,9 @@ fn write_tests(visits: [Str]) {
   write_file("site/tests.csv", text)
 }
 
-fn write_payments(rows: [Str]) {
-  write_file("site/payments.csv", payments_header + rows.map(row => "{row}\n").join(""))
-}
+fn payments_text(rows: [Str]) -> Text { payments_header + rows.map(row => "{row}\n").join("") }
+
+fn write_payments(rows: [Str]) { write_file("site/payments.csv", payments_text(rows)) }
 
 const roadhouse_sales = """
   2026-02-10,1,100,500,2,Bulloo
@@ -446,7 +449,7 @@ test "a bad payment is refused, saying which, and one pump can still be assessed
 }
 
 fn expect_only_settling_refused(message: Str) {
-  expect run_command("site --settle") == refusal(message)
+  for form in ["--settle", "--due"] { expect run_command("site {form}") == refusal(message) }
   expect printed("site 1", "Whole overcharge") == ["22.00"]
 }
 
@@ -470,9 +473,121 @@ test "a settlement is refused if even a sound pump's tests are out of order" wit
 
 test "a command line has just one form" with scenarios {
   with_roadhouse(() => {
-    for options in ["1 --settle", "--settle --sales", "--sales"] {
+    for options in [
+      "1 --settle", "1 --due", "--settle --due", "--settle --sales", "--due --sales", "--sales",
+    ] {
       outcome = run_command("site {options}")
       expect outcome.exit_code == 2 and outcome.stdout == ""
     }
   })
+}
+
+const all_due = [
+  "2026-02-20,1,101,Bulloo,60.00",
+  "2026-02-20,2,101,Bulloo,10.00",
+  "2026-02-25,1,103,,3.15",
+  `2026-03-05,2,104,"Kidman, Sons",5.00`,
+  "2026-05-25,1,105,Bulloo,22.00",
+]
+
+fn expect_due(rows: [Str]) {
+  expect run_command("site --due") == CommandResult { stdout: payments_text(rows) }
+}
+
+test "what's due is listed until it's paid, and a longer period adds only its own sales"
+    with scenarios {
+  with_roadhouse(() => {
+    expect_due(all_due)
+    write_payments(all_due)
+    expect_due([])
+
+    write_file("site/policy.json", `{"default_days": 30}`)
+    expect_due(["2026-02-10,1,100,Bulloo,30.00"])
+    expect settled("Whole roadhouse") == ["130.15 100.15 30.00 0.00"]
+  })
+}
+
+test "a sale that's no longer corrected is overpaid, and the account's others are still due"
+    with scenarios {
+  with_roadhouse(() => {
+    write_payments(all_due[..4])
+    write_tests(first_tests[..] + ["02-22 1 20"] + later_tests)
+    expect settled("Period")[0] == "2026-02-23 to 2026-03-02"
+    expect settled("Account Bulloo") == ["32.00 70.00 22.00 60.00"]
+    expect settled("Whole roadhouse") == ["40.15 78.15 22.00 60.00"]
+    expect_due(["2026-05-25,1,105,Bulloo,22.00"])
+  })
+}
+
+test "if a pump is found worse after its buyers are paid, only the difference is due"
+    with scenarios {
+  with_roadhouse(() => {
+    tests = first_tests[..] + later_tests[..].filter(visit => not visit.starts_with("03-07"))
+    write_tests(tests)
+    expect settled("Period")[1] == "2026-02-17 onward, since the pump hasn't been retested"
+    expect_due(all_due)
+
+    write_payments(all_due)
+    write_tests(tests + ["03-07 2 19.2 20"])
+    expect_due([`2026-03-05,2,104,"Kidman, Sons",5.00`])
+    expect settled("Whole roadhouse") == ["105.15 100.15 5.00 0.00"]
+  })
+}
+
+// From 2 January through 1 May, pump 1 shows 1,000 litres a day, and has two spells of giving less.
+fn write_two_faults_of_dips() {
+  var dips = tank_header + "2026-01-01,diesel,200000\n", sold = Text(sales_header), level = 200_000
+  for date in Date { year: 2026, month: 1, day: 2 }.through(Date { year: 2026, month: 5, day: 1 }) {
+    day = (date.month, date.day)
+    level -= if (1, 20) <= day <= (3, 2) { 970 } else if day >= (4, 2) { 980 } else { 1000 }
+    dips += "{date},diesel,{level}\n"
+    sold += "{date},1,A,1000,2,Bulloo\n"
+  }
+
+  write_file("site/pumps.csv", "pump,tank\n1,diesel\n")
+  write_file("site/dips.csv", dips)
+  write_file("site/sales.csv", sold)
+  write_tests(["01-01 1 20", "03-02 1 19.4 20", "05-01 1 19.6 20"])
+}
+
+test "each of a pump's faults has its own evidence" with scenarios {
+  with_roadhouse(() => {
+    write_two_faults_of_dips()
+    expect settled("Tank evidence") == [
+      "clear: the error probably began on 2026-01-20",
+      "clear: the error probably began on 2026-04-02",
+    ]
+
+    expect settled("Overcharge") == ["$2,520.00", "$1,200.00"]
+    expect settled("Account Bulloo") == ["3,720.00 0.00 3,720.00 0.00"]
+    expect printed("site --due", "2026-").size == 72
+    expect printed("site 1", "Whole overcharge") == ["1,200.00"]
+  })
+}
+
+test "due rows keep the order of sales.csv, and have no separators" with scenarios {
+  with_roadhouse(() => {
+    write_file("site/sales.csv", sales_header + "2026-05-25,1,9,100000,2,\n2026-02-20,2,9,50,2,\n")
+    expect_due(["2026-05-25,1,9,,2000.00", "2026-02-20,2,9,,2.00"])
+  })
+}
+
+fn expect_due_rows_read_back(receipt: Text, account: Text) {
+  with_roadhouse(() => {
+    var sold = csv.Writer.for_programs(',')
+    sold.write_row(["2026-02-20", "1", receipt, "1000", "2", account])
+    write_file("site/sales.csv", sales_header + sold.take_text())
+    write_file("site/payments.csv", run_command("site --due").stdout)
+    expect settled("Whole roadhouse") == ["60.00 60.00 0.00 0.00"]
+  })
+}
+
+test "due rows are read back as payments, with awkward names" with scenarios {
+  name = each("007", "=1+1", "'quoted", ` a "b", c `, "two\r\nlines", "\u{feff}Bulloo\u{a0}")
+  expect_due_rows_read_back(name, name)
+}
+
+test "due rows are read back as payments, with any names" (receipt: Name, account: Text)
+    with scenarios {
+  expect_due_rows_read_back(receipt, account)
 }

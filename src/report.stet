@@ -1,9 +1,11 @@
-// Writes assessments and settlements for people to read.
+// Writes assessments and settlements for people to read, and what's due as CSV.
+import csv
 import unicode
 import ./library/balances { Amounts, Totals }
 import ./library/corrections { Correction }
 import ./library/faults { Overstatement }
 import ./library/onset { Finding, Weakness }
+import ./library/payments { Payment }
 import ./library/periods { Period }
 import ./library/refunds { Assessment }
 import ./library/settlements { Settlement }
@@ -23,6 +25,14 @@ pub fn settlement_summary(settlement: Settlement) -> Text {
   }
 
   output + totals_table(settlement.totals)
+}
+
+// These rows are read back as payments, so no name is altered to suit a spreadsheet.
+pub fn due_rows(due: [Payment]) -> Text {
+  var writer = csv.Writer.for_programs(',', line_ending: :lf)
+  writer.write_header<Payment>()
+  for payment in due { writer.write_record(payment) }
+  writer.take_text()
 }
 
 fn facts_of(assessment: Assessment) -> List<List<Text>> {

@@ -22,6 +22,15 @@ pub fn settle(books: Records, policy: Policy, made: [Payment]) -> Settlement {
   Settlement { assessments, balances: listed, totals: balances.add_up(listed) }
 }
 
+// The payments that would leave nothing owed, in the order of the records' sales.
+pub fn Settlement.due(self) -> List<Payment> {
+  @balances.filter_map(each => {
+    if each.amounts.still_owed <= 0 { return none }
+    Sale { date, pump, receipt, account, .. } = each.sale
+    Payment { date, pump, receipt, account, dollars: each.amounts.still_owed }
+  })
+}
+
 // Returns none if the sale is neither corrected nor paid.
 fn balance_of(sale: Sale, paid: Dollars, assessments: [Assessment]) -> Balance? {
   assessment_at =

@@ -58,3 +58,18 @@ test "each buyer's totals are what a merge by hand gives, and payments change no
     expect amounts.refund + amounts.overpaid == amounts.paid + amounts.still_owed
   }
 }
+
+test "paying what's due leaves nothing owed, and nothing more overpaid" (
+  drawn_tests: List<DrawnTest>,
+  drawn_sales: List<DrawnSale>,
+  drawn_payments: List<DrawnPayment>,
+) {
+  books = histories.books_of(drawn_tests, drawn_sales)
+  made = histories.payments_of(drawn_payments, books.sales)
+  before = settle(books, policy, made)
+  after = settle(books, policy, made + before.due())
+  whole = before.totals.whole
+  expect after.due().is_empty()
+  expect after.totals.whole
+    == Amounts { ..whole, paid: whole.paid + whole.still_owed, still_owed: 0 }
+}
