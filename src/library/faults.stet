@@ -15,6 +15,7 @@ pub fn Overstatement.share(self) -> F64 { F64(@shown - @measured) / F64(@shown) 
 // pump, since one that failed by giving too much wasn't overcharging either.
 pub data Fault {
   overstatement: Overstatement,   // the worst of the run
+  worst_on: Date,                 // when that was first measured
   failed_on: Date,                // the first of the run
   as_found: Overstatement,        // what that first one measured, before any repair
   cleared_on: Date?,              // the test before the run
@@ -120,6 +121,11 @@ pub spec fn Fault.is_latest_in(self, history: [PumpTest]) -> Bool {
         and @cleared_on == history.get(first - 1)?.date
         and @retested_on == history.get(last + 1)?.date
         and @overstatement.is_worst_of(history[first..last + 1])
+        and history[first..last + 1].any(
+          each => each.date == @worst_on
+            and each.shown_litres == @overstatement.shown
+            and each.measured_litres == @overstatement.measured
+        )
         and ends_earlier_fault(@earlier_fault_ended_on, history, first)
     }
   }
@@ -229,8 +235,10 @@ fn fault_ending_at(history: [PumpTest], last: Int) -> Fault {
   first = start_of_run(history, last)
   earlier_failure = history[..first].find_last_where(each => each.result is :failed)
   prove ends_earlier_fault(earlier_failure.map(at => history[at + 1].date), history, first)
+  worst = worst_failure(history[first..last + 1])
   Fault {
-    overstatement: worst_overstatement(history[first..last + 1]),
+    overstatement: Overstatement { shown: worst.shown_litres, measured: worst.measured_litres },
+    worst_on: worst.date,
     failed_on: history[first].date,
     as_found: Overstatement {
       shown: history[first].shown_litres,
@@ -243,17 +251,20 @@ fn fault_ending_at(history: [PumpTest], last: Int) -> Fault {
 }
 
 // Taking the worst of several failures means that no buyer since the first is refunded too little.
-fn worst_overstatement(failures: [PumpTest]) -> Overstatement {
+fn worst_failure(failures: [PumpTest]) -> PumpTest {
   require not failures.is_empty() and failures.all(overstated)
 
-  claim result.is_worst_of(failures)
+  claim failures.has(result) and overstated(result)
+  claim Overstatement { shown: result.shown_litres, measured: result.measured_litres }.is_worst_of(
+    failures
+  )
 
   var worst = failures[0]
   for each in failures {
     if is_worse(each, worst) { worst = each }
   }
 
-  Overstatement { shown: worst.shown_litres, measured: worst.measured_litres }
+  worst
 }
 
 // Compares the two tests' ratios of measured to shown litres, without rounding.

@@ -3,6 +3,7 @@ import ./samples { day, failed, passed }
 test "a fault lies between the tests on either side of it" {
   expect latest_fault([passed(1), passed(50), failed(90), passed(93), passed(200)], "1") == Fault {
     overstatement: Overstatement { shown: 20, measured: 19.4 },
+    worst_on: day(90),
     failed_on: day(90),
     as_found: Overstatement { shown: 20, measured: 19.4 },
     cleared_on: day(50),
@@ -27,6 +28,10 @@ test "failures in a row are one fault, at the worst of their ratios" {
   fault = latest_fault([passed(1), failed(90), failed(91, 19), large], "1")
   expect fault.failed_on == day(90)
   expect fault.overstatement == Overstatement { shown: 20, measured: 19 }
+}
+
+test "the worst ratio is dated by the first test that measured it" {
+  expect latest_fault([failed(90), failed(91, 19), failed(92, 19)], "1").worst_on == day(91)
 }
 
 test "tests on one day happened in the order they're listed" {
