@@ -3,6 +3,7 @@ import cli
 import io
 import system
 import ./input
+import ./library/customers
 import ./library/refunds
 import ./library/settlements
 import ./report
@@ -12,16 +13,19 @@ import ./report
 // settlement also needs payments.csv.
 data Options {
   folder: cli.File,
-  pump: Text?,   // assess this pump's latest fault
-  sales: Bool,   // with PUMP, also list each corrected sale
-  settle: Bool,  // list every fault, and what each account is still owed
-  due: Bool,     // print what's still owed on each sale, as rows for payments.csv
+  pump: Text?,       // assess this pump's latest fault
+  sales: Bool,       // with PUMP, also list each corrected sale
+  settle: Bool,      // list every fault, and what each account is still owed
+  due: Bool,         // print what's still owed on each sale, as rows for payments.csv
+  statement: Text?,  // print a statement to send to this customer
 }
-  where [pump is not none, settle, due].count(is_given => is_given) == 1,
-    "give just one of PUMP, --settle and --due",
+  where [pump is not none, settle, due, statement is not none].count(is_given => is_given) == 1,
+    "give just one of PUMP, --settle, --due and --statement",
     pump is not none or not sales, "--sales needs a PUMP"
 
-Options is cli.Cli { folder as "FOLDER", pump as "PUMP" }
+Options is cli.Cli {
+  folder as "FOLDER", pump as "PUMP", statement as "--statement ACCOUNT"
+}
 
 fn run(options: Options) -> Text {
   folder = options.folder.path()
@@ -35,7 +39,9 @@ fn run(options: Options) -> Text {
   }
 
   settlement = settlements.settle(books, policy, input.read_payments(folder))
-  if options.due {
+  if options.statement is some(account) {
+    report.customer_statement(customers.statement_for(account, settlement, books))
+  } else if options.due {
     report.due_rows(settlement.due())
   } else {
     report.settlement_summary(settlement)

@@ -448,8 +448,10 @@ test "a bad payment is refused, saying which, and one pump can still be assessed
   })
 }
 
+const settling_forms = ["--settle", "--due", "--statement Bulloo"]
+
 fn expect_only_settling_refused(message: Str) {
-  for form in ["--settle", "--due"] { expect run_command("site {form}") == refusal(message) }
+  for form in settling_forms { expect run_command("site {form}") == refusal(message) }
   expect printed("site 1", "Whole overcharge") == ["22.00"]
 }
 
@@ -473,12 +475,14 @@ test "a settlement is refused if even a sound pump's tests are out of order" wit
 
 test "a command line has just one form" with scenarios {
   with_roadhouse(() => {
-    for options in [
-      "1 --settle", "1 --due", "--settle --due", "--settle --sales", "--due --sales", "--sales",
-    ] {
-      outcome = run_command("site {options}")
-      expect outcome.exit_code == 2 and outcome.stdout == ""
+    for form in settling_forms {
+      for other in settling_forms[..].filter(each => each != form) + ["1", "--sales", "1 --sales"] {
+        outcome = run_command("site {form} {other}")
+        expect outcome.exit_code == 2 and outcome.stdout == ""
+      }
     }
+
+    expect run_command("site --sales").exit_code == 2
   })
 }
 
@@ -516,6 +520,9 @@ test "a sale that's no longer corrected is overpaid, and the account's others ar
     expect settled("Account Bulloo") == ["32.00 70.00 22.00 60.00"]
     expect settled("Whole roadhouse") == ["40.15 78.15 22.00 60.00"]
     expect_due(["2026-05-25,1,105,Bulloo,22.00"])
+    expect printed("site --statement Bulloo", "2026-02-20  1")
+      == ["101 1000.000 1000.000 2.0000 0.00 60.00 0.00"]
+    expect printed("site --statement Bulloo", "Account Bulloo") == ["32.00 70.00 22.00 60.00"]
   })
 }
 
@@ -531,6 +538,10 @@ test "if a pump is found worse after its buyers are paid, only the difference is
     write_tests(tests + ["03-07 2 19.2 20"])
     expect_due([`2026-03-05,2,104,"Kidman, Sons",5.00`])
     expect settled("Whole roadhouse") == ["105.15 100.15 5.00 0.00"]
+    expect printed(`site --statement "Kidman, Sons"`, "2 ") == [
+      "2026-03-02 showed 20 L for 19.6 L, so 2.00% was missing",
+      "2026-03-07 showed 20 L for 19.2 L, so 4.00% was missing",
+    ]
   })
 }
 
@@ -590,4 +601,52 @@ test "due rows are read back as payments, with awkward names" with scenarios {
 test "due rows are read back as payments, with any names" (receipt: Name, account: Text)
     with scenarios {
   expect_due_rows_read_back(receipt, account)
+}
+
+test "a statement has the customer's own failed tests, sales and totals" with scenarios {
+  with_roadhouse(() => {
+    write_payments(part_payments)
+    expect run_command("site --statement Bulloo") == CommandResult {
+      stdout: """
+        Refund statement for Bulloo
+
+        Pump  Failed test  Shortfall
+        1     2026-03-02   showed 20 L for 19.4 L, so 3.00% was missing
+        2     2026-03-02   showed 20 L for 19.6 L, so 2.00% was missing
+        1     2026-06-01   showed 20 L for 19.8 L, so 1.00% was missing
+
+        Date        Pump  Receipt   Shown L  Delivered L     $/L  Refund   Paid  Still owed
+        2026-02-20  1     101      1000.000      970.000  2.0000   60.00  55.00        5.00
+        2026-02-20  2     101       200.000      196.000  2.5000   10.00   0.00       10.00
+        2026-05-25  1     105      1000.000      990.000  2.2000   22.00   0.00       22.00
+
+        Settlement in $  Refund   Paid  Still owed  Overpaid
+        Account Bulloo    92.00  55.00       37.00      0.00
+
+        """,
+    }
+  })
+}
+
+test "an account with no refund gets a statement, and one with no sale is refused" with scenarios {
+  with_roadhouse(() => {
+    write_payments(part_payments)
+    expect run_command("site --statement Shire") == CommandResult {
+      stdout: """
+        Refund statement for Shire
+
+        None of your purchases has a refund or a payment.
+
+        Settlement in $  Refund  Paid  Still owed  Overpaid
+        Account Shire      0.00  0.00        0.00      0.00
+
+        """,
+    }
+
+    expect run_command("site --statement bulloo")
+      == refusal("account bulloo has no sale in the records")
+
+    // An empty name doesn't stand for the unidentified buyers.
+    expect run_command("site --statement=") == refusal("account  has no sale in the records")
+  })
 }

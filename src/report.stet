@@ -1,8 +1,9 @@
 // Writes assessments and settlements for people to read, and what's due as CSV.
 import csv
 import unicode
-import ./library/balances { Amounts, Totals }
+import ./library/balances { Amounts, Balance, Totals }
 import ./library/corrections { Correction }
+import ./library/customers { CustomerStatement, FailedTest }
 import ./library/faults { Overstatement }
 import ./library/onset { Finding, Weakness }
 import ./library/payments { Payment }
@@ -25,6 +26,17 @@ pub fn settlement_summary(settlement: Settlement) -> Text {
   }
 
   output + totals_table(settlement.totals)
+}
+
+pub fn customer_statement(statement: CustomerStatement) -> Text {
+  var parts: List<Text> = [unicode.format_table([["Refund statement for {statement.account}"]], [])]
+  if not statement.failed_tests.is_empty() {
+    parts.push(failed_tests_table(statement.failed_tests))
+  }
+
+  parts.push(balances_table(statement.balances))
+  parts.push(amounts_table([amounts_row("Account {statement.account}", statement.totals)]))
+  parts.join("\n")
 }
 
 // These rows are read back as payments, so no name is altered to suit a spreadsheet.
@@ -144,19 +156,57 @@ fn credits_table(statement: Statement) -> Text {
 }
 
 fn totals_table(totals: Totals) -> Text {
-  var rows: List<List<Text>> = [["Settlement in $", "Refund", "Paid", "Still owed", "Overpaid"]]
+  var rows = List<List<Text>>()
   for account in totals.accounts.entry_list().sorted_by(entry => entry.key[..]) {
     rows.push(amounts_row("Account {account.key}", account.value))
   }
 
   rows.push(amounts_row("Unidentified buyers", totals.unidentified))
   rows.push(amounts_row("Whole roadhouse", totals.whole))
-  unicode.format_table(rows, [:left, :right, :right, :right, :right])
+  amounts_table(rows)
+}
+
+fn amounts_table(rows: [List<Text>]) -> Text {
+  headings: List<Text> = ["Settlement in $", "Refund", "Paid", "Still owed", "Overpaid"]
+  unicode.format_table([headings] + rows, [:left, :right, :right, :right, :right])
 }
 
 fn amounts_row(label: Text, amounts: Amounts) -> List<Text> {
   figures = [amounts.refund, amounts.paid, amounts.still_owed, amounts.overpaid]
   [label] + figures.map(dollars => dollars.text().with_commas())
+}
+
+fn failed_tests_table(failed_tests: [FailedTest]) -> Text {
+  var rows: List<List<Text>> = [["Pump", "Failed test", "Shortfall"]]
+  for each in failed_tests {
+    rows.push([each.pump, "{each.date}", describe_error(each.error)])
+  }
+
+  unicode.format_table(rows, [])
+}
+
+fn balances_table(listed: [Balance]) -> Text {
+  if listed.is_empty() { return "None of your purchases has a refund or a payment.\n" }
+  var rows: List<List<Text>> = [
+    ["Date", "Pump", "Receipt", "Shown L", "Delivered L", "$/L", "Refund", "Paid", "Still owed"],
+  ]
+
+  for each in listed {
+    Balance { sale, delivered_litres, amounts, .. } = each
+    rows.push([
+      "{sale.date}",
+      sale.pump,
+      sale.receipt,
+      "{sale.litres}",
+      "{delivered_litres}",
+      "{sale.dollars_per_litre}",
+      "{amounts.refund}",
+      "{amounts.paid}",
+      "{amounts.still_owed}",
+    ])
+  }
+
+  unicode.format_table(rows, [:left, :left, :left, :right, :right, :right, :right, :right, :right])
 }
 
 fn percent(share: F64) -> Text { "{(share * 100).to_fixed(2)}%" }
