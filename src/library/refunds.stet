@@ -1,4 +1,5 @@
 // Takes the owner's records and says who gets what back, for one fault or for all of them.
+import parallel
 import time { Date }
 import ./corrections { Correction }
 import ./faults { Fault }
@@ -179,8 +180,13 @@ pub fn assess(books: Records, policy: Policy, pump: Str) -> Assessment {
 // are listed.
 pub fn assess_all(books: Records, policy: Policy) -> List<Assessment> {
   books.check()
-  by_pump = books.pumps.flat_map(pump => assess_each_fault(books, policy, pump.name))
-  by_pump.sorted_by(each => each.fault.failed_on)
+
+  // Searching ten years of dips can take over half a second, and each pump has its own search.
+  by_pump = parallel.map(books.pumps, pump => assess_each_fault(books, policy, pump.name))
+  var assessments = List<Assessment>()
+  for own in take by_pump { assessments.append(own) }
+  assessments.sort_by(each => each.fault.failed_on)
+  assessments
 }
 
 fn assess_each_fault(books: Records, policy: Policy, pump: Str) -> List<Assessment> {
