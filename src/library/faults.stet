@@ -110,25 +110,54 @@ pub spec fn ends_earlier_fault(ended_on: Date?, history: [PumpTest], first: Int)
   }
 }
 
-// The fault's dates and figures are those of the last run of failures in the pump's history.
+// The fault's dates and figures are those of the failures from `first` through `last`.
+pub spec fn Fault.is_made_of(self, history: [PumpTest], first: Int, last: Int) -> Bool {
+  0 <= first <= last < history.size
+    and @failed_on == history[first].date
+    and @as_found.shown == history[first].shown_litres
+    and @as_found.measured == history[first].measured_litres
+    and @cleared_on == history.get(first - 1)?.date
+    and @retested_on == history.get(last + 1)?.date
+    and @overstatement.is_worst_of(history[first..last + 1])
+    and history[first..last + 1].any(
+      each => each.date == @worst_on
+        and each.shown_litres == @overstatement.shown
+        and each.measured_litres == @overstatement.measured
+    )
+    and ends_earlier_fault(@earlier_fault_ended_on, history, first)
+}
+
 pub spec fn Fault.is_latest_in(self, history: [PumpTest]) -> Bool {
   any first in 0..history.size {
     any last in first..history.size {
-      is_last_run(history, first, last)
-        and @failed_on == history[first].date
-        and @as_found.shown == history[first].shown_litres
-        and @as_found.measured == history[first].measured_litres
-        and @cleared_on == history.get(first - 1)?.date
-        and @retested_on == history.get(last + 1)?.date
-        and @overstatement.is_worst_of(history[first..last + 1])
-        and history[first..last + 1].any(
-          each => each.date == @worst_on
-            and each.shown_litres == @overstatement.shown
-            and each.measured_litres == @overstatement.measured
-        )
-        and ends_earlier_fault(@earlier_fault_ended_on, history, first)
+      is_last_run(history, first, last) and @is_made_of(history, first, last)
     }
   }
+}
+
+// The tests from `first` through `last` all showed too much, and those on either side didn't.
+pub spec fn is_run(history: [PumpTest], first: Int, last: Int) -> Bool {
+  0 <= first <= last < history.size
+    and (first == 0 or not showed_too_much(history[first - 1]))
+    and (last + 1 == history.size or not showed_too_much(history[last + 1]))
+    and every at in first..last + 1 { showed_too_much(history[at]) }
+}
+
+pub spec fn Fault.is_one_in(self, history: [PumpTest]) -> Bool {
+  any first in 0..history.size {
+    any last in first..history.size {
+      is_run(history, first, last) and @is_made_of(history, first, last)
+    }
+  }
+}
+
+// The day is from the fault's first failure through its retest.
+pub spec fn Fault.lasts_through(self, date: Date) -> Bool {
+  @failed_on <= date <= (@retested_on else date)
+}
+
+pub spec fn Fault.ends_before(self, later: Fault) -> Bool {
+  @retested_on is some(retested) and later.cleared_on is some(cleared) and retested <= cleared
 }
 
 // The pump's last failure was on or before this day, and no other test came between the two. One on
@@ -206,9 +235,46 @@ pub fn latest_fault(tests: [PumpTest], pump: Str) -> Fault {
 
 // Returns all of the pump's faults, oldest first.
 pub fn all_faults(tests: [PumpTest], pump: Str) -> List<Fault> {
+  spec own = history_of(tests, pump)
+  claim succeeds == is_oldest_first(own)
+  claim if succeeds {
+    every fault in result { fault.is_one_in(inspections.counted(own)) }
+  }
+
+  // No failure is left out, and each fault is over before the next begins.
+  claim if succeeds {
+    every each in own {
+      if showed_too_much(each) { result.any(fault => fault.lasts_through(each.date)) }
+    }
+  }
+
+  claim if succeeds {
+    every j in 0..result.size {
+      every i in 0..j { result[i].ends_before(result[j]) }
+    }
+  }
+
   history = counted_tests(tests, pump)
   var found = List<Fault>()
   for at, each in history {
+    invariant every fault in found { fault.is_one_in(history) }
+    invariant every j in 0..found.size {
+      every i in 0..j { found[i].ends_before(found[j]) }
+    }
+
+    invariant every fault in found {
+      at == history.size or any end in 1..at + 1 {
+        not showed_too_much(history[end]) and fault.retested_on == history[end].date
+      }
+    }
+
+    invariant every i in 0..at {
+      if showed_too_much(history[i]) {
+        found.any(fault => fault.lasts_through(history[i].date))
+          or (at < history.size and every later in i..at + 1 { showed_too_much(history[later]) })
+      }
+    }
+
     goes_on = history.get(at + 1) is some(next) and overstated(next)
     if overstated(each) and not goes_on { found.push(fault_ending_at(history, at)) }
   }
@@ -217,6 +283,12 @@ pub fn all_faults(tests: [PumpTest], pump: Str) -> List<Fault> {
 }
 
 fn counted_tests(tests: [PumpTest], pump: Str) -> List<PumpTest> {
+  spec own = history_of(tests, pump)
+  claim succeeds == is_oldest_first(own)
+  claim if succeeds {
+    result == inspections.counted(own) and is_oldest_first(result)
+  }
+
   listed = tests.filter(each => each.pump == pump)
 
   // Only their order says which of two tests on one day came first, so it has to be reliable.
@@ -226,12 +298,19 @@ fn counted_tests(tests: [PumpTest], pump: Str) -> List<PumpTest> {
 }
 
 fn start_of_run(history: [PumpTest], last: Int) -> Int {
+  claim 0 <= result <= last and (result == 0 or not showed_too_much(history[result - 1]))
+  claim every at in result..last { showed_too_much(history[at]) }
+
   cleared = history[..last].find_last_where(each => not overstated(each))
   if cleared is some(at) { at + 1 } else { 0 }
 }
 
 // Takes the tests that count, and the position of the fault's last failure among them.
 fn fault_ending_at(history: [PumpTest], last: Int) -> Fault {
+  proved require 0 <= last < history.size and showed_too_much(history[last])
+
+  claim result.is_made_of(history, start_of_run(history, last), last)
+
   first = start_of_run(history, last)
   earlier_failure = history[..first].find_last_where(each => each.result is :failed)
   prove ends_earlier_fault(earlier_failure.map(at => history[at + 1].date), history, first)

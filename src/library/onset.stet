@@ -138,7 +138,7 @@ pub spec fn Onset.is_convincing(self, tested_share: F64, policy: Policy) -> Bool
 
 pub spec fn Onset.is_in_its_range(self) -> Bool { (@earliest else @day) <= @day <= @latest }
 
-spec fn keep_to_their_days(spans: [Span]) -> Bool {
+pub spec fn keep_to_their_days(spans: [Span]) -> Bool {
   every span in spans {
     every day, _ in span.suspect_by_day { span.covers(day) }
   }

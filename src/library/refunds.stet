@@ -1,4 +1,6 @@
 // Takes the owner's records and says who gets what back, for one fault or for all of them.
+part proofs/refunds
+
 import parallel
 import time { Date }
 import ./corrections { Correction }
@@ -6,7 +8,7 @@ import ./faults { Fault }
 import ./inspections
 import ./onset { Evidence }
 import ./periods { Period }
-import ./records { Policy, Records, Sale }
+import ./records { Policy, PumpTest, Records, Sale }
 import ./statements { Statement }
 import ./tanks { Span }
 
@@ -176,26 +178,110 @@ pub fn assess(books: Records, policy: Policy, pump: Str) -> Assessment {
   assess_fault(books, policy, pump, spans, fault)
 }
 
+pub spec fn Assessment.corrects(self, sale: Sale) -> Bool {
+  sale.pump == @pump and @period.first <= sale.date <= (@period.last else sale.date)
+}
+
+// The period runs from after the pump was cleared through its retest. Just the pump's sales in it
+// are corrected, each at the fault's ratio for its day.
+pub spec fn Assessment.is_sound(self, sales: [Sale]) -> Bool {
+  (if @fault.cleared_on is some(cleared) { cleared < @period.first } else { true })
+    and @period.last == @fault.retested_on
+    and @corrections.map(each => each.sale) == sales.filter(sale => @corrects(sale))
+    and (every each in @corrections {
+      corrections.is_fair(each, @fault.overstatement_on(each.sale.date))
+    })
+    and @statement.settles(@corrections)
+}
+
+pub spec fn Assessment.is_of_a_fault_in(self, books: Records) -> Bool {
+  @fault.is_one_in(inspections.counted(faults.history_of(books.tests, @pump)))
+}
+
+// If the pump overstated in this test, one of these faults of its own lasts through that day.
+pub spec fn is_answered(tested: PumpTest, assessments: [Assessment]) -> Bool {
+  not faults.showed_too_much(tested)
+    or assessments.any(each => each.pump == tested.pump and each.fault.lasts_through(tested.date))
+}
+
+// No two of these could correct the same sale.
+pub spec fn are_apart(assessments: [Assessment]) -> Bool {
+  every sale: Sale { assessments.count(each => each.corrects(sale)) <= 1 }
+}
+
+pub spec fn is_settleable(books: Records) -> Bool {
+  books.is_consistent()
+    and books.pumps.all(pump => faults.is_oldest_first(faults.history_of(books.tests, pump.name)))
+}
+
 // Assesses every fault of every pump. They go by the day of the failed test, and then as the pumps
 // are listed.
 pub fn assess_all(books: Records, policy: Policy) -> List<Assessment> {
+  claim if succeeds { is_settleable(books) }
+  claim if is_settleable(books) {
+    succeeds or fails periods.NoNextDay or fails statements.TotalTooLarge
+  }
+
+  claim if succeeds {
+    every each in result { each.is_of_a_fault_in(books) and each.is_sound(books.sales) }
+  }
+
+  // No failure is left out, and no sale is refunded under two faults.
+  claim if succeeds { books.tests.all(each => is_answered(each, result)) }
+  claim if succeeds { are_apart(result) }
+
   books.check()
 
   // Searching ten years of dips can take over half a second, and each pump has its own search.
   by_pump = parallel.map(books.pumps, pump => assess_each_fault(books, policy, pump.name))
   var assessments = List<Assessment>()
-  for own in take by_pump { assessments.append(own) }
+  for at, own in take by_pump {
+    invariant every each in assessments {
+      each.is_of_a_fault_in(books)
+        and each.is_sound(books.sales)
+        and books.pumps[..at].any(pump => pump.name == each.pump)
+    }
+
+    invariant every each in books.tests {
+      if books.pumps[..at].any(pump => pump.name == each.pump) { is_answered(each, assessments) }
+    }
+
+    invariant are_apart(assessments)
+
+    proof other_pumps_stay_apart(assessments, own, books.pumps[at].name)
+    assessments.append(own)
+  }
+
   assessments.sort_by(each => each.fault.failed_on)
   assessments
 }
 
 fn assess_each_fault(books: Records, policy: Policy, pump: Str) -> List<Assessment> {
+  proved require books.is_consistent() and books.lists(pump)
+
+  spec own = faults.history_of(books.tests, pump)
+  claim faults.is_oldest_first(own)
+    == (succeeds or fails periods.NoNextDay or fails statements.TotalTooLarge)
+  claim if succeeds {
+    every each in result {
+      each.pump == pump and each.is_of_a_fault_in(books) and each.is_sound(books.sales)
+    }
+  }
+
+  claim if succeeds {
+    books.tests.all(each => each.pump != pump or is_answered(each, result))
+  }
+
+  claim if succeeds { are_apart(result) }
+
   found = faults.all_faults(books.tests, pump)
   if found.is_empty() { return [] }
 
   // The spans don't depend on the pump's own tests, so its faults can share them.
   spans = tanks.reconcile(books, pump)
-  found.map(fault => assess_fault(books, policy, pump, spans, fault))
+  assessments = found.map(fault => assess_fault(books, policy, pump, spans, fault))
+  proof faults_in_turn_are_apart(assessments, books.sales)
+  assessments
 }
 
 fn assess_fault(
@@ -205,6 +291,12 @@ fn assess_fault(
   spans: [Span],
   fault: Fault,
 ) -> Assessment {
+  proved require tanks.are_in_order(spans) and onset.keep_to_their_days(spans)
+
+  claim if succeeds {
+    result.pump == pump and result.fault == fault and result.is_sound(books.sales)
+  }
+
   evidence = onset.weigh(spans, fault, policy)
   assumed_start = periods.assumed_start(evidence.finding, fault, policy)
   period = periods.period_from(assumed_start, fault)
