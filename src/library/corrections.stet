@@ -28,6 +28,10 @@ pub spec fn is_fair(correction: Correction, error: Overstatement) -> Bool {
     and correction.refund.units == correction.charged.units - correction.owed.units
 }
 
+pub proof fn one_refund_is_fair(a: Correction, b: Correction, error: Overstatement) {
+  claim if a.sale == b.sale and is_fair(a, error) and is_fair(b, error) { a.refund == b.refund }
+}
+
 pub fn correct(sale: Sale, error: Overstatement) -> Correction {
   claim result.sale == sale and is_fair(result, error)
 

@@ -1,9 +1,13 @@
 // Settles the whole roadhouse: every fault of every pump, less what's been paid.
+part proofs/settlements
+
 import ./balances { Balance, Totals }
-import ./corrections { Dollars }
+import ./corrections { Correction, Dollars }
 import ./payments { Payment }
+import ./periods
 import ./records { Policy, Records, Sale }
 import ./refunds { Assessment }
+import ./statements
 
 pub data Settlement {
   assessments: List<Assessment>,  // by the day of the failed test, and then as the pumps are listed
@@ -11,11 +15,64 @@ pub data Settlement {
   totals: Totals,
 }
 
+pub spec fn is_listed(sale: Sale, assessments: [Assessment], made: [Payment]) -> Bool {
+  assessments.any(each => each.corrects(sale)) or payments.cents_paid(made, sale) > 0
+}
+
+// The sale's refund is the one that its fault's assessment gives it, or $0 if none corrects it.
+pub spec fn has_its_refund(balance: Balance, assessments: [Assessment]) -> Bool {
+  at = balance.assessment_at else return balance.amounts.refund == 0
+    and not assessments.any(each => each.corrects(balance.sale))
+
+  assessments.get(at) is some(assessment)
+    and assessment.corrects(balance.sale)
+    and assessment.corrections.any(
+      each => each.sale == balance.sale and each.refund == balance.amounts.refund
+    )
+}
+
+pub spec fn is_right(balance: Balance, assessments: [Assessment], made: [Payment]) -> Bool {
+  has_its_refund(balance, assessments)
+    and balance.amounts.paid.units == payments.cents_paid(made, balance.sale)
+    and balance.amounts.are_for_one_sale()
+}
+
 pub fn settle(books: Records, policy: Policy, made: [Payment]) -> Settlement {
+  // Bad records and payments are refused. Good ones are only if a date or a total is too large to
+  // hold.
+  spec is_acceptable = refunds.is_settleable(books) and payments.are_acceptable(made, books.sales)
+  claim if succeeds { is_acceptable }
+  claim if is_acceptable {
+    succeeds or fails periods.NoNextDay or fails statements.TotalTooLarge
+  }
+
+  // Payments never change the evidence, a period or a refund.
+  claim if succeeds {
+    refunds.assess_all(books, policy) returns found and identical(result.assessments, found)
+  }
+
+  // Each corrected or paid sale is listed once, with its own refund and its own payments.
+  claim if succeeds {
+    result.balances.map(each => each.sale)
+      == books.sales.filter(sale => is_listed(sale, result.assessments, made))
+  }
+
+  claim if succeeds {
+    result.balances.all(each => is_right(each, result.assessments, made))
+  }
+
+  claim if succeeds {
+    result.totals.are_sums_of(result.balances) and result.totals.are_even()
+  }
+
   assessments = refunds.assess_all(books, policy)
   paid = payments.paid_on_each(books.sales, made)
   var listed = List<Balance>()
   for at, sale in books.sales {
+    invariant listed.map(each => each.sale)
+      == books.sales[..at].filter(each => is_listed(each, assessments, made))
+    invariant listed.all(each => is_right(each, assessments, made))
+
     if balance_of(sale, paid[at], assessments) is some(balance) { listed.push(balance) }
   }
 
@@ -33,6 +90,19 @@ pub fn Settlement.due(self) -> List<Payment> {
 
 // Returns none if the sale is neither corrected nor paid.
 fn balance_of(sale: Sale, paid: Dollars, assessments: [Assessment]) -> Balance? {
+  claim (result is none) == (paid == 0 and not assessments.any(each => each.corrects(sale)))
+  claim if result is some(balance) {
+    balance.sale == sale and balance.amounts.paid == paid and balance.amounts.are_for_one_sale()
+  }
+
+  claim every sales: List<Sale> {
+    if result is some(balance)
+        and sales.has(sale)
+        and assessments.all(each => each.is_sound(sales)) {
+      has_its_refund(balance, assessments)
+    }
+  }
+
   assessment_at =
     assessments.find_where(each => each.period.covers(sale.date) and each.pump == sale.pump)
   at = assessment_at else {
@@ -42,6 +112,7 @@ fn balance_of(sale: Sale, paid: Dollars, assessments: [Assessment]) -> Balance? 
   }
 
   correction = corrections.correct(sale, assessments[at].fault.overstatement_on(sale.date))
+  proof gives_this_refund(assessments[at], correction)
   amounts = balances.amounts_for_sale(correction.refund, paid)
   Balance { sale, assessment_at, delivered_litres: correction.delivered_litres, amounts }
 }
