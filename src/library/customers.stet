@@ -24,6 +24,18 @@ UnknownAccount is Shown {
 
 // Takes a settlement and the records that it was made from.
 pub fn statement_for(account: Str, settlement: Settlement, books: Records) -> CustomerStatement {
+  claim succeeds == books.sales.any(sale => sale.account == account)
+
+  // It has all of their own sales from the settlement, and nobody else's.
+  claim if succeeds {
+    is_permutation(result.balances, balances.bought_by(account, settlement.balances))
+  }
+
+  claim if succeeds { result.balances.all(each => each.sale.account == account) }
+  claim if succeeds and settlement.totals.are_sums_of(settlement.balances) {
+    result.totals.are_sums_of(result.balances)
+  }
+
   if not books.sales.any(sale => sale.account == account) { fail UnknownAccount { account } }
 
   theirs = settlement.balances.filter(each => each.sale.account == account)

@@ -51,6 +51,12 @@ pub fn settle(books: Records, policy: Policy, made: [Payment]) -> Settlement {
     refunds.assess_all(books, policy) returns found and identical(result.assessments, found)
   }
 
+  // No sale is refunded under two faults.
+  claim if succeeds {
+    refunds.are_apart(result.assessments)
+      and result.assessments.all(each => each.is_sound(books.sales))
+  }
+
   // Each corrected or paid sale is listed once, with its own refund and its own payments.
   claim if succeeds {
     result.balances.map(each => each.sale)
@@ -79,13 +85,59 @@ pub fn settle(books: Records, policy: Policy, made: [Payment]) -> Settlement {
   Settlement { assessments, balances: listed, totals: balances.add_up(listed) }
 }
 
+pub spec fn pays_off(row: Payment, balance: Balance) -> Bool {
+  row.is_on(balance.sale)
+    and row.account == balance.sale.account
+    and row.dollars == balance.amounts.still_owed
+}
+
 // The payments that would leave nothing owed, in the order of the records' sales.
 pub fn Settlement.due(self) -> List<Payment> {
+  spec owed = @balances.filter(each => each.amounts.still_owed > 0)
+  claim result.size == owed.size and every at, row in result { pays_off(row, owed[at]) }
+
   @balances.filter_map(each => {
     if each.amounts.still_owed <= 0 { return none }
     Sale { date, pump, receipt, account, .. } = each.sale
     Payment { date, pump, receipt, account, dollars: each.amounts.still_owed }
   })
+}
+
+// Once the due rows are added to the payments, the same records owe nothing. Those rows match their
+// sales, and no sale is overpaid by more than it was.
+pub proof fn paying_what_is_due_settles_up(
+  books: Records,
+  policy: Policy,
+  made: [Payment],
+  with_due: [Payment],
+) {
+  claim if settle(books, policy, made) returns before
+      and before.due() returns due
+      and with_due == made + due {
+    payments.match_sales(with_due, books.sales)
+      and if settle(books, policy, with_due) returns after {
+        every balance in after.balances {
+          paid_before = payments.cents_paid(made, balance.sale)
+          balance.amounts.still_owed == 0
+            and balance.amounts.overpaid.units == max(paid_before - balance.amounts.refund.units, 0)
+        }
+      }
+  }
+
+  if settle(books, policy, made) returns before
+      and before.due() returns due
+      and with_due == made + due {
+    rows_match_sales(before.balances, due, books.sales)
+    if settle(books, policy, with_due) returns after {
+      prove identical(after.assessments, before.assessments)
+      prove every balance in after.balances {
+        payments.cents_paid(due, balance.sale)
+          == max(balance.amounts.refund.units - payments.cents_paid(made, balance.sale), 0)
+      } by {
+        due_is_the_rest(balance, before.balances, due, books.sales, before.assessments, made)
+      }
+    }
+  }
 }
 
 // Returns none if the sale is neither corrected nor paid.
