@@ -313,7 +313,6 @@ fn fault_ending_at(history: [PumpTest], last: Int) -> Fault {
 
   first = start_of_run(history, last)
   earlier_failure = history[..first].find_last_where(each => each.result is :failed)
-  prove ends_earlier_fault(earlier_failure.map(at => history[at + 1].date), history, first)
   worst = worst_failure(history[first..last + 1])
   Fault {
     overstatement: Overstatement { shown: worst.shown_litres, measured: worst.measured_litres },

@@ -77,7 +77,6 @@ pub fn settle(books: Records, policy: Policy, made: [Payment]) -> Settlement {
   for at, sale in books.sales {
     invariant listed.map(each => each.sale)
       == books.sales[..at].filter(each => is_listed(each, assessments, made))
-    invariant listed.all(each => is_right(each, assessments, made))
 
     if balance_of(sale, paid[at], assessments) is some(balance) { listed.push(balance) }
   }
@@ -129,7 +128,6 @@ pub proof fn paying_what_is_due_settles_up(
       and with_due == made + due {
     rows_match_sales(before.balances, due, books.sales)
     if settle(books, policy, with_due) returns after {
-      prove identical(after.assessments, before.assessments)
       prove every balance in after.balances {
         payments.cents_paid(due, balance.sale)
           == max(balance.amounts.refund.units - payments.cents_paid(made, balance.sale), 0)

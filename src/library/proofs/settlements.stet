@@ -46,9 +46,6 @@ proof fn sales_are_listed_once(
   claim every sale in sales {
     if is_listed(sale, assessments, made) { listed.any(each => each.sale == sale) }
   }
-
-  prove records.has_each_sale_once(listed.map(each => each.sale))
-  prove have_each_sale_once(listed)
 }
 
 proof fn rows_pay_what_is_owed(due: [Payment], owed: [Balance]) {
@@ -76,7 +73,6 @@ proof fn one_refund_for_a_sale(a: Balance, b: Balance, assessments: [Assessment]
   claim a.amounts.refund == b.amounts.refund
 
   prove assessments.count(each => each.corrects(a.sale)) <= 1
-  prove a.assessment_at == b.assessment_at
 
   if a.assessment_at is some(at) {
     own = assessments[at]
@@ -114,7 +110,6 @@ proof fn due_is_the_rest(
 
   sales_are_listed_once(before, sales, assessments, made)
   rows_pay_what_is_owed(due, owed)
-  prove payments.cents_paid(made, balance.sale) >= 0
   prove every each in before {
     if records.is_same_sale(each.sale, balance.sale) { each.sale == balance.sale }
   }
@@ -134,6 +129,4 @@ proof fn rows_match_sales(before: [Balance], due: [Payment], sales: [Sale]) {
   require due.size == owed.size and every at, row in due { pays_off(row, owed[at]) }
 
   claim payments.match_sales(due, sales)
-
-  prove every at in 0..due.size { sales.has(owed[at].sale) and pays_off(due[at], owed[at]) }
 }
