@@ -6,14 +6,16 @@ that drives it.
 A pump that overstates rings up more than it draws, so its tank keeps more fuel than the books say.
 The library looks for the day when that gain began, and falls back on the policy's default period if
 the evidence is weak. It then corrects each affected sale, and gives a credit for each account and a
-total for unidentified buyers.
+total for unidentified buyers. A settlement does that for every fault of every pump, and takes off
+what's been paid.
 
 ## The command
 
     stet build
     tmp/main example 1
 
-That assesses pump 1 from the records in example/. Add `--sales` to list each corrected sale too.
+That assesses pump 1's latest fault from the records in example/, whatever has been paid. Add
+`--sales` to list each corrected sale too.
 
 ```text
 Pump             1
@@ -44,6 +46,7 @@ folder holds these files. Dates are written as 2026-09-25, and other columns are
 | dips.csv | `date,tank,litres` | The level at the end of the day. Days may be missing. |
 | deliveries.csv | `date,tank,litres` | |
 | sales.csv | `date,pump,receipt,litres,dollars_per_litre,account` | Include all of the tank's pumps. An empty account is an unidentified buyer. |
+| payments.csv | `date,pump,receipt,account,dollars` | Only a settlement needs it. The date and the account are the sale's. |
 | policy.json | `{ "default_days": 30, "min_strength": 5 }` | `min_strength` is optional. |
 
 The default period is `default_days` long, and ends on the day of the failed test. Strength is how
@@ -85,6 +88,112 @@ test. NOTES.md has the finer rules.
   the error. If the gain shows with only one of them, the evidence is weak. With high dips, an error
   that's older than the first dip is usually weak too.
 
+## Settling the roadhouse
+
+Each of these takes the place of the pump, and only one can be given.
+
+| | Prints |
+|-|-|
+| `--settle` | Every fault of every pump, and then each account's refund, paid, still owed and overpaid. |
+| `--due` | CSV with a row for each sale that's still owed something, to copy into payments.csv. |
+| `--statement ACCOUNT` | That customer's failed tests, sales and totals, and nothing of anyone else's. |
+
+Each fault is assessed as if its pump's tests on days after its retest were left out. The records are
+also refused if any pump's tests are out of order.
+
+A row of payments.csv is money given back on one sale, in cash or as a credit. Rows for one sale add up,
+even identical ones, so copy each just once. A payment is refused unless it's above $0 in whole cents,
+names a sale in the records, and has that sale's account. If you add columns of your own, a copied row
+needs a cell for each, even an empty one.
+
+A sale's refund less its payments is **still owed**. If the payments are more, the excess is
+**overpaid**. Nobody is billed for that, and it's never set against another sale.
+
+### From inspection to last payment
+
+**1. After the inspection,** add its tests to tests.csv, and bring the other records up to date. Start
+payments.csv with just its header, as in example/. Then see what's owed.
+
+```console
+$ cp -r example site
+$ tmp/main site --settle
+Pump             1
+Failed test      2026-10-13: showed 20 L for 19.4 L, so 3.00% was missing
+Last cleared     2026-09-01
+Tank evidence    clear: the error probably began on 2026-09-25
+                 it could have been any day from 2026-09-24 to 2026-09-25
+                 2.98% of the pump's litres stayed in the tank (strength 28.3)
+Period           2026-09-25 to 2026-10-13
+Its start is     from the tank's evidence
+Sales corrected  57
+Overcharge       $997.82
+
+Settlement in $         Refund  Paid  Still owed  Overpaid
+Account Bulloo Downs    100.68  0.00      100.68      0.00
+Account Kidman Freight  533.62  0.00      533.62      0.00
+Account Shire Council   122.50  0.00      122.50      0.00
+Unidentified buyers     241.02  0.00      241.02      0.00
+Whole roadhouse         997.82  0.00      997.82      0.00
+```
+
+**2. At the counter,** look up a receipt among the due rows, and check its date and pump. When you pay
+it, copy its row into payments.csv. It's then no longer due, so it can't be claimed twice.
+
+```console
+$ tmp/main site --due | head -4
+date,pump,receipt,account,dollars
+2026-09-25,1,5097,Kidman Freight,50.61
+2026-09-25,1,5098,Kidman Freight,20.02
+2026-09-25,1,5100,,10.57
+$ echo '2026-09-25,1,5100,,10.57' >> site/payments.csv
+$ tmp/main site --due | grep -c ,5100,
+0
+```
+
+**3. Credit an account** with its due rows, copy those too, and send the customer their statement.
+
+```console
+$ tmp/main site --due | grep ',Bulloo Downs,' >> site/payments.csv
+$ tmp/main site --statement 'Bulloo Downs'
+Refund statement for Bulloo Downs
+
+Pump  Failed test  Shortfall
+1     2026-10-13   showed 20 L for 19.4 L, so 3.00% was missing
+
+Date        Pump  Receipt  Shown L  Delivered L     $/L  Refund   Paid  Still owed
+2026-09-26  1     5101     157.300      152.581  2.5490   12.03  12.03        0.00
+2026-09-30  1     5118     101.380       98.339  2.5090    7.63   7.63        0.00
+2026-10-01  1     5124      96.670       93.770  2.5090    7.28   7.28        0.00
+2026-10-03  1     5129     209.880      203.584  2.5090   15.80  15.80        0.00
+2026-10-04  1     5134      81.320       78.880  2.5090    6.12   6.12        0.00
+2026-10-06  1     5141      87.940       85.302  2.5390    6.70   6.70        0.00
+2026-10-10  1     5157     105.400      102.238  2.5390    8.03   8.03        0.00
+2026-10-11  1     5162     124.670      120.930  2.5390    9.50   9.50        0.00
+2026-10-12  1     5165     156.610      151.912  2.5390   11.93  11.93        0.00
+2026-10-12  1     5166     205.640      199.471  2.5390   15.66  15.66        0.00
+
+Settlement in $       Refund    Paid  Still owed  Overpaid
+Account Bulloo Downs  100.68  100.68        0.00      0.00
+```
+
+**4. After a retest or a correction to the records,** run `--due` again. It lists only what hasn't been
+paid. A pump that's not yet retested goes on adding refunds until it is.
+
+**5. After the last payment,** `--due` prints only its header, and nothing is still owed.
+
+```console
+$ tmp/main site --due | tail -n +2 >> site/payments.csv
+$ tmp/main site --due
+date,pump,receipt,account,dollars
+$ tmp/main site --settle | tail -6
+Settlement in $         Refund    Paid  Still owed  Overpaid
+Account Bulloo Downs    100.68  100.68        0.00      0.00
+Account Kidman Freight  533.62  533.62        0.00      0.00
+Account Shire Council   122.50  122.50        0.00      0.00
+Unidentified buyers     241.02  241.02        0.00      0.00
+Whole roadhouse         997.82  997.82        0.00      0.00
+```
+
 ## The library
 
 It's in src/library/, and reads no files. Build `Records` and a `Policy` (records.stet), and call
@@ -102,6 +211,26 @@ pub fn print_refunds(books: Records) {
 ```
 
 The `Assessment` also has the fault, the tank's evidence, the period and each corrected sale.
+
+To settle the roadhouse, call `settle` (settlements.stet) with the payments too:
+
+```stet
+import ./library/customers
+import ./library/payments { Payment }
+import ./library/records { Policy, Records }
+import ./library/settlements
+
+pub fn print_owed(books: Records, paid: [Payment]) {
+  settlement = settlements.settle(books, Policy { default_days: 30 }, paid)
+  for row in settlement.due() { Console.print("receipt {row.receipt}: {row.dollars}") }
+  Console.print("in all: {settlement.totals.whole.still_owed}")
+
+  statement = customers.statement_for("Bulloo Downs", settlement, books)
+  Console.print("to Bulloo Downs: {statement.totals.still_owed}")
+}
+```
+
+The `Settlement` also has an `Assessment` for each fault, and a `Balance` for each corrected or paid sale.
 
 ## What's proved, and what's only tested
 
@@ -144,11 +273,37 @@ Proved, for every call of `assess` that returns or is refused:
 It's also proved, of the step that prepares the search, that each span from one dip to the next holds
 just its own change of level, deliveries and sales.
 
-The proofs stop at the `Assessment`, and don't rule out a panic. Overflow and indexes are checked as
-the program runs.
+Proved, for every call of `settle` that returns or is refused:
+
+- **The records and payments.** Records that contradict themselves as above are refused, and so are any
+  pump's tests that are out of order, and a payment that names no sale or the wrong account. The only
+  other refusals say that a date or a total is too large. That ordinary records never get those is only
+  tested.
+- **The faults.** Each is an unbroken run of its pump's failures by overstating, among the tests that
+  count, and no such failure is left out. Its period starts after the test that cleared the pump and
+  ends with the retest. Just that pump's sales in the period are corrected, at the ratios given above.
+- **No sale is refunded under two faults.** Its refund is the one that its fault gives it, or else $0.
+- **Payments never change** the evidence, a period or a refund.
+- **Each sale.** A corrected or paid sale is listed once. It's paid the sum of its own payments, and is
+  still owed or overpaid the difference from its own refund.
+- **The totals.** Each of the four is the sum over just that buyer's sales, or over all for the whole.
+  Refunds plus overpaid equal paid plus still owed, for each account, the unidentified buyers and the
+  whole.
+- **What's due.** There's a row for just the sales that are still owed something, with that amount. The
+  rows match their sales. Once they're added to the payments, the same records owe nothing, and no sale
+  is overpaid by more than it was.
+- **A statement** is refused just if the account has no sale. It has all of the account's corrected or
+  paid sales and nobody else's, and its totals are their sums.
+
+The proofs stop at the library's results, and don't rule out a panic. Overflow and indexes are checked
+as the program runs.
 
 Only tested:
 
+- That each fault in a settlement gets the same evidence and start as assessing its pump would give,
+  with the later tests left out. That's tried on drawn histories of three pumps.
+- The order of the faults, the order of a statement's sales, and which failed tests it lists.
+- That due rows are read back as the same payments, whatever characters their names have.
 - Which day is found, how wide its range is, which spans are set aside, and that good evidence is
   called clear. That's statistics, tried on simulated roadhouses with one to five pumps and not on
   real records. It assumes that the error began at once and stayed the same size.
@@ -167,7 +322,10 @@ Only tested:
 - That dips which read 1% to 3% high seldom hide an error or make one up, with or without a leak. On
   two-pump sites where the error lasted 81 days, 99 of 100 gave clear evidence.
 - Reading the files and printing the report, with each sale's delivered litres. Ten years with a
-  million sales take about a second and 300 MB.
+  million sales take about a second and 300 MB. Settling them, with 20 faults and 100,000 payments,
+  takes about as long and 600 MB, or twice that memory for a statement that has nearly all the sales.
+  Long searches are slower, and each pump's gets its own core. Twenty leaking tanks, each with ten
+  years between tests, took 4 seconds on four cores and 14 on one.
 
 These can make clear evidence wrong without a warning, as tried by hand on simulated records:
 

@@ -1,0 +1,1 @@
+date,pump,receipt,account,dollars
