@@ -598,9 +598,18 @@ test "due rows are read back as payments, with awkward names" with scenarios {
   expect_due_rows_read_back(name, name)
 }
 
-test "due rows are read back as payments, with any names" (receipt: Name, account: Text)
+test "due rows are read back as payments, with any names" (receipt: Name, account: Name?)
     with scenarios {
-  expect_due_rows_read_back(receipt, account)
+  expect_due_rows_read_back(receipt, account else "  ")
+}
+
+test "a sale whose account is only a line break is refused, in a settlement too" with scenarios {
+  with_roadhouse(() => {
+    write_file("site/sales.csv", sales_header + "2026-02-20,1,a,1000,2,\"\r\"\n")
+    for form in settling_forms[..] + ["1"] {
+      expect run_command("site {form}") == refusal("sales.csv: account: can't be blank, on line 2")
+    }
+  })
 }
 
 test "a statement has the customer's own failed tests, sales and totals" with scenarios {
