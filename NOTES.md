@@ -112,3 +112,4 @@ Settlements:
   order of sales.csv.
 - Due rows have just the five columns, and names exactly as they're matched. A name that starts with
   `=` isn't marked for a spreadsheet, since the row has to be read back as a payment.
+- If `--statement` is given twice, the last account is used, as with any repeated option.
