@@ -1,7 +1,12 @@
 # Notes
 
 ## Open questions
-None.
+- **Should a `refund_from` date reach back past the test that cleared the pump?** The ticket says that
+  the period starts on the date. But SPEC.md and rule 1 say that no correction reaches back before the
+  last passed test, and if that was an earlier fault's retest, sales could be refunded twice (rule 13).
+  So a date on or before that test's day is accepted, the period starts on the day after the test, and
+  the report gives that as the reason. The same goes if the test was a failure that didn't overstate,
+  since the pump wasn't overcharging then either (rule 4).
 
 ## Rules that must always hold
 For each fault, whether it's assessed alone or in a settlement, where the pump's tests on days after
@@ -13,7 +18,8 @@ its retest are left out:
    never negative, and never more than they paid.
 5. Each account is credited for its own sales, and the credits and the unidentified total add up to
    the whole overcharge, to the cent.
-6. If the tank's evidence is weak, the policy's default period is used.
+6. If the tank's evidence is weak, the policy's default period is used, unless an earlier date is given
+   with the failed test.
 7. When exact records give clear evidence of a sudden error, no overstated sale after the last passed
    test goes unrefunded because dips were missed.
 8. The report never says that sales and tank levels don't part when it left out the days in question
@@ -37,6 +43,14 @@ For a settlement:
 17. Payments never change the evidence, a period or a refund.
 18. A customer's statement shows nothing of any other buyer's, nor the roadhouse's totals.
 
+For the dates that are given in `refund_from`:
+
+19. Giving one never lowers a refund, and never changes the tank's evidence, for any pump.
+20. One that's earlier than the period's start without it becomes the start, as far as rule 1 allows.
+    Any other changes nothing, even in the report. A fault with none is unaffected by another's.
+21. The records are refused if one is after its own test's day, or isn't on a fault's first failure.
+    Assessing one pump looks only at that pump's.
+
 ## Other rules
 Tests, where "test" means one that counts (README.md says which do):
 - A pass is overruled by a later failure of any kind that day, even one that measured true.
@@ -51,7 +65,10 @@ Tests, where "test" means one that counts (README.md says which do):
   the tank's gain has to match.
 - A failure for giving too much bounds a fault as a pass does. Nobody is billed for extra fuel.
 - The day of a repair is corrected in full.
-- If the pump has no earlier test, only the evidence or the default period limits the start.
+- If the pump has no earlier test, only the evidence, the default period or a given date limits the
+  start.
+- A `refund_from` is refused on a second failure on the day of the first, on a failure that didn't
+  overstate, and on a test that doesn't count. Assessing one pump checks those of its earlier faults too.
 
 Evidence:
 - It's weak if there are under seven usable spans between dips, if the gain is under half or over
