@@ -16,7 +16,7 @@ BadFile is Shown {
 pub fn read_records(folder: Path) -> Records {
   Records {
     pumps: read_rows<Pump>(folder, "pumps.csv"),
-    tests: read_rows<PumpTest>(folder, "tests.csv"),
+    tests: read_rows<PumpTest>(folder, "tests.csv", optional_columns: ["refund_from"]),
     dips: read_rows<Dip>(folder, "dips.csv"),
     deliveries: read_rows<Delivery>(folder, "deliveries.csv"),
     sales: read_rows<Sale>(folder, "sales.csv"),
@@ -34,9 +34,8 @@ pub fn read_policy(folder: Path) -> Policy {
   }
 }
 
-fn read_rows<T: Csv + Owned>(folder: Path, name: Str) -> List<T> {
+fn read_rows<T: Csv + Owned>(folder: Path, name: Str, optional_columns: [Str] = []) -> List<T> {
   text = io.read_text("{folder}/{name}")
-  csv.decode<T>(text, ',', csv.RecordOptions { trim_cells: true }) catch e {
-    fail BadFile { name, problem: "{e}" }
-  }
+  options = csv.RecordOptions { allow_missing: optional_columns, trim_cells: true }
+  csv.decode<T>(text, ',', options) catch e { fail BadFile { name, problem: "{e}" } }
 }

@@ -298,13 +298,18 @@ const payments_header = "date,pump,receipt,account,dollars\n"
 const first_tests = ["01-01 1 20", "01-01 2 20", "01-01 3 20"]
 const later_tests = ["03-02 1 19.4 20", "03-02 2 19.6", "03-07 2 20", "06-01 1 19.8 20"]
 
+// A measure may be followed by its cell for refund_from, as in 19.4@2026-02-10. If none is, the
+// file doesn't have that column.
 fn write_tests(visits: [Str]) {
-  var text = Text(tests_header)
+  has_column = visits.any(visit => visit.contains("@"))
+  var text = tests_header.replace("\n", if has_column { ",refund_from\n" } else { "\n" })
   for visit in visits {
     words = visit.words().list()
-    for measured in words[2..] {
+    for word in words[2..] {
+      (measured, given) = word.cut('@')
       verdict = if measured == "20" { "passed" } else { "failed" }
-      text += "2026-{words[0]},{words[1]},{verdict},20,{measured}\n"
+      text += "2026-{words[0]},{words[1]},{verdict},20,{measured}"
+      text += if has_column { ",{given else ""}\n" } else { "\n" }
     }
   }
 
@@ -657,5 +662,80 @@ test "an account with no refund gets a statement, and one with no sale is refuse
 
     // An empty name doesn't stand for the unidentified buyers.
     expect run_command("site --statement=") == refusal("account  has no sale in the records")
+  })
+}
+
+// The rest are of the dates that are given in refund_from.
+
+const spread_sales = """
+  2026-02-09,1,99,100,2,
+  2026-02-10,1,100,500,2,Bulloo
+  2026-02-10,2,100,200,2.5,Bulloo
+  2026-02-20,1,101,1000,2,Bulloo
+  2026-04-10,1,102,400,2.5,Shire
+  2026-05-25,1,103,1000,2.2,Bulloo
+
+  """
+
+// Both pumps pass on 1 January, and then have these tests.
+fn write_visits(
+  march: [Str] = ["03-02 1 19.4 20"],
+  june: Str = "06-01 1 19.8 20",
+  pump_2: Str = "03-02 2 19.6 20",
+) {
+  write_tests(first_tests[..2] + march + [june, pump_2])
+}
+
+fn with_two_pumps(scene: fn()) {
+  with_roadhouse(() => {
+    write_file("site/pumps.csv", "pump,tank\n1,diesel\n2,unleaded\n")
+    write_file("site/sales.csv", sales_header + spread_sales)
+    write_visits()
+    scene()
+  })
+}
+
+fn run_every_form() -> List<CommandResult> {
+  (settling_forms[..] + ["1 --sales", "2"]).map(form => run_command("site {form}"))
+}
+
+test "a refund_from column that's empty changes nothing" with scenarios {
+  with_two_pumps(() => {
+    without = run_every_form()
+    write_visits(["03-02 1 19.4@ 20"])
+    expect run_every_form() == without
+    expect settled("Whole roadhouse") == ["82.00 0.00 82.00 0.00"]
+  })
+}
+
+fn misplaced_date(pump: Str, tested_on: Str) -> Text {
+  "pump {pump}'s test on {tested_on} has a refund_from, but isn't a fault's first failure"
+}
+
+test "a date that's late, impossible or on the wrong test is refused" with scenarios {
+  (march, message): (List<Str>, Text) = each(
+    (
+      ["03-02 1 19.4@2026-03-03 20"],
+      "pump 1's test on 2026-03-02 has a refund_from that's after that day",
+    ),
+    (
+      ["03-02 1 19.4@2026-02-30 20"],
+      "tests.csv: refund_from: must be a date, such as 2026-01-02, on line 4",
+    ),
+    (["03-02 1 19.4 20@2026-02-10"], misplaced_date("1", "2026-03-02")),
+    (["03-02 1 19.4", "03-05 1 19@2026-02-10 20"], misplaced_date("1", "2026-03-05")),
+  )
+
+  with_two_pumps(() => {
+    write_visits(march)
+    for form in settling_forms[..] + ["1"] { expect run_command("site {form}") == refusal(message) }
+  })
+}
+
+test "another pump's misplaced date stops only a settlement, even if it has no fault"
+    with scenarios {
+  with_two_pumps(() => {
+    write_visits(pump_2: each("03-02 2 19.6 20@2026-02-10", "03-02 2 20@2026-02-10"))
+    expect_only_settling_refused(misplaced_date("2", "2026-03-02"))
   })
 }

@@ -28,13 +28,21 @@ pub fn Fault.overstatement_on(self, date: Date) -> Overstatement {
   if date < @failed_on { @as_found } else { @overstatement }
 }
 
-pub type BadTests = out_of_order(pump: Text) | never_overstated(pump: Text)
+pub type BadTests =
+  | out_of_order(pump: Text)
+  | never_overstated(pump: Text)
+  | late_refund_from(pump: Text, tested_on: Date)
+  | misplaced_refund_from(pump: Text, tested_on: Date)
 
 BadTests is Shown {
   fn text(self) -> Text {
     match self {
       :out_of_order(pump) => "the tests of pump {pump} have to be listed oldest first"
       :never_overstated(pump) => "pump {pump} hasn't failed a test by showing more than it gave"
+      :late_refund_from(pump, tested_on) =>
+        "pump {pump}'s test on {tested_on} has a refund_from that's after that day"
+      :misplaced_refund_from(pump, tested_on) =>
+        "pump {pump}'s test on {tested_on} has a refund_from, but isn't a fault's first failure"
     }
   }
 }
@@ -80,6 +88,22 @@ pub spec fn is_oldest_first(history: [PumpTest]) -> Bool {
   every i in 0..history.size {
     every j in i..history.size { history[i].date <= history[j].date }
   }
+}
+
+// A date to refund from is given only with a failure by overstating, and is no later than its day.
+// That failure doesn't come straight after another, among the tests that count.
+pub spec fn has_dates_in_place(history: [PumpTest]) -> Bool {
+  counted = inspections.counted(history)
+  (every each in history {
+    if each.refund_from is some(given) { showed_too_much(each) and given <= each.date }
+  })
+    and every at in 1..counted.size {
+      if showed_too_much(counted[at - 1]) { counted[at].refund_from is none }
+    }
+}
+
+pub spec fn is_acceptable(history: [PumpTest]) -> Bool {
+  is_oldest_first(history) and has_dates_in_place(history)
 }
 
 // The tests from `first` through `last` all showed too much. The one before them didn't, and nor
@@ -184,7 +208,7 @@ pub spec fn was_known_mended(history: [PumpTest], date: Date) -> Bool {
 // Returns the pump's most recent fault.
 pub fn latest_fault(tests: [PumpTest], pump: Str) -> Fault {
   spec own = history_of(tests, pump)
-  claim succeeds == (is_oldest_first(own) and own.any(each => showed_too_much(each)))
+  claim succeeds == (is_acceptable(own) and own.any(each => showed_too_much(each)))
   claim if succeeds { result.is_latest_in(inspections.counted(own)) }
   claim if succeeds {
     was_measured(result.overstatement, tests, pump) and was_measured(result.as_found, tests, pump)
@@ -236,7 +260,7 @@ pub fn latest_fault(tests: [PumpTest], pump: Str) -> Fault {
 // Returns all of the pump's faults, oldest first.
 pub fn all_faults(tests: [PumpTest], pump: Str) -> List<Fault> {
   spec own = history_of(tests, pump)
-  claim succeeds == is_oldest_first(own)
+  claim succeeds == is_acceptable(own)
   claim if succeeds {
     every fault in result { fault.is_one_in(inspections.counted(own)) }
   }
@@ -284,7 +308,7 @@ pub fn all_faults(tests: [PumpTest], pump: Str) -> List<Fault> {
 
 fn counted_tests(tests: [PumpTest], pump: Str) -> List<PumpTest> {
   spec own = history_of(tests, pump)
-  claim succeeds == is_oldest_first(own)
+  claim succeeds == is_acceptable(own)
   claim if succeeds {
     result == inspections.counted(own) and is_oldest_first(result)
   }
@@ -294,7 +318,25 @@ fn counted_tests(tests: [PumpTest], pump: Str) -> List<PumpTest> {
   // Only their order says which of two tests on one day came first, so it has to be reliable.
   if not listed.map(each => each.date).is_sorted() { fail BadTests.out_of_order(pump) }
 
-  inspections.tests_that_count(listed)
+  counted = inspections.tests_that_count(listed)
+  check_given_dates(listed, counted)
+  counted
+}
+
+// Takes all of one pump's tests, and those of them that count.
+fn check_given_dates(listed: [PumpTest], counted: [PumpTest]) {
+  for each in listed {
+    given = each.refund_from else continue
+    if not overstated(each) { fail BadTests.misplaced_refund_from(each.pump, each.date) }
+    if given > each.date { fail BadTests.late_refund_from(each.pump, each.date) }
+  }
+
+  // Every failure by overstating counts, so this meets all of the dates that are left.
+  for at, each in counted {
+    if each.refund_from is not none and at > 0 and overstated(counted[at - 1]) {
+      fail BadTests.misplaced_refund_from(each.pump, each.date)
+    }
+  }
 }
 
 fn start_of_run(history: [PumpTest], last: Int) -> Int {

@@ -1,4 +1,4 @@
-import ./samples { day, failed, passed }
+import ./samples { day, failed, passed, refunded_from }
 
 test "a fault lies between the tests on either side of it" {
   expect latest_fault([passed(1), passed(50), failed(90), passed(93), passed(200)], "1") == Fault {
@@ -89,4 +89,40 @@ test "a test that doesn't count splits no fault in two" {
 test "a pump may have no faults, but its tests still go oldest first" {
   expect all_faults([passed(1), failed(5, 21), failed(9, pump: "2")], "1").is_empty()
   expect all_faults([passed(9), passed(1)], "1") fails :out_of_order("1")
+}
+
+fn expect_refused(tests: [PumpTest], problem: BadTests) {
+  expect latest_fault(tests, "1") fails problem
+  expect all_faults(tests, "1") fails problem
+}
+
+test "a date to refund from can be the day of its own test, but no later" {
+  expect all_faults([refunded_from(90, failed(90))], "1").size == 1
+  expect_refused([refunded_from(91, failed(90))], :late_refund_from("1", day(90)))
+}
+
+test "a date can go on each fault's first failure, whatever came before it that day" {
+  before = each(passed(90), failed(90, 21))
+  tests = [refunded_from(5, failed(10)), passed(12), before, refunded_from(50, failed(90))]
+  expect all_faults(tests, "1").size == 2
+}
+
+test "a date is refused on a test that didn't overstate, whether it counts or not" {
+  dated = refunded_from(5, each(passed(40), failed(40, 20), failed(40, 21)))
+  tests: List<PumpTest> = each([dated], [failed(30), dated], [failed(30), dated, failed(40)])
+  expect_refused(tests, :misplaced_refund_from("1", day(40)))
+}
+
+test "a date is refused on a later failure, even on the same day or in an earlier fault" {
+  before: List<PumpTest> = each(
+    [failed(30)],
+    [failed(40)],
+    [refunded_from(5, failed(40))],
+    [failed(30), passed(40)],
+    [failed(30), failed(40, 21)],
+  )
+
+  after: List<PumpTest> = each([], [passed(41), failed(90)])
+  tests = before + [refunded_from(5, failed(40))] + after
+  expect_refused(tests, :misplaced_refund_from("1", day(40)))
 }

@@ -24,6 +24,7 @@ pub data PumpTest {
   result: Verdict,
   shown_litres: PositiveLitres,
   measured_litres: PositiveLitres,
+  refund_from: Date? = none,  // on a fault's first failure, a day that its refunds reach back to
 }
 
 // What a tank held at the end of a day, after that day's sales and deliveries.

@@ -29,7 +29,7 @@ pub fn assess(books: Records, policy: Policy, pump: Str) -> Assessment {
   // Bad records are refused. Good ones are only if a date or the total is too large to hold.
   spec is_assessable = books.is_consistent()
     and books.lists(pump)
-    and faults.is_oldest_first(history)
+    and faults.is_acceptable(history)
     and history.any(each => faults.showed_too_much(each))
   claim is_assessable == (succeeds or fails periods.NoNextDay or fails statements.TotalTooLarge)
   claim if fails periods.NoNextDay(_) {
@@ -211,7 +211,7 @@ pub spec fn are_apart(assessments: [Assessment]) -> Bool {
 
 pub spec fn is_settleable(books: Records) -> Bool {
   books.is_consistent()
-    and books.pumps.all(pump => faults.is_oldest_first(faults.history_of(books.tests, pump.name)))
+    and books.pumps.all(pump => faults.is_acceptable(faults.history_of(books.tests, pump.name)))
 }
 
 // Assesses every fault of every pump. They go by the day of the failed test, and then as the pumps
@@ -260,7 +260,7 @@ fn assess_each_fault(books: Records, policy: Policy, pump: Str) -> List<Assessme
   proved require books.is_consistent() and books.lists(pump)
 
   spec own = faults.history_of(books.tests, pump)
-  claim faults.is_oldest_first(own)
+  claim faults.is_acceptable(own)
     == (succeeds or fails periods.NoNextDay or fails statements.TotalTooLarge)
   claim if succeeds {
     every each in result {

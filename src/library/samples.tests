@@ -26,6 +26,10 @@ pub fn failed(on: Int, measured: PositiveLitres = 19.4, pump: Str = "1") -> Pump
   PumpTest { date: day(on), pump, result: :failed, shown_litres: 20, measured_litres: measured }
 }
 
+pub fn refunded_from(on: Int, tested: PumpTest) -> PumpTest {
+  PumpTest { ..tested, refund_from: day(on) }
+}
+
 pub fn sale(
   on: Int,
   litres: Litres = 100,
