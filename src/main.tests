@@ -550,10 +550,10 @@ test "if a pump is found worse after its buyers are paid, only the difference is
   })
 }
 
-// From 2 January through 1 May, pump 1 shows 1,000 litres a day, and has two spells of giving less.
-fn write_two_faults_of_dips() {
+// From 2 January, pump 1 shows 1,000 litres a day. By 1 May, it has two spells of giving less.
+fn write_two_faults_of_dips(last: Date = Date { year: 2026, month: 5, day: 1 }) {
   var dips = tank_header + "2026-01-01,diesel,200000\n", sold = Text(sales_header), level = 200_000
-  for date in Date { year: 2026, month: 1, day: 2 }.through(Date { year: 2026, month: 5, day: 1 }) {
+  for date in Date { year: 2026, month: 1, day: 2 }.through(last) {
     day = (date.month, date.day)
     level -= if (1, 20) <= day <= (3, 2) { 970 } else if day >= (4, 2) { 980 } else { 1000 }
     dips += "{date},diesel,{level}\n"
@@ -737,5 +737,131 @@ test "another pump's misplaced date stops only a settlement, even if it has no f
   with_two_pumps(() => {
     write_visits(pump_2: each("03-02 2 19.6 20@2026-02-10", "03-02 2 20@2026-02-10"))
     expect_only_settling_refused(misplaced_date("2", "2026-03-02"))
+  })
+}
+
+const from_given_date = "from the date given with the failed test"
+const from_policy = "from the policy's default period"
+
+test "an earlier date starts its own fault's period, and no other's" with scenarios {
+  with_two_pumps(() => {
+    write_visits(["03-02 1 19.4@2026-02-10 20"])
+    expect run_command("site --settle").stdout.lines()[..8] == [
+      "Pump             1",
+      "Failed test      2026-03-02: showed 20 L for 19.4 L, so 3.00% was missing",
+      "Last cleared     2026-01-01",
+      "Tank evidence    weak: there are too few usable dips",
+      "Period           2026-02-10 to 2026-03-02",
+      "Its start is     from the date given with the failed test",
+      "Sales corrected  2",
+      "Overcharge       $90.00",
+    ]
+
+    expect settled("Period")[1..] == ["2026-02-17 to 2026-03-02", "2026-05-19 to 2026-06-01"]
+    expect settled("Its start is")[1..] == [from_policy, from_policy]
+    expect settled("Overcharge")[1..] == ["$0.00", "$22.00"]
+    expect settled("Whole roadhouse") == ["112.00 0.00 112.00 0.00"]
+  })
+}
+
+test "assessing one pump uses the date that's given with its latest fault" with scenarios {
+  with_two_pumps(() => {
+    write_visits(june: "06-01 1 19.8@2026-04-01 20")
+    expect printed("site 1", "Period") == ["2026-04-01 to 2026-06-01"]
+    expect printed("site 1", "Its start is") == [from_given_date]
+    expect printed("site 1", "Account") == ["Bulloo 22.00", "Shire 10.00"]
+    expect printed("site 1", "Whole overcharge") == ["32.00"]
+  })
+}
+
+test "a date that isn't earlier changes nothing, even in the report" with scenarios {
+  with_two_pumps(() => {
+    without = run_every_form()
+    write_visits(["03-02 1 19.4@{each("2026-02-17", "2026-02-25", "2026-03-02")} 20"])
+    expect run_every_form() == without
+  })
+}
+
+test "if a date is given after the buyers are paid, only the sales that it brings in are due"
+    with scenarios {
+  with_two_pumps(() => {
+    write_visits(["03-02 1 19.4@2026-02-10 20"])
+    write_payments(["2026-02-20,1,101,Bulloo,60.00", "2026-05-25,1,103,Bulloo,22.00"])
+    expect_due(["2026-02-10,1,100,Bulloo,30.00"])
+    expect printed("site --statement Bulloo", "2026-") == [
+      "02-10 1 100 500.000 485.000 2.0000 30.00 0.00 30.00",
+      "02-20 1 101 1000.000 970.000 2.0000 60.00 60.00 0.00",
+      "05-25 1 103 1000.000 990.000 2.2000 22.00 22.00 0.00",
+    ]
+
+    expect printed("site --statement Bulloo", "Account Bulloo") == ["112.00 82.00 30.00 0.00"]
+  })
+}
+
+test "the sales that a date brings in are corrected at the first failure's ratio" with scenarios {
+  with_two_pumps(() => {
+    write_visits(["03-02 1 19.4@2026-02-10", "03-05 1 19 20"])
+    expect settled("Period")[0] == "2026-02-10 to 2026-03-05"
+    expect settled("Sales corrected")[0] == "2" and settled("Overcharge")[0] == "$90.00"
+  })
+}
+
+test "a date has to be earlier than clear evidence to replace it, and leaves it as it was"
+    with scenarios {
+  (given, first, reason, count, overcharge) = each(
+    ("2026-01-15", "2026-01-15", from_given_date, "47", "2,820.00"),
+    ("2026-01-20", "2026-01-20", "from the tank's evidence", "42", "2,520.00"),
+    ("2026-02-01", "2026-01-20", "from the tank's evidence", "42", "2,520.00"),
+  )
+
+  with_roadhouse(() => {
+    write_two_faults_of_dips(last: Date { year: 2026, month: 3, day: 2 })
+    write_tests(["01-01 1 20", "03-02 1 19.4 20"])
+    without = run_command("site 1").stdout.lines()[..6].join("\n")
+    write_tests(["01-01 1 20", "03-02 1 19.4@{given} 20"])
+    expect run_command("site 1").stdout.starts_with(without)
+    for form in ["site 1", "site --settle"] {
+      expect printed(form, "Tank evidence") == ["clear: the error probably began on 2026-01-20"]
+      expect printed(form, "Period") == ["{first} to 2026-03-02"]
+      expect printed(form, "Its start is") == [reason]
+      expect printed(form, "Sales corrected") == [count]
+      expect printed(form, "Account Bulloo")[0].starts_with(overcharge)
+    }
+  })
+}
+
+const after_clearing = "the day after the pump was last cleared"
+
+test "a date reaches back no further than the day after the pump was cleared" with scenarios {
+  cleared = each("02-09 1 20", "02-09 1 21")
+  (given, reason) = each(
+    ("2026-02-10", from_given_date),
+    ("2026-02-09", after_clearing),
+    ("0000-01-01", after_clearing),
+  )
+
+  with_two_pumps(() => {
+    write_visits([cleared, "03-02 1 19.4@{given} 20"])
+    expect settled("Period")[0] == "2026-02-10 to 2026-03-02"
+    expect settled("Its start is")[0] == reason and settled("Overcharge")[0] == "$90.00"
+  })
+}
+
+test "a date inside an earlier fault doesn't have its sales refunded again" with scenarios {
+  with_two_pumps(() => {
+    write_visits(june: "06-01 1 19.8@2026-02-01 20")
+    expect settled("Period")[2] == "2026-03-03 to 2026-06-01"
+    expect settled("Overcharge") == ["$60.00", "$0.00", "$32.00"]
+  })
+}
+
+test "a date changes nothing if the period already starts just after the pump was cleared"
+    with scenarios {
+  with_two_pumps(() => {
+    write_visits(["02-19 1 20", "03-02 1 19.4 20"])
+    without = run_every_form()
+    given = each("2026-02-10", "2026-02-19", "2026-02-20")
+    write_visits(["02-19 1 20", "03-02 1 19.4@{given} 20"])
+    expect run_every_form() == without and settled("Its start is")[0] == after_clearing
   })
 }

@@ -132,6 +132,8 @@ fn describe_span(span: Span) -> Text {
 fn describe_start(assessment: Assessment) -> Str {
   if assessment.period.first > assessment.assumed_start {
     "the day after the pump was last cleared"
+  } else if assessment.is_start_given {
+    "from the date given with the failed test"
   } else if assessment.evidence.finding is :clear(found) and found.day == assessment.assumed_start {
     "from the tank's evidence"
   } else {

@@ -18,6 +18,7 @@ pub data Fault {
   worst_on: Date,                 // when that was first measured
   failed_on: Date,                // the first of the run
   as_found: Overstatement,        // what that first one measured, before any repair
+  refund_from: Date?,             // the date that was given with that first one
   cleared_on: Date?,              // the test before the run
   retested_on: Date?,             // the test after the run
   earlier_fault_ended_on: Date?,  // the test after the pump's previous failure of any kind
@@ -140,6 +141,7 @@ pub spec fn Fault.is_made_of(self, history: [PumpTest], first: Int, last: Int) -
     and @failed_on == history[first].date
     and @as_found.shown == history[first].shown_litres
     and @as_found.measured == history[first].measured_litres
+    and @refund_from == history[first].refund_from
     and @cleared_on == history.get(first - 1)?.date
     and @retested_on == history.get(last + 1)?.date
     and @overstatement.is_worst_of(history[first..last + 1])
@@ -364,6 +366,7 @@ fn fault_ending_at(history: [PumpTest], last: Int) -> Fault {
       shown: history[first].shown_litres,
       measured: history[first].measured_litres,
     },
+    refund_from: history[first].refund_from,
     cleared_on: history.get(first - 1)?.date,
     retested_on: history.get(last + 1)?.date,
     earlier_fault_ended_on: earlier_failure.map(at => history[at + 1].date),

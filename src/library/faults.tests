@@ -6,6 +6,7 @@ test "a fault lies between the tests on either side of it" {
     worst_on: day(90),
     failed_on: day(90),
     as_found: Overstatement { shown: 20, measured: 19.4 },
+    refund_from: none,
     cleared_on: day(50),
     retested_on: day(93),
     earlier_fault_ended_on: none,
@@ -104,7 +105,7 @@ test "a date to refund from can be the day of its own test, but no later" {
 test "a date can go on each fault's first failure, whatever came before it that day" {
   before = each(passed(90), failed(90, 21))
   tests = [refunded_from(5, failed(10)), passed(12), before, refunded_from(50, failed(90))]
-  expect all_faults(tests, "1").size == 2
+  expect all_faults(tests, "1").map(fault => fault.refund_from) == [day(5), day(50)]
 }
 
 test "a date is refused on a test that didn't overstate, whether it counts or not" {

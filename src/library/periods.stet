@@ -21,8 +21,8 @@ NoNextDay is Shown {
   fn text(self) -> Text { "there's no day after the test on {@date}" }
 }
 
-// The day on which the error is taken to have begun.
-pub fn assumed_start(finding: Finding, fault: Fault, policy: Policy) -> Date {
+// The day on which the error began, going by the tank and the policy alone.
+pub fn estimated_start(finding: Finding, fault: Fault, policy: Policy) -> Date {
   fallback = default_start(fault, policy)
   match finding {
     :weak(_) => fallback
@@ -46,6 +46,13 @@ pub fn default_start(fault: Fault, policy: Policy) -> Date {
 pub spec fn earliest_start(fault: Fault) -> Int {
   cleared = fault.cleared_on else return time.epoch_day(first_date)
   time.epoch_day(cleared) + 1
+}
+
+// The period starts on this day, which is counted from 1970, or on the fault's given date if that's
+// earlier. Either way, it starts after the test that cleared the pump.
+pub spec fn Period.starts_from(self, day: Int, fault: Fault) -> Bool {
+  wanted = if fault.refund_from is some(given) { min(day, time.epoch_day(given)) } else { day }
+  time.epoch_day(@first) == max(wanted, earliest_start(fault))
 }
 
 // The period for an error that's taken to have begun on this day. However that day was chosen, the

@@ -16,7 +16,8 @@ pub data Assessment {
   pump: Text,
   fault: Fault,
   evidence: Evidence,
-  assumed_start: Date,  // when the error is taken to have begun, which may be before the period
+  assumed_start: Date,   // when the error is taken to have begun, which may be before the period
+  is_start_given: Bool,  // that's the fault's given date, and earlier than it would be otherwise
   period: Period,
   corrections: List<Correction>,  // in the order of the records' sales
   statement: Statement,
@@ -98,10 +99,11 @@ pub fn assess(books: Records, policy: Policy, pump: Str) -> Assessment {
   // Each buyer gets their own refunds, and they add up to the whole overcharge.
   claim if succeeds { result.statement.settles(result.corrections) }
 
-  // Weak evidence gives the default period, which only the test that cleared the pump cuts short.
+  // Weak evidence gives the default period, which only the test that cleared the pump cuts short,
+  // and only a given date lengthens.
   claim if succeeds and result.evidence.finding is :weak(_) {
     wanted = time.epoch_day(result.fault.failed_on) - policy.default_days + 1
-    time.epoch_day(result.period.first) == max(wanted, periods.earliest_start(result.fault))
+    result.period.starts_from(wanted, result.fault)
   }
 
   // If another pump hid any of the days in question, no other reason is given for weak evidence.
@@ -132,13 +134,13 @@ pub fn assess(books: Records, policy: Policy, pump: Str) -> Assessment {
         and time.epoch_day(result.period.first) == time.epoch_day(cleared) + 1)
   }
 
-  // With clear evidence it starts on the day that was found. Only if the error may be older than
-  // the tank's records can the default period make that earlier.
+  // With clear evidence it starts on the day that was found, or on an earlier given date. Only if
+  // the error may be older than the tank's records can the default period make that earlier.
   claim if succeeds and result.evidence.finding is :clear(found) {
     by_default = time.epoch_day(result.fault.failed_on) - policy.default_days + 1
     by_tank = time.epoch_day(found.day)
     wanted = if found.earliest is none { min(by_tank, by_default) } else { by_tank }
-    time.epoch_day(result.period.first) == max(wanted, periods.earliest_start(result.fault))
+    result.period.starts_from(wanted, result.fault)
   }
 
   // That day follows a dip of the pump's own tank, and is no later than the failed test.
@@ -150,11 +152,13 @@ pub fn assess(books: Records, policy: Policy, pump: Str) -> Assessment {
       )
   }
 
-  // It's in the range of possible days that's reported, so the period starts no earlier than that.
+  // It's in the range of possible days that's reported, so only a given date can start the period
+  // earlier than that.
   claim if succeeds and result.evidence.finding is :clear(found) {
     found.is_in_its_range()
       and found.latest <= result.fault.failed_on
-      and (found.earliest else result.period.first) <= result.period.first
+      and (result.is_start_given
+        or (found.earliest else result.period.first) <= result.period.first)
   }
 
   // A gain that's faint, or that doesn't match the failed test, never replaces the default period.
@@ -298,7 +302,8 @@ fn assess_fault(
   }
 
   evidence = onset.weigh(spans, fault, policy)
-  assumed_start = periods.assumed_start(evidence.finding, fault, policy)
+  estimated_start = periods.estimated_start(evidence.finding, fault, policy)
+  assumed_start = min(estimated_start, fault.refund_from else estimated_start)
   period = periods.period_from(assumed_start, fault)
   corrected = correct_sales(books.sales, pump, period, fault)
   Assessment {
@@ -306,6 +311,7 @@ fn assess_fault(
     fault,
     evidence,
     assumed_start,
+    is_start_given: assumed_start < estimated_start,
     period,
     corrections: corrected,
     statement: statements.add_up(corrected),
