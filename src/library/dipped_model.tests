@@ -187,11 +187,16 @@ fn model_refund(purchase: Purchase) -> Int {
   (value + 50) / 100 - (value * Bowser.ours.measured + 1000) / 2000
 }
 
-// Expects the evidence, the period and each buyer's refund to be the model's.
-fn compare(story: Story, default_days: Day) -> Verdict {
-  past = live_through(story)
+// Expects the evidence, the period and each buyer's refund to be the model's. The failed test may
+// come with a date to refund from, which is some days before it.
+fn compare(story: Story, default_days: Day, days_back: Int? = none) -> Verdict {
+  var past = live_through(story)
   ours = past.troubles.filter(each => each.bowser == :ours)
   trouble = ours[ours.size - 1]
+  given = days_back.map(days => trouble.failed_on - days)
+  edit failure = past.books.tests.first_where(each => each == failed(trouble.failed_on, 16))
+    else panic("a trouble begins with a failure")
+  failure.refund_from = given.map(on => day(on))
   assessment = assess(past.books, Policy { default_days }, "1")
 
   var first = trouble.failed_on - default_days + 1
@@ -204,7 +209,7 @@ fn compare(story: Story, default_days: Day) -> Verdict {
     }
   }
 
-  first = max(first, trouble.first)
+  first = max(min(first, given else first), trouble.first)
   expect assessment.evidence.set_aside.is_empty()
   expect assessment.period.first == day(first)
   expect (assessment.period.last else day(1000)) == day(trouble.last)
@@ -227,8 +232,10 @@ fn compare(story: Story, default_days: Day) -> Verdict {
 test "with exact dips, each buyer gets what the model gives them" (
   story: Story,
   default_days: Day,
+  days_back: Day,
 ) {
   _ = compare(story, default_days)
+  _ = compare(story, default_days, days_back)
 }
 
 fn any_purchase(edit rng: random.Rng) -> Purchase {
@@ -266,5 +273,12 @@ test "busy sites agree with the model too, and give every kind of evidence" {
   expect verdicts.count(verdict => verdict is :clear(_, true)) >= 10
   for reason in [Weakness.too_few_dips, :other_suspect, :no_clear_gain, :too_brief] {
     expect verdicts.count(verdict => verdict == :weak(reason)) >= 10
+  }
+}
+
+test "busy sites agree with the model when a date is given" {
+  var rng = random.new(2)
+  for _ in 0..300 {
+    _ = compare(any_story(edit rng), rng.between(1, last_day), rng.below(last_day))
   }
 }

@@ -47,6 +47,10 @@ fn books_of(drawn_tests: [DrawnTest], drawn_sales: [DrawnSale]) -> Records {
 
 data ModelFault { first_day: Int, failed_on: Int, last_day: Int, found: Int, worst: Int }
 
+// A date to refund from, which is given with the drawn test at this position.
+data GivenDate { at: Int, on: Int }
+data BadDate { on: Int }
+
 // What pump 1 measures in the tests that it fails on the rest of the day, given the tests to come.
 fn later_failures(to_come: [DrawnTest]) -> List<Int> {
   that_day = to_come[..to_come.find_where(each => each.wait > 0) else to_come.size]
@@ -54,8 +58,8 @@ fn later_failures(to_come: [DrawnTest]) -> List<Int> {
 }
 
 // Walks through the tests as they happened, opening a fault at a failure and closing it at a
-// retest.
-fn model_fault(drawn_tests: [DrawnTest], default_days: Int) -> ModelFault? {
+// retest. Fails if it meets a date that's late, or isn't on a failure that opens a fault.
+fn model_fault(drawn_tests: [DrawnTest], default_days: Int, given: GivenDate?) -> ModelFault? {
   var on = 3, cleared = -1000, is_open = false
   var fault: ModelFault? = none
   for at, each in drawn_tests {
@@ -63,13 +67,15 @@ fn model_fault(drawn_tests: [DrawnTest], default_days: Int) -> ModelFault? {
     if not each.is_ours { continue }
     measured = measures[each.measure]
     is_faulty = not each.passes and measured < 20
+    given_on = if given?.at == at { given?.on } else { none }
+    if given_on is some(from) and (from > on or is_open or not is_faulty) { fail BadDate { on } }
     later = later_failures(drawn_tests[at + 1..])
     if each.passes and not later.is_empty() { continue }
     if is_open and not is_faulty and later.any(litres => litres < 20) { continue }
     if is_open and edit fault is some(open) {
       if is_faulty { open.worst = min(open.worst, measured) } else { open.last_day = on }
     } else if is_faulty {
-      first_day = max(on - default_days + 1, cleared + 1)
+      first_day = max(min(on - default_days + 1, given_on else on), cleared + 1)
       fault = ModelFault {
         first_day,
         failed_on: on,
@@ -93,14 +99,25 @@ fn model_refund(each: DrawnSale, fault: ModelFault) -> Int {
   (value + 50_000) / 100_000 - (value * measured + 1_000_000) / 2_000_000
 }
 
-test "with no dips, each buyer gets what the model gives them" (
-  drawn_tests: List<DrawnTest>,
-  drawn_sales: List<DrawnSale>,
+fn compare(
+  drawn_tests: [DrawnTest],
+  drawn_sales: [DrawnSale],
   default_days: Day,
+  given: GivenDate?,
 ) {
-  books = books_of(drawn_tests, drawn_sales)
+  var books = books_of(drawn_tests, drawn_sales)
+  if given is some(date) { books.tests[date.at].refund_from = day(date.on) }
   policy = Policy { default_days }
-  fault = model_fault(drawn_tests, default_days) else {
+  found = model_fault(drawn_tests, default_days, given) catch e {
+    _ = assess(books, policy, "1") catch refusal {
+      expect "{refusal}".starts_with("pump 1's test on {day(e.on)} has a refund_from")
+      return
+    }
+
+    panic("a bad date was accepted")
+  }
+
+  fault = found else {
     expect assess(books, policy, "1") fails faults.BadTests.never_overstated("1")
     return
   }
@@ -116,6 +133,25 @@ test "with no dips, each buyer gets what the model gives them" (
   expect (statement.credits.get("Arkaroo") else 0) == due[1]
   expect (statement.credits.get("Bulloo") else 0) == due[2]
   expect statement.overcharge == due[0] + due[1] + due[2]
+}
+
+test "with no dips, each buyer gets what the model gives them" (
+  drawn_tests: List<DrawnTest>,
+  drawn_sales: List<DrawnSale>,
+  default_days: Day,
+) {
+  compare(drawn_tests, drawn_sales, default_days, none)
+}
+
+test "a date on any one of the tests is used or refused as the model says" (
+  drawn_tests: List<DrawnTest>,
+  drawn_sales: List<DrawnSale>,
+  default_days: Day,
+  on: Day,
+) {
+  for at in 0..drawn_tests.size {
+    compare(drawn_tests, drawn_sales, default_days, GivenDate { at, on })
+  }
 }
 
 test "any dips and sales at all get an answer" (days: List<(Litres?, Litres, Litres)>) {

@@ -166,13 +166,55 @@ fn assessed_one_by_one(books: Records, pump: Str) -> List<Assessment> {
   by_failed_day.values()
 }
 
+// Gives a date with this fault's first failure, some days before it.
+fn give_date(edit books: Records, assessment: Assessment, days_back: Int) -> Date {
+  Assessment { pump, fault, .. } = assessment
+  given = fault.failed_on.plus_days(-days_back) else panic("tests use nearby days")
+  edit failure = books.tests.first_where(
+    each => each.pump == pump and each.date == fault.failed_on and faults.overstated(each)
+  ) else panic("a fault begins with a failure")
+  failure.refund_from = given
+  given
+}
+
+type DaysBack = Int where 0 <= it <= 60
+
 test "each fault gets what it would if its pump's tests after its retest were left out" (
   drawn: List<DrawnTest>,
+  dates: List<DaysBack?>,
 ) {
-  books = histories.dipped_books_of(drawn.first_items(24))
+  var books = histories.dipped_books_of(drawn.first_items(24))
+  for at, assessment in assess_all(books, policy) {
+    if (dates.get(at) else none) is some(days_back) {
+      _ = give_date(edit books, assessment, days_back)
+    }
+  }
+
   assessments = assess_all(books, policy)
   for pump in pumps() {
     expect assessments.filter(each => each.pump == pump.name)
       == assessed_one_by_one(books, pump.name)
+  }
+}
+
+test "giving a date lowers no refund, and changes no evidence and no other fault" (
+  drawn: List<DrawnTest>,
+  dates: [DaysBack; 4],
+) {
+  var books = histories.dipped_books_of(drawn.first_items(24))
+  var before = assess_all(books, Policy { default_days: 3 })
+  for at in 0..min(before.size, dates.size) {
+    was = before[at]
+    given = give_date(edit books, was, dates[at])
+    after = assess_all(books, Policy { default_days: 3 })
+    now = after[at]
+    expect after == before[..at] + [now] + before[at + 1..]
+    expect now.evidence == was.evidence
+    expect now.corrections.filter(each => each.sale.date >= was.period.first) == was.corrections
+    if given >= was.period.first {
+      expect now == Assessment { ..was, fault: Fault { ..was.fault, refund_from: given } }
+    }
+
+    before = after
   }
 }
