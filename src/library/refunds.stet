@@ -186,10 +186,16 @@ pub spec fn Assessment.corrects(self, sale: Sale) -> Bool {
   sale.pump == @pump and @period.first <= sale.date <= (@period.last else sale.date)
 }
 
-// The period runs from after the pump was cleared through its retest. Just the pump's sales in it
-// are corrected, each at the fault's ratio for its day.
+// The period runs from after the pump was cleared through its retest, and reaches back to any given
+// date if that allows. Just the pump's sales in it are corrected, each at the fault's ratio for its
+// day.
 pub spec fn Assessment.is_sound(self, sales: [Sale]) -> Bool {
   (if @fault.cleared_on is some(cleared) { cleared < @period.first } else { true })
+    and (if @fault.refund_from is some(given) {
+      time.epoch_day(@period.first) <= max(time.epoch_day(given), periods.earliest_start(@fault))
+    } else {
+      true
+    })
     and @period.last == @fault.retested_on
     and @corrections.map(each => each.sale) == sales.filter(sale => @corrects(sale))
     and (every each in @corrections {
@@ -315,6 +321,56 @@ fn assess_fault(
     period,
     corrections: corrected,
     statement: statements.add_up(corrected),
+  }
+}
+
+// Compares a fault that has no date with the same fault once it's given one.
+pub proof fn a_date_only_adds_refunds(
+  books: Records,
+  policy: Policy,
+  pump: Str,
+  spans: [Span],
+  fault: Fault,
+  given: Date,
+) {
+  require tanks.are_in_order(spans) and onset.keep_to_their_days(spans)
+  require fault.refund_from is none
+
+  spec dated = Fault { ..fault, refund_from: given }
+  claim if assess_fault(books, policy, pump, spans, fault) returns before
+      and assess_fault(books, policy, pump, spans, dated) returns after {
+    identical(after.evidence, before.evidence)
+  }
+
+  claim if assess_fault(books, policy, pump, spans, fault) returns before
+      and assess_fault(books, policy, pump, spans, dated) returns after {
+    every was in before.corrections {
+      after.corrections.any(now => now.sale == was.sale and now.refund == was.refund)
+    }
+  }
+
+  // One that isn't earlier leaves the period as it was, and the reason for its start.
+  claim if assess_fault(books, policy, pump, spans, fault) returns before
+      and assess_fault(books, policy, pump, spans, dated) returns after
+      and given >= before.period.first {
+    after.period == before.period
+      and after.assumed_start == before.assumed_start
+      and not after.is_start_given
+  }
+
+  if assess_fault(books, policy, pump, spans, fault) returns before
+      and assess_fault(books, policy, pump, spans, dated) returns after {
+    prove identical(after.evidence, before.evidence)
+    prove after.assumed_start == min(before.assumed_start, given)
+    prove after.is_start_given == (given < before.assumed_start)
+    prove after.period.first <= before.period.first
+    prove every was in before.corrections {
+      after.corrections.any(now => now.sale == was.sale and now.refund == was.refund)
+    } by {
+      prove books.sales.has(was.sale) and after.corrects(was.sale)
+      now = after.corrections.first_where(each => each.sale == was.sale) else never
+      corrections.one_refund_is_fair(was, now, fault.overstatement_on(was.sale.date))
+    }
   }
 }
 
