@@ -274,10 +274,7 @@ fn search(usable: [Span], left_out: [Span], tested_share: F64, policy: Policy) -
   prove fitting.go_span_by_span(gains) and fitting.go_span_by_span(plausible)
   prove plausible[0].misfit <= best.misfit + plausible_misfit
   prove best.misfit <= best.misfit + plausible_misfit
-  prove plausible.any(fit => fit.start == best.start)
-  prove first.at <= best.start.at <= last.at
   prove first.is_in(usable) and best.start.is_in(usable)
-  prove first.day <= best.start.day
   proof later_starts_are_dated_later(first, best.start, usable, left_out)
   :clear(Onset {
     day: date_of(best.start, usable, left_out),

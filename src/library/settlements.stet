@@ -75,6 +75,7 @@ pub fn settle(books: Records, policy: Policy, made: [Payment]) -> Settlement {
   paid = payments.paid_on_each(books.sales, made)
   var listed = List<Balance>()
   for at, sale in books.sales {
+    // Of the sales so far, just the corrected or paid ones are listed.
     invariant listed.map(each => each.sale)
       == books.sales[..at].filter(each => is_listed(each, assessments, made))
 

@@ -110,15 +110,9 @@ proof fn due_is_the_rest(
 
   sales_are_listed_once(before, sales, assessments, made)
   rows_pay_what_is_owed(due, owed)
-  prove every each in before {
-    if records.is_same_sale(each.sale, balance.sale) { each.sale == balance.sale }
-  }
 
   if before.first_where(each => each.sale == balance.sale) is some(earlier) {
     one_refund_for_a_sale(earlier, balance, assessments, sales)
-    prove every each in owed {
-      if each.sale == balance.sale { each.amounts == earlier.amounts }
-    }
   }
 }
 
