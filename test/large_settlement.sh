@@ -60,3 +60,12 @@ expect_lines 756800 ',0.60$'
 tail -n +2 out >> site/payments.csv
 "$PROGRAM" site --settle > out
 expect_lines 1 'Whole roadhouse  *514,080.00  *514,080.00  *0.00  *0.00$'
+
+# Refunding each fault from 1 February brings in 282 more days of each pump's sales.
+awk -F, '{ print $0 "," (NR == 1 ? "refund_from" : $3 == "failed" ? substr($1, 1, 4) "-02-01" : "") }' \
+  site/tests.csv > dated
+mv dated site/tests.csv
+"$PROGRAM" site --settle > out
+expect_lines 20 'probably began on 20..-03-01$'
+expect_lines 20 'from the date given with the failed test$'
+expect_lines 1 'Whole roadhouse  *561,456.00  *514,080.00  *47,376.00  *0.00$'
