@@ -42,7 +42,7 @@ folder holds these files. Dates are written as 2026-09-25, and other columns are
 | File | Columns | |
 |-|-|-|
 | pumps.csv | `pump,tank` | Pumps may share a tank. |
-| tests.csv | `date,pump,result,shown_litres,measured_litres` | `result` is `passed` or `failed`. List them oldest first. |
+| tests.csv | `date,pump,result,shown_litres,measured_litres,refund_from` | `result` is `passed` or `failed`. List them oldest first. The column `refund_from` is optional. |
 | dips.csv | `date,tank,litres` | The level at the end of the day. Days may be missing. |
 | deliveries.csv | `date,tank,litres` | |
 | sales.csv | `date,pump,receipt,litres,dollars_per_litre,account` | Include all of the tank's pumps. An empty account is an unidentified buyer. |
@@ -72,6 +72,30 @@ An error that began among missed dips is dated from the day after the last dip b
 dips can start the refund early, by up to the length of the gap, though never before the last passed
 test. NOTES.md has the finer rules.
 
+### Giving the day that refunds start from
+
+If you know when the trouble began, as from the mechanic or the inspector's notice, put that date in
+`refund_from`. It goes on the row of the fault's first failure, which the report calls the failed test.
+Every other row needs an empty cell.
+
+```csv
+date,pump,result,shown_litres,measured_litres,refund_from
+2026-09-01,1,passed,20.00,19.98,
+2026-10-13,1,failed,20.00,19.40,2026-09-20
+2026-10-13,1,passed,20.00,20.00,
+```
+
+If the date is earlier than the period would otherwise start, it starts on that date, whether the tank's
+evidence is clear or weak. The report then says `from the date given with the failed test`, and gives
+the evidence as before. A date that isn't earlier changes nothing. Other faults are left as they were,
+and a settlement uses the dates too.
+
+**A date can't reach back past the test that cleared the pump.** If it's on or before that test's day,
+the period starts on `the day after the pump was last cleared`, and the report says so.
+
+The records are refused if a date is after the day of its own test, or is on any test that isn't a
+fault's first failure. Assessing one pump looks for those two mistakes only in that pump's tests.
+
 ### Limits of the evidence
 
 - **An error that grew** is dated by its main step, and that can be called clear. With 1% for 40 days
@@ -99,7 +123,7 @@ Each of these takes the place of the pump, and only one can be given.
 | `--statement ACCOUNT` | That customer's failed tests, sales and totals, and nothing of anyone else's. |
 
 Each fault is assessed as if its pump's tests on days after its retest were left out. The records are
-also refused if any pump's tests are out of order.
+also refused if any pump's tests are out of order, or have a late or misplaced `refund_from`.
 
 A row of payments.csv is money given back on one sale, in cash or as a credit. Rows for one sale add up,
 even identical ones, so copy each just once. A payment is refused unless it's above $0 in whole cents,
@@ -210,7 +234,8 @@ pub fn print_refunds(books: Records) {
 }
 ```
 
-The `Assessment` also has the fault, the tank's evidence, the period and each corrected sale.
+The `Assessment` also has the fault, the tank's evidence, the period and each corrected sale. To give the
+day that a fault's refunds start from, set `refund_from` on the `PumpTest` of its first failure.
 
 To settle the roadhouse, call `settle` (settlements.stet) with the payments too:
 
@@ -237,7 +262,8 @@ The `Settlement` also has an `Assessment` for each fault, and a `Balance` for ea
 Proved, for every call of `assess` that returns or is refused:
 
 - **The records.** They're refused if they list a pump twice, name an unlisted pump, or repeat a dip
-  or a receipt, or if this pump's tests are out of order or it never failed by overstating. All
+  or a receipt, or if this pump's tests are out of order or it never failed by overstating. So are
+  those where it has a `refund_from` that's after its test's day or isn't on a fault's first failure. All
   others are accepted, except that a test on the calendar's last day may be refused, and so may a
   total that's too large to count, which takes over 900,000 sales.
 - **The fault.** The tests that count are just those given above. Among them, the fault is the pump's
@@ -248,12 +274,13 @@ Proved, for every call of `assess` that returns or is refused:
 - **The period's end.** It's the day of the retest, and there's no end until there's been one.
   Whatever the tank shows, every sale from the day of the last failure through the retest is
   corrected, unless earlier on the day of the sale the pump failed a test without overstating.
-- **Its start, with weak evidence.** It's where the default period starts, or the day after the pump
-  was cleared if that's later.
+- **Its start, with weak evidence.** It's where the default period starts, or the date given with the
+  first failure if that's earlier. It's moved to the day after the pump was cleared if that's later.
 - **Its start, with clear evidence.** It's the day that was found, which follows a dip of the pump's
   own tank, lies in the reported range, and is no later than the failed test. If the range reaches
   back before the usable dips, and only then, it's the default period's start if that's earlier.
-  Either way, it's moved to the day after the pump was cleared if that's later.
+  A given date that's earlier still takes its place. In each case, it's moved to the day after the pump
+  was cleared if that's later.
 - **What counts as clear.** The reported strength is at least `min_strength`, and the reported gain is
   from half to twice the first failed test's. Working out those figures is only tested.
 - **Another pump.** Weak evidence is put down to another pump if one sold from the tank, while it may
@@ -273,15 +300,20 @@ Proved, for every call of `assess` that returns or is refused:
 It's also proved, of the step that prepares the search, that each span from one dip to the next holds
 just its own change of level, deliveries and sales.
 
+And it's proved, of the step that assesses a fault from those spans, that giving the fault a date leaves
+its evidence as it was, and keeps each refund that it had. A date that isn't earlier leaves the period
+as it was too. That the faults and the spans are otherwise the same with a date is only tested.
+
 Proved, for every call of `settle` that returns or is refused:
 
 - **The records and payments.** Records that contradict themselves as above are refused, and so are any
-  pump's tests that are out of order, and a payment that names no sale or the wrong account. The only
-  other refusals say that a date or a total is too large. That ordinary records never get those is only
-  tested.
+  pump's tests that are out of order or have a late or misplaced `refund_from`, and a payment that names
+  no sale or the wrong account. The only other refusals say that a date or a total is too large. That
+  ordinary records never get those is only tested.
 - **The faults.** Each is an unbroken run of its pump's failures by overstating, among the tests that
   count, and no such failure is left out. Its period starts after the test that cleared the pump and
-  ends with the retest. Just that pump's sales in the period are corrected, at the ratios given above.
+  ends with the retest. Within that, it reaches back at least to any given date. Just that pump's sales
+  in the period are corrected, at the ratios given above.
 - **No sale is refunded under two faults.** Its refund is the one that its fault gives it, or else $0.
 - **Payments never change** the evidence, a period or a refund.
 - **Each sale.** A corrected or paid sale is listed once. It's paid the sum of its own payments, and is
@@ -302,6 +334,8 @@ Only tested:
 
 - That each fault in a settlement gets the same evidence and start as assessing its pump would give,
   with the later tests left out. That's tried on drawn histories of three pumps.
+- That a date in the records changes no pump's evidence and no other fault, and which pump and day are
+  named when one is refused.
 - The order of the faults, the order of a statement's sales, and which failed tests it lists.
 - That due rows are read back as the same payments, whatever characters their names have.
 - Which day is found, how wide its range is, which spans are set aside, and that good evidence is
