@@ -259,35 +259,38 @@ The `Settlement` also has an `Assessment` for each fault, and a `Balance` for ea
 
 ## What's proved, and what's only tested
 
-Proved, for every call of `assess` that returns or is refused:
+The proofs are about the library's results, for the records that it's given. They don't show that those
+are complete: if the `refund_from` heading is misspelled, its dates are ignored without a warning. Nor do
+they rule out a panic. Overflow and indexes are checked as the program runs.
+
+Proved, when one pump is assessed (`assess`):
 
 - **The records.** They're refused if they list a pump twice, name an unlisted pump, or repeat a dip
-  or a receipt, or if this pump's tests are out of order or it never failed by overstating. So are
-  those where it has a `refund_from` that's after its test's day or isn't on a fault's first failure. All
-  others are accepted, except that a test on the calendar's last day may be refused, and so may a
-  total that's too large to count, which takes over 900,000 sales.
+  or a receipt. They're also refused if this pump's tests are out of order, if it never failed by
+  overstating, or if it has a `refund_from` that's after its test's day or isn't on a fault's first
+  failure. All others are accepted, unless a test is on 9999-12-31 or the total is too large to count,
+  which takes over 900,000 sales.
 - **The fault.** The tests that count are just those given above. Among them, the fault is the pump's
   last unbroken run of failures by overstating, dated by the first. The tests on either side are the
   one that cleared the pump and the retest.
-- **The last passed test.** Each corrected sale is from a later day than the test that cleared the
-  pump, and than every pass that counts and is from a day before it failed by overstating.
+- **The last passed test.** No sale is corrected from the day of the test that cleared the pump, or
+  from before it. The same goes for every earlier pass that counts.
 - **The period's end.** It's the day of the retest, and there's no end until there's been one.
   Whatever the tank shows, every sale from the day of the last failure through the retest is
   corrected, unless earlier on the day of the sale the pump failed a test without overstating.
-- **Its start, with weak evidence.** It's where the default period starts, or the date given with the
-  first failure if that's earlier. It's moved to the day after the pump was cleared if that's later.
-- **Its start, with clear evidence.** It's the day that was found, which follows a dip of the pump's
-  own tank, lies in the reported range, and is no later than the failed test. If the range reaches
-  back before the usable dips, and only then, it's the default period's start if that's earlier.
-  A given date that's earlier still takes its place. In each case, it's moved to the day after the pump
-  was cleared if that's later.
+- **Its start, with weak evidence,** is where the default period starts.
+- **Its start, with clear evidence,** is the day that was found. That day follows a dip of the pump's
+  own tank, lies in the reported range, and is no later than the failed test. If the error may be older
+  than the usable dips, the default period's start is used when it's earlier.
+- **Only two things move that start.** A `refund_from` date replaces it, if the date is earlier. Then,
+  if the start isn't after the day that the pump was cleared, it's moved to the next day.
 - **What counts as clear.** The reported strength is at least `min_strength`, and the reported gain is
   from half to twice the first failed test's. Working out those figures is only tested.
-- **Another pump.** Weak evidence is put down to another pump if one sold from the tank, while it may
-  have been inaccurate by its tests that count, between two dips of which the later is after this pump
-  was cleared and no later than its failed test. That leaves out a gap that holds some of this pump's
-  earlier fault. No pump is blamed unless it made a sale while in doubt, by the day of the failed
-  test. That clear evidence doesn't rest on such days is only tested.
+- **Another pump** is blamed for weak evidence only if it sold from the tank while it may have been
+  inaccurate, on or before the day of the failed test. No other reason is given if such a sale is
+  between two dips, and the second is after this pump was cleared and no later than its failed test.
+  The exception is when the first is from before this pump's earlier fault ended. That clear evidence
+  doesn't rest on such days is only tested.
 - **The sales.** No other pump's sale is corrected. Each of this pump's sales in the period is
   corrected once, and no two of them share a day and a receipt.
 - **The refunds.** Each is what was charged less what the delivered fuel cost at that sale's own
@@ -297,23 +300,24 @@ Proved, for every call of `assess` that returns or is refused:
 - **The totals.** Each account's credit is the sum of its own refunds. The credits and the
   unidentified total add up to the whole overcharge, to the cent.
 
-It's also proved, of the step that prepares the search, that each span from one dip to the next holds
-just its own change of level, deliveries and sales.
+Two steps along the way are proved too:
 
-And it's proved, of the step that assesses a fault from those spans, that giving the fault a date leaves
-its evidence as it was, and keeps each refund that it had. A date that isn't earlier leaves the period
-as it was too. That the faults and the spans are otherwise the same with a date is only tested.
+- **Each span from one dip to the next** holds just its own change of level, deliveries and sales.
+- **Giving one fault a date** leaves its evidence as it was, and keeps each refund that it had. A date
+  that isn't earlier leaves its period as it was too. That nothing else changes is only tested.
 
-Proved, for every call of `settle` that returns or is refused:
+Proved, when the roadhouse is settled (`settle`):
 
 - **The records and payments.** Records that contradict themselves as above are refused, and so are any
   pump's tests that are out of order or have a late or misplaced `refund_from`, and a payment that names
   no sale or the wrong account. The only other refusals say that a date or a total is too large. That
   ordinary records never get those is only tested.
 - **The faults.** Each is an unbroken run of its pump's failures by overstating, among the tests that
-  count, and no such failure is left out. Its period starts after the test that cleared the pump and
-  ends with the retest. Within that, it reaches back at least to any given date. Just that pump's sales
-  in the period are corrected, at the ratios given above.
+  count, and no such failure is left out. Just that pump's sales in its period are corrected, at the
+  ratios given above.
+- **Each period** starts after the test that cleared the pump, and ends with the retest. Within that, it
+  reaches back at least to any `refund_from` date. **Its exact start is only tested here,** so it isn't
+  proved that a settlement gives the whole default period, or every day that the tank shows.
 - **No sale is refunded under two faults.** Its refund is the one that its fault gives it, or else $0.
 - **Payments never change** the evidence, a period or a refund.
 - **Each sale.** A corrected or paid sale is listed once. It's paid the sum of its own payments, and is
@@ -327,15 +331,12 @@ Proved, for every call of `settle` that returns or is refused:
 - **A statement** is refused just if the account has no sale. It has all of the account's corrected or
   paid sales and nobody else's, and its totals are their sums.
 
-The proofs stop at the library's results, and don't rule out a panic. Overflow and indexes are checked
-as the program runs.
-
 Only tested:
 
 - That each fault in a settlement gets the same evidence and start as assessing its pump would give,
   with the later tests left out. That's tried on drawn histories of three pumps.
-- That a date in the records changes no pump's evidence and no other fault, and which pump and day are
-  named when one is refused.
+- That a `refund_from` date leaves other faults and pumps alone, and which pump and day are named when
+  one is refused.
 - The order of the faults, the order of a statement's sales, and which failed tests it lists.
 - That due rows are read back as the same payments, whatever characters their names have.
 - Which day is found, how wide its range is, which spans are set aside, and that good evidence is
