@@ -68,3 +68,9 @@ pub fn with_delivery(take books: Records, on: Int, litres: Litres) -> Records {
 
   books
 }
+
+// The tank loses this much on each day after its first dip. It takes books with daily dips.
+pub fn with_leak(take books: Records, litres: Volume) -> Records {
+  for days, edit dip in books.dips { dip.litres -= litres * days }
+  books
+}

@@ -1,10 +1,11 @@
 // Whole assessments of tanks that take deliveries, and that leak or whose dips read high.
 import ./corrections { Dollars }
-import ./exact { fortnight, without_dips }
+import ./exact { Seller, exact_books, fortnight, with_delivery, with_leak, without_dips }
 import ./quarter { Quarter }
-import ./records { Records }
+import ./records { Litres, Records, Volume }
 import ./refunds { assess }
-import ./samples { day }
+import ./roadhouse { Roadhouse, Trade }
+import ./samples { day, failed, passed }
 
 // The evidence is clear for the first day, and its range holds the day that the error began.
 fn expect_refunds(books: Records, first: Int, began: Int, overcharge: Dollars) {
@@ -37,4 +38,42 @@ test "a lost docket is set aside, despite a leak or high dips" {
   lost = books.deliveries.remove(each(0, 5, 20, 29))
   expect assess(books, fortnight, "1").evidence.set_aside.map(span => span.first) == [lost.date]
   expect_refunds(books, first: 32, began: 32, overcharge: 3600)
+}
+
+test "with exact weekly dips, a leak or high dips never move an error out of its week" {
+  (leak, reads_high) = each((20.0, 0.0), (0.0, 0.02), (20.0, 0.02))
+  (load, trade) = (each(7000, 14_000), each(Trade {}, Trade { least: 1000, most: 1000 }))
+  for began in 9..=69 {
+    site = Roadhouse {
+      days: 91,
+      onset: began,
+      share: 0.05,
+      leak,
+      reads_high,
+      trades: [trade],
+      load,
+    }
+
+    var books = Records { ..site.books(u64(began)), tests: [passed(0), failed(91, 19)] }
+    books.dips.retain(dip => dip.date.weekday() == day(0).weekday())
+    finding = assess(books, fortnight, "1").evidence.finding
+    expect finding is :clear(found) and found.day == day((began - 1) / 7 * 7 + 1)
+  }
+}
+
+// From the first dip, 3% of 300 litres and then of 1,200 looks just like a smaller leak, and an
+// error of 2.25% that began when trade rose.
+test "if a leak and a rise in trade give two exact answers, the failed test chooses" {
+  began = each(2, 30)
+  litres = List<Litres>.filled_by(62, on => if on < 30 { 300 } else { 1200 })
+  books = with_leak(exact_books([Seller { faults: [(began, 61)], litres }]), each(10, 200))
+  expect assess(books, fortnight, "1").period.first == day(began)
+}
+
+test "an error isn't dated late because high dips set the first day's delivery aside" {
+  var books = with_delivery(exact_books([Seller { faults: [(2, 61)] }]), 2, 20_000)
+  for edit dip in books.dips { dip.litres = Volume.units(dip.litres.units * 101 / 100) }
+  assessment = assess(books, fortnight, "1")
+  expect assessment.evidence.set_aside.map(span => span.first) == [day(2)]
+  expect assessment.period.first == day(2)
 }

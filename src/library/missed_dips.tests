@@ -1,5 +1,9 @@
 // Whole assessments of records with missed dips. Day 31 is 31 January, and day 40 is 9 February.
-import ./exact { Seller, exact_books, fortnight, usual_tests, with_delivery, without_dips }
+import arrays
+import random
+import ./exact {
+  Seller, exact_books, fortnight, usual_tests, with_delivery, with_leak, without_dips,
+}
 import ./onset { Onset }
 import ./periods { Period }
 import ./records { Litres, PositiveLitres, Records }
@@ -204,6 +208,55 @@ test "wherever dips are missed, exact records date an error from the day after t
 
   // It may have begun on an idle day, before any sale could show it.
   if not (dipped.has(began - 1) and dipped.has(began)) { expect could_be(found, began) }
+}
+
+type Leak = Int where 1 <= it <= 2000  // in tenths of a litre a day
+
+fn expect_leak_changes_nothing(site: Site, gaps: [Run], leak: Leak) {
+  seller = site.seller()
+  first_overstated = days(site.began, 61).first_where(on => seller.litres_on(on) > 0) else return
+  tight = site.books([seller], [passed(1)] + site.last_tests())
+  books = with_gaps(with_leak(tight, records.Volume.units(leak * 100)), gaps)
+  dip_before = days(1, first_overstated - 1)
+      .last_where(on => books.dips.any(dip => dip.date == day(on)))
+    else panic("day 1 is dipped")
+
+  assessment = assess(books, fortnight, "1")
+  expect assessment.evidence.set_aside.is_empty()
+  if assessment.evidence.finding is :clear(found) {
+    expect found.day == day(dip_before + 1) and assessment.period.first <= found.day
+  } else {
+    // A leak can hide an error only if the tank saw too little sound trade to measure it by.
+    expect assess(with_gaps(tight, gaps), fortnight, "1").evidence.finding is :weak(_)
+      or days(2, dip_before).count(on => seller.would_keep_15_litres(on)) < 2
+  }
+}
+
+test "a steady leak moves no error's day, wherever dips are missed and fuel is delivered" (
+  site: Site,
+  gaps: Gaps,
+  leak: Leak,
+) {
+  expect_leak_changes_nothing(site, gaps, leak)
+}
+
+// Drawn sites lean toward early errors and tiny deliveries, so these are spread evenly.
+test "a steady leak moves no error's day at busy sites either" {
+  var rng = random.new(1)
+  for _ in 0..1000 {
+    site = Site {
+      began: rng.between(2, 61),
+      error: Error.all[rng.below(Error.all.size)],
+      week: arrays.map([0; 7], _ => Trade.all[rng.below(Trade.all.size)]),
+      deliveries: List.filled_by(rng.below(9), _ => (rng.between(2, 61), u16(rng.below(20_000)))),
+      days_after_test: 0,
+      is_mended: true,
+    }
+
+    gaps =
+      List.filled_by(rng.below(4), _ => Run { first: rng.between(2, 61), length: rng.below(21) })
+    expect_leak_changes_nothing(site, gaps, rng.between(1, 2000).ceil_div(rng.between(1, 20)))
+  }
 }
 
 // The pump is faulty through these days, and is tested on the day before and on the last of them.
