@@ -21,7 +21,7 @@ its retest are left out:
 6. If the tank's evidence is weak, the policy's default period is used, unless an earlier date is given
    with the failed test.
 7. When exact records give clear evidence of a sudden error, no overstated sale after the last passed
-   test goes unrefunded because dips were missed.
+   test goes unrefunded because of missed dips, a steady leak or a delivery.
 8. The report never says that sales and tank levels don't part when it left out the days in question
    because of another pump.
 9. Whatever the tank shows, a sale made between the pump's last failed test and its retest is
@@ -89,9 +89,8 @@ Evidence:
   of under about 1.5% that was there from the first usable dip is weak evidence, at the usual strength.
 - A tank may also leak a steady amount each day, and that's allowed for if its records show it, as
   is the leak being mended. A leak that starts partway, or a steady gain as from water, isn't.
-- Dips that all read high are allowed for when the tank seems to leak, unless its usual delivery is
-  over by 0.5% or less. Dips that read low aren't. A delivery that high dips put far out is still set
-  aside and listed.
+- Dips that all read high are allowed for, and so are dockets that are all out by one share. A delivery
+  that either puts far out is still set aside and listed. Dips that read low aren't allowed for.
 - Weak evidence is put down to another pump if that left out any day after this pump was last cleared
   (any day at all, if it never was) up to its failed test, or left under seven spans where there were
   enough. One such day in a gap leaves out the whole gap. This changes only the reason that's given.

@@ -3,14 +3,14 @@
 // It fits this by generalized least squares, with the second term only from the start on:
 //
 //     gain = drift * (litres sold by all pumps) + share * (litres sold by the suspect)
-//            - leak * days + noise
+//            - leak * days + surplus * (litres that a bias acts on) + noise
 //
 // The drift stands for what goes with trade, such as the small errors of sound pumps. The leak
 // stands for what's lost each day whatever is sold, and is zero unless the records call for one.
 //
-// Dips that all read high, from a wrong chart, overstate each change of level. So the tank seems to
-// lose a share of what's sold, which is fitted as a larger drift, and each delivery seems to be
-// over.
+// The surplus is zero too, unless they call for a bias. Dockets that are all out by one share act
+// on what's delivered. Dips that all read high, from a wrong chart, act on each change of level. So
+// each delivery seems to be over, and the tank seems to lose the same share of what's sold.
 import sorted
 import time { Date }
 import ./records { Volume }
@@ -30,19 +30,15 @@ const leak_misfit = 4.0
 // A leak that stops can mimic any onset, so it has to be better than a steady one by this much.
 const mended_misfit = 12.0
 
-// Dips that read high are expected to be within about this share of the true level.
-const usual_chart_error = 0.03
+// Biased dips or dockets are expected to be within about this share of the true figure.
+const usual_bias = 0.03
 
-// If the usual delivery is over by no more than this share, the chart is taken to be right.
-const least_chart_error = 0.005
+// Most dips and dockets are right, so a fit with a bias has to be better by this much.
+const bias_misfit = 4.0
 
-// Most charts are right, so a fit with dips that read high has to be better by this much.
-const chart_misfit = 4.0
-
-// The records can't tell a leak from dips that read high, if the two misfits are this close.
+// The records can't tell high dips from a leak or the dockets, if the misfits are this close.
 const rival_misfit = 6.0
 
-const min_deliveries = 3   // Fewer don't show what the usual one is over by.
 const same_step_spans = 3  // Steps that are this close may be one.
 
 // However neatly the figures agree, they aren't trusted to better than a litre.
@@ -57,11 +53,11 @@ pub data Fit {
   strength: F64,  // the share, counted in its own standard errors
   misfit: F64,    // minus twice the log of the likelihood, so lower is better
   has_leak: Bool,
-  chart: Chart,
+  bias: Bias,
 }
 
-// How the tank's dips compare with its true level.
-pub type Chart = right | reads_high
+// Which of the tank's figures are all out by the same share.
+pub type Bias = neither | dips | dockets
 
 // The shape of the noise, in units of an ordinary span's variance. Each of these is tried, so the
 // owner doesn't have to know how good their measurements are.
@@ -96,39 +92,24 @@ pub fn fit_each_start(spans: [Span], tested_share: F64) -> List<Fit> {
 
   claim go_span_by_span(result) and result.all(fit => fit.start.is_in(spans))
 
-  plain = fit_with_leak(spans, [:right], [none])
-  if not (best_gain(plain)?.has_leak else false) { return plain }
-
-  // What looks like a leak may be dips that read high, unless the deliveries show that they don't.
-  surpluses = delivery_surpluses(spans)
-  may_read_high = surpluses.is_empty() or median(surpluses) > least_chart_error
-  charts: List<Chart> = if may_read_high { [:right, :reads_high] } else { [:right] }
-
-  // Generous dockets leave a surplus too, so it's taken off and counts for neither.
-  surplus = if may_read_high and surpluses.size >= min_deliveries { median(surpluses) } else { 0.0 }
-  steady = if may_read_high { fit_with_leak(spans, charts, [none], surplus) } else { plain }
+  steady = fit_with_leak(spans, [none])
   step = best_gain(steady) else return steady
+  if not step.has_leak and step.bias is not :dips { return steady }
 
   // A tank also starts to keep more fuel when its leak is mended, so there may be two steps.
-  mended = fit_with_leak(spans, charts, [step.start.day], surplus)
+  mended = fit_with_leak(spans, [step.start.day])
   other_step = best_of(mended) else panic("it has the same starts")
   if other_step.misfit + mended_misfit >= step.misfit { return steady }
+  may_read_high = step.bias is not :neither or spans.all(span => span.delivered == 0)
   if may_read_high and is_same_step(step, other_step, tested_share) { return steady }
 
   // Either could be the mending.
-  fit_with_leak(spans, charts, [step.start.day, other_step.start.day], surplus)
+  fit_with_leak(spans, [step.start.day, other_step.start.day])
 }
 
 fn best_of(fits: [Fit]) -> Fit? { fits.min_by(fit => fit.misfit) }
 
 fn best_gain(fits: [Fit]) -> Fit? { best_of(fits.filter(fit => fit.share > 0)) }
-
-// The gain of each span that was mostly a delivery, as a share of how far the level should have
-// risen.
-fn delivery_surpluses(spans: [Span]) -> List<F64> {
-  filled = spans.filter(span => span.delivered > span.sold * 2)
-  filled.map(span => F64(span.gain()) / F64(span.delivered - span.sold))
-}
 
 pub fn median(values: [F64]) -> F64 {
   (sorted.quantiles(values, [0.5]) else panic("there are values, and all are finite"))[0]
@@ -141,9 +122,8 @@ fn is_same_step(whole: Fit, beside_mending: Fit, tested_share: F64) -> Bool {
     and (whole.share - tested_share).abs() < (beside_mending.share - tested_share).abs()
 }
 
-// Tries each chart, and a leak that's mended on each of these days, where none is a leak that goes
-// on. The surplus is the share of each delivery that's left out of the gain.
-fn fit_with_leak(spans: [Span], charts: [Chart], mendings: [Date?], surplus: F64 = 0) -> List<Fit> {
+// Tries a leak that's mended on each of these days, where none is a leak that goes on.
+fn fit_with_leak(spans: [Span], mendings: [Date?]) -> List<Fit> {
   claim go_span_by_span(result) and result.all(fit => fit.start.is_in(spans))
 
   joined = join_still(spans)
@@ -151,7 +131,7 @@ fn fit_with_leak(spans: [Span], charts: [Chart], mendings: [Date?], surplus: F64
   for from_dips in dip_noises {
     for from_delivery in delivery_noises {
       noise = Noise { from_dips, from_delivery }
-      for mended_on in mendings { all_series.push(Series(joined, noise, mended_on, surplus)) }
+      for mended_on in mendings { all_series.push(Series(joined, noise, mended_on)) }
     }
   }
 
@@ -175,7 +155,7 @@ fn fit_with_leak(spans: [Span], charts: [Chart], mendings: [Date?], surplus: F64
       }
 
       start = Start { at, day: each.key }
-      fits = all_series.flat_map(series => series.fit_from(start, row, F64(sold_before), charts))
+      fits = all_series.flat_map(series => series.fit_from(start, row, F64(sold_before)))
       best.push(choose_among(fits))
       sold_before += each.value
     }
@@ -184,22 +164,27 @@ fn fit_with_leak(spans: [Span], charts: [Chart], mendings: [Date?], surplus: F64
   best
 }
 
-// Takes the fits of one start. When trade rises or falls, mistaking a leak for high dips or the
-// reverse leaves a step that isn't there. So if either would do, the gain has to be strong with
-// both.
+// Takes the fits of one start. Mistaking high dips for a leak or generous dockets, or the reverse,
+// can leave a gain that isn't there. So if either would do, the gain has to be strong with both.
 fn choose_among(fits: [Fit]) -> Fit {
   claim fits.any(fit => fit.start == result.start)
 
-  best = best_of(fits) else panic("a right chart with no leak always has a fit")
+  best = best_of(fits) else panic("there's always a fit with no leak and no bias")
   rival = best_of(fits.filter(fit => fit.is_rival_of(best))) else return best
-  if rival.misfit > best.misfit + rival_misfit { return best }
   Fit { ..best, strength: min(best.strength, rival.strength) }
 }
 
-// Both find a loss, and just one of them blames a leak.
-fn Fit.is_rival_of(self, other: Fit) -> Bool {
-  without_leak = if @has_leak { other } else { self }
-  @has_leak != other.has_leak and without_leak.chart is :reads_high
+fn Fit.is_rival_of(self, best: Fit) -> Bool {
+  // It takes a leak and generous dockets together to mimic high dips, and such a fit has paid for
+  // both.
+  paid_twice = if @has_leak and @bias is :dockets { bias_misfit } else { 0.0 }
+  (@blames_high_dips_unlike(best) or best.blames_high_dips_unlike(self))
+    and @misfit <= best.misfit + rival_misfit + paid_twice
+}
+
+// The other blames the dockets, or a leak that this one doesn't need.
+fn Fit.blames_high_dips_unlike(self, other: Fit) -> Bool {
+  @bias is :dips and (other.bias is :dockets or other.has_leak and not @has_leak)
 }
 
 // Still spans would make the records look more exact than they are. So each is joined to the span
@@ -224,6 +209,7 @@ data Row {
   gain: F64,
   sold: F64,
   days: F64,
+  delivered: F64,
   raw_suspect: F64,  // the carry depends on the start, so it's applied later
 }
 
@@ -235,17 +221,30 @@ data Sums {
   sold_sold: F64,
   sold_days: F64,
   days_days: F64,
+  delivered: BiasSums,
   suspect_suspect: F64 = 0,
   suspect_gain: F64 = 0,
   suspect_sold: F64 = 0,
   suspect_days: F64 = 0,
 }
 
+// The same, for the litres that a bias acts on times themselves and times each other column.
+data BiasSums { own: F64, gain: F64, sold: F64, days: F64, suspect: F64 = 0 }
+
 data Series { rows: List<Row>, sums: Sums, log_variances: F64 }
 
-fn Series.new(spans: [Span], noise: Noise, mended_on: Date?, surplus: F64) -> Series {
+fn Series.new(spans: [Span], noise: Noise, mended_on: Date?) -> Series {
   var rows = List<Row>()
-  var previous = Row { carry: 0, weight: 0, gain: 0, sold: 0, days: 0, raw_suspect: 0 }
+  var previous = Row {
+    carry: 0,
+    weight: 0,
+    gain: 0,
+    sold: 0,
+    days: 0,
+    delivered: 0,
+    raw_suspect: 0,
+  }
+
   for at, span in spans {
     shares_a_dip = at > 0 and spans[at - 1].is_just_before(span)
     overlap = if shares_a_dip { noise.from_dips / 2 } else { 0.0 }
@@ -256,9 +255,10 @@ fn Series.new(spans: [Span], noise: Noise, mended_on: Date?, surplus: F64) -> Se
     previous = Row {
       carry,
       weight: 1 / (variance - carry * overlap),
-      gain: F64(span.gain()) - surplus * F64(span.delivered) + carry * previous.gain,
+      gain: F64(span.gain()) + carry * previous.gain,
       sold: F64(span.sold) + carry * previous.sold,
       days: F64(leaking_days) + carry * previous.days,
+      delivered: F64(span.delivered) + carry * previous.delivered,
       raw_suspect: F64(span.sold_by_suspect()),
     }
 
@@ -272,20 +272,20 @@ fn Series.new(spans: [Span], noise: Noise, mended_on: Date?, surplus: F64) -> Se
     sold_sold: rows.sum(row => row.weight * row.sold * row.sold),
     sold_days: rows.sum(row => row.weight * row.sold * row.days),
     days_days: rows.sum(row => row.weight * row.days * row.days),
+    delivered: BiasSums {
+      own: rows.sum(row => row.weight * row.delivered * row.delivered),
+      gain: rows.sum(row => row.weight * row.delivered * row.gain),
+      sold: rows.sum(row => row.weight * row.delivered * row.sold),
+      days: rows.sum(row => row.weight * row.delivered * row.days),
+    },
   }
 
   Series { sums, log_variances: rows.sum(row => -row.weight.ln()), rows }
 }
 
-// Returns the fits for each chart, with and without a leak. `sold_before` is the suspect's litres
+// Returns the fits for each bias, with and without a leak. `sold_before` is the suspect's litres
 // in the start's row, on the days before the start.
-fn Series.fit_from(
-  self,
-  start: Start,
-  first_row: Int,
-  sold_before: F64,
-  charts: [Chart],
-) -> List<Fit> {
+fn Series.fit_from(self, start: Start, first_row: Int, sold_before: F64) -> List<Fit> {
   claim result.all(fit => fit.start == start)
 
   var sums = @sums, suspect = 0.0
@@ -296,57 +296,98 @@ fn Series.fit_from(
     sums.suspect_gain += row.weight * suspect * row.gain
     sums.suspect_sold += row.weight * suspect * row.sold
     sums.suspect_days += row.weight * suspect * row.days
+    sums.delivered.suspect += row.weight * suspect * row.delivered
   }
 
   var fits = List<Fit>()
-  for chart in charts {
+  for bias in Bias.all {
+    if bias is :dockets and sums.delivered.own == 0 { continue }
     for has_leak in [false, true] {
-      Solution { share, drift, leak, strength, misfit } = sums.solve(@rows.size, chart, has_leak)
+      Solution { share, leak, surplus, strength, misfit } = sums.solve(@rows.size, bias, has_leak)
 
       // These have to be losses. As gains, they'd explain away an error that's older than the dips.
       if has_leak and not (leak > 0) { continue }
-      if chart is :reads_high and not (drift < 0) { continue }
-      fits.push(Fit { start, share, strength, misfit: misfit + @log_variances, has_leak, chart })
+      if bias is :dips and not (surplus > 0) { continue }
+      fits.push(Fit { start, share, strength, misfit: misfit + @log_variances, has_leak, bias })
     }
   }
 
   fits
 }
 
-data Solution { share: F64, drift: F64, leak: F64, strength: F64, misfit: F64 }
+fn Sums.of_bias(self, bias: Bias) -> BiasSums {
+  match bias {
+    :neither => BiasSums { own: 0, gain: 0, sold: 0, days: 0 }
+    :dockets => @delivered
+    // The level changes by what's delivered less what's sold.
+    :dips => BiasSums {
+      own: @delivered.own - 2 * @delivered.sold + @sold_sold,
+      gain: @delivered.gain - @gain_sold,
+      sold: @delivered.sold - @sold_sold,
+      days: @delivered.days - @sold_days,
+      suspect: @delivered.suspect - @suspect_sold,
+    }
+  }
+}
 
-fn Sums.solve(self, row_count: Int, chart: Chart, may_leak: Bool) -> Solution {
-  // The noisier the records, the harder the drift and the leak are pulled toward zero. But the
-  // noise is whatever the fit leaves over, so they're worked out in turn. A few rounds settle them.
+// Each sum gives up the part that a bias could explain.
+fn Sums.less_bias(self, biased: BiasSums, to_bias: F64) -> Sums {
+  Sums {
+    ..self,
+    gain_gain: @gain_gain - biased.gain * biased.gain * to_bias,
+    gain_sold: @gain_sold - biased.gain * biased.sold * to_bias,
+    gain_days: @gain_days - biased.gain * biased.days * to_bias,
+    sold_sold: @sold_sold - biased.sold * biased.sold * to_bias,
+    sold_days: @sold_days - biased.sold * biased.days * to_bias,
+    days_days: @days_days - biased.days * biased.days * to_bias,
+    suspect_suspect: @suspect_suspect - biased.suspect * biased.suspect * to_bias,
+    suspect_gain: @suspect_gain - biased.suspect * biased.gain * to_bias,
+    suspect_sold: @suspect_sold - biased.suspect * biased.sold * to_bias,
+    suspect_days: @suspect_days - biased.suspect * biased.days * to_bias,
+  }
+}
+
+data Solution { share: F64, leak: F64, surplus: F64, strength: F64, misfit: F64 }
+
+fn Sums.solve(self, row_count: Int, bias: Bias, may_leak: Bool) -> Solution {
+  // The noisier the records, the harder all but the share are pulled toward zero. But the noise is
+  // whatever the fit leaves over, so they're worked out in turn. A few rounds settle them.
   count = F64(row_count)
-  usual = if chart is :reads_high { usual_chart_error } else { usual_drift }
+  biased = @of_bias(bias)
   var variance = max(@gain_gain / count, least_variance)
-  var share = 0.0, drift = 0.0, leak = 0.0, information = 0.0, left_over = 0.0
+  var share = 0.0, leak = 0.0, surplus = 0.0, information = 0.0, left_over = 0.0
   for _ in 0..5 {
-    // Each sum first gives up the part that a leak could explain.
-    to_leak = if may_leak { 1 / (@days_days + variance / (usual_leak * usual_leak)) } else { 0.0 }
-    gain_sold = @gain_sold - @gain_days * @sold_days * to_leak
-    sold_sold = @sold_sold - @sold_days * @sold_days * to_leak
-    suspect_suspect = @suspect_suspect - @suspect_days * @suspect_days * to_leak
-    suspect_gain = @suspect_gain - @suspect_days * @gain_days * to_leak
-    suspect_sold = @suspect_sold - @suspect_days * @sold_days * to_leak
+    to_bias = 1 / (biased.own + variance / (usual_bias * usual_bias))
+    rest = @less_bias(biased, to_bias)
 
-    drift_weight = sold_sold + variance / (usual * usual)
+    // Each sum then gives up the part that a leak could explain.
+    leak_weight = rest.days_days + variance / (usual_leak * usual_leak)
+    to_leak = if may_leak { 1 / leak_weight } else { 0.0 }
+    gain_sold = rest.gain_sold - rest.gain_days * rest.sold_days * to_leak
+    sold_sold = rest.sold_sold - rest.sold_days * rest.sold_days * to_leak
+    suspect_suspect = rest.suspect_suspect - rest.suspect_days * rest.suspect_days * to_leak
+    suspect_gain = rest.suspect_gain - rest.suspect_days * rest.gain_days * to_leak
+    suspect_sold = rest.suspect_sold - rest.suspect_days * rest.sold_days * to_leak
+
+    drift_weight = sold_sold + variance / (usual_drift * usual_drift)
     information = suspect_suspect - suspect_sold * suspect_sold / drift_weight
     share = (suspect_gain - suspect_sold * gain_sold / drift_weight) / information
     drift = (gain_sold - share * suspect_sold) / drift_weight
-    leak = (drift * @sold_days + share * @suspect_days - @gain_days) * to_leak
-    left_over = @gain_gain - drift * @gain_sold - share * @suspect_gain + leak * @gain_days
+    leak = (drift * rest.sold_days + share * rest.suspect_days - rest.gain_days) * to_leak
+    surplus =
+      (biased.gain - drift * biased.sold - share * biased.suspect + leak * biased.days) * to_bias
+    left_over =
+      rest.gain_gain - drift * rest.gain_sold - share * rest.suspect_gain + leak * rest.gain_days
     variance = max(left_over / (count - 2), least_variance)
   }
 
   for_leak = if may_leak { leak_misfit } else { 0.0 }
-  for_chart = if chart is :reads_high { chart_misfit } else { 0.0 }
+  for_bias = if bias is :neither { 0.0 } else { bias_misfit }
   Solution {
     share,
-    drift,
     leak,
+    surplus,
     strength: share * (information / variance).sqrt(),
-    misfit: count * variance.ln() + left_over / variance + for_leak + for_chart,
+    misfit: count * variance.ln() + left_over / variance + for_leak + for_bias,
   }
 }
