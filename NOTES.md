@@ -95,7 +95,9 @@ Evidence:
   (any day at all, if it never was) up to its failed test, or left under seven spans where there were
   enough. One such day in a gap leaves out the whole gap. This changes only the reason that's given.
 - A span that's far out, as with a lost docket, is set aside and listed. Its sales are still corrected.
-  If the dips are all in round figures, one that's out by no more than their rounding is kept.
+  If the dips are all in round figures, one that's out by no more than their rounding is kept. So is
+  one that's short by no more than a steady leak would take, if the last three spans before the failed
+  test gain that much less each day than the test predicts.
 - An error that began among missed or unused dips is dated from the first of those days, wherever
   among them it began. Missed dips run from the day after one dip through the day of the next, and the
   range of possible days holds them all. The days before a tank's first dip aren't missed dips.
@@ -103,7 +105,8 @@ Evidence:
   first overstated sale, and the range reaches back to the day after the last sound one.
 - If the tank may have been gaining from the first usable dip, the correction starts on the likeliest
   day or where the default period does, whichever is earlier. That day goes back to the start of an
-  earlier gap that was left out, if daily dips could have made some of the gap usable.
+  earlier gap that was left out, if daily dips could have made some of the gap usable, or to an earlier
+  delivery that was set aside.
 
 Money and records:
 - Each sale carries the price that it was rung up at, even if the price changed during the day.

@@ -201,7 +201,12 @@ fn screen(spans: [Span], fault: Fault) -> (List<Span>, List<Span>) {
   )
 }
 
-data Band { low: F64, high: F64 }
+data Band {
+  low: F64,
+  high: F64,
+  noise: F64,     // is allowed on top of the rest
+  leak: F64 = 0,  // litres a day, which may take a span below `low`
+}
 
 // The gains that a span can have from the tank's usual behavior and the noise of its dips.
 fn ordinary_gains(spans: [Span], fault: Fault) -> Band {
@@ -218,7 +223,19 @@ fn ordinary_gains(spans: [Span], fault: Fault) -> Band {
   soundest = gains.first_items(max(cleared, min_spans)).last_items(min_spans)
   hidden = median(spans.map(span => most_from_fault(span, fault.as_found.share())))
   when_sound = median(soundest).clamp(usual - hidden, usual)
-  Band { low: min(when_sound, 0.0) - noise, high: max(usual, 0.0) + noise }
+  band = Band { low: min(when_sound, 0.0), high: max(usual, 0.0), noise }
+  ordinary = spans.filter(span => not is_wild(span, band, fault.as_found.share()))
+  Band { ..band, leak: latest_leak(ordinary, fault.as_found.share()) }
+}
+
+// However few the sound days were, a leak still shows in the last spans before the failed test, as
+// less gain than the fault should leave. The least of them is taken, since noise is no leak.
+fn latest_leak(spans: [Span], tested_share: F64) -> F64 {
+  leaks = spans.last_items(min_spans_since_onset).map(span => {
+    (tested_share * F64(span.sold_by_suspect()) - F64(span.gain())) / F64(span.day_count())
+  })
+
+  leaks.min_by(leak => leak) else panic("the middling spans are never wild")
 }
 
 // If the level only moves in steps, such as of 100 litres, a span can be out by just under one.
@@ -234,10 +251,9 @@ fn most_from_fault(span: Span, tested_share: F64) -> F64 {
 
 // Beyond the band, this allows a drift of 1% and all that the fault could add to the span.
 fn is_wild(span: Span, band: Band, tested_share: F64) -> Bool {
-  drift = 0.01 * F64(span.sold)
-  not (band.low - drift
-    <= F64(span.gain())
-    <= band.high + drift + most_from_fault(span, tested_share))
+  slack = band.noise + 0.01 * F64(span.sold)
+  low = min(band.low, -band.leak * F64(span.day_count()))
+  not (low - slack <= F64(span.gain()) <= band.high + slack + most_from_fault(span, tested_share))
 }
 
 fn search(usable: [Span], left_out: [Span], tested_share: F64, policy: Policy) -> Finding {
@@ -328,7 +344,8 @@ fn date_of(start: Start, usable: [Span], left_out: [Span]) -> Date {
   unseen = left_out.first_where(span => match sound {
     some(day) => span.first > day
     // How far an error reaches back before the usable dips is otherwise left to the policy.
-    none => span.first > usable[0].first or is_lost_to_missed_dips(span)
+    none =>
+      span.first > usable[0].first or is_lost_to_missed_dips(span) or is_lost_to_a_delivery(span)
   })
 
   own = usable[start.at].first
@@ -337,6 +354,9 @@ fn date_of(start: Start, usable: [Span], left_out: [Span]) -> Date {
 
 // Says whether daily dips could have saved some of the days of a span that was left out.
 fn is_lost_to_missed_dips(span: Span) -> Bool { span.day_count() > max(span.doubtful_days.size, 1) }
+
+// High dips can put a delivery far out, though there's no mistake in its span.
+fn is_lost_to_a_delivery(span: Span) -> Bool { span.delivered > 0 and not span.has_other_suspect() }
 
 // The first day on which an error with this start could have begun, if the tank shows one.
 fn earliest_for(start: Start, usable: [Span], left_out: [Span]) -> Date? {
