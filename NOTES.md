@@ -89,6 +89,7 @@ Evidence:
   of under about 1.5% that was there from the first usable dip is weak evidence, at the usual strength.
 - A tank may also leak a steady amount each day, and that's allowed for if its records show it, as
   is the leak being mended. A leak that starts partway, or a steady gain as from water, isn't.
+- If the tank fits two starts equally well, the one whose error is nearer the failed test's is taken.
 - Dips that all read high are allowed for, and so are dockets that are all out by one share. A delivery
   that either puts far out is still set aside and listed. Dips that read low aren't allowed for.
 - Weak evidence is put down to another pump if that left out any day after this pump was last cleared

@@ -36,6 +36,9 @@ const usual_bias = 0.03
 // Most dips and dockets are right, so a fit with a bias has to be better by this much.
 const bias_misfit = 4.0
 
+// If two fits are exact, the one that needs no leak or wrong dips is better by this much.
+const least_misfit = 0.01
+
 // The records can't tell high dips from a leak or the dockets, if the misfits are this close.
 const rival_misfit = 6.0
 
@@ -354,7 +357,7 @@ fn Sums.solve(self, row_count: Int, bias: Bias, may_leak: Bool) -> Solution {
   // whatever the fit leaves over, so they're worked out in turn. A few rounds settle them.
   count = F64(row_count)
   biased = @of_bias(bias)
-  var variance = max(@gain_gain / count, least_variance)
+  var variance = least_variance
   var share = 0.0, leak = 0.0, surplus = 0.0, information = 0.0, left_over = 0.0
   for _ in 0..5 {
     to_bias = 1 / (biased.own + variance / (usual_bias * usual_bias))
@@ -381,13 +384,24 @@ fn Sums.solve(self, row_count: Int, bias: Bias, may_leak: Bool) -> Solution {
     variance = max(left_over / (count - 2), least_variance)
   }
 
-  for_leak = if may_leak { leak_misfit } else { 0.0 }
-  for_bias = if bias is :neither { 0.0 } else { bias_misfit }
+  // A leak and wrong dips are unlikely, and more so if they're large. But records that one explains
+  // exactly leave no room for that doubt, so it's never held to be worse than what's left over.
+  for_leak_size = (leak / usual_leak).powi(2)
+  for_dips_size = if bias is :dips { (surplus / usual_bias).powi(2) } else { 0.0 }
+  unexplained = left_over / variance - for_leak_size - for_dips_size
+  most_doubt = max(unexplained, least_misfit)
+  for_leak = if may_leak { min(leak_misfit + for_leak_size, most_doubt) } else { 0.0 }
+  for_bias = match bias {
+    :neither => 0.0
+    :dips => min(bias_misfit + for_dips_size, most_doubt)
+    :dockets => bias_misfit
+  }
+
   Solution {
     share,
     leak,
     surplus,
     strength: share * (information / variance).sqrt(),
-    misfit: count * variance.ln() + left_over / variance + for_leak + for_bias,
+    misfit: count * variance.ln() + unexplained + for_leak + for_bias,
   }
 }

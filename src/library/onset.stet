@@ -304,13 +304,12 @@ fn search(usable: [Span], left_out: [Span], tested_share: F64, policy: Policy) -
 fn likeliest(fits: [Fit], tested_share: F64) -> Fit? {
   claim if result is some(chosen) { fits.any(fit => identical(fit, chosen)) }
 
-  // A tie goes to the earlier span, which favors the buyers.
   best = try fits.min_by(fit => fit.misfit)
 
-  // In the last span with sales, a long small error fits as well as a short large one. Then only
-  // the inspector's figure can choose.
-  tied =
-    fits.filter(fit => fit.start.at == best.start.at and fit.misfit <= best.misfit + tied_misfit)
+  // A long small error can fit as well as a short large one, as in the last span with sales, or
+  // with a leak and a change of trade. Then only the inspector's figure can choose. If that ties
+  // too, the earlier start favors the buyers.
+  tied = fits.filter(fit => fit.misfit <= best.misfit + tied_misfit)
   tied.min_by(fit => (fit.share - tested_share).abs())
 }
 
