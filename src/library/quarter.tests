@@ -10,12 +10,13 @@ pub data Quarter {
   days_between_loads: Int = 3,      // Each delivery is 1,000 litres for each of them.
   leak: Int = 0,                    // litres a day
   percent_read: Int = 100,          // what each dip shows of the true level
+  full: Volume = 30_000,            // the level on 1 January
 }
 
 pub fn Quarter.books(self) -> Records {
   pumps: List<Pump> = [Pump { name: "1", tank: "diesel" }]
   var books = Records { pumps, tests: [passed(1), failed(91, @measured), passed(91)] }
-  var level: Volume = 30_000
+  var level = @full
   for on in 1..=91 {
     if on > 1 {
       books.sales.push(sale(on, 1000, account: "Bulloo", receipt: "{on - 1}"))
