@@ -91,7 +91,10 @@ Evidence:
   is the leak being mended. A leak that starts partway, or a steady gain as from water, isn't.
 - If the tank fits two starts equally well, the one whose error is nearer the failed test's is taken.
 - Dips that all read high are allowed for, and so are dockets that are all out by one share. A delivery
-  that either puts far out is still set aside and listed. Dips that read low aren't allowed for.
+  that either puts far out is still set aside and listed.
+- Dips are taken to read low if at least three spans have a delivery, and three in four of those are
+  short by over 0.3% of it. Those that are set aside count, unless they're short by half or more. A gain
+  is then only as strong as it is with the dips raised by the usual shortfall.
 - Weak evidence is put down to another pump if that left out any day after this pump was last cleared
   (any day at all, if it never was) up to its failed test, or left under seven spans where there were
   enough. One such day in a gap leaves out the whole gap. This changes only the reason that's given.

@@ -10,7 +10,8 @@
 //
 // The surplus is zero too, unless they call for a bias. Dockets that are all out by one share act
 // on what's delivered. Dips that all read high, from a wrong chart, act on each change of level. So
-// each delivery seems to be over, and the tank seems to lose the same share of what's sold.
+// each delivery seems to be over, and the tank seems to lose the same share of what's sold. Low
+// dips do the reverse.
 import sorted
 import time { Date }
 import ./records { Volume }
@@ -18,7 +19,7 @@ import ./tanks { Span }
 
 // A sound tank's drift is expected to be within about this share of its sales. Without that, an
 // error that was there from the first dip couldn't be told from drift.
-const usual_drift = 0.003
+pub const usual_drift = 0.003
 
 // A leak is expected to be within about this many litres a day. It's only a weak pull toward zero,
 // for when sales are too even to tell a leak from drift.
@@ -42,7 +43,8 @@ const least_misfit = 0.01
 // The records can't tell high dips from a leak or the dockets, if the misfits are this close.
 const rival_misfit = 6.0
 
-const same_step_spans = 3  // Steps that are this close may be one.
+pub const min_deliveries = 3  // Fewer don't show that the dips read low.
+const same_step_spans = 3     // Steps that are this close may be one.
 
 // However neatly the figures agree, they aren't trusted to better than a litre.
 const least_variance = 1.0
@@ -55,8 +57,23 @@ pub data Fit {
   share: F64,     // the part of the suspect's litres that stayed in the tank
   strength: F64,  // the share, counted in its own standard errors
   misfit: F64,    // minus twice the log of the likelihood, so lower is better
-  has_leak: Bool,
+  drift: F64,
+  leak: F64,
+  surplus: F64,
   bias: Bias,
+}
+
+fn Fit.has_leak(self) -> Bool { @leak > 0 }
+
+fn Fit.has_high_dips(self) -> Bool { @bias is :dips and @surplus > 0 }
+
+// The gain that this fit gives a span, apart from any surplus on its deliveries.
+pub fn Fit.gain_from_trade(self, span: Span) -> F64 {
+  overstated = span.suspect_by_day.entry_list().filter(entry => entry.key >= @start.day)
+  drift = if @bias is :dips { @drift - @surplus } else { @drift }
+  drift * F64(span.sold)
+    + @share * F64(overstated.sum(entry => entry.value))
+    - @leak * F64(span.day_count())
 }
 
 // Which of the tank's figures are all out by the same share.
@@ -97,7 +114,7 @@ pub fn fit_each_start(spans: [Span], tested_share: F64) -> List<Fit> {
 
   steady = fit_with_leak(spans, [none])
   step = best_gain(steady) else return steady
-  if not step.has_leak and step.bias is not :dips { return steady }
+  if not step.has_leak() and not step.has_high_dips() { return steady }
 
   // A tank also starts to keep more fuel when its leak is mended, so there may be two steps.
   mended = fit_with_leak(spans, [step.start.day])
@@ -112,7 +129,7 @@ pub fn fit_each_start(spans: [Span], tested_share: F64) -> List<Fit> {
 
 fn best_of(fits: [Fit]) -> Fit? { fits.min_by(fit => fit.misfit) }
 
-fn best_gain(fits: [Fit]) -> Fit? { best_of(fits.filter(fit => fit.share > 0)) }
+pub fn best_gain(fits: [Fit]) -> Fit? { best_of(fits.filter(fit => fit.share > 0)) }
 
 pub fn median(values: [F64]) -> F64 {
   (sorted.quantiles(values, [0.5]) else panic("there are values, and all are finite"))[0]
@@ -180,14 +197,14 @@ fn choose_among(fits: [Fit]) -> Fit {
 fn Fit.is_rival_of(self, best: Fit) -> Bool {
   // It takes a leak and generous dockets together to mimic high dips, and such a fit has paid for
   // both.
-  paid_twice = if @has_leak and @bias is :dockets { bias_misfit } else { 0.0 }
+  paid_twice = if @has_leak() and @bias is :dockets { bias_misfit } else { 0.0 }
   (@blames_high_dips_unlike(best) or best.blames_high_dips_unlike(self))
     and @misfit <= best.misfit + rival_misfit + paid_twice
 }
 
 // The other blames the dockets, or a leak that this one doesn't need.
 fn Fit.blames_high_dips_unlike(self, other: Fit) -> Bool {
-  @bias is :dips and (other.bias is :dockets or other.has_leak and not @has_leak)
+  @has_high_dips() and (other.bias is :dockets or other.has_leak() and not @has_leak())
 }
 
 // Still spans would make the records look more exact than they are. So each is joined to the span
@@ -234,7 +251,7 @@ data Sums {
 // The same, for the litres that a bias acts on times themselves and times each other column.
 data BiasSums { own: F64, gain: F64, sold: F64, days: F64, suspect: F64 = 0 }
 
-data Series { rows: List<Row>, sums: Sums, log_variances: F64 }
+data Series { rows: List<Row>, sums: Sums, log_variances: F64, deliveries: Int }
 
 fn Series.new(spans: [Span], noise: Noise, mended_on: Date?) -> Series {
   var rows = List<Row>()
@@ -283,7 +300,8 @@ fn Series.new(spans: [Span], noise: Noise, mended_on: Date?) -> Series {
     },
   }
 
-  Series { sums, log_variances: rows.sum(row => -row.weight.ln()), rows }
+  deliveries = spans.count(span => span.delivered > 0)
+  Series { sums, log_variances: rows.sum(row => -row.weight.ln()), rows, deliveries }
 }
 
 // Returns the fits for each bias, with and without a leak. `sold_before` is the suspect's litres
@@ -304,14 +322,25 @@ fn Series.fit_from(self, start: Start, first_row: Int, sold_before: F64) -> List
 
   var fits = List<Fit>()
   for bias in Bias.all {
-    if bias is :dockets and sums.delivered.own == 0 { continue }
+    if bias is :dockets and @deliveries == 0 { continue }
     for has_leak in [false, true] {
-      Solution { share, leak, surplus, strength, misfit } = sums.solve(@rows.size, bias, has_leak)
+      Solution { share, drift, leak, surplus, strength, misfit } =
+        sums.solve(@rows.size, bias, has_leak)
 
-      // These have to be losses. As gains, they'd explain away an error that's older than the dips.
+      // As gains, these would explain away an error that's older than the dips. So they have to be
+      // losses, unless there are deliveries to show that the dips read low.
       if has_leak and not (leak > 0) { continue }
-      if bias is :dips and not (surplus > 0) { continue }
-      fits.push(Fit { start, share, strength, misfit: misfit + @log_variances, has_leak, bias })
+      if bias is :dips and not (surplus > 0) and @deliveries < min_deliveries { continue }
+      fits.push(Fit {
+        start,
+        share,
+        strength,
+        misfit: misfit + @log_variances,
+        drift,
+        leak,
+        surplus,
+        bias,
+      })
     }
   }
 
@@ -350,7 +379,7 @@ fn Sums.less_bias(self, biased: BiasSums, to_bias: F64) -> Sums {
   }
 }
 
-data Solution { share: F64, leak: F64, surplus: F64, strength: F64, misfit: F64 }
+data Solution { share: F64, drift: F64, leak: F64, surplus: F64, strength: F64, misfit: F64 }
 
 fn Sums.solve(self, row_count: Int, bias: Bias, may_leak: Bool) -> Solution {
   // The noisier the records, the harder all but the share are pulled toward zero. But the noise is
@@ -358,7 +387,7 @@ fn Sums.solve(self, row_count: Int, bias: Bias, may_leak: Bool) -> Solution {
   count = F64(row_count)
   biased = @of_bias(bias)
   var variance = least_variance
-  var share = 0.0, leak = 0.0, surplus = 0.0, information = 0.0, left_over = 0.0
+  var share = 0.0, drift = 0.0, leak = 0.0, surplus = 0.0, information = 0.0, left_over = 0.0
   for _ in 0..5 {
     to_bias = 1 / (biased.own + variance / (usual_bias * usual_bias))
     rest = @less_bias(biased, to_bias)
@@ -399,6 +428,7 @@ fn Sums.solve(self, row_count: Int, bias: Bias, may_leak: Bool) -> Solution {
 
   Solution {
     share,
+    drift,
     leak,
     surplus,
     strength: share * (information / variance).sqrt(),

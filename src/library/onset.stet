@@ -4,6 +4,7 @@ part proofs/onset
 import time { Date }
 import ./faults { Fault }
 import ./fitting { Fit, Start, median }
+import ./low_dips
 import ./records { Dip, Policy, Volume }
 import ./tanks { Span }
 
@@ -82,7 +83,7 @@ pub fn weigh(spans: [Span], fault: Fault, policy: Policy) -> Evidence {
   left_out = in_reach.filter(span => not used.has(span.first))
   proof filter_chooses(in_reach, span => not used.has(span.first))
   prove are_chosen_from(usable, in_reach)
-  finding = search(usable, left_out, tested_share, policy)
+  finding = search(usable, set_aside, left_out, tested_share, policy)
   prove if finding is :clear(found) {
     in_reach.any(span => span.first == found.day) and found.latest <= fault.failed_on
   }
@@ -256,7 +257,13 @@ fn is_wild(span: Span, band: Band, tested_share: F64) -> Bool {
   not (low - slack <= F64(span.gain()) <= band.high + slack + most_from_fault(span, tested_share))
 }
 
-fn search(usable: [Span], left_out: [Span], tested_share: F64, policy: Policy) -> Finding {
+fn search(
+  usable: [Span],
+  set_aside: [Span],
+  left_out: [Span],
+  tested_share: F64,
+  policy: Policy,
+) -> Finding {
   proved require tanks.are_in_order(usable)
     and tanks.are_in_order(left_out)
     and keep_to_their_days(usable)
@@ -277,7 +284,7 @@ fn search(usable: [Span], left_out: [Span], tested_share: F64, policy: Policy) -
 
   if count_moving(usable) < min_spans { return :weak(:too_few_dips) }
 
-  gains = fitting.fit_each_start(usable, tested_share).filter(fit => fit.share > 0)
+  gains = low_dips.fit_each_start(usable, set_aside, tested_share).filter(fit => fit.share > 0)
   best = likeliest(gains, tested_share) else return :weak(:no_clear_gain)
   if weakness(best, count_moving(usable[best.start.at..]), tested_share, policy) is some(reason) {
     return :weak(reason)
