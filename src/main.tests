@@ -2,7 +2,8 @@
 import csv
 import time { Date }
 import server/scenarios { CommandResult, read_file, run_command, write_file }
-import ./library/records { Name }
+import ./library/quarter { Quarter }
+import ./library/records { Name, Records }
 
 const tests_header = "date,pump,result,shown_litres,measured_litres\n"
 const sales_header = "date,pump,receipt,litres,dollars_per_litre,account\n"
@@ -863,5 +864,70 @@ test "a date changes nothing if the period already starts just after the pump wa
     given = each("2026-02-10", "2026-02-19", "2026-02-20")
     write_visits(["02-19 1 20", "03-02 1 19.4@{given} 20"])
     expect run_every_form() == without and settled("Its start is")[0] == after_clearing
+  })
+}
+
+// The rest are of slips in the files, at a site whose refunds come to $3,600.
+
+fn write_records<T: csv.Csv>(name: Str, rows: [T]) {
+  var writer = csv.Writer.for_programs(',', line_ending: :lf)
+  writer.write_header<T>()
+  for row in rows { writer.write_record(row) }
+  write_file("site/{name}", writer.take_text())
+}
+
+fn with_quarter(books: Records, scene: fn()) {
+  with_roadhouse(() => {
+    write_records("pumps.csv", books.pumps)
+    write_records("tests.csv", books.tests)
+    write_records("dips.csv", books.dips)
+    write_records("deliveries.csv", books.deliveries)
+    write_records("sales.csv", books.sales)
+    scene()
+  })
+}
+
+fn text_of(name: Str) -> Text { read_file("site/{name}") else panic("it was just written") }
+
+fn expect_every_form_refused(message: Str) {
+  for form in settling_forms[..] + ["1"] { expect run_command("site {form}") == refusal(message) }
+}
+
+fn runs_over(name: Str, line: Int) -> Text {
+  "{name}: a quoted cell runs past the end of its line, on line {line}"
+}
+
+fn write_noted_payments(notes: [Str]) {
+  var text = payments_header.replace("\n", ",note\n")
+  for at, note in notes {
+    text += "2026-02-0{at + 1},1,{at + 31},Bulloo,60.00,{note}\n"
+  }
+
+  write_file("site/payments.csv", text)
+}
+
+test "ditto marks in a payment's note are refused, and quotes within a line aren't" with scenarios {
+  with_quarter(Quarter {}.books(), () => {
+    write_noted_payments(["cash", `"`, `"`])
+    for form in settling_forms {
+      expect run_command("site {form}") == refusal(runs_over("payments.csv", 3))
+    }
+
+    quoted = `"cash, ""in full"""`
+    write_noted_payments([quoted, quoted, quoted])
+    expect settled("Whole roadhouse") == ["3,600.00 180.00 3,420.00 0.00"]
+  })
+}
+
+test "ditto marks for a sale's account are refused" with scenarios {
+  with_quarter(Quarter {}.books(), () => {
+    var text = text_of("sales.csv")
+    for receipt in [40, 50] {
+      start = ",1,{receipt},1000.000,2.0000,"
+      text = text.replace("{start}Bulloo", "{start}\"")
+    }
+
+    write_file("site/sales.csv", text)
+    expect_every_form_refused(runs_over("sales.csv", 41))
   })
 }
