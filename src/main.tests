@@ -931,3 +931,49 @@ test "ditto marks for a sale's account are refused" with scenarios {
     expect_every_form_refused(runs_over("sales.csv", 41))
   })
 }
+
+table Note       | cell: Str    | runs_over: Bool {
+  empty          | ""           | false
+  plain          | "cash"       | false
+  quoted         | `"a, ""b"""` | false
+  quoted_empty   | `""`         | false
+  ditto          | `"`          | true
+  three_marks    | `"""`        | true
+  opened         | `"as above`  | true
+  with_line_feed | "\"a\nb\""   | true
+  with_return    | "\"a\rb\""   | true
+}
+
+table CsvFile | file: Str {
+  pumps       | "pumps.csv"
+  tests       | "tests.csv"
+  dips        | "dips.csv"
+  deliveries  | "deliveries.csv"
+  sales       | "sales.csv"
+  payments    | "payments.csv"
+}
+
+type LineIndex = Int where 0 <= it <= 4
+
+test "a column of notes changes nothing, or is refused where a cell first runs over" (
+  which: CsvFile,
+  notes: Map<LineIndex, Note>,
+  comes_first: Bool,
+  has_crlf: Bool,
+) with scenarios {
+  with_quarter(Quarter {}.books(), () => {
+    write_noted_payments(["", "", ""])
+    var expected = run_command("site --settle"), text = ""
+    for at, line in text_of(which.file).lines() {
+      note = notes.get(at) else Note.empty
+      text += if comes_first { "{note.cell},{line}" } else { "{line},{note.cell}" }
+      text += if has_crlf { "\r\n" } else { "\n" }
+      if note.runs_over and expected.exit_code == 0 {
+        expected = refusal(runs_over(which.file, at + 1))
+      }
+    }
+
+    write_file("site/{which.file}", text)
+    expect run_command("site --settle") == expected
+  })
+}
