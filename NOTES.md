@@ -51,6 +51,11 @@ For the dates that are given in `refund_from`:
 21. The records are refused if one is after its own test's day, or isn't on a fault's first failure.
     Assessing one pump looks only at that pump's.
 
+For the owner's records:
+
+22. No row of a file is lost inside another row's cell. A CSV file is refused if a cell runs over a line
+    break, which includes a CR by itself.
+
 ## Other rules
 Tests, where "test" means one that counts (README.md says which do):
 - A pass is overruled by a later failure of any kind that day, even one that measured true.

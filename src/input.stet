@@ -36,6 +36,27 @@ pub fn read_policy(folder: Path) -> Policy {
 
 fn read_rows<T: Csv + Owned>(folder: Path, name: Str, optional_columns: [Str] = []) -> List<T> {
   text = io.read_text("{folder}/{name}")
+  check_cells_keep_to_their_lines(name, text)
   options = csv.RecordOptions { allow_missing: optional_columns, trim_cells: true }
   csv.decode<T>(text, ',', options) catch e { fail BadFile { name, problem: "{e}" } }
+}
+
+// CSV lets a quoted cell hold line breaks, so two ditto marks would swallow the rows between them.
+fn check_cells_keep_to_their_lines(name: Str, text: Str) {
+  var line_number = 0
+  for line in text.split('\n') {
+    line_number += 1
+
+    // A CR is a line break too. One that isn't quoted either ends the row or is refused later.
+    if leaves_a_cell_open(line.cut('\r').0) {
+      problem = "a quoted cell runs past the end of its line, on line {line_number}"
+      fail BadFile { name, problem }
+    }
+  }
+}
+
+fn leaves_a_cell_open(line: Str) -> Bool {
+  if line.count("\"") % 2 == 0 { return false }
+  _ = csv.rows(line, ',') catch e { return e.kind is :unclosed_quote }
+  false
 }

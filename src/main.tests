@@ -594,11 +594,18 @@ fn expect_due_rows_read_back(receipt: Text, account: Text) {
     var sold = csv.Writer.for_programs(',')
     sold.write_row(["2026-02-20", "1", receipt, "1000", "2", account])
     write_file("site/sales.csv", sales_header + sold.take_text())
-    write_file("site/payments.csv", run_command("site --due").stdout)
+    due = run_command("site --due")
+    if [receipt, account].any(name => name.has('\n') or name.has('\r')) {
+      expect due == refusal(runs_over("sales.csv", 2))
+      return
+    }
+
+    write_file("site/payments.csv", due.stdout)
     expect settled("Whole roadhouse") == ["60.00 60.00 0.00 0.00"]
   })
 }
 
+// A name with a line break is refused, so it's never in a due row.
 test "due rows are read back as payments, with awkward names" with scenarios {
   name = each("007", "=1+1", "'quoted", ` a "b", c `, "two\r\nlines", "\u{feff}Bulloo\u{a0}")
   expect_due_rows_read_back(name, name)
@@ -613,7 +620,7 @@ test "a sale whose account is only a line break is refused, in a settlement too"
   with_roadhouse(() => {
     write_file("site/sales.csv", sales_header + "2026-02-20,1,a,1000,2,\"\r\"\n")
     for form in settling_forms[..] + ["1"] {
-      expect run_command("site {form}") == refusal("sales.csv: account: can't be blank, on line 2")
+      expect run_command("site {form}") == refusal(runs_over("sales.csv", 2))
     }
   })
 }
