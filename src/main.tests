@@ -984,3 +984,19 @@ test "a column of notes changes nothing, or is refused where a cell first runs o
     expect run_command("site --settle") == expected
   })
 }
+
+test "a dip or a delivery under a misspelled tank is refused" with scenarios {
+  (name, row_start) = each(("dips.csv", ""), ("dips.csv", "02-10"), ("deliveries.csv", "01-04"))
+  with_quarter(Quarter {}.books(), () => {
+    write_file("site/{name}", text_of(name).replace("{row_start},diesel", "{row_start},Diesel"))
+    expect_every_form_refused("no listed pump draws from tank Diesel")
+  })
+}
+
+test "a listed tank needs no dips or deliveries" with scenarios {
+  with_quarter(Quarter {}.books(), () => {
+    write_file("site/pumps.csv", text_of("pumps.csv") + "2,unleaded\n")
+    expect printed("site 1", "Whole overcharge") == ["3,600.00"]
+    expect settled("Whole roadhouse") == ["3,600.00 0.00 3,600.00 0.00"]
+  })
+}
