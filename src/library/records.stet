@@ -76,6 +76,8 @@ BadRecords is Shown {
 
 pub spec fn Records.lists(self, pump: Str) -> Bool { @pumps.any(each => each.name == pump) }
 
+pub spec fn Records.lists_tank(self, tank: Str) -> Bool { @pumps.any(each => each.tank == tank) }
+
 pub spec fn Records.draws_from(self, pump: Str, tank: Str) -> Bool {
   @pumps.any(each => each.name == pump and each.tank == tank)
 }
@@ -106,6 +108,8 @@ pub spec fn Records.is_consistent(self) -> Bool {
   has_each_pump_once(@pumps)
     and @tests.all(each => @lists(each.pump))
     and @sales.all(sale => @lists(sale.pump))
+    and @dips.all(dip => @lists_tank(dip.tank))
+    and @deliveries.all(delivery => @lists_tank(delivery.tank))
     and has_one_dip_a_day(@dips)
     and has_each_sale_once(@sales)
 }
