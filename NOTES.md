@@ -55,6 +55,8 @@ For the owner's records:
 
 22. No row of a file is lost inside another row's cell. A CSV file is refused if a cell runs over a line
     break, which includes a CR by itself.
+23. No dip or delivery is ignored because of its tank's name. The records are refused if no listed pump
+    draws from that tank, whichever pump is assessed.
 
 ## Other rules
 Tests, where "test" means one that counts (README.md says which do):
@@ -123,8 +125,7 @@ Money and records:
   times price.
 - Names are matched exactly, apart from spaces around a cell. "Bulloo" and "bulloo" are two accounts.
 - These are refused: a pump that's listed twice, a test or sale on an unlisted pump, two dips of a
-  tank on one day, and the same receipt twice on one pump and day. Dips and deliveries for other
-  tanks are ignored.
+  tank on one day, and the same receipt twice on one pump and day.
 - Litres have up to three places and go from 0 to 100 million. Prices have up to four, and go from $0
   to $1,000. So a reversal can't be a negative sale: leave out the sale that it cancels.
 

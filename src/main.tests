@@ -271,6 +271,7 @@ test "the report lists a gap that's set aside for being short" with scenarios {
   with_site(() => {
     write_month_of_dips()
     dips = read_file("site/dips.csv") else panic("it was just written")
+    write_file("site/pumps.csv", "pump,tank\n1,diesel\n2,unleaded\n")
     write_file("site/dips.csv", dips.replace("2026-03-04,diesel", "2026-03-04,unleaded"))
     write_file("site/deliveries.csv", tank_header + "2026-03-05,diesel,9500\n")
     expect run_command("site 1").stdout.lines()[6]

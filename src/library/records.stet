@@ -60,6 +60,7 @@ pub data Records {
 pub type BadRecords =
   | repeated_pump(pump: Text)
   | unknown_pump(pump: Text)
+  | unknown_tank(tank: Text)
   | repeated_dip(tank: Text, date: Date)
   | repeated_sale(pump: Text, date: Date, receipt: Text)
 
@@ -68,6 +69,7 @@ BadRecords is Shown {
     match self {
       :repeated_pump(pump) => "pump {pump} is listed twice"
       :unknown_pump(pump) => "pump {pump} isn't in the list of pumps"
+      :unknown_tank(tank) => "no listed pump draws from tank {tank}"
       :repeated_dip(tank, date) => "tank {tank} has two dips on {date}"
       :repeated_sale(pump, date, receipt) => "pump {pump} has receipt {receipt} twice on {date}"
     }
@@ -145,8 +147,25 @@ pub fn Records.check(self) {
     if not pumps.has(sale.pump) { fail BadRecords.unknown_pump(sale.pump) }
   }
 
+  @check_tanks_are_listed()
   check_one_dip_a_day(@dips)
   check_no_repeated_sale(@sales)
+}
+
+// A misspelled tank would lose its dips and deliveries, and with them the evidence.
+fn Records.check_tanks_are_listed(self) {
+  claim succeeds
+    == (@dips.all(dip => @lists_tank(dip.tank))
+      and @deliveries.all(delivery => @lists_tank(delivery.tank)))
+
+  tanks = Set.of(@pumps.map(pump => Text(pump.tank)))
+  for dip in @dips {
+    if not tanks.has(dip.tank) { fail BadRecords.unknown_tank(dip.tank) }
+  }
+
+  for delivery in @deliveries {
+    if not tanks.has(delivery.tank) { fail BadRecords.unknown_tank(delivery.tank) }
+  }
 }
 
 fn check_one_dip_a_day(dips: [Dip]) {

@@ -17,6 +17,13 @@ test "tests and sales have to name a listed pump" {
   expect Records { ..site(), sales: [sale(1, pump: "l")] }.check() fails :unknown_pump("l")
 }
 
+test "dips and deliveries have to name a tank that a listed pump draws from" {
+  dips: List<Dip> = [Dip { date: day(1), tank: "Diesel", litres: 500 }]
+  deliveries: List<Delivery> = [Delivery { date: day(1), tank: "petrol", litres: 500 }]
+  expect Records { ..site(), dips }.check() fails :unknown_tank("Diesel")
+  expect Records { ..site(), deliveries }.check() fails :unknown_tank("petrol")
+}
+
 test "a tank has one dip a day" {
   dip = Dip { date: day(1), tank: "diesel", litres: 500 }
   Records { ..site(), dips: [dip, Dip { ..dip, tank: "unleaded" }] }.check()
