@@ -1001,3 +1001,27 @@ test "a listed tank needs no dips or deliveries" with scenarios {
     expect settled("Whole roadhouse") == ["3,600.00 0.00 3,600.00 0.00"]
   })
 }
+
+// The failure has the date 2026-01-20 in a last column.
+fn write_dated_tests(heading: Str) {
+  rows = "2026-01-01,1,passed,20,20,\n2026-04-01,1,failed,20,19.4,2026-01-20\n2026-04-01,1,passed,20,20,\n"
+  write_file("site/tests.csv", tests_header.replace("\n", ",{heading}\n") + rows)
+}
+
+fn misspelled(heading: Str) -> Text {
+  "tests.csv: the heading \"{heading}\" has refund in it, but isn't refund_from"
+}
+
+test "a misspelled refund_from heading is refused, and another is ignored" with scenarios {
+  with_quarter(Quarter {}.books(), () => {
+    for (heading, overcharge) in [("refund_from", "4,320.00"), ("serviced", "3,600.00")] {
+      write_dated_tests(heading)
+      expect printed("site 1", "Whole overcharge") == [overcharge]
+    }
+
+    for heading in ["Refund_from", "refund from", "refunds_from"] {
+      write_dated_tests(heading)
+      expect_every_form_refused(misspelled(heading))
+    }
+  })
+}
