@@ -1025,3 +1025,44 @@ test "a misspelled refund_from heading is refused, and another is ignored" with 
     }
   })
 }
+
+table Affix  | text: Str {
+  nothing    | ""
+  from       | "_from"
+  capitals   | "_FROM"
+  spaced     | " from"
+  plural     | "s_from"
+  word       | "date of "
+  hard_space | "_from\u{a0}"
+}
+
+test "dates under any heading with refund in it are used or refused, and never ignored" (
+  before: Affix,
+  capitals: [Bool; 6],
+  after: Affix,
+  is_padded: Bool,
+  is_quoted: Bool,
+) with scenarios {
+  word = List.filled_by(6, at => (if capitals[at] { "REFUND" } else { "refund" })[at..at + 1])
+  heading = "{before.text}{word.join("")}{after.text}".trim()
+  cell = if is_padded { " {heading}\t " } else { heading }
+  with_quarter(Quarter {}.books(), () => {
+    write_dated_tests(if is_quoted { "\"{cell}\"" } else { cell })
+    if heading == "refund_from" {
+      expect printed("site 1", "Whole overcharge") == ["4,320.00"]
+    } else {
+      expect run_command("site 1") == refusal(misspelled(heading))
+    }
+  })
+}
+
+test "only tests.csv's headings are checked for refund, even beside the right one" with scenarios {
+  with_quarter(Quarter {}.books(), () => {
+    write_file("site/payments.csv", payments_header.replace("\n", ",Refunded by\n"))
+    write_dated_tests(" refund_from\t")
+    expect settled("Whole roadhouse") == ["4,320.00 0.00 4,320.00 0.00"]
+
+    write_file("site/tests.csv", "\u{feff}\nRefund note,refund_from," + tests_header)
+    expect_every_form_refused(misspelled("Refund note"))
+  })
+}
