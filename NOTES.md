@@ -126,6 +126,8 @@ Money and records:
 - Names are matched exactly, apart from spaces around a cell. "Bulloo" and "bulloo" are two accounts.
 - These are refused: a pump that's listed twice, a test or sale on an unlisted pump, two dips of a
   tank on one day, and the same receipt twice on one pump and day.
+- tests.csv is refused for a heading with `refund` in it even if it has a `refund_from` too, or the
+  column is empty. Tabs around a heading count as spaces.
 - Litres have up to three places and go from 0 to 100 million. Prices have up to four, and go from $0
   to $1,000. So a reversal can't be a negative sale: leave out the sale that it cancels.
 

@@ -5,6 +5,8 @@ import json
 import ./library/payments { Payment }
 import ./library/records { Delivery, Dip, Policy, Pump, PumpTest, Records, Sale }
 
+const blanks = ascii_set(" \t")  // what `trim_cells` takes off a heading
+
 pub data BadFile { name: Text, problem: Text }
 
 BadFile is Shown {
@@ -16,7 +18,7 @@ BadFile is Shown {
 pub fn read_records(folder: Path) -> Records {
   Records {
     pumps: read_rows<Pump>(folder, "pumps.csv"),
-    tests: read_rows<PumpTest>(folder, "tests.csv", optional_columns: ["refund_from"]),
+    tests: read_tests(folder),
     dips: read_rows<Dip>(folder, "dips.csv"),
     deliveries: read_rows<Delivery>(folder, "deliveries.csv"),
     sales: read_rows<Sale>(folder, "sales.csv"),
@@ -34,15 +36,37 @@ pub fn read_policy(folder: Path) -> Policy {
   }
 }
 
-fn read_rows<T: Csv + Owned>(folder: Path, name: Str, optional_columns: [Str] = []) -> List<T> {
-  text = io.read_text("{folder}/{name}")
-  check_cells_keep_to_their_lines(name, text)
+// The column of dates is optional, so a slip in its heading would otherwise lose them.
+fn read_tests(folder: Path) -> List<PumpTest> {
+  name = "tests.csv"
+  text = read_csv(folder, name)
+  var header = csv.reader(text, ',')
+  _ = header.next() catch e { fail BadFile { name, problem: "{e}" } }
+  for cell in header.row {
+    heading = cell.trim_chars(blanks)
+    if heading != "refund_from" and heading.lower_ascii().contains("refund") {
+      fail BadFile {
+        name,
+        problem: "the heading \"{heading}\" has refund in it, but isn't refund_from",
+      }
+    }
+  }
+
+  decode_rows<PumpTest>(name, text, optional_columns: ["refund_from"])
+}
+
+fn read_rows<T: Csv + Owned>(folder: Path, name: Str) -> List<T> {
+  decode_rows<T>(name, read_csv(folder, name))
+}
+
+fn decode_rows<T: Csv + Owned>(name: Str, text: Str, optional_columns: [Str] = []) -> List<T> {
   options = csv.RecordOptions { allow_missing: optional_columns, trim_cells: true }
   csv.decode<T>(text, ',', options) catch e { fail BadFile { name, problem: "{e}" } }
 }
 
 // CSV lets a quoted cell hold line breaks, so two ditto marks would swallow the rows between them.
-fn check_cells_keep_to_their_lines(name: Str, text: Str) {
+fn read_csv(folder: Path, name: Str) -> Text {
+  text = io.read_text("{folder}/{name}")
   var line_number = 0
   for line in text.split('\n') {
     line_number += 1
@@ -53,6 +77,8 @@ fn check_cells_keep_to_their_lines(name: Str, text: Str) {
       fail BadFile { name, problem }
     }
   }
+
+  text
 }
 
 fn leaves_a_cell_open(line: Str) -> Bool {
