@@ -1,12 +1,10 @@
 # Notes
 
 ## Open questions
-- **Should a `refund_from` date reach back past the test that cleared the pump?** The ticket says that
-  the period starts on the date. But SPEC.md and rule 1 say that no correction reaches back before the
-  last passed test, and if that was an earlier fault's retest, sales could be refunded twice (rule 13).
-  So a date on or before that test's day is accepted, the period starts on the day after the test, and
-  the report gives that as the reason. The same goes if the test was a failure that didn't overstate,
-  since the pump wasn't overcharging then either (rule 4).
+- **Should a header with no line break after it be refused?** If payments.csv has a column of your own,
+  no rows and no final line break, a row that's added with `>>` is read as more headings, and that refund
+  stays due (case 16 in REVIEWS.md). That's close to rule 22, but no cell runs over a line break, and the
+  ticket leaves that case as it stands. So the file is accepted.
 
 ## Rules that must always hold
 For each fault, whether it's assessed alone or in a settlement, where the pump's tests on days after
@@ -46,8 +44,10 @@ For a settlement:
 For the dates that are given in `refund_from`:
 
 19. Giving one never lowers a refund, and never changes the tank's evidence, for any pump.
-20. One that's earlier than the period's start without it becomes the start, as far as rule 1 allows.
-    Any other changes nothing, even in the report. A fault with none is unaffected by another's.
+20. One that's earlier than the period's start without it becomes the start. But it never reaches back
+    past the test that cleared the pump, even a failure that didn't overstate: the period then starts on
+    the day after that test. Any other date changes nothing, even in the report. A fault with none is
+    unaffected by another's.
 21. The records are refused if one is after its own test's day, or isn't on a fault's first failure.
     Assessing one pump looks only at that pump's.
 
