@@ -18,7 +18,8 @@ pub fn fit_each_start(usable: [Span], set_aside: [Span], tested_share: F64) -> L
 
   as_read = fitting.fit_each_start(usable, tested_share)
   best = fitting.best_gain(as_read) else return as_read
-  shortfall = usual_shortfall(usable + set_aside, best) else return as_read
+  shortfall = usual_shortfall(shortfalls_in(usable, best) + shortfalls_in(set_aside, best))
+    else return as_read
   put_right = fitting.fit_each_start(usable.map(span => corrected(span, shortfall)), tested_share)
 
   // The deliveries may really have been short, so the dips as they were read can still fit better.
@@ -29,13 +30,17 @@ pub fn fit_each_start(usable: [Span], set_aside: [Span], tested_share: F64) -> L
   })
 }
 
-// The share that the usual delivery is short by, if three in four are short by more than a drift.
-// It's measured from the fit, so that neither a leak nor the pump's error counts toward it.
-fn usual_shortfall(spans: [Span], fit: Fit) -> F64? {
-  shortfalls = spans
+// The share that each span's deliveries are short by. It's measured from the fit, so that neither a
+// leak nor the pump's error counts toward it.
+fn shortfalls_in(spans: [Span], fit: Fit) -> List<F64> {
+  spans
     .filter(span => span.delivered > 0)
     .map(span => (fit.gain_from_trade(span) - F64(span.gain())) / F64(span.delivered))
     .filter(share => share < mistaken_shortfall)
+}
+
+// There's one only if three deliveries in four are short by more than a sound tank drifts.
+fn usual_shortfall(shortfalls: [F64]) -> F64? {
   if shortfalls.size < fitting.min_deliveries { return none }
   quartiles = sorted.quantiles(shortfalls, [0.25, 0.5]) else panic("they're all finite")
   if quartiles[0] > fitting.usual_drift { quartiles[1] } else { none }
