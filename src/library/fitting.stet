@@ -37,8 +37,10 @@ const usual_bias = 0.03
 // Most dips and dockets are right, so a fit with a bias has to be better by this much.
 const bias_misfit = 4.0
 
-// If two fits are exact, the one that needs no leak or wrong dips is better by this much.
-const least_misfit = 0.01
+// What an exact fit still pays for a leak, which is too little to choose between two starts. It
+// pays more for wrong dips, so that they never outdo an exact answer from the dips as they are.
+const least_leak_misfit = 0.001
+const least_dips_misfit = 0.01
 
 // The records can't tell high dips from a leak or the dockets, if the misfits are this close.
 const rival_misfit = 6.0
@@ -418,11 +420,15 @@ fn Sums.solve(self, row_count: Int, bias: Bias, may_leak: Bool) -> Solution {
   for_leak_size = (leak / usual_leak).powi(2)
   for_dips_size = if bias is :dips { (surplus / usual_bias).powi(2) } else { 0.0 }
   unexplained = left_over / variance - for_leak_size - for_dips_size
-  most_doubt = max(unexplained, least_misfit)
-  for_leak = if may_leak { min(leak_misfit + for_leak_size, most_doubt) } else { 0.0 }
+  for_leak = if may_leak {
+    unexplained.clamp(least_leak_misfit, leak_misfit + for_leak_size)
+  } else {
+    0.0
+  }
+
   for_bias = match bias {
     :neither => 0.0
-    :dips => min(bias_misfit + for_dips_size, most_doubt)
+    :dips => unexplained.clamp(least_dips_misfit, bias_misfit + for_dips_size)
     :dockets => bias_misfit
   }
 

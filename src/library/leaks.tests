@@ -70,6 +70,25 @@ test "if a leak and a rise in trade give two exact answers, the failed test choo
   expect assess(books, fortnight, "1").period.first == day(began)
 }
 
+// The gap gains 4.5 litres in all, which would also be a tiny drift before a smaller error.
+test "if a leak and a drift give two exact answers, the failed test chooses" {
+  tests = [passed(1), failed(61, 19.9)]
+  seller = Seller { faults: [(22, 61)], litres: [3000], measured: 19.9 }
+  books = without_dips(with_leak(exact_books([seller], tests, full: 400_000), 0.5), 2, 21)
+  expect assess(books, fortnight, "1").period.first == day(2)
+}
+
+// Slightly high dips would explain that gain as exactly.
+test "a lone delivery doesn't take the blame for the gain in its span" {
+  (began, measured, first, leak) =
+    each((25, Volume(19.9), 21, Volume(74.2)), (2, Volume(19.4), 2, Volume(0.3)))
+  seller = Seller { faults: [(began, 61)], measured }
+  books = exact_books([seller], [passed(1), failed(61, measured)], full: 400_000)
+  leaking = with_leak(with_delivery(books, first, 41_891), leak)
+  gap = if first < began { without_dips(leaking, first, 29) } else { leaking }
+  expect assess(gap, fortnight, "1").period.first == day(first)
+}
+
 test "an error isn't dated late because high dips set the first day's delivery aside" {
   var books = with_delivery(exact_books([Seller { faults: [(2, 61)] }]), 2, 20_000)
   for edit dip in books.dips { dip.litres = Volume.units(dip.litres.units * 101 / 100) }

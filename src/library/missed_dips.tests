@@ -226,9 +226,14 @@ fn expect_leak_changes_nothing(site: Site, gaps: [Run], leak: Leak) {
   if assessment.evidence.finding is :clear(found) {
     expect found.day == day(dip_before + 1) and assessment.period.first <= found.day
   } else {
-    // A leak can hide an error only if the tank saw too little sound trade to measure it by.
+    // A leak can hide an error only if the tank saw too few sound spans to measure the leak by,
+    // or too little of the error.
+    sound_days = days(2, dip_before).filter(on => seller.would_keep_15_litres(on))
+    last_dip = books.dips.last_where(dip => dip.date <= day(61)) else panic("day 1 is dipped")
     expect assess(with_gaps(tight, gaps), fortnight, "1").evidence.finding is :weak(_)
-      or days(2, dip_before).count(on => seller.would_keep_15_litres(on)) < 2
+      or Set.of(sound_days.map(on => books.dips.count(dip => dip.date < day(on)))).size < 2
+      or days(site.began, 61)
+        .all(on => day(on) > last_dip.date or not seller.would_keep_15_litres(on))
   }
 }
 
@@ -270,6 +275,7 @@ test "whatever is left out of the search, missed dips cost no buyer their refund
   gaps: Gaps,
   earlier_fault_ends: Day?,
   others_fault: Run?,
+  leak: Leak?,
 ) {
   var ours = site.seller(), tests = [passed(1)] + site.last_tests()
   if earlier_fault_ends is some(ended) and ended < site.began {
@@ -284,7 +290,7 @@ test "whatever is left out of the search, missed dips cost no buyer their refund
     tests.append(their_tests)
   }
 
-  books = site.books([ours, theirs], tests)
+  books = with_leak(site.books([ours, theirs], tests), records.Volume.units((leak else 0) * 100))
   missed = assess(with_gaps(books, gaps), fortnight, "1")
   if missed.evidence.finding is :weak(_) { return }
   for each in assess(books, fortnight, "1").corrections {

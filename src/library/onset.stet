@@ -19,8 +19,11 @@ const size_factor = 2.0  // how far the tank's measure of the error may be from 
 // Starts whose misfit is this close to the best make up roughly a 95% range.
 const plausible_misfit = 6.0
 
-// Misfits that are this close differ only by rounding.
-const tied_misfit = 0.001
+// Misfits that are this close differ only by rounding, or by which exact answer they give.
+const tied_misfit = 0.003
+
+// Errors that differ by no more than this part of the inspector's figure are the same size.
+const same_size = 0.01
 
 pub data Onset {
   day: Date,        // the likeliest, or the first of the missed or unused dips that it's among
@@ -311,13 +314,14 @@ fn search(
 fn likeliest(fits: [Fit], tested_share: F64) -> Fit? {
   claim if result is some(chosen) { fits.any(fit => identical(fit, chosen)) }
 
+  // A tie goes to the earlier span, which favors the buyers.
   best = try fits.min_by(fit => fit.misfit)
 
   // A long small error can fit as well as a short large one, as in the last span with sales, or
-  // with a leak and a change of trade. Then only the inspector's figure can choose. If that ties
-  // too, the earlier start favors the buyers.
+  // with a leak and a change of trade. Then only the inspector's figure can choose.
   tied = fits.filter(fit => fit.misfit <= best.misfit + tied_misfit)
-  tied.min_by(fit => (fit.share - tested_share).abs())
+  nearest = try tied.min_by(fit => (fit.share - tested_share).abs())
+  if (nearest.share - best.share).abs() > same_size * tested_share { nearest } else { best }
 }
 
 // The last day before this start on which the tank saw the pump sell fuel soundly.
