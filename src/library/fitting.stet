@@ -63,6 +63,7 @@ pub data Fit {
   leak: F64,
   surplus: F64,
   bias: Bias,
+  unbiased_misfit: F64 = 0,  // once it's chosen for its start, the best there with no bias
 }
 
 fn Fit.has_leak(self) -> Bool { @leak > 0 }
@@ -116,6 +117,13 @@ pub fn fit_each_start(spans: [Span], tested_share: F64) -> List<Fit> {
 
   steady = fit_with_leak(spans, [none])
   step = best_gain(steady) else return steady
+
+  // A bias can stand in for the error in a span with a delivery, and so widen the range of starts.
+  // That's left out if the tank shows nothing amiss but the error.
+  if not step.has_leak() and step.bias is :neither {
+    return steady.map(fit => Fit { ..fit, misfit: fit.unbiased_misfit })
+  }
+
   if not step.has_leak() and not step.has_high_dips() { return steady }
 
   // A tank also starts to keep more fuel when its leak is mended, so there may be two steps.
@@ -191,9 +199,10 @@ fn fit_with_leak(spans: [Span], mendings: [Date?]) -> List<Fit> {
 fn choose_among(fits: [Fit]) -> Fit {
   claim fits.any(fit => fit.start == result.start)
 
-  best = best_of(fits) else panic("there's always a fit with no leak and no bias")
-  rival = best_of(fits.filter(fit => fit.is_rival_of(best))) else return best
-  Fit { ..best, strength: min(best.strength, rival.strength) }
+  unbiased = best_of(fits.filter(fit => fit.bias is :neither)) else panic("one has no leak or bias")
+  best = best_of(fits) else panic("there are fits")
+  rival = best_of(fits.filter(fit => fit.is_rival_of(best))) else best
+  Fit { ..best, strength: min(best.strength, rival.strength), unbiased_misfit: unbiased.misfit }
 }
 
 fn Fit.is_rival_of(self, best: Fit) -> Bool {

@@ -89,6 +89,12 @@ test "a lone delivery doesn't take the blame for the gain in its span" {
   expect assess(gap, fortnight, "1").period.first == day(first)
 }
 
+test "a tank that needs no bias doesn't have its range widened by one" {
+  books = with_delivery(exact_books([Seller { faults: [(3, 61)] }]), 2, 10_000)
+  finding = assess(books, fortnight, "1").evidence.finding
+  expect finding is :clear(found) and found.earliest == day(3) and found.latest == day(3)
+}
+
 test "an error isn't dated late because high dips set the first day's delivery aside" {
   var books = with_delivery(exact_books([Seller { faults: [(2, 61)] }]), 2, 20_000)
   for edit dip in books.dips { dip.litres = Volume.units(dip.litres.units * 101 / 100) }
