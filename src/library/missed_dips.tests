@@ -1,5 +1,4 @@
 // Whole assessments of records with missed dips. Day 31 is 31 January, and day 40 is 9 February.
-import arrays
 import random
 import ./exact {
   Seller, exact_books, fortnight, usual_tests, with_delivery, with_leak, without_dips,
@@ -249,10 +248,12 @@ test "a steady leak moves no error's day, wherever dips are missed and fuel is d
 test "a steady leak moves no error's day at busy sites either" {
   var rng = random.new(1)
   for _ in 0..1000 {
+    var week = [Trade.usual; 7]
+    for edit trade in week { trade = Trade.all[rng.below(Trade.all.size)] }
     site = Site {
       began: rng.between(2, 61),
       error: Error.all[rng.below(Error.all.size)],
-      week: arrays.map([0; 7], _ => Trade.all[rng.below(Trade.all.size)]),
+      week,
       deliveries: List.filled_by(rng.below(9), _ => (rng.between(2, 61), u16(rng.below(20_000)))),
       days_after_test: 0,
       is_mended: true,
