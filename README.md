@@ -49,6 +49,16 @@ folder holds these files. Dates are written as 2026-09-25, and other columns are
 | payments.csv | `date,pump,receipt,account,dollars` | Only a settlement needs it. The date and the account are the sale's. |
 | policy.json | `{ "default_days": 30, "min_strength": 5 }` | `min_strength` is optional. |
 
+These slips are refused, since each would lose some of your records without a word:
+
+- **A cell that runs over a line break,** in any column of any CSV file that's read. A ditto mark, `"`,
+  starts one. The file and the line are named. Quoted cells within one line are fine.
+- **A dip or a delivery whose tank no listed pump draws from,** as with `Diesel` for `diesel`. A listed
+  tank with no dips or deliveries is fine.
+- **A heading of tests.csv that has `refund` in it** but isn't exactly `refund_from`, whatever its
+  capitals. **A worse misspelling, such as `refnud_from`, is ignored** like any other extra column, and so
+  are its dates.
+
 The default period is `default_days` long, and ends on the day of the failed test. Strength is how
 many standard errors the tank's gain stands out by, and below `min_strength` the evidence is weak.
 
@@ -63,6 +73,9 @@ A test that doesn't count has no effect on the fault, the period or the tank's e
 the tank's pumps it's of. A pass after the day's last failure is taken as the retest, since the records
 can't say whether there was a repair between them. So **list an inspection's passing runs before its
 failing ones**, or the refunds will stop on that day though the pump wasn't mended.
+
+**A pass is believed, whatever it measured.** A test that's entered as `passed` with 19.4 L for 20 clears
+the pump, and no earlier sale is refunded for a later failure.
 
 The first failing run that's listed is taken as how the pump was found, and sales from before its day
 are corrected at its ratio. Sales from that day on are corrected at the fault's worst ratio. If that's
@@ -90,8 +103,9 @@ evidence is clear or weak. The report then says `from the date given with the fa
 the evidence as before. A date that isn't earlier changes nothing. Other faults are left as they were,
 and a settlement uses the dates too.
 
-**A date can't reach back past the test that cleared the pump.** If it's on or before that test's day,
-the period starts on `the day after the pump was last cleared`, and the report says so.
+**A date can't reach back past the test that cleared the pump.** That goes for a failure that didn't
+overstate, too. If the date is on or before that test's day, the period starts on `the day after the pump
+was last cleared`, and the report says so.
 
 The records are refused if a date is after the day of its own test, or is on any test that isn't a
 fault's first failure. Assessing one pump looks for those two mistakes only in that pump's tests.
@@ -102,6 +116,9 @@ fault's first failure. Assessing one pump looks for those two mistakes only in t
   and then 3% for 12, the 40 days get nothing.
 - **Another pump's failure** hides the days that it sold fuel in doubt, however slight the failure and
   in either direction. A neighbour that gave 0.6% too much can cut six weeks to the default period.
+- **A neighbour's later failure can lower a refund that's already been worked out,** even months on,
+  since it puts every day back to that pump's last test in doubt. What you've paid then shows as overpaid,
+  and what you haven't is no longer due. To restore the refund, give its first day in `refund_from`.
 - **After a failure for giving too much,** no dips are usable until the pump's next test. If that's the
   failed test, the default period applies, for "too few usable dips".
 - **The days before a tank's first dip** aren't missed dips. An error that's older is refunded from the
@@ -110,7 +127,12 @@ fault's first failure. Assessing one pump looks for those two mistakes only in t
 - **Dips that read high,** as from a wrong chart, are allowed for up to a few percent, and so is a
   leak. The records can't always tell the two apart, as when trade rises or falls at about the time of
   the error. If the gain shows with only one of them, the evidence is weak. With high dips, an error
-  that's older than the first dip is usually weak too.
+  that's older than the first dip is usually weak too. So is one at a leaking tank whose sales are even.
+- **Dips that read low** look like an old error, and only the deliveries give them away, by all coming up
+  short. The gain that this explains then isn't counted. That takes **at least three deliveries**, with a
+  dip between each and the next, among the days that are searched. With fewer, dips that read 1.5% low or
+  more can give clear evidence of an error that wasn't there, and start the refund far too early.
+  Deliveries that really are all short look the same, and can leave a real error weak.
 
 ## Settling the roadhouse
 
@@ -260,16 +282,16 @@ The `Settlement` also has an `Assessment` for each fault, and a `Balance` for ea
 ## What's proved, and what's only tested
 
 The proofs are about the library's results, for the records that it's given. They don't show that those
-are complete: if the `refund_from` heading is misspelled, its dates are ignored without a warning. Nor do
-they rule out a panic. Overflow and indexes are checked as the program runs.
+are complete: if the `refund_from` heading is badly misspelled, its dates are ignored without a warning.
+Nor do they rule out a panic. Overflow and indexes are checked as the program runs.
 
 Proved, when one pump is assessed (`assess`):
 
-- **The records.** They're refused if they list a pump twice, name an unlisted pump, or repeat a dip
-  or a receipt. They're also refused if this pump's tests are out of order, if it never failed by
-  overstating, or if it has a `refund_from` that's after its test's day or isn't on a fault's first
-  failure. All others are accepted, unless a test is on 9999-12-31 or the total is too large to count,
-  which takes over 900,000 sales.
+- **The records.** They're refused if they list a pump twice, name an unlisted pump, have a dip or a
+  delivery for a tank that no listed pump draws from, or repeat a dip or a receipt. They're also refused
+  if this pump's tests are out of order, if it never failed by overstating, or if it has a `refund_from`
+  that's after its test's day or isn't on a fault's first failure. All others are accepted, unless a test
+  is on 9999-12-31 or the total is too large to count, which takes over 900,000 sales.
 - **The fault.** The tests that count are just those given above. Among them, the fault is the pump's
   last unbroken run of failures by overstating, dated by the first. The tests on either side are the
   one that cleared the pump and the retest.
@@ -338,7 +360,10 @@ Only tested:
 - That a `refund_from` date leaves other faults and pumps alone, and which pump and day are named when
   one is refused.
 - The order of the faults, the order of a statement's sales, and which failed tests it lists.
-- That due rows are read back as the same payments, whatever characters their names have.
+- That due rows are read back as the same payments, whatever characters their names have. A name with a
+  line break is refused.
+- That a cell which runs over a line break is refused in every file, and a misspelled `refund_from`
+  heading.
 - Which day is found, how wide its range is, which spans are set aside, and that good evidence is
   called clear. That's statistics, tried on simulated roadhouses with one to five pumps and not on
   real records. It assumes that the error began at once and stayed the same size.
@@ -347,8 +372,9 @@ Only tested:
 - That exact records give the evidence, the period and the refunds that a plain model does, as five
   pumps break and are mended, dips are missed and fuel is delivered.
 - That missed dips cost no buyer their refund when exact records give clear evidence, for errors from
-  0.5% to 50%. With misread dips the day is an estimate, and the range holds the true one about 19
-  times in 20 on simulated records, whether the tank is dipped daily or about once a week.
+  0.5% to 50%. Nor does a steady leak of up to 200 L a day, with or without deliveries. With misread dips
+  the day is an estimate, and the range holds the true one about 19 times in 20 on simulated records,
+  whether the tank is dipped daily or about once a week.
 - That noise alone is seldom called clear, with daily dips. For a pump that's used on only two days a
   week, it was in 6 simulated runs of 2,000.
 - That the range still nearly always holds the day when dips are rounded or copied at a tank that's
@@ -356,11 +382,14 @@ Only tested:
   days are taken for each other about one time in six.
 - That dips which read 1% to 3% high seldom hide an error or make one up, with or without a leak. On
   two-pump sites where the error lasted 81 days, 99 of 100 gave clear evidence.
+- That exact weekly dips which read 2% high give the right week, with deliveries and with or without a
+  leak.
+- That dips which read 1.5% or 3% low seldom make up an error or move one, given three deliveries or more.
 - Reading the files and printing the report, with each sale's delivered litres. Ten years with a
   million sales take about a second and 300 MB. Settling them, with 20 faults and 100,000 payments,
   takes about as long and 600 MB, or twice that memory for a statement that has nearly all the sales.
   Long searches are slower, and each pump's gets its own core. Twenty leaking tanks, each with ten
-  years between tests, took 4 seconds on four cores and 14 on one.
+  years between tests, took 3 seconds on four cores and 11 on one.
 
 These can make clear evidence wrong without a warning, as tried by hand on simulated records:
 
@@ -369,4 +398,5 @@ These can make clear evidence wrong without a warning, as tried by hand on simul
   error, and more often if the tank has no usable deliveries, since it then looks like high dips.
 - Mistakes too small to be set aside. With one of up to 400 L on one day in 20, the range held the day
   about 17 times in 20.
+- Dips that read low, with fewer than three deliveries.
 - A gauge that's far more exact on quiet days than on busy ones. It was then 12 to 17 times in 20.

@@ -1,5 +1,8 @@
 # Reviews
 
+These say what was found at the time. The bug below has since been mended, and so have cases 3, 4, 5 and 12.
+The owner has decided that the other cases stand.
+
 ## 2027-01-09, after `refund_from` was added
 
 **No bug was found.** All of this went through the built command:
