@@ -1,11 +1,5 @@
 # Notes
 
-## Open questions
-- **Should a header with no line break after it be refused?** If payments.csv has a column of your own,
-  no rows and no final line break, a row that's added with `>>` is read as more headings, and that refund
-  stays due (case 16 in REVIEWS.md). That's close to rule 22, but no cell runs over a line break, and the
-  ticket leaves that case as it stands. So the file is accepted.
-
 ## Rules that must always hold
 For each fault, whether it's assessed alone or in a settlement, where the pump's tests on days after
 its retest are left out:

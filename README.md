@@ -152,6 +152,9 @@ even identical ones, so copy each just once. A payment is refused unless it's ab
 names a sale in the records, and has that sale's account. If you add columns of your own, a copied row
 needs a cell for each, even an empty one.
 
+**End the header with a line break before you add rows.** A header without one is accepted, and a row
+that's added with `>>` then joins it. If your own column is last, that payment is lost and stays due.
+
 A sale's refund less its payments is **still owed**. If the payments are more, the excess is
 **overpaid**. Nobody is billed for that, and it's never set against another sale.
 
