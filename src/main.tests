@@ -2,8 +2,10 @@
 import csv
 import time { Date }
 import server/scenarios { CommandResult, read_file, run_command, write_file }
+import ./library/exact { Seller, exact_books }
 import ./library/quarter { Quarter }
-import ./library/records { Name, Records }
+import ./library/records { Name, PumpTest, Records }
+import ./library/samples { day, failed, passed, sale }
 
 const tests_header = "date,pump,result,shown_litres,measured_litres\n"
 const sales_header = "date,pump,receipt,litres,dollars_per_litre,account\n"
@@ -162,10 +164,10 @@ test "a policy with a missing, misspelled or impossible setting is refused" with
 // In March, the pump shows 1,000 litres a day. By default, it draws only 970 from the 12th.
 fn write_month_of_dips(began: Int = 12, drawn: Int = 970) {
   var dips = tank_header + "2026-03-01,diesel,30000\n", sold = Text(sales_header), level = 30_000
-  for day in 2..=20 {
-    date = "2026-03-{day.zero_pad(2)}"
-    level -= if day < began { 1000 } else { drawn }
-    if day == 5 { level += 8000 }  // Its docket is lost.
+  for on in 2..=20 {
+    date = "2026-03-{on.zero_pad(2)}"
+    level -= if on < began { 1000 } else { drawn }
+    if on == 5 { level += 8000 }  // Its docket is lost.
     dips += "{date},diesel,{level}\n"
     sold += "{date},1,A,1000,2,\n"
   }
@@ -220,8 +222,8 @@ test "the report says when another pump's fault hides the tank's evidence" with 
 
     // Pump 2 sells a little on each day, and passes its last test before pump 1's error begins.
     var sold = Text(sales_header)
-    for day in 2..=20 {
-      date = "2026-03-{day.zero_pad(2)}"
+    for on in 2..=20 {
+      date = "2026-03-{on.zero_pad(2)}"
       sold += "{date},1,A,990,2,\n{date},2,A,10,2,\n"
     }
 
@@ -556,8 +558,8 @@ test "if a pump is found worse after its buyers are paid, only the difference is
 fn write_two_faults_of_dips(last: Date = Date { year: 2026, month: 5, day: 1 }) {
   var dips = tank_header + "2026-01-01,diesel,200000\n", sold = Text(sales_header), level = 200_000
   for date in Date { year: 2026, month: 1, day: 2 }.through(last) {
-    day = (date.month, date.day)
-    level -= if (1, 20) <= day <= (3, 2) { 970 } else if day >= (4, 2) { 980 } else { 1000 }
+    on = (date.month, date.day)
+    level -= if (1, 20) <= on <= (3, 2) { 970 } else if on >= (4, 2) { 980 } else { 1000 }
     dips += "{date},diesel,{level}\n"
     sold += "{date},1,A,1000,2,Bulloo\n"
   }
@@ -1064,5 +1066,95 @@ test "only tests.csv's headings are checked for refund, even beside the right on
 
     write_file("site/tests.csv", "\u{feff}\nRefund note,refund_from," + tests_header)
     expect_every_form_refused(misspelled("Refund note"))
+  })
+}
+
+// The tank holds 300,000 litres at first, and takes no delivery in the quarter.
+const undelivered = Quarter { days_between_loads: 100, full: 300_000 }
+
+test "a neighbour's later failure lowers a refund that's been paid, and a date restores it"
+    with scenarios {
+  sellers = [Seller { faults: [(32, 91)] }, Seller { pump: "2", faults: [] }]
+  with_quarter(exact_books(sellers, [], full: 300_000, last_dip: 91), () => {
+    write_tests(["01-01 1 20", "01-01 2 20", "04-01 1 19.4 20"])
+    write_file("site/payments.csv", run_command("site --due").stdout)
+    expect settled("Whole roadhouse") == ["3,600.00 3,600.00 0.00 0.00"]
+
+    hidden = "weak: another pump on the same tank may have been inaccurate too"
+    write_tests(["01-01 1 20", "01-01 2 20", "04-01 1 19.4 20", "12-01 2 19.85 20"])
+    expect settled("Tank evidence")[0] == hidden
+    expect settled("Whole roadhouse") == ["840.00 3,600.00 0.00 2,760.00"]
+
+    write_tests(["01-01 1 20", "01-01 2 20", "04-01 1 19.4@2026-02-01 20", "12-01 2 19.85 20"])
+    expect settled("Tank evidence")[0] == hidden
+    expect settled("Whole roadhouse") == ["3,600.00 3,600.00 0.00 0.00"]
+  })
+}
+
+test "a pass is believed, whatever it measured" with scenarios {
+  var books = undelivered.books()
+  books.tests.insert(1, PumpTest { ..passed(60), measured_litres: 19.4 })
+  with_quarter(books, () => {
+    expect printed("site 1", "Tank evidence") == ["clear: the error probably began on 2026-02-01"]
+    expect printed("site 1", "Period") == ["2026-03-02 to 2026-04-01"]
+    expect printed("site 1", "Sales corrected") == ["31"]
+    expect printed("site 1", "Whole overcharge") == ["1,860.00"]
+  })
+}
+
+test "if the price changes during a day, each sale is refunded at its own" with scenarios {
+  var books = undelivered.books()
+  books.sales[30].litres = 600
+  books.sales.insert(31, sale(32, 400, 2.5, "Bulloo", receipt: "31b"))
+  with_quarter(books, () => {
+    expect printed("site 1 --sales", "2026-02-01") == [
+      "31 Bulloo 600.000 582.000 2.0000 1200.00 1164.00 36.00",
+      "31b Bulloo 400.000 388.000 2.5000 1000.00 970.00 30.00",
+    ]
+
+    expect printed("site 1", "Sales corrected") == ["61"]
+    expect printed("site 1", "Whole overcharge") == ["3,606.00"]
+  })
+}
+
+test "a failure whose shown and measured litres are swapped is no fault" with scenarios {
+  var books = undelivered.books()
+  books.tests[1] = PumpTest { ..failed(91), shown_litres: 19.4, measured_litres: 20 }
+  with_quarter(books, () => {
+    expect run_command("site --settle").stdout.starts_with("There are no faults.\n")
+    expect run_command("site 1")
+      == refusal("pump 1 hasn't failed a test by showing more than it gave")
+  })
+}
+
+test "accounts differ by their capitals, and a repeated --statement takes the last" with scenarios {
+  var books = undelivered.books()
+  books.sales[39].account = "bulloo"
+  with_quarter(books, () => {
+    expect printed("site 1", "Account") == ["Bulloo 3,540.00", "bulloo 60.00"]
+
+    both = "site --statement Bulloo --statement bulloo"
+    expect run_command(both) == run_command("site --statement bulloo")
+    expect printed(both, "2026-") == ["02-10 1 40 1000.000 970.000 2.0000 60.00 0.00 60.00"]
+    expect printed(both, "Account") == ["bulloo 60.00 0.00 60.00 0.00"]
+  })
+}
+
+test "a payment that joins a header with no line break is read as more headings" with scenarios {
+  with_quarter(undelivered.books(), () => {
+    write_file(
+      "site/payments.csv",
+      "date,pump,receipt,account,dollars,note2026-02-01,1,31,Bulloo,60.00,{each("", "\n")}",
+    )
+    expect settled("Whole roadhouse") == ["3,600.00 0.00 3,600.00 0.00"]
+  })
+}
+
+test "a report that can't be written exits with 3" with scenarios {
+  with_site(() => {
+    command = scenarios.start_command("site 1")
+    command.close_output()
+    expect command.wait_for_exit(1s) == 3
+    expect command.stderr().starts_with("pump-refunds: the output is incomplete: ")
   })
 }
