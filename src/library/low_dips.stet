@@ -5,6 +5,7 @@
 // share.
 import sorted
 import ./fitting { Fit }
+import ./least_squares
 import ./records { Volume }
 import ./tanks { Span }
 
@@ -43,7 +44,7 @@ fn shortfalls_in(spans: [Span], fit: Fit) -> List<F64> {
 fn usual_shortfall(shortfalls: [F64]) -> F64? {
   if shortfalls.size < fitting.min_deliveries { return none }
   quartiles = sorted.quantiles(shortfalls, [0.25, 0.5]) else panic("they're all finite")
-  if quartiles[0] > fitting.usual_drift { quartiles[1] } else { none }
+  if quartiles[0] > least_squares.usual_drift { quartiles[1] } else { none }
 }
 
 fn corrected(span: Span, shortfall: F64) -> Span {
