@@ -13,7 +13,7 @@ fn spans_with(gains: [Int]) -> List<Span> {
 }
 
 // The likeliest start, and its fit.
-fn best_fit(spans: [Span]) -> (Int, Fit) {
+fn best_fit(spans: [Span]) -> (Int, Candidate) {
   best = fit_each_start(spans, 0.03).min_by(fit => fit.misfit) else panic("there are spans")
   (best.start.at, best)
 }
@@ -21,12 +21,12 @@ fn best_fit(spans: [Span]) -> (Int, Fit) {
 test "a step in the gains is found and sized, whatever the tank's drift" {
   drift = each(0, -6, 3)
   (start, fit) = best_fit(spans_with(List.filled(10, drift) + List.filled(10, drift + 30)))
-  expect start == 10 and (fit.share - 0.03).abs() < 0.0005 and fit.strength > 20
+  expect start == 10 and (fit.share() - 0.03).abs() < 0.0005 and fit.strength > 20
 }
 
 test "a gain from the first day is too large to be drift" {
   (start, fit) = best_fit(spans_with(List.filled(20, 30)))
-  expect start == 0 and (fit.share - 0.03).abs() < 0.0005
+  expect start == 0 and (fit.share() - 0.03).abs() < 0.0005
 
   // The drift could be 0.3% of 1,500 litres, and 30 litres is 6.67 times that.
   expect (fit.strength - 6.67).abs() < 0.05

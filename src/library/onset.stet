@@ -3,7 +3,7 @@ part proofs/onset
 
 import time { Date }
 import ./faults { Fault }
-import ./fitting { Fit, Start, median }
+import ./fitting { Candidate, Start, median }
 import ./low_dips
 import ./records { Dip, Policy, Volume }
 import ./tanks { Span }
@@ -287,16 +287,16 @@ fn search(
 
   if count_moving(usable) < min_spans { return :weak(:too_few_dips) }
 
-  gains = low_dips.fit_each_start(usable, set_aside, tested_share).filter(fit => fit.share > 0)
+  gains = low_dips.fit_each_start(usable, set_aside, tested_share).filter(each => each.share() > 0)
   best = likeliest(gains, tested_share) else return :weak(:no_clear_gain)
   if weakness(best, count_moving(usable[best.start.at..]), tested_share, policy) is some(reason) {
     return :weak(reason)
   }
 
-  plausible = gains.filter(fit => fit.misfit <= best.misfit + plausible_misfit)
+  plausible = gains.filter(each => each.misfit <= best.misfit + plausible_misfit)
   (first, last) = (plausible[0].start, plausible[plausible.size - 1].start)
 
-  // The best fit is one of the plausible ones, which are in order, so its day is in their range.
+  // The best start is one of the plausible ones, which are in order, so its day is in their range.
   prove fitting.go_span_by_span(gains) and fitting.go_span_by_span(plausible)
   prove plausible[0].misfit <= best.misfit + plausible_misfit
   prove best.misfit <= best.misfit + plausible_misfit
@@ -306,22 +306,22 @@ fn search(
     day: date_of(best.start, usable, left_out),
     earliest: earliest_for(first, usable, left_out),
     latest: usable[last.at].last,
-    share: best.share,
+    share: best.share(),
     strength: best.strength,
   })
 }
 
-fn likeliest(fits: [Fit], tested_share: F64) -> Fit? {
-  claim if result is some(chosen) { fits.any(fit => identical(fit, chosen)) }
+fn likeliest(candidates: [Candidate], tested_share: F64) -> Candidate? {
+  claim if result is some(chosen) { candidates.any(each => identical(each, chosen)) }
 
   // A tie goes to the earlier span, which favors the buyers.
-  best = try fits.min_by(fit => fit.misfit)
+  best = try candidates.min_by(each => each.misfit)
 
   // A long small error can fit as well as a short large one, as in the last span with sales, or
   // with a leak and a change of trade. Then only the inspector's figure can choose.
-  tied = fits.filter(fit => fit.misfit <= best.misfit + tied_misfit)
-  nearest = try tied.min_by(fit => (fit.share - tested_share).abs())
-  if (nearest.share - best.share).abs() > same_size * tested_share { nearest } else { best }
+  tied = candidates.filter(each => each.misfit <= best.misfit + tied_misfit)
+  nearest = try tied.min_by(each => (each.share() - tested_share).abs())
+  if (nearest.share() - best.share()).abs() > same_size * tested_share { nearest } else { best }
 }
 
 // The last day before this start on which the tank saw the pump sell fuel soundly.
@@ -382,11 +382,11 @@ fn earliest_for(start: Start, usable: [Span], left_out: [Span]) -> Date? {
   min(dated, max(gap.first, sound.plus_days(1) else panic("the gap ends later")))
 }
 
-fn weakness(fit: Fit, spans_since: Int, tested_share: F64, policy: Policy) -> Weakness? {
-  if not (fit.strength >= policy.min_strength) { return :no_clear_gain }
+fn weakness(best: Candidate, spans_since: Int, tested_share: F64, policy: Policy) -> Weakness? {
+  if not (best.strength >= policy.min_strength) { return :no_clear_gain }
 
   // A gain of another size has some other cause, and its date says nothing about this fault.
-  if not (tested_share / size_factor <= fit.share <= tested_share * size_factor) {
+  if not (tested_share / size_factor <= best.share() <= tested_share * size_factor) {
     return :wrong_size
   }
 
