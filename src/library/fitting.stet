@@ -1,8 +1,12 @@
 // Measures how well a tank's gains are explained by an error that starts on each day.
-import sorted
+//
+// explanations.stet chooses an explanation for each start. What's decided here is decided for the
+// tank as a whole: how its starts are ranked, whether a leak was mended, and whether its dips have
+// to be put right.
 import time { Date }
 import ./explanations { Choice, Fit }
 import ./least_squares
+import ./low_dips
 import ./records { Volume }
 import ./tanks { Span }
 
@@ -41,46 +45,77 @@ pub spec fn go_span_by_span(candidates: [Candidate]) -> Bool {
 
 // Returns a candidate for each day on which the suspect sold fuel, oldest first. The time grows
 // with the number of those days times the number of spans.
-pub fn fit_each_start(spans: [Span], tested_share: F64) -> List<Candidate> {
-  require spans.count(span => not span.is_still()) > 2
+pub fn fit_each_start(usable: [Span], set_aside: [Span], tested_share: F64) -> List<Candidate> {
+  require usable.count(span => not span.is_still()) > 2
 
-  claim go_span_by_span(result) and result.all(each => each.start.is_in(spans))
+  claim go_span_by_span(result) and result.all(each => each.start.is_in(usable))
 
-  starts = starts_in(spans)
-  choices = choose_for_each(spans, starts, [none])
-  steady = ranked(starts, choices)
-  step = best_gain(steady) else return steady
-
-  // A bias can stand in for the error in a span with a delivery, and so widen the range of starts.
-  // That's left out if the tank shows nothing amiss but the error.
-  if step.fit.explanation is :error_alone { return ranked(starts, choices, :without_bias) }
-
-  if not step.fit.has_leak() and not step.fit.has_high_dips() { return steady }
-
-  // A tank also starts to keep more fuel when its leak is mended, so there may be two steps.
-  mended = ranked(starts, choose_for_each(spans, starts, [step.start.day]))
-  other_step = mended.min_by(each => each.misfit) else panic("it has the same starts")
-  if other_step.misfit + mending_cost >= step.misfit { return steady }
-  may_read_high =
-    step.fit.explanation.bias is not :neither or spans.all(span => span.delivered == 0)
-  if may_read_high and is_same_step(step, other_step, tested_share) { return steady }
-
-  // Either could be the mending.
-  ranked(starts, choose_for_each(spans, starts, [step.start.day, other_step.start.day]))
+  starts = starts_in(usable)
+  as_read = candidates_for(usable, starts, tested_share)
+  if best_gain(as_read) is some(step)
+      and low_dips.usual_shortfall(usable, set_aside, step.fit, step.start.day) is some(shortfall) {
+    put_right = candidates_for(low_dips.put_right(usable, shortfall), starts, tested_share)
+    List.filled_by(starts.size, at => allow_for_low_dips(as_read[at], put_right[at]))
+  } else {
+    as_read
+  }
 }
 
-pub fn best_gain(candidates: [Candidate]) -> Candidate? {
+// A gain is only as strong as it is once the dips are put right. But the deliveries may really have
+// been short, so the dips as they were read can still fit better.
+fn allow_for_low_dips(as_read: Candidate, put_right: Candidate) -> Candidate {
+  better = if put_right.misfit <= as_read.misfit { put_right } else { as_read }
+  Candidate { ..better, strength: min(better.strength, put_right.strength) }
+}
+
+// A first look takes any leak to be steady. Its best step in the gains then says which of three
+// kinds of tank this is.
+fn candidates_for(spans: [Span], starts: [Start], tested_share: F64) -> List<Candidate> {
+  claim result.size == starts.size and every at, each in result { each.start == starts[at] }
+
+  choices = choose_for_each(spans, starts, [none])
+  steady = ranked(starts, choices)
+  best = best_gain(steady)
+  if best is some(step) and step.fit.explanation is :error_alone {
+    // Nothing else is amiss. A bias could only stand in for the error in a span with a delivery,
+    // and so widen the range of starts.
+    ranked(starts, choices, :without_bias)
+  } else if best is some(step) and second_step(spans, starts, step, tested_share) is some(other) {
+    // A leak was mended, and either step could be the mending.
+    ranked(starts, choose_for_each(spans, starts, [step.start.day, other.start.day]))
+  } else {
+    // Whatever else is amiss goes on throughout.
+    steady
+  }
+}
+
+fn best_gain(candidates: [Candidate]) -> Candidate? {
   candidates.filter(each => each.share() > 0).min_by(each => each.misfit)
 }
 
-pub fn median(values: [F64]) -> F64 {
-  (sorted.quantiles(values, [0.5]) else panic("there are values, and all are finite"))[0]
+// A tank that was losing fuel also starts to keep more when its leak is mended. This takes the step
+// for that mending, and returns the error's start if two steps fit clearly better.
+fn second_step(spans: [Span], starts: [Start], step: Candidate, tested_share: F64) -> Candidate? {
+  if not step.fit.has_leak() and not step.fit.has_high_dips() { return none }
+
+  mended = ranked(starts, choose_for_each(spans, starts, [step.start.day]))
+  other = mended.min_by(each => each.misfit) else panic("the step is one of the starts")
+  is_no_better = other.misfit + mending_cost >= step.misfit
+  if is_no_better or is_same_step(spans, step, other, tested_share) { none } else { other }
 }
 
 // Rounding can even out what high dips lose each day. That looks like a leak that was mended just
 // as a smaller error began, and then only the inspector's figure can choose.
-fn is_same_step(whole: Candidate, beside_mending: Candidate, tested_share: F64) -> Bool {
-  (whole.start.at - beside_mending.start.at).abs() <= same_step_spans
+fn is_same_step(
+  spans: [Span],
+  whole: Candidate,
+  beside_mending: Candidate,
+  tested_share: F64,
+) -> Bool {
+  may_read_high =
+    whole.fit.explanation.bias is not :neither or spans.all(span => span.delivered == 0)
+  may_read_high
+    and (whole.start.at - beside_mending.start.at).abs() <= same_step_spans
     and (whole.share() - tested_share).abs() < (beside_mending.share() - tested_share).abs()
 }
 

@@ -14,7 +14,7 @@ fn spans_with(gains: [Int]) -> List<Span> {
 
 // The likeliest start, and its fit.
 fn best_fit(spans: [Span]) -> (Int, Candidate) {
-  best = fit_each_start(spans, 0.03).min_by(fit => fit.misfit) else panic("there are spans")
+  best = fit_each_start(spans, [], 0.03).min_by(fit => fit.misfit) else panic("there are spans")
   (best.start.at, best)
 }
 
@@ -33,7 +33,7 @@ test "a gain from the first day is too large to be drift" {
 }
 
 test "a tank that balances has no strength at any start" {
-  expect fit_each_start(spans_with(List.filled(20, 0)), 0.03).map(fit => fit.strength)
+  expect fit_each_start(spans_with(List.filled(20, 0)), [], 0.03).map(fit => fit.strength)
     == List.filled(20, 0.0)
 }
 
@@ -48,5 +48,5 @@ test "a small step shows through misread dips, since they cancel out" {
 test "an error can't start on a day when the suspect sold nothing" {
   var spans = spans_with([0, 0, 0])
   spans[1].suspect_by_day = Map()
-  expect fit_each_start(spans, 0.03).map(fit => fit.start.day) == [day(0), day(2)]
+  expect fit_each_start(spans, [], 0.03).map(fit => fit.start.day) == [day(0), day(2)]
 }

@@ -1,10 +1,10 @@
 // Looks for the day when sales and tank levels began to part, and judges the evidence for it.
 part proofs/onset
 
+import sorted
 import time { Date }
 import ./faults { Fault }
-import ./fitting { Candidate, Start, median }
-import ./low_dips
+import ./fitting { Candidate, Start }
 import ./records { Dip, Policy, Volume }
 import ./tanks { Span }
 
@@ -242,6 +242,10 @@ fn latest_leak(spans: [Span], tested_share: F64) -> F64 {
   leaks.min_by(leak => leak) else panic("the middling spans are never wild")
 }
 
+fn median(values: [F64]) -> F64 {
+  (sorted.quantiles(values, [0.5]) else panic("there are values, and all are finite"))[0]
+}
+
 // If the level only moves in steps, such as of 100 litres, a span can be out by just under one.
 fn most_rounding(spans: [Span]) -> F64 {
   var step = 0
@@ -287,7 +291,7 @@ fn search(
 
   if count_moving(usable) < min_spans { return :weak(:too_few_dips) }
 
-  gains = low_dips.fit_each_start(usable, set_aside, tested_share).filter(each => each.share() > 0)
+  gains = fitting.fit_each_start(usable, set_aside, tested_share).filter(each => each.share() > 0)
   best = likeliest(gains, tested_share) else return :weak(:no_clear_gain)
   if weakness(best, count_moving(usable[best.start.at..]), tested_share, policy) is some(reason) {
     return :weak(reason)
