@@ -1,20 +1,17 @@
 // Looks for the day when sales and tank levels began to part, and judges the evidence for it.
 part proofs/onset
 
-import sorted
 import time { Date }
 import ./faults { Fault }
 import ./fitting { Candidate, Start }
-import ./records { Dip, Policy, Volume }
-import ./tanks { Span }
+import ./records { Dip, Policy }
+import ./screening
+import ./tanks { Span, are_chosen_from }
+import ./thresholds { min_spans, min_spans_since_onset, size_factor }
 
 // The days before the last passed test show how the tank behaves when the pump is sound. Older ones
 // would add little, and might reflect a leak or a pump that's long gone.
 const baseline_days = 90
-
-const min_spans = 7  // Fewer don't show how noisy the records are.
-const min_spans_since_onset = 3  // A shorter gain could be one misread dip.
-const size_factor = 2.0  // how far the tank's measure of the error may be from the inspector's
 
 // Starts whose misfit is this close to the best make up roughly a 95% range.
 const plausible_misfit = 6.0
@@ -81,7 +78,7 @@ pub fn weigh(spans: [Span], fault: Fault, policy: Policy) -> Evidence {
     return Evidence { finding: :weak(:other_suspect), set_aside: [] }
   }
 
-  (usable, set_aside) = screen(attributable, fault)
+  (usable, set_aside) = screening.screen(attributable, fault)
   used = Set.of(usable.map(span => span.first))
   left_out = in_reach.filter(span => not used.has(span.first))
   proof filter_chooses(in_reach, span => not used.has(span.first))
@@ -188,81 +185,6 @@ fn hides_fault(span: Span, fault: Fault) -> Bool {
 
 // Only these spans count toward the thresholds. One misread dip is no surer for being repeated.
 fn count_moving(spans: [Span]) -> Int { spans.count(span => not span.is_still()) }
-
-// Splits the spans into the usable ones and the wild ones. One lost docket or mistyped dip can be
-// worth more litres than the whole fault, and would drown it.
-fn screen(spans: [Span], fault: Fault) -> (List<Span>, List<Span>) {
-  claim result.0.size <= spans.size
-  claim if tanks.are_in_order(spans) { are_chosen_from(result.0, spans) }
-
-  moving = spans.filter(span => not span.is_still())
-  if moving.size < min_spans { return (copy spans, []) }
-  band = ordinary_gains(moving, fault)
-  tested_share = fault.as_found.share()
-  (
-    spans.filter(span => not is_wild(span, band, tested_share)),
-    spans.filter(span => is_wild(span, band, tested_share)),
-  )
-}
-
-data Band {
-  low: F64,
-  high: F64,
-  noise: F64,     // is allowed on top of the rest
-  leak: F64 = 0,  // litres a day, which may take a span below `low`
-}
-
-// The gains that a span can have from the tank's usual behavior and the noise of its dips.
-fn ordinary_gains(spans: [Span], fault: Fault) -> Band {
-  gains = spans.map(span => F64(span.gain()))
-  usual = median(gains)
-  scatter = median(gains.map(gain => (gain - usual).abs()))
-
-  // This is about six standard deviations. When most sales are alike, so is their dips' rounding.
-  noise = max(9 * max(scatter, 1.0), most_rounding(spans))
-
-  // In the usual span, the fault may be hiding a leak. It would still show in the last spans before
-  // the pump was cleared, or else in the first of all.
-  cleared = spans.count(span => fault.cleared_on is some(date) and span.last <= date)
-  soundest = gains.first_items(max(cleared, min_spans)).last_items(min_spans)
-  hidden = median(spans.map(span => most_from_fault(span, fault.as_found.share())))
-  when_sound = median(soundest).clamp(usual - hidden, usual)
-  band = Band { low: min(when_sound, 0.0), high: max(usual, 0.0), noise }
-  ordinary = spans.filter(span => not is_wild(span, band, fault.as_found.share()))
-  Band { ..band, leak: latest_leak(ordinary, fault.as_found.share()) }
-}
-
-// However few the sound days were, a leak still shows in the last spans before the failed test, as
-// less gain than the fault should leave. The least of them is taken, since noise is no leak.
-fn latest_leak(spans: [Span], tested_share: F64) -> F64 {
-  leaks = spans.last_items(min_spans_since_onset).map(span => {
-    (tested_share * F64(span.sold_by_suspect()) - F64(span.gain())) / F64(span.day_count())
-  })
-
-  leaks.min_by(leak => leak) else panic("the middling spans are never wild")
-}
-
-fn median(values: [F64]) -> F64 {
-  (sorted.quantiles(values, [0.5]) else panic("there are values, and all are finite"))[0]
-}
-
-// If the level only moves in steps, such as of 100 litres, a span can be out by just under one.
-fn most_rounding(spans: [Span]) -> F64 {
-  var step = 0
-  for span in spans { step = step.gcd(span.level_change.units) }
-  F64(Volume.units(step - 1))
-}
-
-fn most_from_fault(span: Span, tested_share: F64) -> F64 {
-  size_factor * tested_share * F64(span.sold_by_suspect())
-}
-
-// Beyond the band, this allows a drift of 1% and all that the fault could add to the span.
-fn is_wild(span: Span, band: Band, tested_share: F64) -> Bool {
-  slack = band.noise + 0.01 * F64(span.sold)
-  low = min(band.low, -band.leak * F64(span.day_count()))
-  not (low - slack <= F64(span.gain()) <= band.high + slack + most_from_fault(span, tested_share))
-}
 
 fn search(
   usable: [Span],

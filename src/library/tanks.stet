@@ -133,6 +133,11 @@ pub spec fn are_in_order(spans: [Span]) -> Bool {
   }
 }
 
+// These are some of the spans, still oldest first.
+pub spec fn are_chosen_from(chosen: [Span], spans: [Span]) -> Bool {
+  are_in_order(chosen) and every kept in chosen { spans.any(span => identical(span, kept)) }
+}
+
 // Returns the spans of the suspect pump's tank, oldest first.
 pub fn reconcile(books: Records, suspect: Str) -> List<Span> {
   proved require books.is_consistent()

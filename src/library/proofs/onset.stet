@@ -1,11 +1,6 @@
 // Lemmas about the search's spans and starts.
 part of onset
 
-// These are some of the spans, still oldest first.
-spec fn are_chosen_from(chosen: [Span], spans: [Span]) -> Bool {
-  tanks.are_in_order(chosen) and every kept in chosen { spans.any(span => identical(span, kept)) }
-}
-
 proof fn filter_chooses(spans: [Span], keeps: fn(Span) -> Bool) {
   claim if tanks.are_in_order(spans) { are_chosen_from(spans.filter(keeps), spans) }
 }
