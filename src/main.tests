@@ -2,10 +2,10 @@
 import csv
 import time { Date }
 import server/scenarios { CommandResult, read_file, run_command, write_file }
-import ./library/exact { Seller, exact_books }
-import ./library/quarter { Quarter }
 import ./library/records { Name, PumpTest, Records }
-import ./library/samples { day, failed, passed, sale }
+import ./library/helpers/exact { Seller, exact_books }
+import ./library/helpers/quarter { Quarter }
+import ./library/helpers/samples { day, failed, passed, sale }
 
 const tests_header = "date,pump,result,shown_litres,measured_litres\n"
 const sales_header = "date,pump,receipt,litres,dollars_per_litre,account\n"

@@ -1,4 +1,4 @@
-import ./samples { sale }
+import ./helpers/samples { sale }
 
 fn balance(account: Text?, refund: Dollars, paid: Dollars) -> Balance {
   Balance {

@@ -1,4 +1,4 @@
-import ./samples { sale }
+import ./helpers/samples { sale }
 
 const three_percent = Overstatement { shown: 20, measured: 19.4 }
 

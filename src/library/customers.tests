@@ -1,7 +1,7 @@
-import ./histories { DrawnPayment, DrawnSale, DrawnTest }
 import ./payments { Payment }
 import ./records { Policy, PumpTest, Sale }
-import ./samples { day, failed, passed, payment, pumps, sale }
+import ./helpers/histories { DrawnPayment, DrawnSale, DrawnTest }
+import ./helpers/samples { day, failed, passed, payment, pumps, sale }
 
 fn bulloo_statement(tests: [PumpTest], sales: [Sale], made: [Payment] = []) -> CustomerStatement {
   books = Records { pumps: pumps(), tests, sales }

@@ -5,7 +5,7 @@ import ./corrections { Dollars }
 import ./onset { Weakness }
 import ./records { Delivery, Dip, Policy, Price, Pump, Records, Volume }
 import ./refunds { assess }
-import ./samples { day, failed, passed, sale }
+import ./helpers/samples { day, failed, passed, sale }
 
 const last_day = 40
 

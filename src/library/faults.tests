@@ -1,4 +1,4 @@
-import ./samples { day, failed, passed, refunded_from }
+import ./helpers/samples { day, failed, passed, refunded_from }
 
 test "a fault lies between the tests on either side of it" {
   expect latest_fault([passed(1), passed(50), failed(90), passed(93), passed(200)], "1") == Fault {

@@ -1,5 +1,5 @@
 import ./records { Volume }
-import ./samples { day }
+import ./helpers/samples { day }
 
 // On each day, the suspect sells 1,000 litres and another pump 500, and the tank has this gain.
 fn spans_with(gains: [Int]) -> List<Span> {

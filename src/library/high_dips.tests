@@ -1,10 +1,10 @@
 // Whole assessments of tanks whose dips all read a little high, as they do from a wrong chart.
-import ./exact { Seller, exact_books, fortnight, runs, with_delivery }
 import ./onset { Onset }
 import ./records { Litres, Records, Volume }
 import ./refunds { assess }
-import ./roadhouse { Roadhouse, Shape, Trade, noisy }
-import ./samples { day, failed, passed }
+import ./helpers/exact { Seller, exact_books, fortnight, runs, with_delivery }
+import ./helpers/roadhouse { Roadhouse, Shape, Trade, noisy }
+import ./helpers/samples { day, failed, passed }
 
 // Each dip reads this many percent above the true level, to the nearest 10 litres.
 fn reading_high(take books: Records, percent: Int) -> Records {

@@ -1,10 +1,10 @@
 // Whole assessments of pumps that are tested several times in a day. Day 20 is 20 January, and day
 // 61 is 2 March.
-import ./exact { Seller, exact_books, fortnight, runs }
 import ./periods { Period }
 import ./records { PositiveLitres, PumpTest, Records }
 import ./refunds { Assessment, assess }
-import ./samples { day, failed, passed }
+import ./helpers/exact { Seller, exact_books, fortnight, runs }
+import ./helpers/samples { day, failed, passed }
 
 // Both pumps passed on day 1, and have had these tests since.
 fn books_of(sellers: [Seller], tests: [PumpTest], last_dip: Int = 61) -> Records {

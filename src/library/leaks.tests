@@ -1,11 +1,11 @@
 // Whole assessments of tanks that take deliveries, and that leak or whose dips read high.
 import ./corrections { Dollars }
-import ./exact { Seller, exact_books, fortnight, with_delivery, with_leak, without_dips }
-import ./quarter { Quarter }
 import ./records { Litres, Records, Volume }
 import ./refunds { assess }
-import ./roadhouse { Roadhouse, Trade }
-import ./samples { day, failed, passed }
+import ./helpers/exact { Seller, exact_books, fortnight, with_delivery, with_leak, without_dips }
+import ./helpers/quarter { Quarter }
+import ./helpers/roadhouse { Roadhouse, Trade }
+import ./helpers/samples { day, failed, passed }
 
 // The evidence is clear for the first day, and its range holds the day that the error began.
 fn expect_refunds(books: Records, first: Int, began: Int, overcharge: Dollars) {

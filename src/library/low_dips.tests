@@ -1,12 +1,12 @@
 // Whole assessments of tanks whose dips all read a little low, as they do from a wrong chart.
 import time
-import ./exact { fortnight }
 import ./onset { Onset }
-import ./quarter { Quarter }
 import ./records { Records }
 import ./refunds { assess }
-import ./roadhouse { Roadhouse, Shape, Trade, noisy }
-import ./samples { day }
+import ./helpers/exact { fortnight }
+import ./helpers/quarter { Quarter }
+import ./helpers/roadhouse { Roadhouse, Shape, Trade, noisy }
+import ./helpers/samples { day }
 
 test "dips that read low neither make up an old error nor hide a real one" {
   (percent_read, began, overcharge) = each((97, 89, 180), (97, 32, 3600), (100, 2, 5400))

@@ -1,13 +1,13 @@
 // Whole assessments of records with missed dips. Day 31 is 31 January, and day 40 is 9 February.
 import random
-import ./exact {
-  Seller, exact_books, fortnight, usual_tests, with_delivery, with_leak, without_dips,
-}
 import ./onset { Onset }
 import ./periods { Period }
 import ./records { Litres, PositiveLitres, Records }
 import ./refunds { Assessment, assess }
-import ./samples { day, failed, passed }
+import ./helpers/exact {
+  Seller, exact_books, fortnight, usual_tests, with_delivery, with_leak, without_dips,
+}
+import ./helpers/samples { day, failed, passed }
 
 fn faulty_from(began: Int) -> Records { exact_books([Seller { faults: [(began, 61)] }]) }
 

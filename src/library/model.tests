@@ -4,8 +4,8 @@ import ./corrections { Dollars }
 import ./faults
 import ./records { Dip, Litres, Policy, Price, Records }
 import ./refunds { assess }
-import ./roadhouse { noisy }
-import ./samples { day, failed, passed, pumps, sale }
+import ./helpers/roadhouse { noisy }
+import ./helpers/samples { day, failed, passed, pumps, sale }
 
 type Day = Int where 1 <= it <= 12
 type Few = Int where 0 <= it <= 2

@@ -1,9 +1,9 @@
 import random
-import ./exact { Seller, exact_books }
 import ./faults
 import ./records { Records }
-import ./roadhouse { Roadhouse, Shape, Trade, noisy }
-import ./samples { day, failed, passed }
+import ./helpers/exact { Seller, exact_books }
+import ./helpers/roadhouse { Roadhouse, Shape, Trade, noisy }
+import ./helpers/samples { day, failed, passed }
 
 fn evidence_in(books: Records, policy: Policy = Policy { default_days: 30 }) -> Evidence {
   weigh(tanks.reconcile(books, "1"), faults.latest_fault(books.tests, "1"), policy)

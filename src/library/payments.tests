@@ -1,4 +1,4 @@
-import ./samples { payment, sale }
+import ./helpers/samples { payment, sale }
 
 fn sales() -> List<Sale> {
   [sale(1, account: "Bulloo"), sale(2), sale(1, pump: "2"), sale(1, receipt: "B")]

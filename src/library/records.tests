@@ -1,4 +1,4 @@
-import ./samples { day, failed, passed, pumps, sale }
+import ./helpers/samples { day, failed, passed, pumps, sale }
 
 fn site() -> Records { Records { pumps: pumps(), tests: [passed(1), failed(9)] } }
 

@@ -1,8 +1,8 @@
 import time { Date }
-import ./histories { DrawnTest }
 import ./records { PositiveLitres, PumpTest }
-import ./roadhouse { Roadhouse }
-import ./samples { day, failed, passed, pumps, sale }
+import ./helpers/histories { DrawnTest }
+import ./helpers/roadhouse { Roadhouse }
+import ./helpers/samples { day, failed, passed, pumps, sale }
 
 const policy = Policy { default_days: 30 }
 

@@ -1,10 +1,10 @@
 // Whole assessments of a pump that a repair makes worse. Day 20 is 20 January, and day 61 is 2
 // March.
 import ./corrections { Dollars }
-import ./exact { Seller, exact_books, fortnight, runs }
 import ./records { Litres }
 import ./refunds { assess }
-import ./samples { passed }
+import ./helpers/exact { Seller, exact_books, fortnight, runs }
+import ./helpers/samples { passed }
 
 fn refunds_of(count: Int, refund: Dollars) -> List<Dollars> { List.filled(count, refund) }
 

@@ -2,8 +2,8 @@
 import ./onset { Evidence }
 import ./records { Policy, Records, Volume }
 import ./refunds { assess }
-import ./roadhouse { Roadhouse, Trade }
-import ./samples { day }
+import ./helpers/roadhouse { Roadhouse, Trade }
+import ./helpers/samples { day }
 
 type Dipping = to_100_litres | to_a_mark_on_the_stick | copied_on_idle_days
 

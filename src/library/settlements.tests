@@ -1,6 +1,6 @@
 import ./balances { Amounts }
-import ./histories { DrawnPayment, DrawnSale, DrawnTest }
-import ./samples { failed, passed, payment, pumps, sale }
+import ./helpers/histories { DrawnPayment, DrawnSale, DrawnTest }
+import ./helpers/samples { failed, passed, payment, pumps, sale }
 
 const policy = Policy { default_days: 14 }
 

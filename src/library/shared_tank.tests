@@ -1,9 +1,9 @@
 // Whole assessments of pump 1 when pump 2 draws from the same tank. Day 40 is 9 February.
-import ./exact { Seller, exact_books, fortnight, usual_tests, without_dips }
 import ./periods { Period }
 import ./records { PumpTest, Records }
 import ./refunds { assess }
-import ./samples { day, failed, passed, sale }
+import ./helpers/exact { Seller, exact_books, fortnight, usual_tests, without_dips }
+import ./helpers/samples { day, failed, passed, sale }
 
 // The records begin on 1 December, and pump 1's error on 9 February.
 fn beside(other: Seller, its_tests: [PumpTest]) -> Records {

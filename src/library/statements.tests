@@ -1,4 +1,4 @@
-import ./samples { sale }
+import ./helpers/samples { sale }
 
 fn refund_to(account: Text?, refund: Dollars) -> Correction {
   Correction {

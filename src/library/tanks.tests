@@ -1,5 +1,5 @@
 import ./records { Delivery, Dip, Litres }
-import ./samples { day, pumps, sale }
+import ./helpers/samples { day, pumps, sale }
 
 fn dip(on: Int, litres: Litres, tank: Str = "diesel") -> Dip { Dip { date: day(on), tank, litres } }
 

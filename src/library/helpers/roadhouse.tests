@@ -1,6 +1,6 @@
 // Simulates a roadhouse whose pump 1 starts to overstate on a known day.
 import random
-import ./records { Delivery, Dip, Litres, Pump, Records, Sale, Volume }
+import ../records { Delivery, Dip, Litres, Pump, Records, Sale, Volume }
 import ./samples { day, failed, passed, sale }
 
 // How a pump is used. Each of its sales is from `least` to `most` litres.

@@ -1,6 +1,6 @@
 // Writes the exact records of one pump from 1 January to 1 April, at a tank that takes deliveries.
 // Day 32 is 1 February, day 60 is 1 March and day 91 is 1 April.
-import ./records { Delivery, Dip, PositiveLitres, Pump, Records, Volume }
+import ../records { Delivery, Dip, PositiveLitres, Pump, Records, Volume }
 import ./samples { day, failed, passed, sale }
 
 // The pump makes one sale a day to Bulloo, of 1,000 litres at $2.

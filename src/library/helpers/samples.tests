@@ -1,7 +1,7 @@
 // Short ways to write records in tests.
 import time { Date }
-import ./payments { Payment, PositiveDollars }
-import ./records { Litres, PositiveLitres, Price, Pump, PumpTest, Sale }
+import ../payments { Payment, PositiveDollars }
+import ../records { Litres, PositiveLitres, Price, Pump, PumpTest, Sale }
 
 // Day 1 is 1 January 2026.
 pub fn day(number: Int) -> Date {

@@ -1,5 +1,5 @@
 // Writes the records of a tank whose every figure is exact, so that tests can expect exact answers.
-import ./records { Delivery, Dip, Litres, Policy, PositiveLitres, PumpTest, Records, Volume }
+import ../records { Delivery, Dip, Litres, Policy, PositiveLitres, PumpTest, Records, Volume }
 import ./samples { day, failed, passed, pumps, sale }
 
 pub const fortnight = Policy { default_days: 14 }

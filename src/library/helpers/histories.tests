@@ -1,7 +1,7 @@
 // Draws roadhouses whose three pumps break and are mended, for tests of whole settlements.
-import ./corrections { Dollars }
-import ./payments { Payment }
-import ./records { Dip, Litres, Price, Records, Sale, Volume }
+import ../corrections { Dollars }
+import ../payments { Payment }
+import ../records { Dip, Litres, Price, Records, Sale, Volume }
 import ./samples { day, failed, passed, pumps, sale }
 
 pub type Few = Int where 0 <= it <= 2
