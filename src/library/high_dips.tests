@@ -3,6 +3,7 @@ import ./onset { Onset }
 import ./records { Litres, Records, Volume }
 import ./refunds { assess }
 import ./helpers/exact { Seller, exact_books, fortnight, runs, with_delivery }
+import ./helpers/findings { evidence_in, first_overstated, onset_in, range_holds }
 import ./helpers/roadhouse { Roadhouse, Shape, Trade, noisy }
 import ./helpers/samples { day, failed, passed }
 
@@ -37,16 +38,8 @@ test "dips that read 2% high still give the day" {
   expect assessment.corrections.size == 42 and assessment.statement.overcharge == 2520
 }
 
-fn onset_in(books: Records) -> Onset? {
-  if assess(books, fortnight, "1").evidence.finding is :clear(found) { found } else { none }
-}
-
-// Whether the evidence is clear, with a range that holds the first overstated sale.
 fn is_found(books: Records, began: Int) -> Bool {
-  found = onset_in(books) else return false
-  shown = books.sales.first_where(sale => sale.pump == "1" and sale.date >= day(began))
-  date = (shown else panic("the pump is used every week")).date
-  (found.earliest else date) <= date <= found.latest
+  onset_in(books) is some(found) and range_holds(found, first_overstated(books, began))
 }
 
 test "whenever the error began, rounding doesn't make high dips a leak that was mended then" {
@@ -73,7 +66,7 @@ test "misread dips that also read high nearly always give clear evidence of a lo
     books = Records { ..site.books(u64(seed)), tests: [passed(60), failed(240, measured)] }
     found = onset_in(books) else continue
     clear += 1
-    if (found.earliest else day(0)) <= day(160) <= found.latest { within_range += 1 }
+    if range_holds(found, day(160)) { within_range += 1 }
   }
 
   expect clear >= 99 and within_range >= 93
@@ -128,7 +121,7 @@ test "a change of trade isn't clear evidence when a leak and high dips fit alike
   litres = List<Litres>.filled_by(62, on => Volume(if on < 30 { before } else { after }))
   var books = reading_high(exact_books([Seller { faults: [], litres }], full: 100_000), percent)
   for on, edit dip in books.dips { dip.litres -= Volume(leak * on) }
-  expect assess(books, fortnight, "1").evidence.finding == :weak(:no_clear_gain)
+  expect evidence_in(books).finding == :weak(:no_clear_gain)
 }
 
 test "with no deliveries to tell them apart, a leak isn't taken for high dips and an error" {

@@ -3,6 +3,7 @@ import ./corrections { Dollars }
 import ./records { Litres, Records, Volume }
 import ./refunds { assess }
 import ./helpers/exact { Seller, exact_books, fortnight, with_delivery, with_leak, without_dips }
+import ./helpers/findings { evidence_in, onset_of, range_holds }
 import ./helpers/quarter { Quarter }
 import ./helpers/roadhouse { Roadhouse, Trade }
 import ./helpers/samples { day, failed, passed }
@@ -10,9 +11,9 @@ import ./helpers/samples { day, failed, passed }
 // The evidence is clear for the first day, and its range holds the day that the error began.
 fn expect_refunds(books: Records, first: Int, began: Int, overcharge: Dollars) {
   assessment = assess(books, fortnight, "1")
-  :clear(found) = assessment.evidence.finding else panic("the evidence is weak")
+  found = onset_of(assessment)
   expect found.day == day(first)
-  expect (found.earliest else day(first)) <= day(began) <= found.latest
+  expect range_holds(found, day(began))
   expect assessment.corrections.size == 92 - first and assessment.statement.overcharge == overcharge
 }
 
@@ -36,7 +37,7 @@ test "at a leaking tank, an error that began on the day of a delivery is dated f
 test "a lost docket is set aside, despite a leak or high dips" {
   var books = each(Quarter { leak: 10 }, Quarter { percent_read: 102 }).books()
   lost = books.deliveries.remove(each(0, 5, 20, 29))
-  expect assess(books, fortnight, "1").evidence.set_aside.map(span => span.first) == [lost.date]
+  expect evidence_in(books).set_aside.map(span => span.first) == [lost.date]
   expect_refunds(books, first: 32, began: 32, overcharge: 3600)
 }
 
@@ -56,7 +57,7 @@ test "with exact weekly dips, a leak or high dips never move an error out of its
 
     var books = Records { ..site.books(u64(began)), tests: [passed(0), failed(91, 19)] }
     books.dips.retain(dip => dip.date.weekday() == day(0).weekday())
-    finding = assess(books, fortnight, "1").evidence.finding
+    finding = evidence_in(books).finding
     expect finding is :clear(found) and found.day == day((began - 1) / 7 * 7 + 1)
   }
 }
@@ -91,7 +92,7 @@ test "a lone delivery doesn't take the blame for the gain in its span" {
 
 test "a tank that needs no bias doesn't have its range widened by one" {
   books = with_delivery(exact_books([Seller { faults: [(3, 61)] }]), 2, 10_000)
-  finding = assess(books, fortnight, "1").evidence.finding
+  finding = evidence_in(books).finding
   expect finding is :clear(found) and found.earliest == day(3) and found.latest == day(3)
 }
 

@@ -1,9 +1,8 @@
 // Whole assessments of tanks whose dips all read a little low, as they do from a wrong chart.
 import time
-import ./onset { Onset }
-import ./records { Records }
 import ./refunds { assess }
 import ./helpers/exact { fortnight }
+import ./helpers/findings { evidence_in, onset_in }
 import ./helpers/quarter { Quarter }
 import ./helpers/roadhouse { Roadhouse, Shape, Trade, noisy }
 import ./helpers/samples { day }
@@ -19,13 +18,9 @@ test "dips that read low neither make up an old error nor hide a real one" {
 test "with rough dips that read 3% low, an error in the last month is dated to within a week" {
   site = Roadhouse { ..noisy, days: 90, onset: 60, reads_high: -0.03, load: 7000 }.shaped(:one_pump)
   for seed in 0..100 {
-    finding = assess(site.books(u64(seed)), fortnight, "1").evidence.finding
+    finding = evidence_in(site.books(u64(seed))).finding
     expect finding is :clear(found) and day(53) <= found.day <= day(67)
   }
-}
-
-fn onset_in(books: Records) -> Onset? {
-  if assess(books, fortnight, "1").evidence.finding is :clear(found) { found } else { none }
 }
 
 type Day = Int where 2 <= it <= 92

@@ -7,32 +7,24 @@ import ./refunds { Assessment, assess }
 import ./helpers/exact {
   Seller, exact_books, fortnight, usual_tests, with_delivery, with_leak, without_dips,
 }
+import ./helpers/findings { evidence_in, onset_of, range_holds }
 import ./helpers/samples { day, failed, passed }
 
 fn faulty_from(began: Int) -> Records { exact_books([Seller { faults: [(began, 61)] }]) }
-
-fn onset_of(assessment: Assessment) -> Onset {
-  :clear(found) = assessment.evidence.finding else panic("the evidence is weak")
-  found
-}
-
-fn could_be(found: Onset, on: Int) -> Bool {
-  (found.earliest else day(on)) <= day(on) <= found.latest
-}
 
 test "an error that began on any day of a gap is refunded from the gap's first day" {
   began = each(31..=44)
   assessment = assess(without_dips(faulty_from(began), 31, 43), fortnight, "1")
   expect assessment.corrections.size == 31 and assessment.statement.overcharge == 1860
   found = onset_of(assessment)
-  expect found.day == day(31) and could_be(found, began)
+  expect found.day == day(31) and range_holds(found, day(began))
 }
 
 test "an error that began on the Monday after a missed weekend is refunded from the Saturday" {
   assessment = assess(without_dips(faulty_from(33), 31, 32), fortnight, "1")
   expect assessment.statement.overcharge == 1860
   found = onset_of(assessment)
-  expect found.day == day(31) and could_be(found, 33)
+  expect found.day == day(31) and range_holds(found, day(33))
 }
 
 test "an error that began after the gap isn't moved back" {
@@ -80,7 +72,7 @@ test "the range reaches back over a gap's idle days, to the day after the last s
 
 test "an error that began in the last gap is too brief to be sure of, and isn't the wrong size" {
   books = without_dips(faulty_from(each(48..=61)), 48, 60)
-  expect assess(books, fortnight, "1").evidence.finding == :weak(:too_brief)
+  expect evidence_in(books).finding == :weak(:too_brief)
 }
 
 test "a delivery among missed dips doesn't move the day" {
@@ -91,14 +83,13 @@ test "a delivery among missed dips doesn't move the day" {
 
 test "a gap that runs past the failed test isn't used" {
   books = exact_books([Seller { faults: [(each(40, 55), 61)] }], last_dip: 65)
-  expect assess(without_dips(books, 56, 63), fortnight, "1").evidence
-    == assess(without_dips(books, 56, 65), fortnight, "1").evidence
+  expect evidence_in(without_dips(books, 56, 63)) == evidence_in(without_dips(books, 56, 65))
 }
 
 test "a slight error that's there from the first dip can't be told from drift" {
   tests = [passed(1), failed(61, 19.9)]
   books = exact_books([Seller { faults: [(2, 61)], measured: 19.9 }], tests)
-  expect assess(books, fortnight, "1").evidence.finding == :weak(:no_clear_gain)
+  expect evidence_in(books).finding == :weak(:no_clear_gain)
 }
 
 type Day = Int where 2 <= it <= 61
@@ -203,10 +194,10 @@ test "wherever dips are missed, exact records date an error from the day after t
   }
 
   expect found.day == day(dip_before + 1) and assessment.period.first <= found.day
-  expect could_be(found, first_overstated)
+  expect range_holds(found, day(first_overstated))
 
   // It may have begun on an idle day, before any sale could show it.
-  if not (dipped.has(began - 1) and dipped.has(began)) { expect could_be(found, began) }
+  if not (dipped.has(began - 1) and dipped.has(began)) { expect range_holds(found, day(began)) }
 }
 
 type Leak = Int where 1 <= it <= 2000  // in tenths of a litre a day
@@ -229,7 +220,7 @@ fn expect_leak_changes_nothing(site: Site, gaps: [Run], leak: Leak) {
     // or too little of the error.
     sound_days = days(2, dip_before).filter(on => seller.would_keep_15_litres(on))
     last_dip = books.dips.last_where(dip => dip.date <= day(61)) else panic("day 1 is dipped")
-    expect assess(with_gaps(tight, gaps), fortnight, "1").evidence.finding is :weak(_)
+    expect evidence_in(with_gaps(tight, gaps)).finding is :weak(_)
       or Set.of(sound_days.map(on => books.dips.count(dip => dip.date < day(on)))).size < 2
       or days(site.began, 61)
         .all(on => day(on) > last_dip.date or not seller.would_keep_15_litres(on))

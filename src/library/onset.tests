@@ -1,17 +1,9 @@
 import random
-import ./faults
 import ./records { Records }
 import ./helpers/exact { Seller, exact_books }
+import ./helpers/findings { evidence_in, first_overstated, onset_in, range_holds }
 import ./helpers/roadhouse { Roadhouse, Shape, Trade, noisy }
 import ./helpers/samples { day, failed, passed }
-
-fn evidence_in(books: Records, policy: Policy = Policy { default_days: 30 }) -> Evidence {
-  weigh(tanks.reconcile(books, "1"), faults.latest_fault(books.tests, "1"), policy)
-}
-
-fn onset_in(books: Records) -> Onset? {
-  if evidence_in(books).finding is :clear(found) { found } else { none }
-}
 
 test "exact records give the exact day" {
   began = each(2, 35, 70, 118)
@@ -24,15 +16,10 @@ test "noisy records give the day to within a week, and the range nearly always h
   for seed in 0..100 {
     :clear(found) = evidence_in(noisy.books(u64(seed))).finding else panic("seed {seed} is weak")
     expect day(63) <= found.day <= day(77)
-    if (found.earliest else day(0)) <= day(70) <= found.latest { within_range += 1 }
+    if range_holds(found, day(70)) { within_range += 1 }
   }
 
   expect within_range >= 95
-}
-
-fn first_overstated(books: Records, began: Int) -> Date {
-  found = books.sales.first_where(sale => sale.pump == "1" and sale.date >= day(began))
-  (found else panic("the pump is used every week")).date
 }
 
 test "however the roadhouse trades, exact records give the day of the first overstated sale" {
@@ -50,7 +37,7 @@ test "however the roadhouse trades, noisy records nearly always give a range tha
     found = onset_in(books) else continue
     shown = first_overstated(books, began)
     clear += 1
-    if (found.earliest else day(0)) <= shown <= found.latest { within_range += 1 }
+    if range_holds(found, shown) { within_range += 1 }
     if time.days_between(shown, found.day).abs() <= 7 { within_a_week += 1 }
   }
 
@@ -97,7 +84,7 @@ test "with about one dip a week, the range still nearly always holds the day" {
     books = Records { ..site.books(u64(seed)), tests: [passed(0), failed(120, 19.7)] }
     found = onset_in(with_few_dips(books, u64(seed))) else continue
     clear += 1
-    if (found.earliest else day(0)) <= day(began) <= found.latest { within_range += 1 }
+    if range_holds(found, day(began)) { within_range += 1 }
   }
 
   expect within_range * 100 >= clear * 95
@@ -223,7 +210,7 @@ test "whatever the leak and the seasons, the day is found, and the range nearly 
     began = 30 + seed
     site = Roadhouse { onset: began, leak, trades, dip_noise: 5, docket_noise: 10 }
     found = onset_in(site.books(u64(seed))) else continue
-    if (found.earliest else day(0)) <= day(began) <= found.latest { within_range += 1 }
+    if range_holds(found, day(began)) { within_range += 1 }
     if time.days_between(day(began), found.day).abs() <= 7 { within_a_week += 1 }
   }
 
@@ -238,7 +225,7 @@ test "the day that a leak was mended isn't taken for the onset" {
     var books = Roadhouse { ..noisy, onset: began }.shaped(:one_pump).books(u64(seed))
     for on in 1..mended { books = with_stray_litres(books, on, -leak) }
     found = onset_in(books) else continue
-    if (found.earliest else day(0)) <= day(began) <= found.latest { within_range += 1 }
+    if range_holds(found, day(began)) { within_range += 1 }
   }
 
   // At 30 litres the two steps are the same size, so now and then they're taken for each other.

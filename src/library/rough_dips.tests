@@ -2,6 +2,7 @@
 import ./onset { Evidence }
 import ./records { Policy, Records, Volume }
 import ./refunds { assess }
+import ./helpers/findings { evidence_in, first_overstated, onset_in, range_holds }
 import ./helpers/roadhouse { Roadhouse, Trade }
 import ./helpers/samples { day }
 
@@ -45,10 +46,6 @@ fn trades_of(custom: Custom, idle_days_a_week: Int, seed: Int) -> List<Trade> {
   }
 }
 
-fn evidence_in(books: Records) -> Evidence {
-  assess(books, Policy { default_days: 30 }, "1").evidence
-}
-
 test "however quiet the tank, rough dips aren't taken for an onset or a mistake" {
   (custom, idle_days, dipping) = (each(Custom.all), each(0, 2, 4, 5, 6), each(Dipping.all))
   var false_alarms = 0, set_aside = 0
@@ -70,11 +67,9 @@ test "however quiet the tank, rough dips nearly always give a range that holds t
   for seed in 0..40 {
     trades = trades_of(custom, idle_days, seed)
     books = books_of(Roadhouse { onset: 40 + seed, trades }, dipping, seed)
-    :clear(found) = evidence_in(books).finding else continue
-    shown = books.sales.first_where(sale => sale.pump == "1" and sale.date >= day(40 + seed))
-    date = (shown else panic("the pump is used every week")).date
+    found = onset_in(books) else continue
     clear += 1
-    if not ((found.earliest else date) <= date <= found.latest) { outside_range += 1 }
+    if not range_holds(found, first_overstated(books, 40 + seed)) { outside_range += 1 }
   }
 
   expect clear >= 30 and outside_range <= 2

@@ -3,6 +3,7 @@ import ./periods { Period }
 import ./records { PumpTest, Records }
 import ./refunds { assess }
 import ./helpers/exact { Seller, exact_books, fortnight, usual_tests, without_dips }
+import ./helpers/findings { evidence_in }
 import ./helpers/samples { day, failed, passed, sale }
 
 // The records begin on 1 December, and pump 1's error on 9 February.
@@ -35,7 +36,7 @@ test "the day that a pump stopped giving too much isn't taken for the start of t
 test "a pump that gave too much is the reason when it cancels this one's gain" {
   generous = Seller { pump: "2", faults: [(40, 61)], measured: 20.6 }
   books = beside(generous, [passed(1, "2"), failed(61, 20.6, "2")])
-  expect assess(books, fortnight, "1").evidence.finding == :weak(:other_suspect)
+  expect evidence_in(books).finding == :weak(:other_suspect)
 }
 
 test "a pump that measured true hides nothing, whatever else it failed for" {
@@ -55,7 +56,7 @@ test "another pump is the reason if it left too few dips, even from before this 
   tests = [failed(56, pump: "2"), passed(56, "2"), passed(56), failed(61)]
   sellers = [Seller { faults: [(58, 61)] }, Seller { pump: "2", faults: [(2, 56)] }]
   books = exact_books(sellers, tests, full: 200_000)
-  expect assess(books, fortnight, "1").evidence.finding == :weak(:other_suspect)
+  expect evidence_in(books).finding == :weak(:other_suspect)
 }
 
 type Day = Int where 1 <= it <= 55
@@ -85,7 +86,7 @@ test "weak evidence is put down to another pump just when it hid a day between t
 
   next_dip = min(gap_first + gap_length, 55)
   books = without_dips(exact_books(sellers, tests, -30, 200_000), gap_first, next_dip - 1)
-  :weak(reason) = assess(books, fortnight, "1").evidence.finding else return
+  :weak(reason) = evidence_in(books).finding else return
 
   // One doubtful day in a gap hides all of it.
   var first_hidden = other_passed + 1, last_hidden = other_failed
