@@ -6,14 +6,11 @@ import ./helpers/exact { Seller, exact_books, fortnight, runs, with_delivery }
 import ./helpers/findings { evidence_in, first_overstated, onset_in, range_holds }
 import ./helpers/roadhouse { Roadhouse, Shape, Trade, noisy }
 import ./helpers/samples { day, failed, passed }
+import ./helpers/tank_changes { with_dips_reading, with_dips_rounded, with_leak }
 
 // Each dip reads this many percent above the true level, to the nearest 10 litres.
-fn reading_high(take books: Records, percent: Int) -> Records {
-  for edit dip in books.dips {
-    dip.litres = Volume((dip.litres.units * (100 + percent) + 500_000) / 1_000_000 * 10)
-  }
-
-  books
+fn reading_high(books: Records, percent: Int) -> Records {
+  with_dips_rounded(with_dips_reading(books, 100 + percent), 10)
 }
 
 // The sales are 800 and 1,200 litres by turns. Rounded, each sound day seems to lose just 20.
@@ -48,10 +45,8 @@ test "whenever the error began, rounding doesn't make high dips a leak that was 
 }
 
 test "a leak that really was mended about then doesn't move the day, even with no deliveries" {
-  (leak, mended) = (each(20, 40), each(29..=31))
-  var books = exact_books([Seller { faults: [(30, 61)], litres: [800, 1200] }])
-  for on, edit dip in books.dips { dip.litres -= Volume(leak * min(on, mended - 2)) }
-  expect onset_in(books)?.day == day(30)
+  books = exact_books([Seller { faults: [(30, 61)], litres: [800, 1200] }])
+  expect onset_in(with_leak(books, each(20, 40), mended_on: each(29..=31)))?.day == day(30)
 }
 
 fn count_seeds(seeds: Int, holds: fn(Int) -> Bool) -> Int {
@@ -103,14 +98,9 @@ test "whatever the seasons, high dips neither hide an error nor make one up, eve
 }
 
 test "with high dips too, the day that a leak was mended isn't taken for the onset" {
-  (mended, began) = each((30, 100), (60, 90), (40, 110), (80, 30))
+  (mended, began) = each((31, 100), (61, 90), (41, 110), (81, 30))
   site = Roadhouse { ..noisy, onset: began, reads_high: 0.02 }.shaped(:one_pump)
-  found = count_seeds(30, seed => {
-    var books = site.books(u64(seed))
-    for on, edit dip in books.dips { dip.litres -= Volume(60 * min(on, mended)) }
-    is_found(books, began)
-  })
-
+  found = count_seeds(30, seed => is_found(with_leak(site.books(u64(seed)), 60, mended), began))
   expect found >= 27
 }
 
@@ -119,9 +109,8 @@ test "with high dips too, the day that a leak was mended isn't taken for the ons
 test "a change of trade isn't clear evidence when a leak and high dips fit alike" {
   (before, after, percent, leak) = each((1500, 500, 2, 0), (500, 2000, 0, 20))
   litres = List<Litres>.filled_by(62, on => Volume(if on < 30 { before } else { after }))
-  var books = reading_high(exact_books([Seller { faults: [], litres }], full: 100_000), percent)
-  for on, edit dip in books.dips { dip.litres -= Volume(leak * on) }
-  expect evidence_in(books).finding == :weak(:no_clear_gain)
+  books = reading_high(exact_books([Seller { faults: [], litres }], full: 100_000), percent)
+  expect evidence_in(with_leak(books, Volume(leak))).finding == :weak(:no_clear_gain)
 }
 
 test "with no deliveries to tell them apart, a leak isn't taken for high dips and an error" {

@@ -2,11 +2,12 @@
 import ./corrections { Dollars }
 import ./records { Litres, Records, Volume }
 import ./refunds { assess }
-import ./helpers/exact { Seller, exact_books, fortnight, with_delivery, with_leak, without_dips }
+import ./helpers/exact { Seller, exact_books, fortnight, with_delivery }
 import ./helpers/findings { evidence_in, onset_of, range_holds }
 import ./helpers/quarter { Quarter }
 import ./helpers/roadhouse { Roadhouse, Trade }
 import ./helpers/samples { day, failed, passed }
+import ./helpers/tank_changes { with_dips_reading, with_leak, with_weekly_dips, without_dips }
 
 // The evidence is clear for the first day, and its range holds the day that the error began.
 fn expect_refunds(books: Records, first: Int, began: Int, overcharge: Dollars) {
@@ -55,9 +56,8 @@ test "with exact weekly dips, a leak or high dips never move an error out of its
       load,
     }
 
-    var books = Records { ..site.books(u64(began)), tests: [passed(0), failed(91, 19)] }
-    books.dips.retain(dip => dip.date.weekday() == day(0).weekday())
-    finding = evidence_in(books).finding
+    books = Records { ..site.books(u64(began)), tests: [passed(0), failed(91, 19)] }
+    finding = evidence_in(with_weekly_dips(books)).finding
     expect finding is :clear(found) and found.day == day((began - 1) / 7 * 7 + 1)
   }
 }
@@ -97,9 +97,8 @@ test "a tank that needs no bias doesn't have its range widened by one" {
 }
 
 test "an error isn't dated late because high dips set the first day's delivery aside" {
-  var books = with_delivery(exact_books([Seller { faults: [(2, 61)] }]), 2, 20_000)
-  for edit dip in books.dips { dip.litres = Volume.units(dip.litres.units * 101 / 100) }
-  assessment = assess(books, fortnight, "1")
+  books = with_delivery(exact_books([Seller { faults: [(2, 61)] }]), 2, 20_000)
+  assessment = assess(with_dips_reading(books, 101), fortnight, "1")
   expect assessment.evidence.set_aside.map(span => span.first) == [day(2)]
   expect assessment.period.first == day(2)
 }

@@ -6,6 +6,7 @@ import ./helpers/findings { evidence_in, onset_in }
 import ./helpers/quarter { Quarter }
 import ./helpers/roadhouse { Roadhouse, Shape, Trade, noisy }
 import ./helpers/samples { day }
+import ./helpers/tank_changes { with_weekly_dips }
 
 test "dips that read low neither make up an old error nor hide a real one" {
   (percent_read, began, overcharge) = each((97, 89, 180), (97, 32, 3600), (100, 2, 5400))
@@ -77,8 +78,7 @@ test "low dips don't move an error when there's a delivery between every two" {
       full: 9000,
     }
 
-    var books = site.books(u64(began))
-    books.dips.retain(dip => dip.date.weekday() == day(0).weekday())
+    books = with_weekly_dips(site.books(u64(began)))
     expect onset_in(books)?.day == day((began - 1) / 7 * 7 + 1)
   }
 }

@@ -4,11 +4,10 @@ import ./onset { Onset }
 import ./periods { Period }
 import ./records { Litres, PositiveLitres, Records }
 import ./refunds { Assessment, assess }
-import ./helpers/exact {
-  Seller, exact_books, fortnight, usual_tests, with_delivery, with_leak, without_dips,
-}
+import ./helpers/exact { Seller, exact_books, fortnight, usual_tests, with_delivery }
 import ./helpers/findings { evidence_in, onset_of, range_holds }
 import ./helpers/samples { day, failed, passed }
+import ./helpers/tank_changes { with_leak, without_dips }
 
 fn faulty_from(began: Int) -> Records { exact_books([Seller { faults: [(began, 61)] }]) }
 

@@ -1,9 +1,10 @@
 import random
-import ./records { Records }
+import ./records { Litres, Records, Volume }
 import ./helpers/exact { Seller, exact_books }
 import ./helpers/findings { evidence_in, first_overstated, onset_in, range_holds }
 import ./helpers/roadhouse { Roadhouse, Shape, Trade, noisy }
 import ./helpers/samples { day, failed, passed }
+import ./helpers/tank_changes { with_dips_rounded, with_leak, with_stray_litres }
 
 test "exact records give the exact day" {
   began = each(2, 35, 70, 118)
@@ -61,11 +62,7 @@ test "however the roadhouse trades, noise alone is hardly ever taken for an onse
 
 test "dips that are rounded to 100 litres don't show a gain in an idle tank that has none" {
   seller = Seller { faults: [], litres: [1025, 0, 0, 0, 0, 0, 1025] }
-  var books = exact_books([seller], first_dip: -30, full: 70_040)
-  for edit dip in books.dips {
-    dip.litres = records.Volume((dip.litres.units + 50_000) / 100_000 * 100)
-  }
-
+  books = with_dips_rounded(exact_books([seller], first_dip: -30, full: 70_040), 100)
   expect evidence_in(books) == Evidence { finding: :weak(:no_clear_gain), set_aside: [] }
 }
 
@@ -124,7 +121,7 @@ test "it takes eight dips" {
 }
 
 test "idle days count neither toward the eight dips nor toward how long a gain has lasted" {
-  litres: List<records.Litres> = [1000, 0, 0, 0, 0, 0, 0]
+  litres: List<Litres> = [1000, 0, 0, 0, 0, 0, 0]
   weekly = exact_books([Seller { faults: [(50, 61)], litres }])
   expect evidence_in(weekly).finding == :weak(:too_brief)
 
@@ -151,15 +148,6 @@ test "a lost docket and a mistyped dip are set aside" {
   expect onset_in(books)?.day == day(70)
 }
 
-// The tank gains this many litres on a day, which the records don't account for.
-fn with_stray_litres(take books: Records, on: Int, litres: Int) -> Records {
-  for edit dip in books.dips {
-    if dip.date >= day(on) { dip.litres += records.Volume(litres) }
-  }
-
-  books
-}
-
 test "with exact records, a loss of over 1% of a day's sales and 9 litres is set aside" {
   books = exact_books([Seller { faults: [(40, 61)] }])
   expect evidence_in(with_stray_litres(books, 20, -18)).set_aside.is_empty()
@@ -173,31 +161,26 @@ test "with noisy records, a docket that's 500 litres out is set aside" {
 }
 
 test "a steady leak or gain isn't set aside, however large" {
-  var books = exact_books([Seller { faults: [(40, 61)] }], full: 100_000)
-  litres = each(-200, 200)
-  for on in 2..=61 { books = with_stray_litres(books, on, litres) }
+  books = with_leak(exact_books([Seller { faults: [(40, 61)] }], full: 100_000), each(200, -200))
   expect evidence_in(books).set_aside.is_empty()
 }
 
 test "a steady leak isn't set aside on the sound days, even if they're the fewer" {
   began = each(12, 20, 30, 50)
-  litres: List<records.Litres> = each([1000], [1000, 1000, 1000, 0, 0])
-  leak = each(25, 40, 200)
-  var books = exact_books([Seller { faults: [(began, 61)], litres }], full: 100_000)
-  for on in 2..=61 { books = with_stray_litres(books, on, -leak) }
+  litres: List<Litres> = each([1000], [1000, 1000, 1000, 0, 0])
+  tight = exact_books([Seller { faults: [(began, 61)], litres }], full: 100_000)
+  books = with_leak(tight, each(25, 40, 200))
   expect evidence_in(books).set_aside.is_empty() and onset_in(books)?.day == day(began)
 }
 
 test "a leak that was mended well before the pump was cleared is still set aside" {
-  var books = exact_books([Seller { faults: [(50, 61)] }], first_dip: -80, full: 200_000)
-  for on in -79..-30 { books = with_stray_litres(books, on, -30) }
-  expect onset_in(books)?.day == day(50)
+  books = exact_books([Seller { faults: [(50, 61)] }], first_dip: -80, full: 200_000)
+  expect onset_in(with_leak(books, 30, mended_on: -30))?.day == day(50)
 }
 
 test "the day that trade picked up at a leaking tank isn't taken for the onset" {
-  litres = List<records.Litres>.filled_by(62, on => if on < 50 { 300 } else { 1200 })
-  var books = exact_books([Seller { faults: [(30, 61)], litres }])
-  for on in 2..=61 { books = with_stray_litres(books, on, -10) }
+  litres = List<Litres>.filled_by(62, on => if on < 50 { 300 } else { 1200 })
+  books = with_leak(exact_books([Seller { faults: [(30, 61)], litres }]), 10)
   expect onset_in(books)?.day == day(30)
 }
 
@@ -218,13 +201,12 @@ test "whatever the leak and the seasons, the day is found, and the range nearly 
 }
 
 test "the day that a leak was mended isn't taken for the onset" {
-  leak = each(30, 60)
+  leak: Volume = each(30, 60)
   (mended, began) = each((30, 100), (60, 90), (40, 110), (80, 30))
   var within_range = 0
   for seed in 0..30 {
-    var books = Roadhouse { ..noisy, onset: began }.shaped(:one_pump).books(u64(seed))
-    for on in 1..mended { books = with_stray_litres(books, on, -leak) }
-    found = onset_in(books) else continue
+    books = Roadhouse { ..noisy, onset: began }.shaped(:one_pump).books(u64(seed))
+    found = onset_in(with_leak(books, leak, mended)) else continue
     if range_holds(found, day(began)) { within_range += 1 }
   }
 

@@ -5,34 +5,29 @@ import ./refunds { assess }
 import ./helpers/findings { evidence_in, first_overstated, onset_in, range_holds }
 import ./helpers/roadhouse { Roadhouse, Trade }
 import ./helpers/samples { day }
+import ./helpers/tank_changes { with_dips_rounded }
 
 type Dipping = to_100_litres | to_a_mark_on_the_stick | copied_on_idle_days
 
-fn round_dips(edit books: Records, step: Volume) {
-  for edit dip in books.dips {
-    dip.litres = Volume.units((dip.litres.units + step.units / 2) / step.units * step.units)
-  }
-}
-
-fn copy_idle_dips(edit books: Records) {
+fn with_idle_dips_copied(take books: Records) -> Records {
   for at in 1..books.dips.size {
     date = books.dips[at].date
     if not books.sales.any(sale => sale.date == date) {
       books.dips[at].litres = books.dips[at - 1].litres
     }
   }
+
+  books
 }
 
 fn books_of(site: Roadhouse, dipping: Dipping, seed: Int) -> Records {
   dip_noise = if dipping is :copied_on_idle_days { 30.0 } else { 0.0 }
-  var books = Roadhouse { ..site, dip_noise }.books(u64(seed))
+  books = Roadhouse { ..site, dip_noise }.books(u64(seed))
   match dipping {
-    :to_100_litres => round_dips(edit books, 100)
-    :to_a_mark_on_the_stick => round_dips(edit books, 113.7)
-    :copied_on_idle_days => copy_idle_dips(edit books)
+    :to_100_litres => with_dips_rounded(books, 100)
+    :to_a_mark_on_the_stick => with_dips_rounded(books, 113.7)
+    :copied_on_idle_days => with_idle_dips_copied(books)
   }
-
-  books
 }
 
 // A trickle is from a second pump, and is too little for a day's dip to show.

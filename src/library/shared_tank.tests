@@ -2,9 +2,10 @@
 import ./periods { Period }
 import ./records { PumpTest, Records }
 import ./refunds { assess }
-import ./helpers/exact { Seller, exact_books, fortnight, usual_tests, without_dips }
+import ./helpers/exact { Seller, exact_books, fortnight, usual_tests }
 import ./helpers/findings { evidence_in }
 import ./helpers/samples { day, failed, passed, sale }
+import ./helpers/tank_changes { without_dips }
 
 // The records begin on 1 December, and pump 1's error on 9 February.
 fn beside(other: Seller, its_tests: [PumpTest]) -> Records {

@@ -55,22 +55,11 @@ pub fn exact_books(
   books
 }
 
-pub fn without_dips(take books: Records, first: Int, last: Int) -> Records {
-  books.dips.retain(dip => not (day(first) <= dip.date <= day(last)))
-  books
-}
-
 pub fn with_delivery(take books: Records, on: Int, litres: Litres) -> Records {
   books.deliveries.push(Delivery { date: day(on), tank: "diesel", litres })
   for edit dip in books.dips {
     if dip.date >= day(on) { dip.litres += litres }
   }
 
-  books
-}
-
-// The tank loses this much on each day after its first dip. It takes books with daily dips.
-pub fn with_leak(take books: Records, litres: Volume) -> Records {
-  for days, edit dip in books.dips { dip.litres -= litres * days }
   books
 }
