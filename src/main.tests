@@ -1070,7 +1070,7 @@ test "only tests.csv's headings are checked for refund, even beside the right on
 }
 
 // The tank holds 300,000 litres at first, and takes no delivery in the quarter.
-const undelivered = Quarter { days_between_loads: 100, full: 300_000 }
+const undelivered = Quarter { days_between_loads: none, full: 300_000 }
 
 test "a neighbour's later failure lowers a refund that's been paid, and a date restores it"
     with scenarios {

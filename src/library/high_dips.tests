@@ -2,7 +2,7 @@
 import ./onset { Onset }
 import ./records { Litres, Records, Volume }
 import ./refunds { assess }
-import ./helpers/exact { Seller, exact_books, fortnight, runs, with_delivery }
+import ./helpers/exact { Seller, exact_books, fortnight, runs }
 import ./helpers/findings { evidence_in, first_overstated, onset_in, range_holds }
 import ./helpers/roadhouse { Roadhouse, Shape, Trade, noisy }
 import ./helpers/samples { day, failed, passed }
@@ -17,12 +17,8 @@ fn reading_high(books: Records, percent: Int) -> Records {
 fn two_percent_high(began: Int) -> Records {
   tests = [passed(1), passed(1, "2")] + runs(61, [19.4, 20])
   seller = Seller { faults: [(began, 61)], litres: [800, 1200] }
-
-  // The tank starts with 20,000 litres, but can't go below none until its deliveries are added.
-  var books = exact_books([seller], tests, full: 80_000)
-  for on in [14, 29, 44, 60] { books = with_delivery(books, on, 15_000) }
-  for edit dip in books.dips { dip.litres -= 60_000 }
-  reading_high(books, 2)
+  deliveries = [14, 29, 44, 60].map(on => (on, Litres(15_000)))
+  reading_high(exact_books([seller], tests, full: 20_000, deliveries: deliveries), 2)
 }
 
 test "dips that read 2% high still give the day" {

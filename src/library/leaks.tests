@@ -2,7 +2,7 @@
 import ./corrections { Dollars }
 import ./records { Litres, Records, Volume }
 import ./refunds { assess }
-import ./helpers/exact { Seller, exact_books, fortnight, with_delivery }
+import ./helpers/exact { Seller, exact_books, fortnight }
 import ./helpers/findings { evidence_in, onset_of, range_holds }
 import ./helpers/quarter { Quarter }
 import ./helpers/roadhouse { Roadhouse, Trade }
@@ -84,20 +84,21 @@ test "a lone delivery doesn't take the blame for the gain in its span" {
   (began, measured, first, leak) =
     each((25, Volume(19.9), 21, Volume(74.2)), (2, Volume(19.4), 2, Volume(0.3)))
   seller = Seller { faults: [(began, 61)], measured }
-  books = exact_books([seller], [passed(1), failed(61, measured)], full: 400_000)
-  leaking = with_leak(with_delivery(books, first, 41_891), leak)
+  tests = [passed(1), failed(61, measured)]
+  books = exact_books([seller], tests, full: 400_000, deliveries: [(first, 41_891)])
+  leaking = with_leak(books, leak)
   gap = if first < began { without_dips(leaking, first, 29) } else { leaking }
   expect assess(gap, fortnight, "1").period.first == day(first)
 }
 
 test "a tank that needs no bias doesn't have its range widened by one" {
-  books = with_delivery(exact_books([Seller { faults: [(3, 61)] }]), 2, 10_000)
+  books = exact_books([Seller { faults: [(3, 61)] }], deliveries: [(2, 10_000)])
   finding = evidence_in(books).finding
   expect finding is :clear(found) and found.earliest == day(3) and found.latest == day(3)
 }
 
 test "an error isn't dated late because high dips set the first day's delivery aside" {
-  books = with_delivery(exact_books([Seller { faults: [(2, 61)] }]), 2, 20_000)
+  books = exact_books([Seller { faults: [(2, 61)] }], deliveries: [(2, 20_000)])
   assessment = assess(with_dips_reading(books, 101), fortnight, "1")
   expect assessment.evidence.set_aside.map(span => span.first) == [day(2)]
   expect assessment.period.first == day(2)

@@ -4,7 +4,7 @@ import ./onset { Onset }
 import ./periods { Period }
 import ./records { Litres, PositiveLitres, Records }
 import ./refunds { Assessment, assess }
-import ./helpers/exact { Seller, exact_books, fortnight, usual_tests, with_delivery }
+import ./helpers/exact { Seller, exact_books, fortnight, usual_tests }
 import ./helpers/findings { evidence_in, onset_of, range_holds }
 import ./helpers/samples { day, failed, passed }
 import ./helpers/tank_changes { with_leak, without_dips }
@@ -75,8 +75,8 @@ test "an error that began in the last gap is too brief to be sure of, and isn't 
 }
 
 test "a delivery among missed dips doesn't move the day" {
-  books = without_dips(with_delivery(faulty_from(40), each(31, 39, 40, 44), 25_000), 31, 43)
-  assessment = assess(books, fortnight, "1")
+  books = exact_books([Seller { faults: [(40, 61)] }], deliveries: [(each(31, 39, 40, 44), 25_000)])
+  assessment = assess(without_dips(books, 31, 43), fortnight, "1")
   expect onset_of(assessment).day == day(31) and assessment.statement.overcharge == 1860
 }
 
@@ -144,9 +144,14 @@ fn Site.last_tests(self) -> List<records.PumpTest> {
 }
 
 fn Site.books(self, sellers: [Seller], tests: List<records.PumpTest>) -> Records {
-  var books = exact_books(sellers, tests, full: 400_000, last_dip: 61 + @days_after_test)
-  for (on, litres) in @deliveries { books = with_delivery(books, on, records.Volume(litres)) }
-  books
+  deliveries = @deliveries.map(((on, litres)) => (Int(on), Litres(litres)))
+  exact_books(
+    sellers,
+    tests,
+    full: 400_000,
+    last_dip: 61 + @days_after_test,
+    deliveries: deliveries,
+  )
 }
 
 fn Seller.would_keep_15_litres(self, on: Int) -> Bool {

@@ -25,17 +25,19 @@ pub data Seller {
 pub fn Seller.litres_on(self, on: Int) -> Litres { @litres[on.floor_mod(@litres.size)] }
 
 // The tank is dipped every day, by default up to 2 March, and the sales begin on the day after the
-// first dip.
+// first dip. Receipts are numbered by the day, from 1. Each delivery is a day and its litres.
 pub fn exact_books(
   sellers: [Seller],
   tests: List<PumpTest> = usual_tests(),
   first_dip: Int = 1,
   full: Litres = 70_000,
   last_dip: Int = 61,
+  deliveries: [(Int, Litres)] = [],
 ) -> Records {
   var books = Records { pumps: pumps(), tests }, level: Volume = full
   books.dips.push(Dip { date: day(first_dip), tank: "diesel", litres: full })
   for on in first_dip + 1..=last_dip {
+    receipt = "{on - first_dip}"
     for seller in sellers {
       shown = seller.litres_on(on)
       if shown == 0 { continue }
@@ -46,19 +48,16 @@ pub fn exact_books(
         shown
       }
 
-      books.sales.push(sale(on, shown, account: "Bulloo", pump: seller.pump))
+      books.sales.push(sale(on, shown, account: "Bulloo", pump: seller.pump, receipt: receipt))
+    }
+
+    for (came_on, litres) in deliveries {
+      if came_on != on { continue }
+      level += litres
+      books.deliveries.push(Delivery { date: day(on), tank: "diesel", litres })
     }
 
     books.dips.push(Dip { date: day(on), tank: "diesel", litres: level })
-  }
-
-  books
-}
-
-pub fn with_delivery(take books: Records, on: Int, litres: Litres) -> Records {
-  books.deliveries.push(Delivery { date: day(on), tank: "diesel", litres })
-  for edit dip in books.dips {
-    if dip.date >= day(on) { dip.litres += litres }
   }
 
   books
