@@ -5,7 +5,7 @@ import ./corrections { Dollars }
 import ./onset { Weakness }
 import ./records { Delivery, Dip, Policy, Price, Pump, Records, Volume }
 import ./refunds { assess }
-import ./helpers/samples { day, failed, passed, sale }
+import ./helpers/samples { buyers, day, failed, passed, sale }
 
 const last_day = 40
 
@@ -37,8 +37,6 @@ data Story {
   breaks_on: Day,     // Pump 1 breaks at least once, and is found out by the last day.
   regular: Purchase,  // is also bought from pump 1 on every other day
 }
-
-const buyers: List<Text?> = [none, "Arkaroo", "Bulloo"]
 
 data Sold { on: Int, purchase: Purchase, is_overstated: Bool }
 

@@ -1,77 +1,40 @@
 // Compares whole assessments with a plain model, on small records in which days often coincide.
 import random
+import time { Date }
 import ./corrections { Dollars }
 import ./faults
-import ./records { Dip, Litres, Policy, Price, Records }
+import ./records { Dip, Litres, Policy, PumpTest, Records, Sale, Volume }
 import ./refunds { assess }
+import ./helpers/histories { DrawnSale, DrawnTest, Scale }
 import ./helpers/roadhouse { noisy }
-import ./helpers/samples { day, failed, passed, pumps, sale }
+import ./helpers/samples { buyers, day, failed, passed, pumps, sale }
 
 type Day = Int where 1 <= it <= 12
-type Few = Int where 0 <= it <= 2
 
-// The test comes this many days after the one before. One that fails measures 16, 18 or 22 for 20.
-data DrawnTest { wait: Few, is_ours: Bool, passes: Bool, measure: Few }
-data DrawnSale { on: Day, is_ours: Bool, buyer: Few, millilitres: u16, price: u16 }
+const crowded = Scale { first_day: 3, waits: [0, 1, 2], measures: [16, 18, 22], days_after: 9 }
 
-const measures = [16, 18, 22]
-const buyers: List<Text?> = [none, "Arkaroo", "Bulloo"]
-
-fn pump_name(is_ours: Bool) -> Str {
-  if is_ours { "1" } else { "2" }
-}
-
-fn books_of(drawn_tests: [DrawnTest], drawn_sales: [DrawnSale]) -> Records {
-  var books = Records { pumps: pumps(), tests: [] }, on = 3
-  for each in drawn_tests {
-    on += each.wait
-    pump = pump_name(each.is_ours)
-    books.tests.push(
-      if each.passes {
-        passed(on, pump)
-      } else {
-        failed(on, records.Volume(measures[each.measure]), pump)
-      }
-    )
-  }
-
-  for at, each in drawn_sales {
-    (litres, price) = (Litres.units(each.millilitres), Price.units(each.price))
-    books.sales.push(
-      sale(each.on, litres, price, buyers[each.buyer], pump_name(each.is_ours), "{at}")
-    )
-  }
-
-  books
-}
-
-data ModelFault { first_day: Int, failed_on: Int, last_day: Int, found: Int, worst: Int }
-
-// A date to refund from, which is given with the drawn test at this position.
-data GivenDate { at: Int, on: Int }
+data ModelFault { first_day: Int, failed_on: Int, last_day: Int, found: Volume, worst: Volume }
 data BadDate { on: Int }
 
-// What pump 1 measures in the tests that it fails on the rest of the day, given the tests to come.
-fn later_failures(to_come: [DrawnTest]) -> List<Int> {
-  that_day = to_come[..to_come.find_where(each => each.wait > 0) else to_come.size]
-  that_day.filter(each => each.is_ours and not each.passes).map(each => measures[each.measure])
-}
+fn number_of(date: Date) -> Int { time.days_between(day(0), date) }
 
-// Walks through the tests as they happened, opening a fault at a failure and closing it at a
+// Walks through pump 1's tests as they happened, opening a fault at a failure and closing it at a
 // retest. Fails if it meets a date that's late, or isn't on a failure that opens a fault.
-fn model_fault(drawn_tests: [DrawnTest], default_days: Int, given: GivenDate?) -> ModelFault? {
-  var on = 3, cleared = -1000, is_open = false
+fn model_fault(tests: [PumpTest], default_days: Int) -> ModelFault? {
+  var cleared = -1000, is_open = false
   var fault: ModelFault? = none
-  for at, each in drawn_tests {
-    on += each.wait
-    if not each.is_ours { continue }
-    measured = measures[each.measure]
-    is_faulty = not each.passes and measured < 20
-    given_on = if given?.at == at { given?.on } else { none }
+  for at, each in tests {
+    if each.pump != "1" { continue }
+    (on, measured) = (number_of(each.date), each.measured_litres)
+    is_faulty = each.result is :failed and measured < 20
+    given_on = each.refund_from.map(date => number_of(date))
     if given_on is some(from) and (from > on or is_open or not is_faulty) { fail BadDate { on } }
-    later = later_failures(drawn_tests[at + 1..])
-    if each.passes and not later.is_empty() { continue }
-    if is_open and not is_faulty and later.any(litres => litres < 20) { continue }
+    later = tests[at + 1..].filter(
+      other => other.pump == "1" and other.date == each.date and other.result is :failed
+    )
+
+    if each.result is :passed and not later.is_empty() { continue }
+    if is_open and not is_faulty and later.any(other => other.measured_litres < 20) { continue }
     if is_open and edit fault is some(open) {
       if is_faulty { open.worst = min(open.worst, measured) } else { open.last_day = on }
     } else if is_faulty {
@@ -92,23 +55,17 @@ fn model_fault(drawn_tests: [DrawnTest], default_days: Int, given: GivenDate?) -
   fault
 }
 
-fn model_refund(each: DrawnSale, fault: ModelFault) -> Int {
-  if not each.is_ours or each.on < fault.first_day or each.on > fault.last_day { return 0 }
-  value = Int(each.millilitres) * each.price
-  measured = if each.on < fault.failed_on { fault.found } else { fault.worst }
-  (value + 50_000) / 100_000 - (value * measured + 1_000_000) / 2_000_000
+fn model_refund(sold: Sale, fault: ModelFault) -> Dollars {
+  on = number_of(sold.date)
+  if sold.pump != "1" or on < fault.first_day or on > fault.last_day { return 0 }
+  value = sold.litres.units * sold.dollars_per_litre.units
+  litres = (if on < fault.failed_on { fault.found } else { fault.worst }).units / 1000
+  Dollars.units((value + 50_000) / 100_000 - (value * litres + 1_000_000) / 2_000_000)
 }
 
-fn compare(
-  drawn_tests: [DrawnTest],
-  drawn_sales: [DrawnSale],
-  default_days: Day,
-  given: GivenDate?,
-) {
-  var books = books_of(drawn_tests, drawn_sales)
-  if given is some(date) { books.tests[date.at].refund_from = day(date.on) }
+fn compare(books: Records, default_days: Day) {
   policy = Policy { default_days }
-  found = model_fault(drawn_tests, default_days, given) catch e {
+  found = model_fault(books.tests, default_days) catch e {
     _ = assess(books, policy, "1") catch refusal {
       expect "{refusal}".starts_with("pump 1's test on {day(e.on)} has a refund_from")
       return
@@ -122,10 +79,8 @@ fn compare(
     return
   }
 
-  due = List.filled_by(3, buyer => {
-    Dollars.units(
-      drawn_sales.filter(each => each.buyer == buyer).sum(each => model_refund(each, fault))
-    )
+  due = buyers.map(buyer => {
+    books.sales.filter(sold => sold.account == buyer).sum(sold => model_refund(sold, fault))
   })
 
   statement = assess(books, policy, "1").statement
@@ -140,7 +95,7 @@ test "with no dips, each buyer gets what the model gives them" (
   drawn_sales: List<DrawnSale>,
   default_days: Day,
 ) {
-  compare(drawn_tests, drawn_sales, default_days, none)
+  compare(histories.books_of(drawn_tests, drawn_sales, crowded), default_days)
 }
 
 test "a date on any one of the tests is used or refused as the model says" (
@@ -150,7 +105,9 @@ test "a date on any one of the tests is used or refused as the model says" (
   on: Day,
 ) {
   for at in 0..drawn_tests.size {
-    compare(drawn_tests, drawn_sales, default_days, GivenDate { at, on })
+    var books = histories.books_of(drawn_tests, drawn_sales, crowded)
+    books.tests[at].refund_from = day(on)
+    compare(books, default_days)
   }
 }
 

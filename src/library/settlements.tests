@@ -1,6 +1,6 @@
 import ./balances { Amounts }
 import ./helpers/histories { DrawnPayment, DrawnSale, DrawnTest }
-import ./helpers/samples { failed, passed, payment, pumps, sale }
+import ./helpers/samples { buyers, failed, passed, payment, pumps, sale }
 
 const policy = Policy { default_days: 14 }
 
@@ -51,7 +51,7 @@ test "each buyer's totals are what a merge by hand gives, and payments change no
   totals = settlement.totals
   expect totals.whole == model_amounts(books.sales, assessments, made)
   expect totals.whole.refund == assessments.sum(each => each.statement.overcharge)
-  for buyer in histories.buyers {
+  for buyer in buyers {
     amounts = if buyer is some(account) { totals.of_account(account) } else { totals.unidentified }
     theirs = books.sales.filter(each => each.account == buyer)
     expect amounts == model_amounts(theirs, assessments, made)

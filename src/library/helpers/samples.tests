@@ -17,6 +17,8 @@ pub fn pumps() -> List<Pump> {
   ]
 }
 
+pub const buyers: List<Text?> = [none, "Arkaroo", "Bulloo"]
+
 pub fn passed(on: Int, pump: Str = "1") -> PumpTest {
   PumpTest { date: day(on), pump, result: :passed, shown_litres: 20, measured_litres: 20 }
 }
