@@ -3,36 +3,14 @@ import csv
 import time { Date }
 import server/scenarios { CommandResult, read_file, run_command, write_file }
 import ./library/records { Name, PumpTest, Records }
+import ./helpers/sites {
+  Site, first_visits, later_visits, one_fault, payments_header, payments_text, sales_header,
+  site_of, tank_header, tests_header, tests_text, text_of, three_faults, two_faults_with_dips,
+  with_site, write_payments, write_tests,
+}
 import ./library/helpers/exact { Seller, exact_books }
 import ./library/helpers/quarter { Quarter }
 import ./library/helpers/samples { day, failed, passed, sale }
-
-const tests_header = "date,pump,result,shown_litres,measured_litres\n"
-const sales_header = "date,pump,receipt,litres,dollars_per_litre,account\n"
-const tank_header = "date,tank,litres\n"
-
-const sales = """
-  2026-03-01,1,101,50,2.00,Bulloo
-  2026-03-02,1,102,100,2.109,Bulloo
-  2026-03-02,2,103,100,2.109,Bulloo
-  2026-03-05, 1, 104, 40.5, 2.259,
-  2026-03-09,1,105,600,2.259, Arkaroo
-  """
-
-fn with_site(scene: fn()) {
-  scenarios.run(main, autostart: false, () => {
-    write_file("site/pumps.csv", "pump,tank\n1,diesel\n2,diesel\n")
-    write_file(
-      "site/tests.csv",
-      tests_header + "2026-03-01,1,passed,20,20\n2026-03-09,1,failed,20,19.4\n",
-    )
-    write_file("site/dips.csv", tank_header)
-    write_file("site/deliveries.csv", tank_header)
-    write_file("site/sales.csv", sales_header + sales)
-    write_file("site/policy.json", `{"default_days": 30}`)
-    scene()
-  })
-}
 
 fn refusal(message: Str) -> CommandResult {
   CommandResult { exit_code: 1, stderr: "pump-refunds: {message}\n" }
@@ -64,16 +42,14 @@ const sales_table = """
   """
 
 test "the report lists the credits, and each sale if it's asked to" with scenarios {
-  with_site(() => {
+  with_site(one_fault, () => {
     expect run_command("site 1") == CommandResult { stdout: summary }
     expect run_command("site 1 --sales") == CommandResult { stdout: summary + "\n" + sales_table }
   })
 }
 
 test "the report gives the failed test's own figures, and a worse failure's apart" with scenarios {
-  with_site(() => {
-    tests = "2026-03-09,1,failed,20,19.8\n2026-03-11,1,failed,20,19.4\n"
-    write_file("site/tests.csv", tests_header + tests)
+  with_site(Site { ..one_fault, tests: tests_text(["03-09 1 19.8", "03-11 1 19.4"]) }, () => {
     expect run_command("site 1").stdout.lines()[1..3] == [
       "Failed test      2026-03-09: showed 20 L for 19.8 L, so 1.00% was missing",
       "Corrected at     a later failure, which showed 20 L for 19.4 L, so 3.00% was missing, for sales from 2026-03-09 on",
@@ -82,9 +58,7 @@ test "the report gives the failed test's own figures, and a worse failure's apar
 }
 
 test "each sale's delivered litres are at its own ratio" with scenarios {
-  with_site(() => {
-    tests = "2026-03-05,1,failed,20,19.8\n2026-03-11,1,failed,20,19.4\n"
-    write_file("site/tests.csv", tests_header + tests)
+  with_site(Site { ..one_fault, tests: tests_text(["03-05 1 19.8", "03-11 1 19.4"]) }, () => {
     expect run_command("site 1 --sales").stdout.lines().last_items(3) == [
       "2026-03-02  102      Bulloo   100.000       99.000  2.1090   210.90   208.79    2.11",
       "2026-03-05  104                40.500       39.285  2.2590    91.49    88.74    2.75",
@@ -94,7 +68,7 @@ test "each sale's delivered litres are at its own ratio" with scenarios {
 }
 
 test "a missing file, a pump with no fault and a missing operand are refused" with scenarios {
-  with_site(() => {
+  with_site(one_fault, () => {
     expect run_command("elsewhere 1") == refusal(`"elsewhere/pumps.csv": no such file or folder`)
     expect run_command("site 2")
       == refusal("pump 2 hasn't failed a test by showing more than it gave")
@@ -111,8 +85,7 @@ test "a bad cell is refused by its file, line and column" with scenarios {
     ("2026-03-02,1,1,50,1000.01,", "dollars_per_litre"),
   )
 
-  with_site(() => {
-    write_file("site/sales.csv", sales_header + row)
+  with_site(Site { ..one_fault, sales: sales_header + row }, () => {
     outcome = run_command("site 1")
     expect outcome.exit_code == 1 and outcome.stdout == ""
     expect outcome.stderr.starts_with("pump-refunds: sales.csv: {column}: ")
@@ -121,48 +94,43 @@ test "a bad cell is refused by its file, line and column" with scenarios {
 }
 
 test "records that contradict themselves are refused, with the reason" with scenarios {
-  (file, text, message) = each(
-    ("pumps.csv", "pump,tank\n1,diesel\n2,diesel\n1,unleaded\n", "pump 1 is listed twice"),
-    ("pumps.csv", "pump,tank\n1,diesel\n", "pump 2 isn't in the list of pumps"),
+  (site, message) = each(
+    (Site { ..one_fault, pumps: one_fault.pumps + "1,unleaded\n" }, "pump 1 is listed twice"),
+    (Site { ..one_fault, pumps: "pump,tank\n1,diesel\n" }, "pump 2 isn't in the list of pumps"),
     (
-      "dips.csv",
-      tank_header + "2026-03-02,diesel,5\n2026-03-02,diesel,6\n",
+      Site { ..one_fault, dips: tank_header + "2026-03-02,diesel,5\n2026-03-02,diesel,6\n" },
       "tank diesel has two dips on 2026-03-02",
     ),
     (
-      "sales.csv",
-      sales_header + "2026-03-02,1,7,5,2,\n2026-03-02,1,7,6,2,\n",
+      Site { ..one_fault, sales: sales_header + "2026-03-02,1,7,5,2,\n2026-03-02,1,7,6,2,\n" },
       "pump 1 has receipt 7 twice on 2026-03-02",
     ),
     (
-      "tests.csv",
-      tests_header + "2026-03-09,1,failed,20,19.4\n2026-03-01,1,passed,20,20\n",
+      Site { ..one_fault, tests: tests_text(["03-09 1 19.4", "03-01 1 20"]) },
       "the tests of pump 1 have to be listed oldest first",
     ),
     (
-      "tests.csv",
-      tests_header + "9999-12-31,1,failed,20,21\n9999-12-31,1,failed,20,19.4\n",
+      Site {
+        ..one_fault,
+        tests: tests_header + "9999-12-31,1,failed,20,21\n9999-12-31,1,failed,20,19.4\n",
+      },
       "there's no day after the test on 9999-12-31",
     ),
   )
 
-  with_site(() => {
-    write_file("site/{file}", text)
-    expect run_command("site 1") == refusal(message)
-  })
+  with_site(site, () => { expect run_command("site 1") == refusal(message) })
 }
 
 test "a policy with a missing, misspelled or impossible setting is refused" with scenarios {
   policy = each(`{}`, `{"default_days": 30, "defualt_days": 60}`, `{"default_days": 0}`)
-  with_site(() => {
-    write_file("site/policy.json", policy)
+  with_site(Site { ..one_fault, policy }, () => {
     outcome = run_command("site 1")
     expect outcome.exit_code == 1 and outcome.stderr.starts_with("pump-refunds: policy.json: ")
   })
 }
 
 // In March, the pump shows 1,000 litres a day. By default, it draws only 970 from the 12th.
-fn write_month_of_dips(began: Int = 12, drawn: Int = 970) {
+fn month_of_dips(began: Int = 12, drawn: Int = 970) -> Site {
   var dips = tank_header + "2026-03-01,diesel,30000\n", sold = Text(sales_header), level = 30_000
   for on in 2..=20 {
     date = "2026-03-{on.zero_pad(2)}"
@@ -172,17 +140,11 @@ fn write_month_of_dips(began: Int = 12, drawn: Int = 970) {
     sold += "{date},1,A,1000,2,\n"
   }
 
-  write_file("site/dips.csv", dips)
-  write_file("site/sales.csv", sold)
-  write_file(
-    "site/tests.csv",
-    tests_header + "2026-03-20,1,failed,20,19.4\n2026-03-21,1,passed,20,20\n",
-  )
+  Site { ..one_fault, tests: tests_text(["03-20 1 19.4", "03-21 1 20"]), sales: sold, dips }
 }
 
 test "the report gives the tank's evidence" with scenarios {
-  with_site(() => {
-    write_month_of_dips()
+  with_site(month_of_dips(), () => {
     expect run_command("site 1").stdout == """
       Pump             1
       Failed test      2026-03-20: showed 20 L for 19.4 L, so 3.00% was missing
@@ -204,9 +166,7 @@ test "the report gives the tank's evidence" with scenarios {
 }
 
 test "the report says when it falls back on the policy" with scenarios {
-  with_site(() => {
-    write_month_of_dips()
-    write_file("site/policy.json", `{"default_days": 5, "min_strength": 1000}`)
+  with_site(Site { ..month_of_dips(), policy: `{"default_days": 5, "min_strength": 1000}` }, () => {
     expect run_command("site 1").stdout.lines()[3..7] == [
       "Tank evidence    weak: sales and tank levels don't clearly part",
       "Set aside        2026-03-05: the tank is 8,000 L over, so check its dips and dockets",
@@ -217,22 +177,15 @@ test "the report says when it falls back on the policy" with scenarios {
 }
 
 test "the report says when another pump's fault hides the tank's evidence" with scenarios {
-  with_site(() => {
-    write_month_of_dips()
+  // Pump 2 sells a little on each day, and passes its last test before pump 1's error begins.
+  var sales = Text(sales_header)
+  for on in 2..=20 {
+    date = "2026-03-{on.zero_pad(2)}"
+    sales += "{date},1,A,990,2,\n{date},2,A,10,2,\n"
+  }
 
-    // Pump 2 sells a little on each day, and passes its last test before pump 1's error begins.
-    var sold = Text(sales_header)
-    for on in 2..=20 {
-      date = "2026-03-{on.zero_pad(2)}"
-      sold += "{date},1,A,990,2,\n{date},2,A,10,2,\n"
-    }
-
-    write_file("site/sales.csv", sold)
-    write_file(
-      "site/tests.csv",
-      tests_header
-        + "2026-03-11,2,passed,20,20\n2026-03-20,1,failed,20,19.4\n2026-03-20,2,failed,20,19.4\n",
-    )
+  tests = tests_text(["03-11 2 20", "03-20 1 19.4", "03-20 2 19.4"])
+  with_site(Site { ..month_of_dips(), tests, sales }, () => {
     expect run_command("site 1").stdout.lines()[3..5] == [
       "Tank evidence    weak: another pump on the same tank may have been inaccurate too",
       "Set aside        2026-03-05: the tank is 8,000 L over, so check its dips and dockets",
@@ -246,16 +199,14 @@ test "the report says when the gain is too brief, or the wrong size" with scenar
     (12, 990, "by an amount that doesn't match the failed test"),
   )
 
-  with_site(() => {
-    write_month_of_dips(began, drawn)
+  with_site(month_of_dips(began, drawn), () => {
     expect run_command("site 1").stdout.lines()[3]
       == "Tank evidence    weak: sales and tank levels part {reason}"
   })
 }
 
 test "the report says when the error may be older than the dips" with scenarios {
-  with_site(() => {
-    write_month_of_dips(began: 1)
+  with_site(month_of_dips(began: 1), () => {
     lines = run_command("site 1").stdout.lines()
     expect lines[3..5] == [
       "Tank evidence    clear: the error probably began on 2026-03-02",
@@ -270,12 +221,11 @@ test "the report says when the error may be older than the dips" with scenarios 
 }
 
 test "the report lists a gap that's set aside for being short" with scenarios {
-  with_site(() => {
-    write_month_of_dips()
-    dips = read_file("site/dips.csv") else panic("it was just written")
-    write_file("site/pumps.csv", "pump,tank\n1,diesel\n2,unleaded\n")
-    write_file("site/dips.csv", dips.replace("2026-03-04,diesel", "2026-03-04,unleaded"))
-    write_file("site/deliveries.csv", tank_header + "2026-03-05,diesel,9500\n")
+  var site = month_of_dips()
+  site.pumps = "pump,tank\n1,diesel\n2,unleaded\n"
+  site.dips = site.dips.replace("2026-03-04,diesel", "2026-03-04,unleaded")
+  site.deliveries += "2026-03-05,diesel,9500\n"
+  with_site(site, () => {
     expect run_command("site 1").stdout.lines()[6]
       == "Set aside        2026-03-04 to 2026-03-05: the tank is 1,500 L short, so check its dips and dockets"
   })
@@ -283,9 +233,7 @@ test "the report lists a gap that's set aside for being short" with scenarios {
 
 test "a pump that gives too much, overstates and is mended in a day has no days to refund"
     with scenarios {
-  with_site(() => {
-    tests = "2026-03-09,1,failed,20,21\n2026-03-09,1,failed,20,19.4\n2026-03-09,1,passed,20,20\n"
-    write_file("site/tests.csv", tests_header + tests)
+  with_site(Site { ..one_fault, tests: tests_text(["03-09 1 21 19.4 20"]) }, () => {
     expect run_command("site 1").stdout.lines()[4..7] == [
       "Period           no days",
       "Its start is     the day after the pump was last cleared",
@@ -296,56 +244,6 @@ test "a pump that gives too much, overstates and is mended in a day has no days 
 
 // The rest are of settlements.
 
-const payments_header = "date,pump,receipt,account,dollars\n"
-
-// Each is a day in 2026, a pump, and what its tests measured for 20 litres. Only 20 passes.
-const first_tests = ["01-01 1 20", "01-01 2 20", "01-01 3 20"]
-const later_tests = ["03-02 1 19.4 20", "03-02 2 19.6", "03-07 2 20", "06-01 1 19.8 20"]
-
-// A measure may be followed by its cell for refund_from, as in 19.4@2026-02-10. If none is, the
-// file doesn't have that column.
-fn write_tests(visits: [Str]) {
-  has_column = visits.any(visit => visit.contains("@"))
-  var text = tests_header.replace("\n", if has_column { ",refund_from\n" } else { "\n" })
-  for visit in visits {
-    words = visit.words().list()
-    for word in words[2..] {
-      (measured, given) = word.cut('@')
-      verdict = if measured == "20" { "passed" } else { "failed" }
-      text += "2026-{words[0]},{words[1]},{verdict},20,{measured}"
-      text += if has_column { ",{given else ""}\n" } else { "\n" }
-    }
-  }
-
-  write_file("site/tests.csv", text)
-}
-
-fn payments_text(rows: [Str]) -> Text { payments_header + rows.map(row => "{row}\n").join("") }
-
-fn write_payments(rows: [Str]) { write_file("site/payments.csv", payments_text(rows)) }
-
-const roadhouse_sales = """
-  2026-02-10,1,100,500,2,Bulloo
-  2026-02-20,1,101,1000,2,Bulloo
-  2026-02-20,2,101,200,2.5,Bulloo
-  2026-02-20,3,102,100,2,Shire
-  2026-02-25,1,103,50,2.1,
-  2026-03-05,2,104,100,2.5,"Kidman, Sons"
-  2026-05-25,1,105,1000,2.2,Bulloo
-
-  """
-
-fn with_roadhouse(scene: fn()) {
-  with_site(() => {
-    write_file("site/pumps.csv", "pump,tank\n1,diesel\n2,unleaded\n3,diesel\n")
-    write_tests(first_tests[..] + later_tests)
-    write_file("site/sales.csv", sales_header + roadhouse_sales)
-    write_file("site/policy.json", `{"default_days": 14}`)
-    write_payments([])
-    scene()
-  })
-}
-
 // Returns the rest of each line that begins with this label, with single spaces.
 fn printed(arguments: Str, label: Str) -> List<Text> {
   lines = run_command(arguments).stdout.lines()
@@ -355,7 +253,7 @@ fn printed(arguments: Str, label: Str) -> List<Text> {
 fn settled(label: Str) -> List<Text> { printed("site --settle", label) }
 
 test "a settlement gives every fault, and then each buyer's totals" with scenarios {
-  with_roadhouse(() => {
+  with_site(three_faults, () => {
     expect run_command("site --settle") == CommandResult {
       stdout: """
         Pump             1
@@ -397,8 +295,7 @@ test "a settlement gives every fault, and then each buyer's totals" with scenari
 }
 
 test "a roadhouse with no faults is settled, and any payment there is overpaid" with scenarios {
-  with_roadhouse(() => {
-    write_tests(first_tests)
+  with_site(Site { ..three_faults, tests: tests_text(first_visits) }, () => {
     expect run_command("site --settle") == CommandResult {
       stdout: """
         There are no faults.
@@ -410,22 +307,22 @@ test "a roadhouse with no faults is settled, and any payment there is overpaid" 
         """,
     }
 
-    write_file("site/sales.csv", sales_header + sales)
+    write_file("site/sales.csv", one_fault.sales)
     write_payments(["2026-03-01,1,101,Bulloo,2", "2026-03-09,1,105,Arkaroo,1000"])
     expect settled("Account")
       == ["Arkaroo 0.00 1,000.00 0.00 1,000.00", "Bulloo 0.00 2.00 0.00 2.00"]
   })
 }
 
-const part_payments = [
-  "2026-02-20,1,101,Bulloo,40.00",
-  "2026-02-20,1,101,Bulloo,15.00",
-  "2026-02-25,1,103,,3.15",
-]
+const partly_paid = Site {
+  ..three_faults,
+  payments: payments_text([
+    "2026-02-20,1,101,Bulloo,40.00", "2026-02-20,1,101,Bulloo,15.00", "2026-02-25,1,103,,3.15",
+  ]),
+}
 
 test "payments are taken off, and their file may have other columns" with scenarios {
-  with_roadhouse(() => {
-    write_payments(part_payments)
+  with_site(partly_paid, () => {
     expect settled("Whole roadhouse") == ["100.15 58.15 42.00 0.00"]
 
     write_file("site/payments.csv", "how," + payments_header + "cash,2026-02-25,1,103,,3\n")
@@ -451,8 +348,7 @@ test "a bad payment is refused, saying which, and one pump can still be assessed
     ),
   )
 
-  with_roadhouse(() => {
-    write_payments([row])
+  with_site(Site { ..three_faults, payments: payments_text([row]) }, () => {
     expect_only_settling_refused(message)
   })
 }
@@ -465,25 +361,25 @@ fn expect_only_settling_refused(message: Str) {
 }
 
 test "a settlement needs payments.csv, with its header" with scenarios {
-  with_roadhouse(() => {
-    write_file("site/payments.csv", "")
-    expect_only_settling_refused("payments.csv: date: there's no column with this name, on line 1")
+  (payments, message): (Text?, Text) = each(
+    ("", "payments.csv: date: there's no column with this name, on line 1"),
+    (none, `"site/payments.csv": no such file or folder`),
+  )
 
-    scenarios.main_host().edit_disk(disk => { _ = disk.files.swap_remove("site/payments.csv") })
-    expect_only_settling_refused(`"site/payments.csv": no such file or folder`)
-  })
+  with_site(Site { ..three_faults, payments }, () => { expect_only_settling_refused(message) })
 }
 
 test "a settlement is refused if even a sound pump's tests are out of order" with scenarios {
-  with_roadhouse(() => {
-    tests = read_file("site/tests.csv") else panic("it was just written")
-    write_file("site/tests.csv", tests + "2025-12-01,3,passed,20,20\n")
-    expect_only_settling_refused("the tests of pump 3 have to be listed oldest first")
-  })
+  with_site(
+    Site { ..three_faults, tests: three_faults.tests + "2025-12-01,3,passed,20,20\n" },
+    () => {
+      expect_only_settling_refused("the tests of pump 3 have to be listed oldest first")
+    },
+  )
 }
 
 test "a command line has just one form" with scenarios {
-  with_roadhouse(() => {
+  with_site(three_faults, () => {
     for form in settling_forms {
       for other in settling_forms[..].filter(each => each != form) + ["1", "--sales", "1 --sales"] {
         outcome = run_command("site {form} {other}")
@@ -509,7 +405,7 @@ fn expect_due(rows: [Str]) {
 
 test "what's due is listed until it's paid, and a longer period adds only its own sales"
     with scenarios {
-  with_roadhouse(() => {
+  with_site(three_faults, () => {
     expect_due(all_due)
     write_payments(all_due)
     expect_due([])
@@ -522,9 +418,8 @@ test "what's due is listed until it's paid, and a longer period adds only its ow
 
 test "a sale that's no longer corrected is overpaid, and the account's others are still due"
     with scenarios {
-  with_roadhouse(() => {
-    write_payments(all_due[..4])
-    write_tests(first_tests[..] + ["02-22 1 20"] + later_tests)
+  tests = tests_text(first_visits[..] + ["02-22 1 20"] + later_visits)
+  with_site(Site { ..three_faults, tests, payments: payments_text(all_due[..4]) }, () => {
     expect settled("Period")[0] == "2026-02-23 to 2026-03-02"
     expect settled("Account Bulloo") == ["32.00 70.00 22.00 60.00"]
     expect settled("Whole roadhouse") == ["40.15 78.15 22.00 60.00"]
@@ -537,14 +432,13 @@ test "a sale that's no longer corrected is overpaid, and the account's others ar
 
 test "if a pump is found worse after its buyers are paid, only the difference is due"
     with scenarios {
-  with_roadhouse(() => {
-    tests = first_tests[..] + later_tests[..].filter(visit => not visit.starts_with("03-07"))
-    write_tests(tests)
+  visits = first_visits[..] + later_visits[..].filter(visit => not visit.starts_with("03-07"))
+  with_site(Site { ..three_faults, tests: tests_text(visits) }, () => {
     expect settled("Period")[1] == "2026-02-17 onward, since the pump hasn't been retested"
     expect_due(all_due)
 
     write_payments(all_due)
-    write_tests(tests + ["03-07 2 19.2 20"])
+    write_tests(visits + ["03-07 2 19.2 20"])
     expect_due([`2026-03-05,2,104,"Kidman, Sons",5.00`])
     expect settled("Whole roadhouse") == ["105.15 100.15 5.00 0.00"]
     expect printed(`site --statement "Kidman, Sons"`, "2 ") == [
@@ -554,25 +448,8 @@ test "if a pump is found worse after its buyers are paid, only the difference is
   })
 }
 
-// From 2 January, pump 1 shows 1,000 litres a day. By 1 May, it has two spells of giving less.
-fn write_two_faults_of_dips(last: Date = Date { year: 2026, month: 5, day: 1 }) {
-  var dips = tank_header + "2026-01-01,diesel,200000\n", sold = Text(sales_header), level = 200_000
-  for date in Date { year: 2026, month: 1, day: 2 }.through(last) {
-    on = (date.month, date.day)
-    level -= if (1, 20) <= on <= (3, 2) { 970 } else if on >= (4, 2) { 980 } else { 1000 }
-    dips += "{date},diesel,{level}\n"
-    sold += "{date},1,A,1000,2,Bulloo\n"
-  }
-
-  write_file("site/pumps.csv", "pump,tank\n1,diesel\n")
-  write_file("site/dips.csv", dips)
-  write_file("site/sales.csv", sold)
-  write_tests(["01-01 1 20", "03-02 1 19.4 20", "05-01 1 19.6 20"])
-}
-
 test "each of a pump's faults has its own evidence" with scenarios {
-  with_roadhouse(() => {
-    write_two_faults_of_dips()
+  with_site(two_faults_with_dips(), () => {
     expect settled("Tank evidence") == [
       "clear: the error probably began on 2026-01-20",
       "clear: the error probably began on 2026-04-02",
@@ -586,17 +463,16 @@ test "each of a pump's faults has its own evidence" with scenarios {
 }
 
 test "due rows keep the order of sales.csv, and have no separators" with scenarios {
-  with_roadhouse(() => {
-    write_file("site/sales.csv", sales_header + "2026-05-25,1,9,100000,2,\n2026-02-20,2,9,50,2,\n")
+  sales = sales_header + "2026-05-25,1,9,100000,2,\n2026-02-20,2,9,50,2,\n"
+  with_site(Site { ..three_faults, sales }, () => {
     expect_due(["2026-05-25,1,9,,2000.00", "2026-02-20,2,9,,2.00"])
   })
 }
 
 fn expect_due_rows_read_back(receipt: Text, account: Text) {
-  with_roadhouse(() => {
-    var sold = csv.Writer.for_programs(',')
-    sold.write_row(["2026-02-20", "1", receipt, "1000", "2", account])
-    write_file("site/sales.csv", sales_header + sold.take_text())
+  var sold = csv.Writer.for_programs(',')
+  sold.write_row(["2026-02-20", "1", receipt, "1000", "2", account])
+  with_site(Site { ..three_faults, sales: sales_header + sold.take_text() }, () => {
     due = run_command("site --due")
     if [receipt, account].any(name => name.has('\n') or name.has('\r')) {
       expect due == refusal(runs_over("sales.csv", 2))
@@ -620,17 +496,13 @@ test "due rows are read back as payments, with any names" (receipt: Name, accoun
 }
 
 test "a sale whose account is only a line break is refused, in a settlement too" with scenarios {
-  with_roadhouse(() => {
-    write_file("site/sales.csv", sales_header + "2026-02-20,1,a,1000,2,\"\r\"\n")
-    for form in settling_forms[..] + ["1"] {
-      expect run_command("site {form}") == refusal(runs_over("sales.csv", 2))
-    }
+  with_site(Site { ..three_faults, sales: sales_header + "2026-02-20,1,a,1000,2,\"\r\"\n" }, () => {
+    expect_every_form_refused(runs_over("sales.csv", 2))
   })
 }
 
 test "a statement has the customer's own failed tests, sales and totals" with scenarios {
-  with_roadhouse(() => {
-    write_payments(part_payments)
+  with_site(partly_paid, () => {
     expect run_command("site --statement Bulloo") == CommandResult {
       stdout: """
         Refund statement for Bulloo
@@ -654,8 +526,7 @@ test "a statement has the customer's own failed tests, sales and totals" with sc
 }
 
 test "an account with no refund gets a statement, and one with no sale is refused" with scenarios {
-  with_roadhouse(() => {
-    write_payments(part_payments)
+  with_site(partly_paid, () => {
     expect run_command("site --statement Shire") == CommandResult {
       stdout: """
         Refund statement for Shire
@@ -678,32 +549,25 @@ test "an account with no refund gets a statement, and one with no sale is refuse
 
 // The rest are of the dates that are given in refund_from.
 
-const spread_sales = """
-  2026-02-09,1,99,100,2,
-  2026-02-10,1,100,500,2,Bulloo
-  2026-02-10,2,100,200,2.5,Bulloo
-  2026-02-20,1,101,1000,2,Bulloo
-  2026-04-10,1,102,400,2.5,Shire
-  2026-05-25,1,103,1000,2.2,Bulloo
-
-  """
-
-// Both pumps pass on 1 January, and then have these tests.
-fn write_visits(
+// Two pumps pass on 1 January, and then have these visits. There are no dips.
+fn two_pumps(
   march: [Str] = ["03-02 1 19.4 20"],
   june: Str = "06-01 1 19.8 20",
   pump_2: Str = "03-02 2 19.6 20",
-) {
-  write_tests(first_tests[..2] + march + [june, pump_2])
-}
+) -> Site {
+  Site {
+    pumps: "pump,tank\n1,diesel\n2,unleaded\n",
+    tests: tests_text(first_visits[..2] + march + [june, pump_2]),
+    sales: sales_header + """
+      2026-02-09,1,99,100,2,
+      2026-02-10,1,100,500,2,Bulloo
+      2026-02-10,2,100,200,2.5,Bulloo
+      2026-02-20,1,101,1000,2,Bulloo
+      2026-04-10,1,102,400,2.5,Shire
+      2026-05-25,1,103,1000,2.2,Bulloo
 
-fn with_two_pumps(scene: fn()) {
-  with_roadhouse(() => {
-    write_file("site/pumps.csv", "pump,tank\n1,diesel\n2,unleaded\n")
-    write_file("site/sales.csv", sales_header + spread_sales)
-    write_visits()
-    scene()
-  })
+      """,
+  }
 }
 
 fn run_every_form() -> List<CommandResult> {
@@ -711,9 +575,9 @@ fn run_every_form() -> List<CommandResult> {
 }
 
 test "a refund_from column that's empty changes nothing" with scenarios {
-  with_two_pumps(() => {
+  with_site(two_pumps(), () => {
     without = run_every_form()
-    write_visits(["03-02 1 19.4@ 20"])
+    write_file("site/tests.csv", two_pumps(["03-02 1 19.4@ 20"]).tests)
     expect run_every_form() == without
     expect settled("Whole roadhouse") == ["82.00 0.00 82.00 0.00"]
   })
@@ -737,16 +601,12 @@ test "a date that's late, impossible or on the wrong test is refused" with scena
     (["03-02 1 19.4", "03-05 1 19@2026-02-10 20"], misplaced_date("1", "2026-03-05")),
   )
 
-  with_two_pumps(() => {
-    write_visits(march)
-    for form in settling_forms[..] + ["1"] { expect run_command("site {form}") == refusal(message) }
-  })
+  with_site(two_pumps(march), () => { expect_every_form_refused(message) })
 }
 
 test "another pump's misplaced date stops only a settlement, even if it has no fault"
     with scenarios {
-  with_two_pumps(() => {
-    write_visits(pump_2: each("03-02 2 19.6 20@2026-02-10", "03-02 2 20@2026-02-10"))
+  with_site(two_pumps(pump_2: each("03-02 2 19.6 20@2026-02-10", "03-02 2 20@2026-02-10")), () => {
     expect_only_settling_refused(misplaced_date("2", "2026-03-02"))
   })
 }
@@ -755,8 +615,7 @@ const from_given_date = "from the date given with the failed test"
 const from_policy = "from the policy's default period"
 
 test "an earlier date starts its own fault's period, and no other's" with scenarios {
-  with_two_pumps(() => {
-    write_visits(["03-02 1 19.4@2026-02-10 20"])
+  with_site(two_pumps(["03-02 1 19.4@2026-02-10 20"]), () => {
     expect run_command("site --settle").stdout.lines()[..8] == [
       "Pump             1",
       "Failed test      2026-03-02: showed 20 L for 19.4 L, so 3.00% was missing",
@@ -776,8 +635,7 @@ test "an earlier date starts its own fault's period, and no other's" with scenar
 }
 
 test "assessing one pump uses the date that's given with its latest fault" with scenarios {
-  with_two_pumps(() => {
-    write_visits(june: "06-01 1 19.8@2026-04-01 20")
+  with_site(two_pumps(june: "06-01 1 19.8@2026-04-01 20"), () => {
     expect printed("site 1", "Period") == ["2026-04-01 to 2026-06-01"]
     expect printed("site 1", "Its start is") == [from_given_date]
     expect printed("site 1", "Account") == ["Bulloo 22.00", "Shire 10.00"]
@@ -786,17 +644,17 @@ test "assessing one pump uses the date that's given with its latest fault" with 
 }
 
 test "a date that isn't earlier changes nothing, even in the report" with scenarios {
-  with_two_pumps(() => {
+  with_site(two_pumps(), () => {
     without = run_every_form()
-    write_visits(["03-02 1 19.4@{each("2026-02-17", "2026-02-25", "2026-03-02")} 20"])
+    given = each("2026-02-17", "2026-02-25", "2026-03-02")
+    write_file("site/tests.csv", two_pumps(["03-02 1 19.4@{given} 20"]).tests)
     expect run_every_form() == without
   })
 }
 
 test "if a date is given after the buyers are paid, only the sales that it brings in are due"
     with scenarios {
-  with_two_pumps(() => {
-    write_visits(["03-02 1 19.4@2026-02-10 20"])
+  with_site(two_pumps(["03-02 1 19.4@2026-02-10 20"]), () => {
     write_payments(["2026-02-20,1,101,Bulloo,60.00", "2026-05-25,1,103,Bulloo,22.00"])
     expect_due(["2026-02-10,1,100,Bulloo,30.00"])
     expect printed("site --statement Bulloo", "2026-") == [
@@ -810,8 +668,7 @@ test "if a date is given after the buyers are paid, only the sales that it bring
 }
 
 test "the sales that a date brings in are corrected at the first failure's ratio" with scenarios {
-  with_two_pumps(() => {
-    write_visits(["03-02 1 19.4@2026-02-10", "03-05 1 19 20"])
+  with_site(two_pumps(["03-02 1 19.4@2026-02-10", "03-05 1 19 20"]), () => {
     expect settled("Period")[0] == "2026-02-10 to 2026-03-05"
     expect settled("Sales corrected")[0] == "2" and settled("Overcharge")[0] == "$90.00"
   })
@@ -825,9 +682,8 @@ test "a date has to be earlier than clear evidence to replace it, and leaves it 
     ("2026-02-01", "2026-01-20", "from the tank's evidence", "42", "2,520.00"),
   )
 
-  with_roadhouse(() => {
-    write_two_faults_of_dips(last: Date { year: 2026, month: 3, day: 2 })
-    write_tests(["01-01 1 20", "03-02 1 19.4 20"])
+  site = two_faults_with_dips(last: Date { year: 2026, month: 3, day: 2 })
+  with_site(Site { ..site, tests: tests_text(["01-01 1 20", "03-02 1 19.4 20"]) }, () => {
     without = run_command("site 1").stdout.lines()[..6].join("\n")
     write_tests(["01-01 1 20", "03-02 1 19.4@{given} 20"])
     expect run_command("site 1").stdout.starts_with(without)
@@ -851,16 +707,14 @@ test "a date reaches back no further than the day after the pump was cleared" wi
     ("0000-01-01", after_clearing),
   )
 
-  with_two_pumps(() => {
-    write_visits([cleared, "03-02 1 19.4@{given} 20"])
+  with_site(two_pumps([cleared, "03-02 1 19.4@{given} 20"]), () => {
     expect settled("Period")[0] == "2026-02-10 to 2026-03-02"
     expect settled("Its start is")[0] == reason and settled("Overcharge")[0] == "$90.00"
   })
 }
 
 test "a date inside an earlier fault doesn't have its sales refunded again" with scenarios {
-  with_two_pumps(() => {
-    write_visits(june: "06-01 1 19.8@2026-02-01 20")
+  with_site(two_pumps(june: "06-01 1 19.8@2026-02-01 20"), () => {
     expect settled("Period")[2] == "2026-03-03 to 2026-06-01"
     expect settled("Overcharge") == ["$60.00", "$0.00", "$32.00"]
   })
@@ -868,36 +722,17 @@ test "a date inside an earlier fault doesn't have its sales refunded again" with
 
 test "a date changes nothing if the period already starts just after the pump was cleared"
     with scenarios {
-  with_two_pumps(() => {
-    write_visits(["02-19 1 20", "03-02 1 19.4 20"])
+  with_site(two_pumps(["02-19 1 20", "03-02 1 19.4 20"]), () => {
     without = run_every_form()
     given = each("2026-02-10", "2026-02-19", "2026-02-20")
-    write_visits(["02-19 1 20", "03-02 1 19.4@{given} 20"])
+    write_file("site/tests.csv", two_pumps(["02-19 1 20", "03-02 1 19.4@{given} 20"]).tests)
     expect run_every_form() == without and settled("Its start is")[0] == after_clearing
   })
 }
 
 // The rest are of slips in the files, at a site whose refunds come to $3,600.
 
-fn write_records<T: csv.Csv>(name: Str, rows: [T]) {
-  var writer = csv.Writer.for_programs(',', line_ending: :lf)
-  writer.write_header<T>()
-  for row in rows { writer.write_record(row) }
-  write_file("site/{name}", writer.take_text())
-}
-
-fn with_quarter(books: Records, scene: fn()) {
-  with_roadhouse(() => {
-    write_records("pumps.csv", books.pumps)
-    write_records("tests.csv", books.tests)
-    write_records("dips.csv", books.dips)
-    write_records("deliveries.csv", books.deliveries)
-    write_records("sales.csv", books.sales)
-    scene()
-  })
-}
-
-fn text_of(name: Str) -> Text { read_file("site/{name}") else panic("it was just written") }
+fn quarter() -> Site { site_of(Quarter {}.books()) }
 
 fn expect_every_form_refused(message: Str) {
   for form in settling_forms[..] + ["1"] { expect run_command("site {form}") == refusal(message) }
@@ -907,39 +742,35 @@ fn runs_over(name: Str, line: Int) -> Text {
   "{name}: a quoted cell runs past the end of its line, on line {line}"
 }
 
-fn write_noted_payments(notes: [Str]) {
+fn noted_payments(notes: [Str]) -> Text {
   var text = payments_header.replace("\n", ",note\n")
   for at, note in notes {
     text += "2026-02-0{at + 1},1,{at + 31},Bulloo,60.00,{note}\n"
   }
 
-  write_file("site/payments.csv", text)
+  text
 }
 
 test "ditto marks in a payment's note are refused, and quotes within a line aren't" with scenarios {
-  with_quarter(Quarter {}.books(), () => {
-    write_noted_payments(["cash", `"`, `"`])
+  with_site(Site { ..quarter(), payments: noted_payments(["cash", `"`, `"`]) }, () => {
     for form in settling_forms {
       expect run_command("site {form}") == refusal(runs_over("payments.csv", 3))
     }
 
     quoted = `"cash, ""in full"""`
-    write_noted_payments([quoted, quoted, quoted])
+    write_file("site/payments.csv", noted_payments([quoted, quoted, quoted]))
     expect settled("Whole roadhouse") == ["3,600.00 180.00 3,420.00 0.00"]
   })
 }
 
 test "ditto marks for a sale's account are refused" with scenarios {
-  with_quarter(Quarter {}.books(), () => {
-    var text = text_of("sales.csv")
-    for receipt in [40, 50] {
-      start = ",1,{receipt},1000.000,2.0000,"
-      text = text.replace("{start}Bulloo", "{start}\"")
-    }
+  var site = quarter()
+  for receipt in [40, 50] {
+    start = ",1,{receipt},1000.000,2.0000,"
+    site.sales = site.sales.replace("{start}Bulloo", "{start}\"")
+  }
 
-    write_file("site/sales.csv", text)
-    expect_every_form_refused(runs_over("sales.csv", 41))
-  })
+  with_site(site, () => { expect_every_form_refused(runs_over("sales.csv", 41)) })
 }
 
 table Note       | cell: Str    | runs_over: Bool {
@@ -971,8 +802,7 @@ test "a column of notes changes nothing, or is refused where a cell first runs o
   comes_first: Bool,
   has_crlf: Bool,
 ) with scenarios {
-  with_quarter(Quarter {}.books(), () => {
-    write_noted_payments(["", "", ""])
+  with_site(Site { ..quarter(), payments: noted_payments(["", "", ""]) }, () => {
     var expected = run_command("site --settle"), text = ""
     for at, line in text_of(which.file).lines() {
       note = notes.get(at) else Note.empty
@@ -990,24 +820,23 @@ test "a column of notes changes nothing, or is refused where a cell first runs o
 
 test "a dip or a delivery under a misspelled tank is refused" with scenarios {
   (name, row_start) = each(("dips.csv", ""), ("dips.csv", "02-10"), ("deliveries.csv", "01-04"))
-  with_quarter(Quarter {}.books(), () => {
+  with_site(quarter(), () => {
     write_file("site/{name}", text_of(name).replace("{row_start},diesel", "{row_start},Diesel"))
     expect_every_form_refused("no listed pump draws from tank Diesel")
   })
 }
 
 test "a listed tank needs no dips or deliveries" with scenarios {
-  with_quarter(Quarter {}.books(), () => {
-    write_file("site/pumps.csv", text_of("pumps.csv") + "2,unleaded\n")
+  with_site(Site { ..quarter(), pumps: "pump,tank\n1,diesel\n2,unleaded\n" }, () => {
     expect printed("site 1", "Whole overcharge") == ["3,600.00"]
     expect settled("Whole roadhouse") == ["3,600.00 0.00 3,600.00 0.00"]
   })
 }
 
 // The failure has the date 2026-01-20 in a last column.
-fn write_dated_tests(heading: Str) {
+fn dated_tests(heading: Str) -> Text {
   rows = "2026-01-01,1,passed,20,20,\n2026-04-01,1,failed,20,19.4,2026-01-20\n2026-04-01,1,passed,20,20,\n"
-  write_file("site/tests.csv", tests_header.replace("\n", ",{heading}\n") + rows)
+  tests_header.replace("\n", ",{heading}\n") + rows
 }
 
 fn misspelled(heading: Str) -> Text {
@@ -1015,14 +844,14 @@ fn misspelled(heading: Str) -> Text {
 }
 
 test "a misspelled refund_from heading is refused, and another is ignored" with scenarios {
-  with_quarter(Quarter {}.books(), () => {
+  with_site(quarter(), () => {
     for (heading, overcharge) in [("refund_from", "4,320.00"), ("serviced", "3,600.00")] {
-      write_dated_tests(heading)
+      write_file("site/tests.csv", dated_tests(heading))
       expect printed("site 1", "Whole overcharge") == [overcharge]
     }
 
     for heading in ["Refund_from", "refund from", "refunds_from"] {
-      write_dated_tests(heading)
+      write_file("site/tests.csv", dated_tests(heading))
       expect_every_form_refused(misspelled(heading))
     }
   })
@@ -1048,8 +877,8 @@ test "dates under any heading with refund in it are used or refused, and never i
   word = List.filled_by(6, at => (if capitals[at] { "REFUND" } else { "refund" })[at..at + 1])
   heading = "{before.text}{word.join("")}{after.text}".trim()
   cell = if is_padded { " {heading}\t " } else { heading }
-  with_quarter(Quarter {}.books(), () => {
-    write_dated_tests(if is_quoted { "\"{cell}\"" } else { cell })
+  tests = dated_tests(if is_quoted { "\"{cell}\"" } else { cell })
+  with_site(Site { ..quarter(), tests }, () => {
     if heading == "refund_from" {
       expect printed("site 1", "Whole overcharge") == ["4,320.00"]
     } else {
@@ -1059,9 +888,8 @@ test "dates under any heading with refund in it are used or refused, and never i
 }
 
 test "only tests.csv's headings are checked for refund, even beside the right one" with scenarios {
-  with_quarter(Quarter {}.books(), () => {
-    write_file("site/payments.csv", payments_header.replace("\n", ",Refunded by\n"))
-    write_dated_tests(" refund_from\t")
+  payments = payments_header.replace("\n", ",Refunded by\n")
+  with_site(Site { ..quarter(), tests: dated_tests(" refund_from\t"), payments }, () => {
     expect settled("Whole roadhouse") == ["4,320.00 0.00 4,320.00 0.00"]
 
     write_file("site/tests.csv", "\u{feff}\nRefund note,refund_from," + tests_header)
@@ -1075,26 +903,29 @@ const undelivered = Quarter { days_between_loads: none, full: 300_000 }
 test "a neighbour's later failure lowers a refund that's been paid, and a date restores it"
     with scenarios {
   sellers = [Seller { faults: [(32, 91)] }, Seller { pump: "2", faults: [] }]
-  with_quarter(exact_books(sellers, [], full: 300_000, last_dip: 91), () => {
-    write_tests(["01-01 1 20", "01-01 2 20", "04-01 1 19.4 20"])
-    write_file("site/payments.csv", run_command("site --due").stdout)
-    expect settled("Whole roadhouse") == ["3,600.00 3,600.00 0.00 0.00"]
+  site = site_of(exact_books(sellers, [], full: 300_000, last_dip: 91))
+  with_site(
+    Site { ..site, tests: tests_text(["01-01 1 20", "01-01 2 20", "04-01 1 19.4 20"]) },
+    () => {
+      write_file("site/payments.csv", run_command("site --due").stdout)
+      expect settled("Whole roadhouse") == ["3,600.00 3,600.00 0.00 0.00"]
 
-    hidden = "weak: another pump on the same tank may have been inaccurate too"
-    write_tests(["01-01 1 20", "01-01 2 20", "04-01 1 19.4 20", "12-01 2 19.85 20"])
-    expect settled("Tank evidence")[0] == hidden
-    expect settled("Whole roadhouse") == ["840.00 3,600.00 0.00 2,760.00"]
+      hidden = "weak: another pump on the same tank may have been inaccurate too"
+      write_tests(["01-01 1 20", "01-01 2 20", "04-01 1 19.4 20", "12-01 2 19.85 20"])
+      expect settled("Tank evidence")[0] == hidden
+      expect settled("Whole roadhouse") == ["840.00 3,600.00 0.00 2,760.00"]
 
-    write_tests(["01-01 1 20", "01-01 2 20", "04-01 1 19.4@2026-02-01 20", "12-01 2 19.85 20"])
-    expect settled("Tank evidence")[0] == hidden
-    expect settled("Whole roadhouse") == ["3,600.00 3,600.00 0.00 0.00"]
-  })
+      write_tests(["01-01 1 20", "01-01 2 20", "04-01 1 19.4@2026-02-01 20", "12-01 2 19.85 20"])
+      expect settled("Tank evidence")[0] == hidden
+      expect settled("Whole roadhouse") == ["3,600.00 3,600.00 0.00 0.00"]
+    },
+  )
 }
 
 test "a pass is believed, whatever it measured" with scenarios {
   var books = undelivered.books()
   books.tests.insert(1, PumpTest { ..passed(60), measured_litres: 19.4 })
-  with_quarter(books, () => {
+  with_site(site_of(books), () => {
     expect printed("site 1", "Tank evidence") == ["clear: the error probably began on 2026-02-01"]
     expect printed("site 1", "Period") == ["2026-03-02 to 2026-04-01"]
     expect printed("site 1", "Sales corrected") == ["31"]
@@ -1106,7 +937,7 @@ test "if the price changes during a day, each sale is refunded at its own" with 
   var books = undelivered.books()
   books.sales[30].litres = 600
   books.sales.insert(31, sale(32, 400, 2.5, "Bulloo", receipt: "31b"))
-  with_quarter(books, () => {
+  with_site(site_of(books), () => {
     expect printed("site 1 --sales", "2026-02-01") == [
       "31 Bulloo 600.000 582.000 2.0000 1200.00 1164.00 36.00",
       "31b Bulloo 400.000 388.000 2.5000 1000.00 970.00 30.00",
@@ -1120,7 +951,7 @@ test "if the price changes during a day, each sale is refunded at its own" with 
 test "a failure whose shown and measured litres are swapped is no fault" with scenarios {
   var books = undelivered.books()
   books.tests[1] = PumpTest { ..failed(91), shown_litres: 19.4, measured_litres: 20 }
-  with_quarter(books, () => {
+  with_site(site_of(books), () => {
     expect run_command("site --settle").stdout.starts_with("There are no faults.\n")
     expect run_command("site 1")
       == refusal("pump 1 hasn't failed a test by showing more than it gave")
@@ -1130,7 +961,7 @@ test "a failure whose shown and measured litres are swapped is no fault" with sc
 test "accounts differ by their capitals, and a repeated --statement takes the last" with scenarios {
   var books = undelivered.books()
   books.sales[39].account = "bulloo"
-  with_quarter(books, () => {
+  with_site(site_of(books), () => {
     expect printed("site 1", "Account") == ["Bulloo 3,540.00", "bulloo 60.00"]
 
     both = "site --statement Bulloo --statement bulloo"
@@ -1141,17 +972,14 @@ test "accounts differ by their capitals, and a repeated --statement takes the la
 }
 
 test "a payment that joins a header with no line break is read as more headings" with scenarios {
-  with_quarter(undelivered.books(), () => {
-    write_file(
-      "site/payments.csv",
-      "date,pump,receipt,account,dollars,note2026-02-01,1,31,Bulloo,60.00,{each("", "\n")}",
-    )
+  payments = "date,pump,receipt,account,dollars,note2026-02-01,1,31,Bulloo,60.00," + each("", "\n")
+  with_site(Site { ..site_of(undelivered.books()), payments }, () => {
     expect settled("Whole roadhouse") == ["3,600.00 0.00 3,600.00 0.00"]
   })
 }
 
 test "a report that can't be written exits with 3" with scenarios {
-  with_site(() => {
+  with_site(one_fault, () => {
     command = scenarios.start_command("site 1")
     command.close_output()
     expect command.wait_for_exit(1s) == 3
