@@ -15,6 +15,9 @@ pub data Quarter {
   full: Litres = 30_000,            // the level on 1 January
 }
 
+// The tank holds 300,000 litres at first, and takes no delivery in the quarter.
+pub const undelivered = Quarter { days_between_loads: none, full: 300_000 }
+
 pub fn Quarter.books(self) -> Records {
   seller = Seller { faults: [(@began, 91)], measured: @measured }
   tests = [passed(1), failed(91, @measured), passed(91)]
