@@ -1,5 +1,5 @@
 // Takes the owner's records and says who gets what back, for one fault or for all of them.
-part proofs/refunds
+part specs/refunds, proofs/refunds
 
 import parallel
 import time { Date }
@@ -182,48 +182,6 @@ pub fn assess(books: Records, policy: Policy, pump: Str) -> Assessment {
   assess_fault(books, policy, pump, spans, fault)
 }
 
-pub spec fn Assessment.corrects(self, sale: Sale) -> Bool {
-  sale.pump == @pump and @period.first <= sale.date <= (@period.last else sale.date)
-}
-
-// The period runs from after the pump was cleared through its retest, and reaches back to any given
-// date if that allows. Just the pump's sales in it are corrected, each at the fault's ratio for its
-// day.
-pub spec fn Assessment.is_sound(self, sales: [Sale]) -> Bool {
-  (if @fault.cleared_on is some(cleared) { cleared < @period.first } else { true })
-    and (if @fault.refund_from is some(given) {
-      time.epoch_day(@period.first) <= max(time.epoch_day(given), periods.earliest_start(@fault))
-    } else {
-      true
-    })
-    and @period.last == @fault.retested_on
-    and @corrections.map(each => each.sale) == sales.filter(sale => @corrects(sale))
-    and (every each in @corrections {
-      corrections.is_fair(each, @fault.overstatement_on(each.sale.date))
-    })
-    and @statement.settles(@corrections)
-}
-
-pub spec fn Assessment.is_of_a_fault_in(self, books: Records) -> Bool {
-  @fault.is_one_in(inspections.counted(faults.history_of(books.tests, @pump)))
-}
-
-// If the pump overstated in this test, one of these faults of its own lasts through that day.
-pub spec fn is_answered(tested: PumpTest, assessments: [Assessment]) -> Bool {
-  not faults.showed_too_much(tested)
-    or assessments.any(each => each.pump == tested.pump and each.fault.lasts_through(tested.date))
-}
-
-// No two of these could correct the same sale.
-pub spec fn are_apart(assessments: [Assessment]) -> Bool {
-  every sale: Sale { assessments.count(each => each.corrects(sale)) <= 1 }
-}
-
-pub spec fn is_settleable(books: Records) -> Bool {
-  books.is_consistent()
-    and books.pumps.all(pump => faults.is_acceptable(faults.history_of(books.tests, pump.name)))
-}
-
 // Assesses every fault of every pump. They go by the day of the failed test, and then as the pumps
 // are listed.
 pub fn assess_all(books: Records, policy: Policy) -> List<Assessment> {
@@ -324,56 +282,6 @@ fn assess_fault(
   }
 }
 
-// Compares a fault that has no date with the same fault once it's given one.
-pub proof fn a_date_only_adds_refunds(
-  books: Records,
-  policy: Policy,
-  pump: Str,
-  spans: [Span],
-  fault: Fault,
-  given: Date,
-) {
-  require tanks.are_in_order(spans) and onset.keep_to_their_days(spans)
-  require fault.refund_from is none
-
-  spec dated = Fault { ..fault, refund_from: given }
-  claim if assess_fault(books, policy, pump, spans, fault) returns before
-      and assess_fault(books, policy, pump, spans, dated) returns after {
-    identical(after.evidence, before.evidence)
-  }
-
-  claim if assess_fault(books, policy, pump, spans, fault) returns before
-      and assess_fault(books, policy, pump, spans, dated) returns after {
-    every was in before.corrections {
-      after.corrections.any(now => now.sale == was.sale and now.refund == was.refund)
-    }
-  }
-
-  // One that isn't earlier leaves the period as it was, and the reason for its start.
-  claim if assess_fault(books, policy, pump, spans, fault) returns before
-      and assess_fault(books, policy, pump, spans, dated) returns after
-      and given >= before.period.first {
-    after.period == before.period
-      and after.assumed_start == before.assumed_start
-      and not after.is_start_given
-  }
-
-  if assess_fault(books, policy, pump, spans, fault) returns before
-      and assess_fault(books, policy, pump, spans, dated) returns after {
-    prove identical(after.evidence, before.evidence)
-    prove after.assumed_start == min(before.assumed_start, given)
-    prove after.is_start_given == (given < before.assumed_start)
-    prove after.period.first <= before.period.first
-    prove every was in before.corrections {
-      after.corrections.any(now => now.sale == was.sale and now.refund == was.refund)
-    } by {
-      prove books.sales.has(was.sale) and after.corrects(was.sale)
-      now = after.corrections.first_where(each => each.sale == was.sale) else never
-      corrections.one_refund_is_fair(was, now, fault.overstatement_on(was.sale.date))
-    }
-  }
-}
-
 fn correct_sales(sales: [Sale], pump: Str, period: Period, fault: Fault) -> List<Correction> {
   claim result.size <= sales.size
     and result.sum(each => each.refund.units) <= result.size * 10_000_000_000_000
@@ -396,34 +304,4 @@ fn correct_sales(sales: [Sale], pump: Str, period: Period, fault: Fault) -> List
 
   affected = sales.filter(sale => sale.pump == pump and period.covers(sale.date))
   affected.map(sale => corrections.correct(sale, fault.overstatement_on(sale.date)))
-}
-
-// Says of the records' sales what `weigh` says of the spans that were made from them.
-proof fn hidden_days_are_in_spans(
-  spans: [Span],
-  books: Records,
-  tank: Str,
-  pump: Str,
-  fault: Fault,
-) {
-  require every span in spans {
-    span.lies_between(books.dips, tank) and span.marks_doubts(books.sales, books, tank, pump)
-  }
-
-  require every date: Date {
-    if tanks.is_between_dips(date, books.dips, tank) { spans.any(span => span.covers(date)) }
-  }
-
-  claim every sale in books.sales {
-    if tanks.is_doubtful(sale, books, tank, pump)
-        and onset.is_in_question(sale.date, books.dips, tank, fault) {
-      spans.any(span => onset.could_show_fault(span, fault) and not span.doubtful_days.is_empty())
-    }
-  }
-
-  claim every span in spans {
-    if not span.doubtful_days.is_empty() {
-      books.sales.any(sale => sale.date <= span.last and tanks.is_doubtful(sale, books, tank, pump))
-    }
-  }
 }
