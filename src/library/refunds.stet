@@ -127,15 +127,9 @@ pub fn assess(books: Records, policy: Policy, pump: Str) -> Assessment {
     )
   }
 
-  // Clear evidence is never cut short by the policy.
-  claim if succeeds and result.evidence.finding is :clear(found) {
-    result.period.first <= found.day
-      or (result.fault.cleared_on is some(cleared)
-        and time.epoch_day(result.period.first) == time.epoch_day(cleared) + 1)
-  }
-
   // With clear evidence it starts on the day that was found, or on an earlier given date. Only if
-  // the error may be older than the tank's records can the default period make that earlier.
+  // the error may be older than the tank's records can the default period make that earlier, and
+  // the policy never makes it later.
   claim if succeeds and result.evidence.finding is :clear(found) {
     by_default = time.epoch_day(result.fault.failed_on) - policy.default_days + 1
     by_tank = time.epoch_day(found.day)
