@@ -3,7 +3,7 @@
 // A pump that overstates rings up more than it draws, so the tank ends up with more fuel than the
 // books say. That surplus is called the gain.
 import time { Date }
-import ./faults
+import ./doubts
 import ./records { Delivery, Dip, Records, Sale, Volume }
 
 // The days from one dip to the next. That's a single day, unless dips were missed.
@@ -105,7 +105,7 @@ pub spec fn is_doubtful(sale: Sale, books: Records, tank: Str, suspect: Str) -> 
   sale.pump != suspect
     and sale.litres > 0
     and books.draws_from(sale.pump, tank)
-    and faults.may_have_been_inaccurate(books.tests, sale.pump, sale.date)
+    and doubts.may_have_been_inaccurate(books.tests, sale.pump, sale.date)
 }
 
 pub spec fn Span.marks_doubts(
@@ -257,12 +257,12 @@ fn add_sales(edit spans: List<Span>, books: Records, tank: Str, suspect: Str) {
 
   pumps = books.pumps.filter(pump => pump.tank == tank)
   doubts_by_pump =
-    Map.of(pumps, pump => (Text(pump.name), faults.doubts_about(books.tests, pump.name)))
+    Map.of(pumps, pump => (Text(pump.name), doubts.doubts_about(books.tests, pump.name)))
   prove every name: Text { doubts_by_pump.has(name) == books.draws_from(name, tank) }
-  prove every name, doubts in doubts_by_pump {
+  prove every name, its_doubts in doubts_by_pump {
     every date: Date {
-      doubts.any(doubt => doubt.covers(date))
-        == faults.may_have_been_inaccurate(books.tests, name, date)
+      its_doubts.any(doubt => doubt.covers(date))
+        == doubts.may_have_been_inaccurate(books.tests, name, date)
     }
   }
 
@@ -276,13 +276,13 @@ fn add_sales(edit spans: List<Span>, books: Records, tank: Str, suspect: Str) {
     }
 
     if sale.litres == 0 { continue }
-    doubts = doubts_by_pump.get(sale.pump) else continue
+    its_doubts = doubts_by_pump.get(sale.pump) else continue
     at = find_span(spans, sale.date) else continue
     edit span = spans[at]
     span.sold += sale.litres
     if sale.pump == suspect {
       span.suspect_by_day.get_or_insert(sale.date, 0) += sale.litres
-    } else if doubts.any(doubt => doubt.covers(sale.date)) {
+    } else if its_doubts.any(doubt => doubt.covers(sale.date)) {
       span.doubtful_days.add(sale.date)
     }
   }
