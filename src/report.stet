@@ -54,8 +54,8 @@ fn facts_of(assessment: Assessment) -> List<List<Text>> {
     ["Failed test", "{fault.failed_on}: {describe_error(fault.as_found)}"],
   ]
 
-  if fault.overstatement != fault.as_found {
-    worst = "a later failure, which {describe_error(fault.overstatement)}"
+  if fault.worst != fault.as_found {
+    worst = "a later failure, which {describe_error(fault.worst)}"
     facts.push(["Corrected at", "{worst}, for sales from {fault.failed_on} on"])
   }
 

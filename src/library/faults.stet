@@ -14,7 +14,7 @@ pub fn Overstatement.share(self) -> F64 { F64(@shown - @measured) / F64(@shown) 
 // An unbroken run of tests that a pump failed by overstating. Any other test that counts clears the
 // pump, since one that failed by giving too much wasn't overcharging either.
 pub data Fault {
-  overstatement: Overstatement,   // the worst of the run
+  worst: Overstatement,           // the largest that any of the run measured
   worst_on: Date,                 // when that was first measured
   failed_on: Date,                // the first of the run
   as_found: Overstatement,        // what that first one measured, before any repair
@@ -26,7 +26,7 @@ pub data Fault {
 
 // What a sale on this day is corrected at. A repair can't have changed the days before it.
 pub fn Fault.overstatement_on(self, date: Date) -> Overstatement {
-  if date < @failed_on { @as_found } else { @overstatement }
+  if date < @failed_on { @as_found } else { @worst }
 }
 
 pub type BadTests =
@@ -60,7 +60,7 @@ pub fn latest_fault(tests: [PumpTest], pump: Str) -> Fault {
   claim succeeds == (is_acceptable(own) and own.any(each => showed_too_much(each)))
   claim if succeeds { result.is_latest_in(inspections.counted(own)) }
   claim if succeeds {
-    was_measured(result.overstatement, tests, pump) and was_measured(result.as_found, tests, pump)
+    was_measured(result.worst, tests, pump) and was_measured(result.as_found, tests, pump)
   }
 
   // It takes in the days when the pump was known to be faulty.
@@ -206,7 +206,7 @@ fn fault_ending_at(history: [PumpTest], last: Int) -> Fault {
   earlier_failure = history[..first].find_last_where(each => each.result is :failed)
   worst = worst_failure(history[first..last + 1])
   Fault {
-    overstatement: Overstatement { shown: worst.shown_litres, measured: worst.measured_litres },
+    worst: Overstatement { shown: worst.shown_litres, measured: worst.measured_litres },
     worst_on: worst.date,
     failed_on: history[first].date,
     as_found: Overstatement {

@@ -2,7 +2,7 @@ import ./helpers/samples { day, failed, passed, refunded_from }
 
 test "a fault lies between the tests on either side of it" {
   expect latest_fault([passed(1), passed(50), failed(90), passed(93), passed(200)], "1") == Fault {
-    overstatement: Overstatement { shown: 20, measured: 19.4 },
+    worst: Overstatement { shown: 20, measured: 19.4 },
     worst_on: day(90),
     failed_on: day(90),
     as_found: Overstatement { shown: 20, measured: 19.4 },
@@ -20,7 +20,7 @@ test "other pumps' tests don't count" {
 
 test "only the latest fault is found" {
   fault = latest_fault([failed(10, 18), passed(12), passed(50), failed(90)], "1")
-  expect fault.failed_on == day(90) and fault.overstatement.measured == 19.4
+  expect fault.failed_on == day(90) and fault.worst.measured == 19.4
   expect fault.earlier_fault_ended_on == day(12)
 }
 
@@ -28,7 +28,7 @@ test "failures in a row are one fault, at the worst of their ratios" {
   large = PumpTest { ..failed(92), shown_litres: 200, measured_litres: 198 }
   fault = latest_fault([passed(1), failed(90), failed(91, 19), large], "1")
   expect fault.failed_on == day(90)
-  expect fault.overstatement == Overstatement { shown: 20, measured: 19 }
+  expect fault.worst == Overstatement { shown: 20, measured: 19 }
 }
 
 test "the worst ratio is dated by the first test that measured it" {

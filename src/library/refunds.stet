@@ -84,14 +84,14 @@ pub fn assess(books: Records, policy: Policy, pump: Str) -> Assessment {
   // Each is charged for the fuel that was delivered, by the figures of a test that this pump
   // failed. Before the day of the first failure they're that one's, whatever was measured later.
   claim if succeeds {
-    faults.was_measured(result.fault.overstatement, books.tests, pump)
+    faults.was_measured(result.fault.worst, books.tests, pump)
       and faults.was_measured(result.fault.as_found, books.tests, pump)
   }
 
   claim if succeeds {
     every each in result.corrections {
       is_early = each.sale.date < result.fault.failed_on
-      error = if is_early { result.fault.as_found } else { result.fault.overstatement }
+      error = if is_early { result.fault.as_found } else { result.fault.worst }
       corrections.is_fair(each, error) and 0 <= each.refund <= each.charged
     }
   }

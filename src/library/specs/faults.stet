@@ -87,11 +87,11 @@ pub spec fn Fault.is_made_of(self, history: [PumpTest], first: Int, last: Int) -
     and @refund_from == history[first].refund_from
     and @cleared_on == history.get(first - 1)?.date
     and @retested_on == history.get(last + 1)?.date
-    and @overstatement.is_worst_of(history[first..last + 1])
+    and @worst.is_worst_of(history[first..last + 1])
     and history[first..last + 1].any(
       each => each.date == @worst_on
-        and each.shown_litres == @overstatement.shown
-        and each.measured_litres == @overstatement.measured
+        and each.shown_litres == @worst.shown
+        and each.measured_litres == @worst.measured
     )
     and ends_earlier_fault(@earlier_fault_ended_on, history, first)
 }
