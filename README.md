@@ -1,167 +1,21 @@
 # Faulty fuel pump refunds
 
-A library that corrects past fuel sales after a pump fails its accuracy test, with a small command
-that drives it.
+When a roadhouse's fuel pump fails its accuracy test, this program works out who was overcharged and by
+how much, and keeps track of what's been paid back. It's a library, with a small command that drives it.
 
-A pump that overstates rings up more than it draws, so its tank keeps more fuel than the books say.
-The library looks for the day when that gain began, and falls back on the policy's default period if
-the evidence is weak. It then corrects each affected sale, and gives a credit for each account and a
-total for unidentified buyers. A settlement does that for every fault of every pump, and takes off
-what's been paid.
+A pump that overstates rings up more than it draws, so its tank keeps more fuel than the books say. The
+program looks in the tank's dips, which are its measured levels, for the day when that gain began. If the
+evidence is weak, it falls back on the default period in the owner's refund policy. It then corrects each
+affected sale, and gives a credit for each account and a total for unidentified buyers.
 
-## The command
+## From inspection to last payment
 
-    stet build
-    tmp/main example 1
-
-That assesses pump 1's latest fault from the records in example/, whatever has been paid. Add
-`--sales` to list each corrected sale too.
-
-```text
-Pump             1
-Failed test      2026-10-13: showed 20 L for 19.4 L, so 3.00% was missing
-Last cleared     2026-09-01
-Tank evidence    clear: the error probably began on 2026-09-25
-                 it could have been any day from 2026-09-24 to 2026-09-25
-                 2.98% of the pump's litres stayed in the tank (strength 28.3)
-Period           2026-09-25 to 2026-10-13
-Its start is     from the tank's evidence
-Sales corrected  57
-
-Refunds                      $
-Account Bulloo Downs    100.68
-Account Kidman Freight  533.62
-Account Shire Council   122.50
-Unidentified buyers     241.02
-Whole overcharge        997.82
-```
-
-It exits with 1 if the records are refused, 2 for a wrong command line and 3 if output was lost. The
-folder holds these files. Dates are written as 2026-09-25, and other columns are ignored.
-
-| File | Columns | |
-|-|-|-|
-| pumps.csv | `pump,tank` | Pumps may share a tank. |
-| tests.csv | `date,pump,result,shown_litres,measured_litres,refund_from` | `result` is `passed` or `failed`. List them oldest first. The column `refund_from` is optional. |
-| dips.csv | `date,tank,litres` | The level at the end of the day. Days may be missing. |
-| deliveries.csv | `date,tank,litres` | |
-| sales.csv | `date,pump,receipt,litres,dollars_per_litre,account` | Include all of the tank's pumps. An empty account is an unidentified buyer. |
-| payments.csv | `date,pump,receipt,account,dollars` | Only a settlement needs it. The date and the account are the sale's. |
-| policy.json | `{ "default_days": 30, "min_strength": 5 }` | `min_strength` is optional. |
-
-These slips are refused, since each would lose some of your records without a word:
-
-- **A cell that runs over a line break,** in any column of any CSV file that's read. A ditto mark, `"`,
-  starts one. The file and the line are named. Quoted cells within one line are fine.
-- **A dip or a delivery whose tank no listed pump draws from,** as with `Diesel` for `diesel`. A listed
-  tank with no dips or deliveries is fine.
-- **A heading of tests.csv that has `refund` in it** but isn't exactly `refund_from`, whatever its
-  capitals. **A worse misspelling, such as `refnud_from`, is ignored** like any other extra column, and so
-  are its dates.
-
-The default period is `default_days` long, and ends on the day of the failed test. Strength is how
-many standard errors the tank's gain stands out by, and below `min_strength` the evidence is weak.
-
-A pump's tests on one day happened in the order listed, and some of them don't count:
-
-- A pass doesn't count if the pump fails later that day.
-- Once the pump has failed by overstating, a test doesn't count if it would end that fault and the pump
-  overstates again later that day. The failures are one fault.
-- Otherwise a failure for giving too much clears the pump, even if it's left overstating that day.
-
-A test that doesn't count has no effect on the fault, the period or the tank's evidence, whichever of
-the tank's pumps it's of. A pass after the day's last failure is taken as the retest, since the records
-can't say whether there was a repair between them. So **list an inspection's passing runs before its
-failing ones**, or the refunds will stop on that day though the pump wasn't mended.
-
-**A pass is believed, whatever it measured.** A test that's entered as `passed` with 19.4 L for 20 clears
-the pump, and no earlier sale is refunded for a later failure.
-
-The first failing run that's listed is taken as how the pump was found, and sales from before its day
-are corrected at its ratio. Sales from that day on are corrected at the fault's worst ratio. If that's
-another, the report gives it, and the day that it applies from, on a line headed `Corrected at`.
-
-An error that began among missed dips is dated from the day after the last dip before it. So missed
-dips can start the refund early, by up to the length of the gap, though never before the last passed
-test. NOTES.md has the finer rules.
-
-### Giving the day that refunds start from
-
-If you know when the trouble began, as from the mechanic or the inspector's notice, put that date in
-`refund_from`. It goes on the row of the fault's first failure, which the report calls the failed test.
-Every other row needs an empty cell.
-
-```csv
-date,pump,result,shown_litres,measured_litres,refund_from
-2026-09-01,1,passed,20.00,19.98,
-2026-10-13,1,failed,20.00,19.40,2026-09-20
-2026-10-13,1,passed,20.00,20.00,
-```
-
-If the date is earlier than the period would otherwise start, it starts on that date, whether the tank's
-evidence is clear or weak. The report then says `from the date given with the failed test`, and gives
-the evidence as before. A date that isn't earlier changes nothing. Other faults are left as they were,
-and a settlement uses the dates too.
-
-**A date can't reach back past the test that cleared the pump.** That goes for a failure that didn't
-overstate, too. If the date is on or before that test's day, the period starts on `the day after the pump
-was last cleared`, and the report says so.
-
-The records are refused if a date is after the day of its own test, or is on any test that isn't a
-fault's first failure. Assessing one pump looks for those two mistakes only in that pump's tests.
-
-### Limits of the evidence
-
-- **An error that grew** is dated by its main step, and that can be called clear. With 1% for 40 days
-  and then 3% for 12, the 40 days get nothing.
-- **Another pump's failure** hides the days that it sold fuel in doubt, however slight the failure and
-  in either direction. A neighbour that gave 0.6% too much can cut six weeks to the default period.
-- **A neighbour's later failure can lower a refund that's already been worked out,** even months on,
-  since it puts every day back to that pump's last test in doubt. What you've paid then shows as overpaid,
-  and what you haven't is no longer due. To restore the refund, give its first day in `refund_from`.
-- **After a failure for giving too much,** no dips are usable until the pump's next test. If that's the
-  failed test, the default period applies, for "too few usable dips".
-- **The days before a tank's first dip** aren't missed dips. An error that's older is refunded from the
-  day after that dip, or from the start of the default period if that's earlier, and no further back.
-- **Idle days** don't count toward the evidence, so a tank that's seldom used needs a longer record.
-- **Dips that read high,** as from a wrong chart, are allowed for up to a few percent, and so is a
-  leak. The records can't always tell the two apart, as when trade rises or falls at about the time of
-  the error. If the gain shows with only one of them, the evidence is weak. With high dips, an error
-  that's older than the first dip is usually weak too. So is one at a leaking tank whose sales are even.
-- **Dips that read low** look like an old error, and only the deliveries give them away, by all coming up
-  short. The gain that this explains then isn't counted. That takes **at least three deliveries**, with a
-  dip between each and the next, among the days that are searched. With fewer, dips that read 1.5% low or
-  more can give clear evidence of an error that wasn't there, and start the refund far too early.
-  Deliveries that really are all short look the same, and can leave a real error weak.
-
-## Settling the roadhouse
-
-Each of these takes the place of the pump, and only one can be given.
-
-| | Prints |
-|-|-|
-| `--settle` | Every fault of every pump, and then each account's refund, paid, still owed and overpaid. |
-| `--due` | CSV with a row for each sale that's still owed something, to copy into payments.csv. |
-| `--statement ACCOUNT` | That customer's failed tests, sales and totals, and nothing of anyone else's. |
-
-Each fault is assessed as if its pump's tests on days after its retest were left out. The records are
-also refused if any pump's tests are out of order, or have a late or misplaced `refund_from`.
-
-A row of payments.csv is money given back on one sale, in cash or as a credit. Rows for one sale add up,
-even identical ones, so copy each just once. A payment is refused unless it's above $0 in whole cents,
-names a sale in the records, and has that sale's account. If you add columns of your own, a copied row
-needs a cell for each, even an empty one.
-
-**End the header with a line break before you add rows.** A header without one is accepted, and a row
-that's added with `>>` then joins it. If your own column is last, that payment is lost and stays due.
-
-A sale's refund less its payments is **still owed**. If the payments are more, the excess is
-**overpaid**. Nobody is billed for that, and it's never set against another sale.
-
-### From inspection to last payment
+Build the command with `stet build`, which writes tmp/main. It reads a folder of records, and changes
+none of them. The commands below run as shown from the top of the project, on a copy of example/.
 
 **1. After the inspection,** add its tests to tests.csv, and bring the other records up to date. Start
-payments.csv with just its header, as in example/. Then see what's owed.
+payments.csv with just its header, as in example/, and **end the header with a line break** before you
+add rows. Then see what's owed.
 
 ```console
 $ cp -r example site
@@ -184,6 +38,9 @@ Account Shire Council   122.50  0.00      122.50      0.00
 Unidentified buyers     241.02  0.00      241.02      0.00
 Whole roadhouse         997.82  0.00      997.82      0.00
 ```
+
+The tank's evidence is clear here, so the refunds start on the day that it shows. Strength is how many
+standard errors the tank's gain stands out by.
 
 **2. At the counter,** look up a receipt among the due rows, and check its date and pump. When you pay
 it, copy its row into payments.csv. It's then no longer due, so it can't be claimed twice.
@@ -243,6 +100,177 @@ Unidentified buyers     241.02  241.02        0.00      0.00
 Whole roadhouse         997.82  997.82        0.00      0.00
 ```
 
+## The records
+
+The folder holds these files. Dates are written as 2026-09-25, and other columns are ignored.
+
+| File | Columns | Notes |
+|-|-|-|
+| pumps.csv | `pump,tank` | Pumps may share a tank. |
+| tests.csv | `date,pump,result,shown_litres,measured_litres,refund_from` | `result` is `passed` or `failed`. List them oldest first. The column `refund_from` is optional. |
+| dips.csv | `date,tank,litres` | The level at the end of the day. Days may be missing. |
+| deliveries.csv | `date,tank,litres` | |
+| sales.csv | `date,pump,receipt,litres,dollars_per_litre,account` | Include all of the tank's pumps. An empty account is an unidentified buyer. |
+| payments.csv | `date,pump,receipt,account,dollars` | Only a settlement needs it. The date and the account are the sale's. |
+| policy.json | `{ "default_days": 30, "min_strength": 5 }` | `min_strength` is optional. |
+
+The default period is `default_days` long, and ends on the day of the failed test. Evidence whose
+strength is below `min_strength` is weak.
+
+These slips are refused, since each would lose some of your records without a word:
+
+- **A cell that runs over a line break,** in any column of any CSV file that's read. A ditto mark, `"`,
+  starts one. The file and the line are named. Quoted cells within one line are fine.
+- **A dip or a delivery whose tank no listed pump draws from,** as with `Diesel` for `diesel`. A listed
+  tank with no dips or deliveries is fine.
+- **A heading of tests.csv that has `refund` in it** but isn't exactly `refund_from`, whatever its
+  capitals. **A worse misspelling, such as `refnud_from`, is ignored** like any other extra column, and so
+  are its dates.
+
+These slips aren't refused, so check for them yourself:
+
+- **A pass is believed, whatever it measured.** A test that's entered as `passed` with 19.4 L for 20 clears
+  the pump, and no earlier sale is refunded for a later failure.
+- **A header with no line break after it is accepted,** so a row that's added with `>>` joins it. If the
+  last column of payments.csv is one of your own, that payment is lost and stays due.
+
+## The command
+
+The command takes the folder and just one of these.
+
+| Argument | What it prints |
+|-|-|
+| `--settle` | It gives every fault of every pump, and then each account's refund, paid, still owed and overpaid. |
+| `--due` | It gives CSV with a row for each sale that's still owed something, to copy into payments.csv. |
+| `--statement ACCOUNT` | It gives that customer's failed tests, sales and totals, and nothing of anyone else's. |
+| A pump's name | It gives that pump's latest fault, whatever has been paid. Add `--sales` to list each corrected sale. |
+
+It exits with 1 if the records are refused, 2 for a wrong command line and 3 if output was lost.
+
+### Assessing one pump
+
+`tmp/main example 1` prints this.
+
+```text
+Pump             1
+Failed test      2026-10-13: showed 20 L for 19.4 L, so 3.00% was missing
+Last cleared     2026-09-01
+Tank evidence    clear: the error probably began on 2026-09-25
+                 it could have been any day from 2026-09-24 to 2026-09-25
+                 2.98% of the pump's litres stayed in the tank (strength 28.3)
+Period           2026-09-25 to 2026-10-13
+Its start is     from the tank's evidence
+Sales corrected  57
+
+Refunds                      $
+Account Bulloo Downs    100.68
+Account Kidman Freight  533.62
+Account Shire Council   122.50
+Unidentified buyers     241.02
+Whole overcharge        997.82
+```
+
+### Settling the roadhouse
+
+The first three arguments all settle the whole roadhouse.
+
+Each fault is assessed as if its pump's tests on days after its retest were left out. The records are
+also refused if any pump's tests are out of order, or have a late or misplaced `refund_from`.
+
+A row of payments.csv is money given back on one sale, in cash or as a credit. Rows for one sale add up,
+even identical ones, so copy each just once. A payment is refused unless it's above $0 in whole cents,
+names a sale in the records, and has that sale's account. If you add columns of your own, a copied row
+needs a cell for each, even an empty one.
+
+A sale's refund less its payments is **still owed**. If the payments are more, the excess is
+**overpaid**. Nobody is billed for that, and it's never set against another sale.
+
+## Which sales are corrected
+
+A fault is a run of tests that a pump failed by overstating. Its period starts on the day that the tank
+shows, or else where the default period does, and always after the test that last cleared the pump. It
+ends on the day of the retest. NOTES.md has the finer rules.
+
+### Giving the day that refunds start from
+
+If you know when the trouble began, as from the mechanic or the inspector's notice, put that date in
+`refund_from`. It goes on the row of the fault's first failure, which the report calls the failed test.
+Every other row needs an empty cell.
+
+```csv
+date,pump,result,shown_litres,measured_litres,refund_from
+2026-09-01,1,passed,20.00,19.98,
+2026-10-13,1,failed,20.00,19.40,2026-09-20
+2026-10-13,1,passed,20.00,20.00,
+```
+
+If the date is earlier than the period would otherwise start, it starts on that date, whether the tank's
+evidence is clear or weak. The report then says `from the date given with the failed test`, and gives
+the evidence as before. A date that isn't earlier changes nothing. Other faults are left as they were,
+and a settlement uses the dates too.
+
+**A date can't reach back past the test that cleared the pump.** That goes for a failure that didn't
+overstate, too. If the date is on or before that test's day, the period starts on `the day after the pump
+was last cleared`, and the report says so.
+
+The records are refused if a date is after the day of its own test, or is on any test that isn't a
+fault's first failure. Assessing one pump looks for those two mistakes only in that pump's tests.
+
+### Several tests on one day
+
+A pump's tests on one day happened in the order listed, and some of them don't count:
+
+- A pass doesn't count if the pump fails later that day.
+- Once the pump has failed by overstating, a test doesn't count if it would end that fault and the pump
+  overstates again later that day. The failures are one fault.
+- Otherwise a failure for giving too much clears the pump, even if it's left overstating that day.
+
+A test that doesn't count has no effect on the fault, the period or the tank's evidence, whichever of
+the tank's pumps it's of. A pass after the day's last failure is taken as the retest, since the records
+can't say whether there was a repair between them. So **list an inspection's passing runs before its
+failing ones**, or the refunds will stop on that day though the pump wasn't mended.
+
+The first failing run that's listed is taken as how the pump was found, and sales from before its day
+are corrected at its ratio. Sales from that day on are corrected at the fault's worst ratio. If that's
+another, the report gives it, and the day that it applies from, on a line headed `Corrected at`.
+
+## Limits of the evidence
+
+The search assumes that the error began at once and stayed the same size. Each of these can move its day
+or leave the evidence weak, and the report may give no warning. The figures are from simulated records.
+
+- **An error that grew** is dated late, by its main step, and that can be called clear. With 1% for 40
+  days and then 3% for 12, the 40 days get nothing.
+- **Missed dips** can start the refund early, by up to the length of the gap. An error that began among
+  them is dated from the day after the last dip before it.
+- **The days before a tank's first dip** aren't missed dips. An error that's older is refunded from the
+  day after that dip, or from the start of the default period if that's earlier, and no further back.
+- **Idle days** don't count toward the evidence, so a tank that's seldom used needs a longer record.
+- **After a failure for giving too much,** no dips are usable until the pump's next test. If that's the
+  failed test, the default period applies, for "too few usable dips".
+- **Another pump's failure** hides the days that it sold fuel in doubt, however slight the failure and
+  in either direction. A neighbour that gave 0.6% too much can cut six weeks to the default period.
+- **A neighbour's later failure can lower a refund that's already been worked out,** even months on,
+  since it puts every day back to that pump's last test in doubt. What you've paid then shows as overpaid,
+  and what you haven't is no longer due. To restore the refund, give its first day in `refund_from`.
+- **A leak that's mended** can be taken for the error. If the two are the same size, that happens about
+  one time in six. It happens often if the error is too recent to show, and more often still if the tank
+  has no usable deliveries, since the leak then looks like high dips.
+- **Water that gets into the tank** can date the error early.
+- **Dips that read high,** as from a wrong chart, are allowed for up to a few percent, and so is a
+  leak. The records can't always tell the two apart, as when trade rises or falls at about the time of
+  the error. If the gain shows with only one of them, the evidence is weak. With high dips, an error
+  that's older than the first dip is usually weak too. So is one at a leaking tank whose sales are even.
+- **Dips that read low** look like an old error, and only the deliveries give them away, by all coming up
+  short. The gain that this explains then isn't counted. That takes **at least three deliveries**, with a
+  dip between each and the next, among the days that are searched. With fewer, dips that read 1.5% low or
+  more can give clear evidence of an error that wasn't there, and start the refund far too early.
+  Deliveries that really are all short look the same, and can leave a real error weak.
+- **Mistakes that are too small to be set aside** blur the day. With one of up to 400 L on one day in 20,
+  the reported range held the true day about 17 times in 20.
+- **A gauge that's far more exact on quiet days** than on busy ones does too. The range then held the day
+  12 to 17 times in 20.
+
 ## The library
 
 It's in src/library/, and reads no files. Build `Records` and a `Policy` (records.stet), and call
@@ -285,10 +313,11 @@ The `Settlement` also has an `Assessment` for each fault, and a `Balance` for ea
 ## What's proved, and what's only tested
 
 The proofs are about the library's results, for the records that it's given. They don't show that those
-are complete: if the `refund_from` heading is badly misspelled, its dates are ignored without a warning.
-Nor do they rule out a panic. Overflow and indexes are checked as the program runs.
+are complete or true. Nor do they rule out a panic. Overflow and indexes are checked as the program runs.
 
-Proved, when one pump is assessed (`assess`):
+### Proved
+
+These are proved when one pump is assessed, by `assess`:
 
 - **The records.** They're refused if they list a pump twice, name an unlisted pump, have a dip or a
   delivery for a tank that no listed pump draws from, or repeat a dip or a receipt. They're also refused
@@ -331,7 +360,7 @@ Two steps along the way are proved too:
 - **Giving one fault a date** leaves its evidence as it was, and keeps each refund that it had. A date
   that isn't earlier leaves its period as it was too. That nothing else changes is only tested.
 
-Proved, when the roadhouse is settled (`settle`):
+These are proved when the roadhouse is settled, by `settle`:
 
 - **The records and payments.** Records that contradict themselves as above are refused, and so are any
   pump's tests that are out of order or have a late or misplaced `refund_from`, and a payment that names
@@ -356,20 +385,22 @@ Proved, when the roadhouse is settled (`settle`):
 - **A statement** is refused just if the account has no sale. It has all of the account's corrected or
   paid sales and nobody else's, and its totals are their sums.
 
-Only tested:
+### Only tested
+
+Tests show the following, but no proof does:
 
 - That each fault in a settlement gets the same evidence and start as assessing its pump would give,
   with the later tests left out. That's tried on drawn histories of three pumps.
 - That a `refund_from` date leaves other faults and pumps alone, and which pump and day are named when
   one is refused.
-- The order of the faults, the order of a statement's sales, and which failed tests it lists.
+- That the faults and a statement's sales are in order, and that it lists the right failed tests.
 - That due rows are read back as the same payments, whatever characters their names have. A name with a
   line break is refused.
 - That a cell which runs over a line break is refused in every file, and a misspelled `refund_from`
   heading.
-- Which day is found, how wide its range is, which spans are set aside, and that good evidence is
-  called clear. That's statistics, tried on simulated roadhouses with one to five pumps and not on
-  real records. It assumes that the error began at once and stayed the same size.
+- That the right day is found, with a range of the right width, that the right spans are set aside, and
+  that good evidence is called clear. That's statistics, tried on simulated roadhouses with one to five
+  pumps and not on real records.
 - That a passing run added before a failing one that day changes nothing at all, and that a fault's
   later failures don't move the period's start.
 - That exact records give the evidence, the period and the refunds that a plain model does, as five
@@ -381,25 +412,34 @@ Only tested:
 - That noise alone is seldom called clear, with daily dips. For a pump that's used on only two days a
   week, it was in 6 simulated runs of 2,000.
 - That the range still nearly always holds the day when dips are rounded or copied at a tank that's
-  often idle, or when the tank has a steady leak. If a leak as large as the error was mended, the two
-  days are taken for each other about one time in six.
+  often idle, or when the tank has a steady leak.
 - That dips which read 1% to 3% high seldom hide an error or make one up, with or without a leak. On
   two-pump sites where the error lasted 81 days, 99 of 100 gave clear evidence.
 - That exact weekly dips which read 2% high give the right week, with deliveries and with or without a
   leak.
 - That dips which read 1.5% or 3% low seldom make up an error or move one, given three deliveries or more.
-- Reading the files and printing the report, with each sale's delivered litres. Ten years with a
-  million sales take about a second and 300 MB. Settling them, with 20 faults and 100,000 payments,
-  takes about as long and 600 MB, or twice that memory for a statement that has nearly all the sales.
-  Long searches are slower, and each pump's gets its own core. Twenty leaking tanks, each with ten
+- That the files are read and the report is printed correctly, with each sale's delivered litres. Ten
+  years with a million sales take about a second and 300 MB. Settling them, with 20 faults and 100,000
+  payments, takes about as long and 600 MB, or twice that memory for a statement that has nearly all the
+  sales. Long searches are slower, and each pump's gets its own core. Twenty leaking tanks, each with ten
   years between tests, took 3 seconds on four cores and 11 on one.
 
-These can make clear evidence wrong without a warning, as tried by hand on simulated records:
+## Working on it
 
-- An error that grew, which is dated late, or water getting into the tank, which can date it early.
-- A leak that's mended, when the error itself is too recent to show. The mending is often taken for the
-  error, and more often if the tank has no usable deliveries, since it then looks like high dips.
-- Mistakes too small to be set aside. With one of up to 400 L on one day in 20, the range held the day
-  about 17 times in 20.
-- Dips that read low, with fewer than three deliveries.
-- A gauge that's far more exact on quiet days than on busy ones. It was then 12 to 17 times in 20.
+`stet prove --thorough` checks the proofs, and `stet test --thorough --scripts` runs the tests. Those
+include this page's examples of the command.
+
+In src/library/, refunds.stet and settlements.stet are the places to start. The search for the day is in
+these files:
+
+- tanks.stet sets the dips against the sales, and doubts.stet says when another pump may have been wrong.
+- onset.stet picks the spans between dips that bear on a fault, and judges the evidence.
+- screening.stet sets wild spans aside.
+- fitting.stet tries each start of the error, and low_dips.stet puts low dips right for it.
+- explanations.stet lists what else may be wrong with the tank and what each costs, and chooses one.
+- least_squares.stet solves the equations.
+- dating.stet turns a start into dates.
+
+Beside them, specs/ has terms that the claims use, proofs/ has lemmas, and helpers/ has what the tests
+share. Spec functions and the tests' plain models look like copies of the code that they check. Keep them
+apart from it, so that one slip can't change both.
