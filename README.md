@@ -131,6 +131,9 @@ These slips aren't refused, so check for them yourself:
 
 - **A pass is believed, whatever it measured.** A test that's entered as `passed` with 19.4 L for 20 clears
   the pump, and no earlier sale is refunded for a later failure.
+- **A failure whose shown and measured litres are swapped is no fault,** so nobody is refunded for it.
+- **A sales.csv that starts late or is cut short loses refunds** without a warning.
+- **A `refund_from` with too early a year refunds everything** since the pump was cleared.
 - **A header with no line break after it is accepted,** so a row that's added with `>>` joins it. If the
   last column of payments.csv is one of your own, that payment is lost and stays due.
 
@@ -241,6 +244,7 @@ or leave the evidence weak, and the report may give no warning. The figures are 
 
 - **An error that grew** is dated late, by its main step, and that can be called clear. With 1% for 40
   days and then 3% for 12, the 40 days get nothing.
+- **An error that begins late in a day** can be dated from the next, and that day's buyers get nothing.
 - **Missed dips** can start the refund early, by up to the length of the gap. An error that began among
   them is dated from the day after the last dip before it.
 - **The days before a tank's first dip** aren't missed dips. An error that's older is refunded from the
@@ -253,6 +257,7 @@ or leave the evidence weak, and the report may give no warning. The figures are 
 - **A neighbour's later failure can lower a refund that's already been worked out,** even months on,
   since it puts every day back to that pump's last test in doubt. What you've paid then shows as overpaid,
   and what you haven't is no longer due. To restore the refund, give its first day in `refund_from`.
+- **A leak that starts partway** can hide the error, which leaves the default period.
 - **A leak that's mended** can be taken for the error. If the two are the same size, that happens about
   one time in six. It happens often if the error is too recent to show, and more often still if the tank
   has no usable deliveries, since the leak then looks like high dips.
