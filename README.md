@@ -175,10 +175,9 @@ Whole overcharge        997.82
 
 ### Settling the roadhouse
 
-The first three arguments all settle the whole roadhouse.
-
-Each fault is assessed as if its pump's tests on days after its retest were left out. The records are
-also refused if any pump's tests are out of order, or have a late or misplaced `refund_from`.
+`--settle`, `--due` and `--statement` all settle the whole roadhouse. Each fault is assessed as if its
+pump's tests on days after its retest were left out. A settlement is refused if any pump's tests are out
+of order, or have a late or misplaced `refund_from`.
 
 A row of payments.csv is money given back on one sale, in cash or as a credit. Rows for one sale add up,
 even identical ones, so copy each just once. A payment is refused unless it's above $0 in whole cents,
@@ -273,8 +272,8 @@ or leave the evidence weak, and the report may give no warning. The figures are 
   Deliveries that really are all short look the same, and can leave a real error weak.
 - **Mistakes that are too small to be set aside** blur the day. With one of up to 400 L on one day in 20,
   the reported range held the true day about 17 times in 20.
-- **A gauge that's far more exact on quiet days** than on busy ones does too. The range then held the day
-  12 to 17 times in 20.
+- **A gauge that's far more exact on quiet days** than on busy ones blurs it too. The range then held the
+  day 12 to 17 times in 20.
 
 ## The library
 
@@ -398,7 +397,7 @@ Tests show the following, but no proof does:
   with the later tests left out. That's tried on drawn histories of three pumps.
 - That a `refund_from` date leaves other faults and pumps alone, and which pump and day are named when
   one is refused.
-- That the faults and a statement's sales are in order, and that it lists the right failed tests.
+- That the faults and a statement's sales are in order, and that a statement lists the right failed tests.
 - That due rows are read back as the same payments, whatever characters their names have. A name with a
   line break is refused.
 - That a cell which runs over a line break is refused in every file, and a misspelled `refund_from`
